@@ -1,0 +1,161 @@
+// What a caller asks for, and the checks on it.
+
+import /geometry/plane { Rect }
+import /geometry/shapes { Shape }
+
+pub type Role =
+  | required  // Always shown whole, and never covered.
+  | optional  // Framed like a required feature, but left out or covered where that pays.
+  | backdrop  // Ignored, as a sea or a grid should be.
+
+// Importance is any positive number, and only its ratio to the others matters.
+pub data Feature { shape: Shape, importance: F64 = 1.0, role: Role = :required }
+
+// The frame runs from (0, 0) to (width, height), and its axes point the same way as the drawing's.
+pub data Frame { width: F64, height: F64 }
+
+pub fn Frame.rect(self) -> Rect {
+  Rect { min_x: 0.0, min_y: 0.0, max_x: @width, max_y: @height }
+}
+
+// The lengths in Options are shares of this one, so that the defaults suit a frame in any unit.
+pub fn Frame.shorter_side(self) -> F64 { min(@width, @height) }
+
+pub data Options {
+  // How much larger the main view has to become for an outlying group to move. 0.2 means 20%.
+  margin: F64 = 0.2,
+  // The space kept inside the frame, and inside and around each inset.
+  padding: F64 = 0.02,
+  // The least and the most for each side of an inset.
+  min_inset_size: F64 = 0.14,
+  max_inset_size: F64 = 0.45,
+  // Features that are drawn closer together than this are crowded. 0 turns those insets off.
+  min_spacing: F64 = 0.02,
+  // How many times the main view's scale a crowded patch needs, to be worth an inset.
+  min_zoom: F64 = 2.0,
+}
+
+// A number in a case is the feature's position in the list.
+pub type Problem =
+  | nothing_to_show
+  | empty_shape(Int)
+  | bad_coordinate(Int)
+  | bad_importance(Int)
+  | bad_frame
+  | bad_max_insets
+  | bad_margin
+  | bad_padding
+  | bad_inset_sizes
+  | bad_min_spacing
+  | bad_min_zoom
+
+pub Problem is Shown {
+  fn text(self) -> Text {
+    match self {
+      :nothing_to_show => "there has to be a feature that isn't a backdrop"
+      :empty_shape(at) => "feature {at} has no points"
+      :bad_coordinate(at) => "feature {at} has a coordinate that isn't from -1e50 to 1e50"
+      :bad_importance(at) => "feature {at} has an importance that isn't from 1e-50 to 1e50"
+      :bad_frame => "the frame's width and height have to be from 1e-50 to 1e50"
+      :bad_max_insets => "max_insets can't be negative"
+      :bad_margin => "margin has to be finite, and at least 0"
+      :bad_padding => "padding has to be at least 0, and at most 0.4 times min_inset_size"
+      :bad_inset_sizes =>
+        "inset sizes have to satisfy 0.001 <= min_inset_size <= max_inset_size <= 1"
+      :bad_min_spacing => "min_spacing has to be from 0 to 1"
+      :bad_min_zoom => "min_zoom has to be finite, and more than 1"
+    }
+  }
+}
+
+// Within these sizes, an area times a scale can't overflow a float.
+const smallest = 1e-50
+const largest = 1e50
+
+// A request that has passed its checks.
+pub type Request {
+  pub readonly features: [Feature],
+  pub readonly frame: Frame,
+  pub readonly max_insets: Size,
+  pub readonly options: Options,
+  // Each feature's bounds, and its share of the importance. A backdrop has no share.
+  pub readonly bounds: List<Rect>,
+  pub readonly shares: List<F64>,
+  // The positions of the features that aren't backdrops.
+  pub readonly subjects: List<Int>,
+}
+
+pub fn Request.new(
+  features: [Feature],
+  frame: Frame,
+  max_insets: Int,
+  options: Options,
+) -> Request {
+  if not (smallest <= frame.width <= largest and smallest <= frame.height <= largest) {
+    fail Problem.bad_frame
+  }
+
+  if max_insets < 0 { fail Problem.bad_max_insets }
+  options.check()
+
+  var bounds = List<Rect>(), subjects = List<Int>(), total = 0.0
+  for at, feature in features {
+    if not has_usable_coordinates(feature.shape) { fail Problem.bad_coordinate(at) }
+    if not (smallest <= feature.importance <= largest) { fail Problem.bad_importance(at) }
+    bounds.push(feature.shape.bounds() else fail Problem.empty_shape(at))
+    if feature.role is not :backdrop {
+      subjects.push(at)
+      total += feature.importance
+    }
+  }
+
+  if subjects.is_empty() { fail Problem.nothing_to_show }
+  Request {
+    features,
+    frame,
+    max_insets: min(max_insets, subjects.size),  // Each inset is for features of its own.
+    options,
+    bounds,
+    shares: features.map(each => if each.role is :backdrop {
+      0.0
+    } else {
+      each.importance / total
+    }),
+    subjects,
+  }
+}
+
+// Each test is written so that a NaN fails it.
+fn Options.check(self) {
+  if not (@margin >= 0.0 and @margin.is_finite()) { fail Problem.bad_margin }
+  if not (0.001 <= @min_inset_size <= @max_inset_size <= 1.0) { fail Problem.bad_inset_sizes }
+  if not (0.0 <= @padding <= 0.4 * @min_inset_size) { fail Problem.bad_padding }
+  if not (0.0 <= @min_spacing <= 1.0) { fail Problem.bad_min_spacing }
+  if not (@min_zoom > 1.0 and @min_zoom.is_finite()) { fail Problem.bad_min_zoom }
+}
+
+fn has_usable_coordinates(shape: Shape) -> Bool {
+  shape.paths.all(path => path.all(point => point.x.abs() <= largest and point.y.abs() <= largest))
+}
+
+// Turns a length from Options into the frame's units.
+pub fn Request.length(self, share: F64) -> F64 { share * @frame.shorter_side() }
+
+pub fn Request.padding(self) -> F64 { @length(@options.padding) }
+
+// The part of the frame that the main view's features may fill.
+pub fn Request.room(self) -> Rect { @frame.rect().grown(-@padding()) }
+
+pub fn Request.bounds_of(self, members: [Int]) -> Rect {
+  require members.size > 0
+
+  var all = @bounds[members[0]]
+  for member in members { all = all.union(@bounds[member]) }
+  all
+}
+
+pub fn Request.share_of(self, members: [Int]) -> F64 {
+  var share = 0.0
+  for member in members { share += @shares[member] }
+  share
+}

@@ -1,0 +1,58 @@
+// A plan says where each view goes. This turns one into the layout that a caller gets.
+
+import /geometry/plane { Rect, Transform, fitting_scale }
+import /model/layout { Inset, Layout, Reason, View }
+import /model/request { Request }
+
+pub data PlannedInset { box: Rect, transform: Transform, subjects: List<Int>, reason: Reason }
+
+pub data Plan { main: Transform, insets: List<PlannedInset> }
+
+// The scale at which the whole drawing fits the frame, with no insets.
+pub fn plain_scale(request: Request) -> F64 {
+  fitting_scale(request.bounds_of(request.subjects), request.room())
+}
+
+pub fn locator_of(box: Rect, inset: Transform, main: Transform) -> Rect {
+  main.apply_to_rect(inset.inverse().apply_to_rect(box))
+}
+
+pub fn Plan.to_layout(self, request: Request, take main_subjects: List<Int>) -> Layout {
+  frame = request.frame.rect()
+  main = View {
+    box: frame,
+    transform: @main,
+    subjects: main_subjects,
+    shown: shown_in(request, frame, @main, @insets.map(inset => inset.box)),
+  }
+
+  insets = @insets.map(inset => Inset {
+    view: View {
+      box: inset.box,
+      transform: inset.transform,
+      subjects: inset.subjects,
+      shown: shown_in(request, inset.box, inset.transform, []),
+    },
+    reason: inset.reason,
+    relative_scale: inset.transform.scale / @main.scale,
+    locator: locator_of(inset.box, inset.transform, @main),
+  })
+
+  var is_shown = List.filled(request.features.size, false)
+  for at in main.shown { is_shown[at] = true }
+  for inset in insets {
+    for at in inset.view.shown { is_shown[at] = true }
+  }
+
+  omitted = request.subjects.filter(at => not is_shown[at])
+  Layout { main, insets, enlargement: @main.scale / plain_scale(request), omitted }
+}
+
+fn shown_in(request: Request, box: Rect, transform: Transform, covers: [Rect]) -> List<Int> {
+  request.subjects.filter(at => {
+    drawn = transform.apply_to_rect(request.bounds[at])
+    box.contains(drawn) and covers.all(cover => {
+      cover.is_apart_from(drawn) or not request.features[at].shape.touches(cover, transform)
+    })
+  })
+}

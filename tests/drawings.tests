@@ -1,0 +1,15 @@
+// Pieces of drawings that the tests share.
+
+import insets { Feature, Frame, Point, Role, Shape }
+
+// With the default padding, this leaves a room of 980 by 480.
+pub const wide = Frame { width: 1000.0, height: 500.0 }
+pub const square = Frame { width: 500.0, height: 500.0 }
+
+pub fn land(x: F64, y: F64, width: F64, height: F64, role: Role = :required) -> Feature {
+  Feature { shape: Shape.rectangle(x, y, width, height), role }
+}
+
+pub fn town(x: F64, y: F64) -> Feature { Feature { shape: Shape.point(x, y) } }
+
+pub fn path(corners: [(F64, F64)]) -> List<Point> { corners.map(((x, y)) => Point { x, y }) }
