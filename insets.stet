@@ -7,6 +7,7 @@ import ./geometry/plane
 import ./geometry/shapes
 import ./model/layout
 import ./model/request
+import ./model/rules
 import ./planning/plan
 
 pub type Point = plane.Point
@@ -34,7 +35,38 @@ pub fn arrange(
   max_insets: Int,
   options: Options = Options {},
 ) -> Layout fails Problem {
+  claim if succeeds { result.insets.size <= max_insets }
+  claim if succeeds {
+    every inset in result.insets { frame.rect().contains(inset.view.box) }
+  }
+
+  claim if succeeds {
+    every i in 0..result.insets.size {
+      every j in 0..i {
+        result.insets[i].view.box.is_apart_from(result.insets[j].view.box)
+      }
+    }
+  }
+
+  claim if succeeds {
+    every feature in features {
+      if feature.role is :required {
+        rules.fits_a_view(result, feature.shape) and not rules.is_covered(result, feature.shape)
+      }
+    }
+  }
+
+  // This covers the margin and the locators too.
+  claim if succeeds {
+    rules.broken_rule(result, features, frame, max_insets, options) is none
+  }
+
   checked = request.Request.new(features, frame, max_insets, options)
   main = plane.place(checked.bounds_of(checked.subjects), checked.room(), plan.plain_scale(checked))
-  plan.Plan { main, insets: [] }.to_layout(checked, checked.subjects)
+  arranged = plan.Plan { main, insets: [] }.to_layout(checked, checked.subjects)
+  if rules.broken_rule(arranged, features, frame, max_insets, options) is some(rule) {
+    panic("the planned layout breaks the rule {rule}")
+  }
+
+  arranged
 }

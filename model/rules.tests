@@ -1,0 +1,60 @@
+import /geometry/plane { Point, Transform }
+import ./layout { View }
+
+const frame = Frame { width: 100.0, height: 100.0 }
+
+fn view(box: Rect, from_x: F64, take subjects: List<Int>) -> View {
+  transform = Transform { scale: 1.0, from: Point { x: from_x, y: 0.0 }, to: box.low_corner() }
+  View { box, transform, subjects, shown: [] }
+}
+
+// A mainland fills the left half of the frame, and two islands have insets on the right.
+fn sound_layout() -> Layout {
+  insets = [1, 2].map(at => Inset {
+    view: view(Rect.sized(70.0, F64(at) * 30.0, 20.0, 20.0), F64(at) * 200.0, [at]),
+    reason: :outlying(2.0),
+    relative_scale: 1.0,
+    locator: Rect.sized(F64(at) * 200.0, 0.0, 20.0, 20.0),
+  })
+
+  Layout { main: view(frame.rect(), 0.0, [0]), insets, enlargement: 4.0, omitted: [] }
+}
+
+fn verdict(layout: Layout, max_insets: Int = 2, margin: F64 = 0.2) -> Rule? {
+  features = [
+    Feature { shape: Shape.rectangle(0.0, 0.0, 50.0, 100.0) },
+    Feature { shape: Shape.rectangle(200.0, 0.0, 10.0, 10.0) },
+    Feature { shape: Shape.rectangle(400.0, 0.0, 10.0, 10.0) },
+  ]
+  broken_rule(layout, features, frame, max_insets, Options { margin, padding: 0.0 })
+}
+
+fn with_first_inset_at(x: F64, y: F64) -> Layout {
+  var layout = sound_layout()
+  layout.insets[0].view = view(Rect.sized(x, y, 20.0, 20.0), 200.0, [1])
+  layout
+}
+
+expect verdict(sound_layout()) is none
+expect verdict(sound_layout(), max_insets: 1) == :within_limits
+expect verdict(with_first_inset_at(90.0, 0.0)) == :within_limits
+expect verdict(with_first_inset_at(60.0, 50.0)) == :insets_apart
+expect verdict(with_first_inset_at(40.0, 10.0)) == :features_clear
+expect verdict(with_first_inset_at(10.0, 10.0)) == :features_clear
+
+// With the nearer island put back, the scale would be 100 / 210.
+expect verdict(sound_layout(), margin: 1.09) is none
+expect verdict(sound_layout(), margin: 1.11) == :margin_earned
+
+test "a feature that's cut off in every view is caught" {
+  var layout = sound_layout()
+  layout.insets[0].view.transform.scale = 2.5
+  expect verdict(layout) == :shown_whole
+}
+
+test "a hidden locator is caught" {
+  var layout = sound_layout()
+  layout.insets[0].reason = :crowded
+  layout.insets[0].locator = Rect.sized(65.0, 65.0, 10.0, 10.0)
+  expect verdict(layout) == :locators
+}
