@@ -1,0 +1,41 @@
+import random
+
+fn dot(x: F64) -> Rect { Rect.sized(x, 0.0, 0.0, 0.0) }
+
+test "the farthest box joins last" {
+  hierarchy = Hierarchy([dot(0.0), dot(50.0), dot(1.0), dot(3.0)])
+  root = hierarchy.clusters[hierarchy.root()]
+  expect root.gap == 47.0 and root.size == 4 and root.bounds == Rect.sized(0.0, 0.0, 50.0, 0.0)
+  expect hierarchy.members(5) == [0, 2, 3]
+  expect hierarchy.totals([1.0, 2.0, 4.0, 8.0]) == [1.0, 2.0, 4.0, 8.0, 5.0, 13.0, 15.0]
+}
+
+expect Hierarchy([dot(1.0)]).members(0) == [0]
+expect Hierarchy(List.filled(100, dot(1.0))).clusters.size == 199
+expect Hierarchy(List.filled_by(300, at => dot(F64(0.5).powi(at)))).clusters.size == 599
+
+// Prim's method, which tries every pair.
+fn plain_gaps(boxes: [Rect]) -> List<F64> {
+  var gaps = List<F64>(), rest = boxes[1..].map(box => (box, box.squared_gap(boxes[0])))
+  while rest.find_min_by(each => each.1) is some(nearest) {
+    (joined, squared_gap) = rest.swap_remove(nearest)
+    gaps.push(squared_gap.sqrt())
+    for edit each in rest { each.1 = min(each.1, each.0.squared_gap(joined)) }
+  }
+
+  gaps.sorted_by(gap => gap)
+}
+
+test "the gaps are those that trying every pair finds" (seed: u16, count: u8) {
+  var rng = random.new(seed), boxes = List<Rect>()
+  for _ in 0..=Int(count) {
+    // Whole numbers make many ties and overlaps.
+    boxes.push(
+      Rect.sized(F64(rng.below(60)), F64(rng.below(60)), F64(rng.below(4)), F64(rng.below(3)))
+    )
+  }
+
+  hierarchy = Hierarchy(boxes)
+  expect hierarchy.clusters[boxes.size..].map(cluster => cluster.gap) == plain_gaps(boxes)
+  expect hierarchy.members(hierarchy.root()).size == boxes.size
+}
