@@ -1,0 +1,104 @@
+// Splits a drawing into a core, which the main view always shows, and the groups that lie apart.
+
+import /geometry/linkage { Hierarchy }
+import /geometry/plane { Rect }
+import /model/request { Request }
+
+// A group lies apart if its gap to the rest is at least this share of the rest's longer side.
+const min_remoteness = 1.0 / 32.0
+
+// A group may be split at a gap of at least this share of the core's longer side.
+const min_split_gap = 0.25
+
+// A group is required if any of its features is.
+pub data Group { cluster: Int, bounds: Rect, share: F64, is_required: Bool }
+
+pub type Outliers {
+  // Its boxes are the request's subjects.
+  hierarchy: Hierarchy,
+  pub readonly core: Rect,
+  // Ways to group all that's outside the core, from the coarsest to the finest.
+  pub readonly groupings: List<List<Group>>,
+}
+
+pub fn Outliers.new(request: Request) -> Outliers {
+  hierarchy = Hierarchy(request.subjects.map(at => request.bounds[at]))
+  (core_cluster, branches) = peel(hierarchy, presences(request, hierarchy))
+  core = hierarchy.clusters[core_cluster].bounds
+
+  shares = hierarchy.totals(request.subjects.map(at => request.shares[at]))
+  required_counts = hierarchy.totals(
+    request.subjects.map(at => if request.features[at].role is :required { 1.0 } else { 0.0 })
+  )
+
+  splittings = splittings_of(hierarchy, branches, core, request.max_insets)
+  groupings = splittings.map(clusters => clusters.map(cluster => Group {
+    cluster,
+    bounds: hierarchy.clusters[cluster].bounds,
+    share: shares[cluster],
+    is_required: required_counts[cluster] > 0.0,
+  }))
+
+  Outliers { hierarchy, core, groupings }
+}
+
+pub fn Outliers.members(self, request: Request, group: Group) -> List<Int> {
+  @hierarchy.members(group.cluster).map(at => request.subjects[at])
+}
+
+// Each cluster's claim to the main view, which is its features' importance times the ground that
+// they take up. By importance alone, three islets would outvote one mainland. Even a point takes up
+// a little ground, by how far apart features usually are.
+fn presences(request: Request, hierarchy: Hierarchy) -> List<F64> {
+  // These are in rising order. Copies of one point say nothing about spacing.
+  gaps = hierarchy.clusters.filter_map(cluster => {
+    if cluster.size > 1 and cluster.bounds.longer_side() > 0.0 { cluster.gap } else { none }
+  })
+
+  dot = if gaps.is_empty() { 0.0 } else { gaps[(gaps.size - 1) / 2] / 4.0 }
+  hierarchy.totals(request.subjects.map(at => {
+    side = request.bounds[at].longer_side()
+    request.shares[at] * (side * side + dot * dot)
+  }))
+}
+
+// Walks down from the whole drawing, and sheds the lesser half for as long as that lies apart.
+// Returns the cluster that's left, and those that were shed.
+fn peel(hierarchy: Hierarchy, presences: [F64]) -> (Int, List<Int>) {
+  var core = hierarchy.root(), shed = List<Int>()
+  while hierarchy.clusters[core].halves is some((a, b)) {
+    (greater, lesser) = if presences[a] >= presences[b] { (a, b) } else { (b, a) }
+    side = hierarchy.clusters[greater].bounds.longer_side()
+
+    // A main view of one point would have no scale to speak of.
+    if side == 0.0 or hierarchy.clusters[core].gap < side * min_remoteness { break }
+    shed.push(lesser)
+    core = greater
+  }
+
+  (core, shed)
+}
+
+// Far-flung islands may do better in an inset each than in one together, so this splits the
+// clusters at their widest gaps, one at a time. It returns each of the first few stages, and then
+// fewer.
+fn splittings_of(
+  hierarchy: Hierarchy,
+  take clusters: List<Int>,
+  core: Rect,
+  max_insets: Int,
+) -> List<List<Int>> {
+  var stages: List<List<Int>> = [clusters]
+  for splits in 1..max_insets {
+    widest = clusters.find_max_by(cluster => hierarchy.clusters[cluster].gap) else break
+    cluster = hierarchy.clusters[clusters[widest]]
+    (first, second) = cluster.halves else break
+    if cluster.gap < core.longer_side() * min_split_gap { break }
+    clusters[widest] = first
+    clusters.push(second)
+    if splits <= 4 or (splits & (splits - 1)) == 0 { stages.push(clusters) }
+  }
+
+  if stages.last() != clusters { stages.push(clusters) }
+  stages
+}
