@@ -1,0 +1,143 @@
+// Searches for the sets of outlying groups whose going would most enlarge the main view.
+//
+// Only a group on the edge of what's left can matter, so the search peels one group at a time from
+// one of the four sides. It looks past steps that gain nothing, since an island to the north and
+// one to the east may only pay once both have gone.
+
+import /geometry/plane { Rect, fitting_scale }
+import /model/request { Request }
+import ./outliers { Group }
+
+// The bounds that the main view is fitted to, the scale that they allow, and the groups outside.
+pub data Framing { bounds: Rect, scale: F64, departed: List<Group> }
+
+// This is enough to try every way of peeling up to five groups.
+const beam_width = 64
+
+// How many of the best ways to peel each number of groups become framings.
+const framings_per_depth = 4
+
+// An optional group needs no inset, so the search goes this much deeper than there are insets.
+const optional_depth = 8
+
+// Whether a main view of `kept` at this scale is larger, by the margin, than any with `group` too.
+pub fn earns_margin(request: Request, kept: Rect, scale: F64, group: Rect) -> Bool {
+  put_back = fitting_scale(kept.union(group), request.room())
+  scale > put_back and scale >= (1.0 + request.options.margin) * put_back
+}
+
+// In each framing some group has departed, every one of those earns the margin, and there are
+// insets enough for the required ones.
+pub fn framings_of(request: Request, core: Rect, groups: [Group]) -> List<Framing> {
+  required = groups.filter(group => group.is_required)
+  spare_depth = min(groups.size - required.size, optional_depth)
+  var proposals = peelings(request, core, groups, request.max_insets + spare_depth)
+
+  // Also start with all the optional groups gone, since there may be too many to peel.
+  if spare_depth > 0 {
+    proposals.append(peelings(request, core, required, request.max_insets))
+  }
+
+  var framings = List<Framing>()
+  for proposal in proposals {
+    framing = settle(request, proposal, groups)
+    if framing.departed.is_empty() or framings.any(each => each.bounds == framing.bounds) {
+      continue
+    }
+
+    if framing.departed.count(group => group.is_required) <= request.max_insets {
+      framings.push(framing)
+    }
+  }
+
+  framings
+}
+
+// Puts back each group that doesn't earn the margin, until all the rest do.
+fn settle(request: Request, proposal: Rect, groups: [Group]) -> Framing {
+  var bounds = proposal, departed = copy groups
+  for _ in 0..=groups.size {
+    count = departed.size
+    departed.retain(group => {
+      stays_out = earns_margin(request, bounds, fitting_scale(bounds, request.room()), group.bounds)
+      if not stays_out { bounds = bounds.union(group.bounds) }
+      stays_out
+    })
+
+    if departed.size == count { break }
+  }
+
+  Framing { bounds, scale: fitting_scale(bounds, request.room()), departed }
+}
+
+// How many groups are gone from the start of each side's order.
+type Peeled = [Int; 4]
+
+// The best bounds that are left after peeling each number of groups, up to `depth`.
+fn peelings(request: Request, core: Rect, groups: [Group], depth: Int) -> List<Rect> {
+  sides = Sides(core, groups)
+  var beam: List<Peeled> = [[0, 0, 0, 0]], proposals = [sides.bounds(beam[0])] + List<Rect>()
+  for _ in 0..min(depth, groups.size) {
+    var reached = Set<Peeled>()
+    for peeled in beam {
+      for side in 0..4 {
+        if sides.peel(peeled, side) is some(next) { reached.add(next) }
+      }
+    }
+
+    beam = reached.keys().sorted_by(peeled => {
+      bounds = sides.bounds(peeled)
+      (-fitting_scale(bounds, request.room()), bounds.width() + bounds.height())
+    })
+
+    beam.truncate(beam_width)
+    for peeled in beam.first_items(framings_per_depth) { proposals.push(sides.bounds(peeled)) }
+  }
+
+  proposals
+}
+
+// For each side, the groups in order from the one that reaches farthest out, and each group's rank
+// in that order.
+type Sides { core: Rect, groups: [Group], orders: List<List<Int>>, ranks: List<List<Int>> }
+
+fn reach(rect: Rect, side: Int) -> F64 { [-rect.min_x, -rect.min_y, rect.max_x, rect.max_y][side] }
+
+fn Sides.new(core: Rect, groups: [Group]) -> Sides {
+  positions = List.filled_by(groups.size, at => Int(at))
+  orders = List.filled_by(4, side => positions.sorted_by(at => -reach(groups[at].bounds, side)))
+  ranks = orders.map(order => positions.sorted_by(rank => order[rank]))
+  Sides { core, groups, orders, ranks }
+}
+
+// The bounds of the group that's left on a side's edge, or none if the core is on that edge.
+fn Sides.outermost(self, peeled: Peeled, side: Int) -> Rect? {
+  bounds = @groups[try @orders[side].get(peeled[side])].bounds
+  if reach(bounds, side) > reach(@core, side) { bounds } else { none }
+}
+
+fn Sides.bounds(self, peeled: Peeled) -> Rect {
+  var bounds = @core
+  for side in 0..4 {
+    if @outermost(peeled, side) is some(group) { bounds = bounds.union(group) }
+  }
+
+  bounds
+}
+
+fn Sides.peel(self, peeled: Peeled, side: Int) -> Peeled? {
+  _ = try @outermost(peeled, side)
+  var next = peeled
+  next[side] += 1
+
+  // Every side moves past the groups that have gone by way of another.
+  for each_side in 0..4 {
+    for group in @orders[each_side][next[each_side]..] {
+      is_gone = any other in 0..4 { @ranks[other][group] < next[other] }
+      if not is_gone { break }
+      next[each_side] += 1
+    }
+  }
+
+  next
+}
