@@ -1,0 +1,102 @@
+// Finds the best vacant spot for a box of a given size.
+
+import /geometry/plane { Point, Rect, Transform }
+import /model/request { Request }
+import ./ground { Ground }
+
+// Spots are tried at this many steps across the frame each way, and beside each obstacle.
+const steps = 40
+
+// What a box is looking for: its size, and a point of the frame that it would like to be near.
+pub data Need { width: F64, height: F64, target: Point }
+
+// `covered` is the share of importance in the optional features that the box hides.
+pub data Spot { box: Rect, covered: F64 }
+
+// The spot is the padding away from the frame's edges, required features and obstacles.
+pub fn find_spot(
+  request: Request,
+  ground: Ground,
+  main: Transform,
+  obstacles: [Rect],
+  need: Need,
+) -> Spot? {
+  claim if result is some(spot) {
+    every obstacle in obstacles { spot.box.is_apart_from(obstacle) }
+  }
+
+  room = request.room()
+  padding = request.padding()
+
+  // Rectangles that touch aren't apart, so a box stands a hair farther off than the padding.
+  standoff = padding + request.frame.rect().longer_side() * 1e-12
+  xs = starts(
+    room.min_x,
+    room.max_x,
+    need.width,
+    obstacles.map(each => (each.min_x - standoff, each.max_x + standoff)),
+  )
+  ys = starts(
+    room.min_y,
+    room.max_y,
+    need.height,
+    obstacles.map(each => (each.min_y - standoff, each.max_y + standoff)),
+  )
+
+  var best: Spot? = none, lowest_cost = F64.infinity()
+  for y in ys {
+    for x in xs {
+      // Rounding mustn't take a box past the edge that it's flush with.
+      box = Rect {
+        min_x: x,
+        min_y: y,
+        max_x: min(x + need.width, room.max_x),
+        max_y: min(y + need.height, room.max_y),
+      }
+
+      padded = box.grown(padding)
+      covered = ground.covered_share(padded, main) else continue
+      cost = awkwardness(box, room, need.target)
+        + if covered > 0.0 { 10.0 + 100.0 * covered } else { 0.0 }
+      if cost < lowest_cost
+          and obstacles.all(each => box.is_apart_from(each) and padded.is_apart_from(each)) {
+        best = Spot { box, covered }
+        lowest_cost = cost
+      }
+    }
+  }
+
+  best
+}
+
+// Where a box of some length might start along one axis, between two walls and among some spans.
+fn starts(low: F64, high: F64, length: F64, spans: [(F64, F64)]) -> List<F64> {
+  slack = high - low - length
+  if slack < 0.0 { return [] }
+
+  var found = List.filled_by(steps + 1, step => low + slack * F64(step) / F64(steps))
+  for (start, end) in spans { found.extend([start - length, end]) }
+  found.retain(start => low <= start <= low + slack)
+  found.sort_by(start => start)
+  found.dedup()
+  found
+}
+
+// A box looks best against an edge, better still in a corner, and near what it stands for. This is
+// always under 10, so any of it is better than covering a feature.
+fn awkwardness(box: Rect, room: Rect, target: Point) -> F64 {
+  from_side = min(box.min_x - room.min_x, room.max_x - box.max_x) / room.width()
+  from_end = min(box.min_y - room.min_y, room.max_y - box.max_y) / room.height()
+  across = (box.center().x - target.x) / room.width()
+  along = (box.center().y - target.y) / room.height()
+  4.0 * min(from_side, from_end) + from_side + from_end + (across * across + along * along).sqrt()
+}
+
+// The point itself if it's in the frame, or else where the way to it from the middle leaves.
+pub fn toward(point: Point, frame: Rect) -> Point {
+  middle = frame.center()
+  across = point.x - middle.x
+  along = point.y - middle.y
+  beyond = max(1.0, 2.0 * max(across.abs() / frame.width(), along.abs() / frame.height()))
+  Point { x: middle.x + across / beyond, y: middle.y + along / beyond }
+}
