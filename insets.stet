@@ -8,7 +8,7 @@ import ./geometry/shapes
 import ./model/layout
 import ./model/request
 import ./model/rules
-import ./planning/plan
+import ./planning/planner
 
 pub type Point = plane.Point
 pub type Rect = plane.Rect
@@ -62,8 +62,7 @@ pub fn arrange(
   }
 
   checked = request.Request.new(features, frame, max_insets, options)
-  main = plane.place(checked.bounds_of(checked.subjects), checked.room(), plan.plain_scale(checked))
-  arranged = plan.Plan { main, insets: [] }.to_layout(checked, checked.subjects)
+  arranged = planner.best_plan(checked).to_layout(checked)
   if rules.broken_rule(arranged, features, frame, max_insets, options) is some(rule) {
     panic("the planned layout breaks the rule {rule}")
   }

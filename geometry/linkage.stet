@@ -111,6 +111,8 @@ fn BoxTree.add_node(edit self, start: Int, end: Int, depth: Int) -> Int {
   if end - start > leaf_size {
     var middle = start + partition(edit @entries[start..end])
     if middle <= start or middle >= end or depth > max_spatial_depth { middle = (start + end) / 2 }
+
+    // allow(may-not-terminate): each half is smaller, and max_spatial_depth keeps the tree shallow.
     children = (@add_node(start, middle, depth + 1), @add_node(middle, end, depth + 1))
   }
 
@@ -158,6 +160,8 @@ fn BoxTree.shorten(self, edit link: Link, from: Entry, at: Int) {
   if node.children is some((low, high)) {
     is_low_nearer =
       @nodes[low].bounds.squared_gap(from.box) <= @nodes[high].bounds.squared_gap(from.box)
+
+    // allow(may-not-terminate): this goes down the tree, which is shallow.
     @shorten(edit link, from, if is_low_nearer { low } else { high })
     @shorten(edit link, from, if is_low_nearer { high } else { low })
     return

@@ -76,7 +76,7 @@ type Peeled = [Int; 4]
 // The best bounds that are left after peeling each number of groups, up to `depth`.
 fn peelings(request: Request, core: Rect, groups: [Group], depth: Int) -> List<Rect> {
   sides = Sides(core, groups)
-  var beam: List<Peeled> = [[0, 0, 0, 0]], proposals = [sides.bounds(beam[0])] + List<Rect>()
+  var beam: List<Peeled> = [[0, 0, 0, 0]], proposals: List<Rect> = [sides.bounds(beam[0])]
   for _ in 0..min(depth, groups.size) {
     var reached = Set<Peeled>()
     for peeled in beam {

@@ -9,7 +9,7 @@ fn framings(spots: [(F64, F64)], max_insets: Int, is_required: Bool = true) -> L
   features = List.filled(9, Feature { shape: Shape.point(0.0, 0.0) })
   frame = Frame { width: 1000.0, height: 1000.0 }
   groups = List.filled_by(spots.size, at => Group {
-    cluster: at,
+    members: Frozen.of(List.filled(1, Int(at))),
     bounds: Rect.sized(spots[at].0, spots[at].1, 0.0, 0.0),
     share: 0.01,
     is_required,
@@ -19,7 +19,9 @@ fn framings(spots: [(F64, F64)], max_insets: Int, is_required: Bool = true) -> L
 }
 
 fn best_departed(framings: [Framing]) -> List<Int>? {
-  framings.max_by(framing => framing.scale).map(best => best.departed.map(group => group.cluster))
+  framings
+    .max_by(framing => framing.scale)
+    .map(best => best.departed.map(group => group.members[0]))
 }
 
 expect best_departed(framings([(121.0, 0.0)], 1)) == [0]

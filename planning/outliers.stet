@@ -11,11 +11,9 @@ const min_remoteness = 1.0 / 32.0
 const min_split_gap = 0.25
 
 // A group is required if any of its features is.
-pub data Group { cluster: Int, bounds: Rect, share: F64, is_required: Bool }
+pub data Group { members: Frozen<List<Int>>, bounds: Rect, share: F64, is_required: Bool }
 
 pub type Outliers {
-  // Its boxes are the request's subjects.
-  hierarchy: Hierarchy,
   pub readonly core: Rect,
   // Ways to group all that's outside the core, from the coarsest to the finest.
   pub readonly groupings: List<List<Group>>,
@@ -33,17 +31,13 @@ pub fn Outliers.new(request: Request) -> Outliers {
 
   splittings = splittings_of(hierarchy, branches, core, request.max_insets)
   groupings = splittings.map(clusters => clusters.map(cluster => Group {
-    cluster,
+    members: Frozen.of(hierarchy.members(cluster).map(at => request.subjects[at])),
     bounds: hierarchy.clusters[cluster].bounds,
     share: shares[cluster],
     is_required: required_counts[cluster] > 0.0,
   }))
 
-  Outliers { hierarchy, core, groupings }
-}
-
-pub fn Outliers.members(self, request: Request, group: Group) -> List<Int> {
-  @hierarchy.members(group.cluster).map(at => request.subjects[at])
+  Outliers { core, groupings }
 }
 
 // Each cluster's claim to the main view, which is its features' importance times the ground that
@@ -55,7 +49,13 @@ fn presences(request: Request, hierarchy: Hierarchy) -> List<F64> {
     if cluster.size > 1 and cluster.bounds.longer_side() > 0.0 { cluster.gap } else { none }
   })
 
-  dot = if gaps.is_empty() { 0.0 } else { gaps[(gaps.size - 1) / 2] / 4.0 }
+  usual_gap = if gaps.is_empty() { 0.0 } else { gaps[(gaps.size - 1) / 2] }
+
+  // A few specks mustn't outvote a mainland just by being far from each other.
+  var longest = 0.0
+  for at in request.subjects { longest = max(longest, request.bounds[at].longer_side()) }
+  dot = (if longest > 0.0 { min(usual_gap, longest) } else { usual_gap }) / 4.0
+
   hierarchy.totals(request.subjects.map(at => {
     side = request.bounds[at].longer_side()
     request.shares[at] * (side * side + dot * dot)

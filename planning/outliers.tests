@@ -9,7 +9,7 @@ fn land(x: F64, y: F64, side: F64, importance: F64 = 1.0) -> Feature {
 fn groupings_of(features: [Feature], max_insets: Int = 1) -> List<List<List<Int>>> {
   request = Request(features, Frame { width: 1.0, height: 1.0 }, max_insets, Options {})
   outliers = Outliers(request)
-  outliers.groupings.map(groups => groups.map(group => outliers.members(request, group)).sorted())
+  outliers.groupings.map(groups => groups.map(group => copy group.members[..]).sorted())
 }
 
 const mainland = land(0.0, 0.0, 100.0)

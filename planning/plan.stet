@@ -4,9 +4,31 @@ import /geometry/plane { Rect, Transform, fitting_scale }
 import /model/layout { Inset, Layout, Reason, View }
 import /model/request { Request }
 
-pub data PlannedInset { box: Rect, transform: Transform, subjects: List<Int>, reason: Reason }
+pub data PlannedInset {
+  box: Rect,
+  transform: Transform,
+  subjects: Frozen<List<Int>>,
+  reason: Reason,
+}
 
-pub data Plan { main: Transform, insets: List<PlannedInset> }
+pub type Plan {
+  pub readonly main: Transform,
+  subjects: Frozen<List<Int>>,
+  pub readonly insets: List<PlannedInset>,
+}
+  claim every i in 0..@insets.size {
+    every j in 0..i { @insets[i].box.is_apart_from(@insets[j].box) }
+  }
+
+pub fn Plan.new(main: Transform, take subjects: Frozen<List<Int>>) -> Plan {
+  Plan { main, subjects, insets: [] }
+}
+
+pub fn Plan.add(edit self, take inset: PlannedInset) {
+  proved require every other in @insets { inset.box.is_apart_from(other.box) }
+
+  @insets.push(inset)
+}
 
 // The scale at which the whole drawing fits the frame, with no insets.
 pub fn plain_scale(request: Request) -> F64 {
@@ -17,12 +39,15 @@ pub fn locator_of(box: Rect, inset: Transform, main: Transform) -> Rect {
   main.apply_to_rect(inset.inverse().apply_to_rect(box))
 }
 
-pub fn Plan.to_layout(self, request: Request, take main_subjects: List<Int>) -> Layout {
+pub fn Plan.to_layout(self, request: Request) -> Layout {
+  claim result.insets.size == @insets.size
+  claim every i in 0..@insets.size { identical(result.insets[i].view.box, @insets[i].box) }
+
   frame = request.frame.rect()
   main = View {
     box: frame,
     transform: @main,
-    subjects: main_subjects,
+    subjects: copy @subjects[..],
     shown: shown_in(request, frame, @main, @insets.map(inset => inset.box)),
   }
 
@@ -30,7 +55,7 @@ pub fn Plan.to_layout(self, request: Request, take main_subjects: List<Int>) -> 
     view: View {
       box: inset.box,
       transform: inset.transform,
-      subjects: inset.subjects,
+      subjects: copy inset.subjects[..],
       shown: shown_in(request, inset.box, inset.transform, []),
     },
     reason: inset.reason,

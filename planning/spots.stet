@@ -56,8 +56,7 @@ pub fn find_spot(
 
       padded = box.grown(padding)
       covered = ground.covered_share(padded, main) else continue
-      cost = awkwardness(box, room, need.target)
-        + if covered > 0.0 { 10.0 + 100.0 * covered } else { 0.0 }
+      cost = awkwardness(box, room, need.target) + covering(covered)
       if cost < lowest_cost
           and obstacles.all(each => box.is_apart_from(each) and padded.is_apart_from(each)) {
         best = Spot { box, covered }
@@ -80,6 +79,11 @@ fn starts(low: F64, high: F64, length: F64, spans: [(F64, F64)]) -> List<F64> {
   found.sort_by(start => start)
   found.dedup()
   found
+}
+
+// This goes by ratios, so that the lesser of two minor features is still the one to be covered.
+fn covering(share: F64) -> F64 {
+  if share > 0.0 { 10.0 + 2.0 * (share * 1e12).log1p() } else { 0.0 }
 }
 
 // A box looks best against an edge, better still in a corner, and near what it stands for. This is

@@ -1,0 +1,85 @@
+import insets { Feature, Options, Shape, arrange }
+import ./drawings { land, path, square, town, wide }
+
+// Alone, it fits either frame at a scale of 4.8.
+const mainland = land(0.0, 0.0, 100.0, 100.0)
+
+test "remote islands move to an inset on their own side" {
+  x = each(-900.0, 900.0)
+  layout = arrange([mainland, land(x, 0.0, 10.0, 10.0), land(x + 20.0, 0.0, 5.0, 5.0)], wide, 3)
+  [inset] = layout.insets else panic("expected one inset")
+  expect layout.main.scale() == 4.8 and layout.main.subjects == [0] and layout.enlargement > 4.0
+  expect inset.view.subjects == [1, 2] and inset.view.shown == [1, 2] and layout.omitted.is_empty()
+  expect inset.relative_scale.is_near(1.0, 1e-9)
+  expect inset.reason is :outlying(gain) and gain.is_near(layout.enlargement, 1e-9)
+  expect (inset.view.box.center().x > 500.0) == (x > 0.0)
+  expect inset.locator.has(layout.main.transform.apply(inset.view.window().center()))
+}
+
+// With the island, the drawing is 245 wide and fits at a scale of 4, so the gain is 20%.
+test "an island only moves if the gain reaches the margin" {
+  drawing = [mainland, land(240.0, 0.0, 5.0, 5.0)]
+  expect arrange(drawing, wide, 1, Options { margin: 0.19 }).insets.size == 1
+  expect arrange(drawing, wide, 1, Options { margin: 0.21 }).insets.is_empty()
+}
+
+test "an island that costs nothing stays, even with no margin" {
+  layout = arrange([mainland, land(180.0, 0.0, 5.0, 5.0)], wide, 1, Options { margin: 0.0 })
+  expect layout.insets.is_empty()
+}
+
+test "with one inset, the island that costs most gets it" {
+  drawing = [mainland, land(-200.0, 0.0, 5.0, 5.0), land(900.0, 0.0, 5.0, 5.0)]
+  expect arrange(drawing, wide, 0).insets.is_empty()
+  expect arrange(drawing, wide, 1).insets.map(inset => inset.view.subjects) == [[2]]
+  expect arrange(drawing, wide, Int.max_value()).insets.size == 2
+}
+
+test "an inset goes in a bay, within the mainland's bounds" {
+  corners = [(0.0, 0.0), (100.0, 0.0), (100.0, 100.0), (50.0, 100.0), (50.0, 50.0), (0.0, 50.0)]
+  layout = arrange([Feature { shape: Shape.polygon(path(corners)) }, town(900.0, 0.0)], square, 1)
+  expect layout.main.scale() == 4.8
+  expect layout.insets[0].view.box.max_x < 250.0 and layout.insets[0].view.box.min_y > 250.0
+}
+
+test "a main view that fills the frame gives up a little, and the margin counts that" {
+  far = arrange([mainland, town(900.0, 0.0)], square, 1)
+  expect far.insets.size == 1 and 3.6 < far.main.scale() < 4.0
+
+  // This would gain 30% if the inset took no room.
+  expect arrange([mainland, town(130.0, 0.0)], square, 1).insets.is_empty()
+}
+
+test "a large territory is drawn smaller, and a speck larger" {
+  layout = arrange([mainland, land(-900.0, 0.0, 80.0, 80.0), land(900.0, 0.0, 0.1, 0.1)], wide, 2)
+  expect 0.25 <= layout.insets[0].relative_scale < 1.0 and layout.insets[1].relative_scale > 50.0
+}
+
+test "far-flung islands share an inset only if they have to" {
+  drawing = [mainland, land(5000.0, 0.0, 5.0, 5.0), land(5000.0, 600.0, 5.0, 5.0)]
+  expect arrange(drawing, wide, 1).insets.map(inset => inset.view.subjects) == [[1, 2]]
+  expect arrange(drawing, wide, 2).insets.size == 2
+}
+
+test "an optional island gets an inset if there's one to spare, and is otherwise left out" {
+  drawing = [mainland, land(900.0, 0.0, 5.0, 5.0, :optional)]
+  expect arrange(drawing, wide, 1).omitted.is_empty()
+  without = arrange(drawing, wide, 0)
+  expect without.omitted == [1] and without.main.scale() == 4.8
+}
+
+test "an important optional island isn't left out for a small gain" {
+  island = Feature { ..land(300.0, 0.0, 5.0, 5.0, :optional), importance: 5.0 }
+  expect arrange([mainland, island], wide, 0).omitted.is_empty()
+}
+
+test "an inset covers the less important of two optional features" {
+  importance = each(0.1, 10.0)
+  drawing = [
+    Feature { ..mainland, importance: 1000.0 },
+    Feature { ..land(-52.0, 0.0, 52.0, 100.0, :optional), importance },
+    land(100.0, 0.0, 52.0, 100.0, :optional),
+    town(5000.0, 0.0),
+  ]
+  expect arrange(drawing, wide, 1).omitted == [if importance < 1.0 { 1 } else { 2 }]
+}
