@@ -7,6 +7,10 @@ import /model/request { Request }
 // A group lies apart if its gap to the rest is at least this share of the rest's longer side.
 const min_remoteness = 1.0 / 32.0
 
+// Suburbs are far apart too, but there are many of them. So a gap only sets a group apart if few
+// others are even a third as wide. This is how many there may be, beyond one for each inset.
+const few_gaps = 8
+
 // A group may be split at a gap of at least this share of the core's longer side.
 const min_split_gap = 0.25
 
@@ -21,7 +25,7 @@ pub type Outliers {
 
 pub fn Outliers.new(request: Request) -> Outliers {
   hierarchy = Hierarchy(request.subjects.map(at => request.bounds[at]))
-  (core_cluster, branches) = peel(hierarchy, presences(request, hierarchy))
+  (core_cluster, branches) = peel(hierarchy, presences(request, hierarchy), request.max_insets)
   core = hierarchy.clusters[core_cluster].bounds
 
   shares = hierarchy.totals(request.subjects.map(at => request.shares[at]))
@@ -64,19 +68,35 @@ fn presences(request: Request, hierarchy: Hierarchy) -> List<F64> {
 
 // Walks down from the whole drawing, and sheds the lesser half for as long as that lies apart.
 // Returns the cluster that's left, and those that were shed.
-fn peel(hierarchy: Hierarchy, presences: [F64]) -> (Int, List<Int>) {
+fn peel(hierarchy: Hierarchy, presences: [F64], max_insets: Int) -> (Int, List<Int>) {
   var core = hierarchy.root(), shed = List<Int>()
   while hierarchy.clusters[core].halves is some((a, b)) {
     (greater, lesser) = if presences[a] >= presences[b] { (a, b) } else { (b, a) }
     side = hierarchy.clusters[greater].bounds.longer_side()
 
     // A main view of one point would have no scale to speak of.
-    if side == 0.0 or hierarchy.clusters[core].gap < side * min_remoteness { break }
+    if side == 0.0 { break }
+
+    gap = hierarchy.clusters[core].gap
+    if gap < side * min_remoteness or is_scatter(hierarchy, core, few_gaps + max_insets) { break }
     shed.push(lesser)
     core = greater
   }
 
   (core, shed)
+}
+
+// Whether a cluster has more than a few gaps that are at least a third of its widest.
+fn is_scatter(hierarchy: Hierarchy, cluster: Int, few: Int) -> Bool {
+  wide = hierarchy.clusters[cluster].gap / 3.0
+  var pending: List<Int> = [cluster]
+  for _ in 0..=few {
+    next = pending.pop() else return false
+    (a, b) = hierarchy.clusters[next].halves else panic("a cluster with a gap has halves")
+    pending.append([a, b].filter(half => hierarchy.clusters[half].gap > wide))
+  }
+
+  true
 }
 
 // Far-flung islands may do better in an inset each than in one together, so this splits the

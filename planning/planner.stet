@@ -1,14 +1,15 @@
 // Chooses the plan that's worth most. For each framing it tries the main view at several scales and
 // alignments, tucks the insets into the room that's left, and adds up what that's worth.
 
-import /geometry/plane { Alignment, Rect, centered, fitting_scale, place }
+import /geometry/plane { Alignment, Rect, centered, place }
 import /model/request { Request }
-import ./framings { Framing, earns_margin, framings_of }
+import ./crowds { Patch, crowded_patches }
+import ./framings { Framing, framings_of }
+import ./furnishing { Scene, Trial }
 import ./ground { Ground }
 import ./outliers { Outliers }
-import ./plan { Plan, PlannedInset, plain_scale }
-import ./spots { Need, find_spot, toward }
-import ./wishes { Scales, Sizing, Wish }
+import ./plan { Plan, plain_scale }
+import ./wishes { Scales, Wish }
 
 // The main view may give up some of its scale to make room.
 const shrinks = [1.0, 0.95, 0.9, 0.84, 0.77, 0.7, 0.6, 0.5, 0.4]
@@ -19,25 +20,20 @@ const size_count = 6
 // How many of the most promising framings are tried for each number of required insets.
 const framings_per_count = 3
 
-// What it costs to cover all of the importance, and to push the main view a whole frame off center.
-const covering_cost = 3.0
-const off_center_cost = 0.02
-
-// Showing the whole drawing with no insets is worth 0.
-data Trial { plan: Plan, worth: F64 }
-
 pub fn best_plan(request: Request) -> Plan {
   claim result.insets.size <= request.max_insets
 
-  whole = place(request.bounds_of(request.subjects), request.room(), plain_scale(request))
+  plain = plain_scale(request)
+  whole = place(request.bounds_of(request.subjects), request.room(), plain)
   var best = Trial { plan: Plan(whole, Frozen.of(request.subjects)), worth: 0.0 }
-  planner = Planner { request, plain: plain_scale(request), limits: size_limits(request) }
+  patches = crowded_patches(request, plain)
+  planner = Planner { request, plain, patches, limits: size_limits(request) }
   for framing in planner.shortlist() { planner.try_framing(edit best, framing) }
   best.plan
 }
 
 // `limits` are the sizes to try for an inset's longest side, from the largest down.
-type Planner { request: read Request, plain: F64, limits: List<F64> }
+type Planner { request: read Request, plain: F64, patches: List<Patch>, limits: List<F64> }
 
 fn size_limits(request: Request) -> List<F64> {
   least = request.length(request.options.min_inset_size)
@@ -52,7 +48,7 @@ fn Planner.shortlist(self) -> List<Framing> {
   var ranked = List<(F64, Framing)>()
   for groups in outliers.groupings {
     for framing in take framings_of(@request, outliers.core, groups) {
-      if @promise(@wishes(framing, framing.scale), framing.scale) is some(promise) {
+      if @promise(framing, framing.scale, @limits[0]) is some(promise) {
         ranked.push((promise, framing))
       }
     }
@@ -66,42 +62,49 @@ fn Planner.shortlist(self) -> List<Framing> {
     if kept <= framings_per_count { shortlist.push(framing) }
   }
 
+  // Moving nothing leaves all the insets for crowds.
+  shortlist.push(Framing {
+    bounds: @request.bounds_of(@request.subjects),
+    scale: @plain,
+    departed: [],
+  })
+
   shortlist
 }
 
-// The wishes in the order to grant them: the required ones from the largest down, since those are
-// the hardest to fit, and then the others by what they'd gain.
-fn Planner.wishes(self, framing: Framing, scale: F64) -> List<Wish> {
+// The wishes for insets with sides of up to `limit`, in the order to grant them. The required ones
+// come first, from the largest down, since those are the hardest to fit. The others go by their
+// gain.
+fn Planner.wishes(self, framing: Framing, scale: F64, limit: F64) -> List<Wish> {
   scales = Scales { main: scale, plain: @plain }
-  wishes = framing.departed.map(group => Wish.for_group(@request, group, framing, scales))
+  var wishes =
+    framing.departed.map(group => Wish.for_group(@request, group, @patches, framing, scales))
+
+  // Of patches that overlap, only the one that gains most is kept.
+  crowds = @patches.filter_map(patch => Wish.for_patch(@request, patch, framing, scales))
+  var distinct = List<Wish>()
+  for crowd in crowds.sorted_by(wish => -wish.gain(@request, limit)) {
+    is_new = distinct.all(other => other.bounds.is_apart_from(crowd.bounds))
+    if is_new and crowd.gain(@request, limit) > 0.0 { distinct.push(crowd) }
+  }
+
+  wishes.append(distinct)
   wishes.sorted_by(wish => {
-    (not wish.is_required, if wish.is_required { -wish.bounds.longer_side() } else { -@gain(wish) })
+    rank = if wish.is_required { wish.bounds.longer_side() } else { wish.gain(@request, limit) }
+    (not wish.is_required, -rank)
   })
 }
 
-// What the largest inset would add to the worth of denying a wish.
-fn Planner.gain(self, wish: Wish) -> F64 {
-  sizing = wish.sizing(@request, @limits[0]) else return 0.0
-  wish.worth(sizing.scale) - wish.denied_worth
-}
-
 // What a plan would be worth if there were room for everything, or none if there can't be one.
-fn Planner.promise(self, wishes: [Wish], scale: F64) -> F64? {
+fn Planner.promise(self, framing: Framing, scale: F64, limit: F64) -> F64? {
   var promise = (scale / @plain).ln()
-  for at, wish in wishes {
-    if wish.is_required and wish.sizing(@request, @limits[0]) is none { return none }
-    promise += wish.denied_worth + if at < @request.max_insets { @gain(wish) } else { 0.0 }
+  for at, wish in @wishes(framing, scale, limit) {
+    if wish.is_required and wish.sizing(@request, limit) is none { return none }
+    promise += wish.denied_worth
+    if at < @request.max_insets { promise += wish.gain(@request, limit) }
   }
 
   promise
-}
-
-// The main view's features, the ground that they take up, and the wishes at one scale.
-type Scene {
-  framing: read Framing,
-  subjects: Frozen<List<Int>>,
-  ground: read Ground,
-  wishes: List<Wish>,
 }
 
 fn Planner.try_framing(self, edit best: Trial, framing: Framing) {
@@ -110,22 +113,29 @@ fn Planner.try_framing(self, edit best: Trial, framing: Framing) {
   }
 
   // Mapping the ground is the slow part, so it's only done for a framing that might win.
-  if @promise(@wishes(framing, framing.scale), framing.scale) is some(most) and most <= best.worth {
-    return
-  }
-
+  if @promise(framing, framing.scale, @limits[0]) is some(most) and most <= best.worth { return }
   subjects = Frozen.of(main_subjects(@request, framing))
   ground = Ground(@request, subjects[..], framing.bounds, framing.scale)
 
   for shrink in shrinks {
     scale = framing.scale * shrink
-    scene = Scene { framing, subjects, ground, wishes: @wishes(framing, scale) }
-    promise = @promise(scene.wishes, scale) else continue
-    for alignment in alignments(@request, framing.bounds, scale) {
-      // Large insets may leave no room for the last, so this also tries holding them all smaller.
-      for first_limit in [0, size_count / 2, size_count - 1] {
+
+    // Large insets may leave no room for the last, so this also tries holding them all smaller.
+    for first_limit in [0, size_count / 2, size_count - 1] {
+      limits = @limits[first_limit..]
+      promise = @promise(framing, scale, limits[0]) else continue
+      scene = Scene {
+        request: @request,
+        framing,
+        subjects,
+        ground,
+        wishes: @wishes(framing, scale, limits[0]),
+        limits,
+      }
+
+      for alignment in alignments(@request, framing.bounds, scale) {
         if promise <= best.worth { break }
-        trial = @furnish(scene, scale, alignment, @limits[first_limit..]) else continue
+        trial = scene.furnish(Scales { main: scale, plain: @plain }, alignment) else continue
         if trial.worth > best.worth { best = trial }
       }
     }
@@ -154,91 +164,4 @@ fn alignments(request: Request, content: Rect, scale: F64) -> List<Alignment> {
   }
 
   found
-}
-
-// Places the main view and grants what wishes it can. Returns none if that would break a rule.
-fn Planner.furnish(self, scene: Scene, scale: F64, alignment: Alignment, limits: [F64]) -> Trial? {
-  claim if result is some(trial) { trial.plan.insets.size <= @request.max_insets }
-
-  kept = scene.framing.bounds
-  main = place(kept, @request.room(), scale, alignment)
-  if not scene.framing.departed.all(
-    group => earns_margin(@request, kept, main.scale, group.bounds)
-  ) {
-    return none
-  }
-
-  // A group that has moved may still reach into the frame, and mustn't be covered there either.
-  var keep_clear = scene.wishes.filter_map(wish => {
-    if wish.is_required { main.apply_to_rect(wish.bounds) } else { none }
-  })
-
-  worth =
-    (scale / @plain).ln() - off_center_cost * offset(main.apply_to_rect(kept), @request.room())
-  var trial = Trial { plan: Plan(main, scene.subjects), worth }
-  for wish in scene.wishes {
-    has_inset_left = trial.plan.insets.size < @request.max_insets
-    if has_inset_left and @grant(edit trial, edit keep_clear, scene.ground, wish, limits) {
-      continue
-    }
-
-    if wish.is_required { return none }
-    trial.worth += wish.denied_worth
-  }
-
-  trial
-}
-
-// How far a rectangle is from the middle of the room, as a share of the room's sides.
-fn offset(rect: Rect, room: Rect) -> F64 {
-  across = (rect.center().x - room.center().x) / room.width()
-  along = (rect.center().y - room.center().y) / room.height()
-  across.abs() + along.abs()
-}
-
-// Adds the inset for a wish that's worth most, if there's room for one that's worth having.
-fn Planner.grant(
-  self,
-  edit trial: Trial,
-  edit keep_clear: List<Rect>,
-  ground: Ground,
-  wish: Wish,
-  limits: [F64],
-) -> Bool {
-  claim trial.plan.insets.size <= old trial.plan.insets.size + 1
-
-  main = trial.plan.main
-  obstacles = trial.plan.insets.map(inset => inset.box) + keep_clear
-  target = toward(main.apply(wish.bounds.center()), @request.frame.rect())
-
-  var chosen: PlannedInset? = none, tried: Sizing? = none
-  var chosen_worth = if wish.is_required { -F64.infinity() } else { wish.denied_worth }
-  for limit in limits {
-    sizing = wish.sizing(@request, limit) else break
-    if wish.worth(sizing.scale) <= chosen_worth { break }
-    if tried == sizing { continue }
-    tried = sizing
-
-    need = Need { width: sizing.width, height: sizing.height, target }
-    spot = find_spot(@request, ground, main, obstacles, need) else continue
-    worth = wish.worth(sizing.scale) - covering_cost * spot.covered
-    if worth <= chosen_worth { continue }
-
-    // The box's sides were rounded, so the scale is fitted to them again.
-    inside = spot.box.grown(-@request.padding())
-    scale = if wish.bounds.longer_side() == 0.0 {
-      sizing.scale
-    } else {
-      min(sizing.scale, fitting_scale(wish.bounds, inside))
-    }
-
-    transform = place(wish.bounds, inside, scale)
-    chosen = PlannedInset { box: spot.box, transform, subjects: wish.members, reason: wish.reason }
-    chosen_worth = worth
-  }
-
-  inset = chosen else return false
-  trial.plan.add(inset)
-  trial.worth += chosen_worth
-  true
 }

@@ -1,12 +1,13 @@
 // A wish is a part of the drawing that could have an inset. This says how large to draw it, and
 // what that's worth.
 //
-// Worth is the logarithm of an enlargement, times the share of importance that gets it. So doubling
-// a tenth of the drawing is worth the same whatever else is done, and worths can be added.
+// Worth is the logarithm of an enlargement, times the share of importance that gets it, so the
+// worths of a plan's parts can be added.
 
 import /geometry/plane { Rect, fitting_scale }
 import /model/layout { Reason }
 import /model/request { Request }
+import ./crowds { Patch, readable_scale }
 import ./framings { Framing }
 import ./outliers { Group }
 
@@ -20,6 +21,9 @@ const left_out_scale = 0.25
 // An outlying group may be drawn smaller than it would be without insets, as Alaska usually is, but
 // then at no less than this share of the main view's scale.
 const min_relative_scale = 0.25
+
+// A crowd would like this many times the scale at which it stops being crowded.
+const breathing_room = 1.5
 
 // What an inset costs, so that a group isn't split over two for nothing.
 const clutter = 0.005
@@ -37,12 +41,28 @@ pub data Wish {
   // Below the least scale an inset is no use, and above the wanted one it's no better.
   least_scale: F64,
   wanted_scale: F64,
-  // The worth at the wanted scale, and with no inset.
-  full_worth: F64,
+  main_scale: F64,
+  // The worth with no inset.
   denied_worth: F64,
 }
 
-pub fn Wish.for_group(request: Request, group: Group, framing: Framing, scales: Scales) -> Wish {
+// A group would like the main view's scale, or more if it has a patch that would be crowded at
+// that.
+pub fn Wish.for_group(
+  request: Request,
+  group: Group,
+  patches: [Patch],
+  framing: Framing,
+  scales: Scales,
+) -> Wish {
+  var wanted_scale = scales.main
+  for patch in patches {
+    readable = readable_scale(request, patch.spacing)
+    if group.bounds.contains(patch.bounds) and readable > framing.scale {
+      wanted_scale = max(wanted_scale, readable * breathing_room)
+    }
+  }
+
   put_back = fitting_scale(framing.bounds.union(group.bounds), request.room())
   Wish {
     members: group.members,
@@ -51,14 +71,46 @@ pub fn Wish.for_group(request: Request, group: Group, framing: Framing, scales: 
     reason: :outlying(scales.main / put_back),
     is_required: group.is_required,
     least_scale: min(scales.plain, scales.main * min_relative_scale),
-    wanted_scale: scales.main,
-    full_worth: if group.is_required { -clutter } else { 0.0 },
+    wanted_scale,
+    main_scale: scales.main,
     denied_worth: group.share * min(0.0, (scales.plain * left_out_scale / scales.main).ln()),
   }
 }
 
+// Returns none if the patch isn't in the main view, or isn't crowded there. That and the zoom are
+// judged at the framing's full scale, so that shrinking the main view can't make a case for an
+// inset.
+pub fn Wish.for_patch(request: Request, patch: Patch, framing: Framing, scales: Scales) -> Wish? {
+  readable = readable_scale(request, patch.spacing)
+  if not framing.bounds.contains(patch.bounds) or readable <= framing.scale { return none }
+
+  least_scale = framing.scale * request.options.min_zoom
+  wanted_scale = max(readable, least_scale) * breathing_room
+  Wish {
+    members: patch.members,
+    bounds: patch.bounds,
+    share: patch.share,
+    reason: :crowded,
+    is_required: false,
+    least_scale,
+    wanted_scale,
+    main_scale: scales.main,
+    denied_worth: 0.0,
+  }
+}
+
 pub fn Wish.worth(self, scale: F64) -> F64 {
-  @full_worth + inset_weight * @share * min(0.0, (scale / @wanted_scale).ln())
+  zoom = (min(scale, @wanted_scale) / @main_scale).ln()
+
+  // Zooming in pays less and less, or a downtown would gain most from a main view that's a speck.
+  benefit = if zoom > 0.0 { zoom.log1p() } else { zoom }
+  inset_weight * @share * benefit - if @is_required { clutter } else { 0.0 }
+}
+
+// What an inset with sides of up to `limit` would add to the worth of denying the wish.
+pub fn Wish.gain(self, request: Request, limit: F64) -> F64 {
+  sizing = @sizing(request, limit) else return 0.0
+  @worth(sizing.scale) - @denied_worth
 }
 
 // The sides of an inset's box, and the scale inside it.

@@ -13,3 +13,11 @@ pub fn land(x: F64, y: F64, width: F64, height: F64, role: Role = :required) -> 
 pub fn town(x: F64, y: F64) -> Feature { Feature { shape: Shape.point(x, y) } }
 
 pub fn path(corners: [(F64, F64)]) -> List<Point> { corners.map(((x, y)) => Point { x, y }) }
+
+// A square of towns, `count` to a side.
+pub fn block(x: F64, y: F64, count: Int, spacing: F64) -> List<Feature> {
+  List.filled_by(
+    count * count,
+    at => town(x + F64(at % count) * spacing, y + F64(at / count) * spacing),
+  )
+}

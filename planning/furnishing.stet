@@ -1,0 +1,130 @@
+// Makes one trial plan: places the main view, and tucks insets into the room that it leaves.
+
+import /geometry/plane { Alignment, Rect, Transform, fitting_scale, place }
+import /model/request { Request }
+import ./framings { Framing, earns_margin }
+import ./ground { Ground }
+import ./plan { Plan, PlannedInset, locator_of }
+import ./spots { Need, find_spot, toward }
+import ./wishes { Scales, Sizing, Wish }
+
+// What it costs to cover all of the importance, and to push the main view a whole frame off center.
+const covering_cost = 3.0
+const off_center_cost = 0.02
+
+// Showing the whole drawing with no insets is worth 0.
+pub data Trial { plan: Plan, worth: F64 }
+
+pub data Scene {
+  request: read Request,
+  framing: read Framing,
+  // The main view's features, and the ground that they take up.
+  subjects: Frozen<List<Int>>,
+  ground: read Ground,
+  wishes: List<Wish>,
+  // The sizes to try for an inset's longest side, from the largest down.
+  limits: [F64],
+}
+
+// Grants what wishes it can. Returns none if a group wouldn't earn its margin at this scale, or if
+// a required one finds no room.
+pub fn Scene.furnish(self, scales: Scales, alignment: Alignment) -> Trial? {
+  claim if result is some(trial) { trial.plan.insets.size <= @request.max_insets }
+
+  kept = @framing.bounds
+  main = place(kept, @request.room(), scales.main, alignment)
+  for group in @framing.departed {
+    if not earns_margin(@request, kept, main.scale, group.bounds) { return none }
+  }
+
+  // A group that has moved may still reach into the frame, and mustn't be covered there either.
+  var keep_clear = @wishes.filter_map(wish => {
+    if wish.is_required { main.apply_to_rect(wish.bounds) } else { none }
+  })
+
+  var plan = Plan(main, @subjects), worth = (scales.main / scales.plain).ln()
+  worth -= off_center_cost * offset(main.apply_to_rect(kept), @request.room())
+  for wish in @wishes {
+    if plan.insets.size < @request.max_insets
+        and @best_offer(plan, keep_clear, wish) is some(offer) {
+      if wish.reason is :crowded {
+        keep_clear.push(locator_of(offer.inset.box, offer.inset.transform, main))
+      }
+
+      worth += offer.worth
+      plan.add(offer.inset)
+    } else if wish.is_required {
+      return none
+    } else {
+      worth += wish.denied_worth
+    }
+  }
+
+  Trial { plan, worth }
+}
+
+// How far a rectangle is from the middle of the room, as a share of the room's sides.
+fn offset(rect: Rect, room: Rect) -> F64 {
+  across = (rect.center().x - room.center().x) / room.width()
+  along = (rect.center().y - room.center().y) / room.height()
+  across.abs() + along.abs()
+}
+
+data Offer { inset: PlannedInset, worth: F64 }
+
+// The inset for a wish that's worth most, if there's room for one that's worth having.
+fn Scene.best_offer(self, plan: Plan, keep_clear: [Rect], wish: Wish) -> Offer? {
+  claim if result is some(offer) {
+    every other in plan.insets { offer.inset.box.is_apart_from(other.box) }
+  }
+
+  var best: Offer? = none, tried: Sizing? = none
+  var worth_to_beat = if wish.is_required { -F64.infinity() } else { wish.denied_worth }
+  for limit in @limits {
+    sizing = wish.sizing(@request, limit) else break
+    if wish.worth(sizing.scale) <= worth_to_beat { break }
+    if tried == sizing { continue }
+    tried = sizing
+    if @offer(plan, keep_clear, wish, sizing) is some(offer) and offer.worth > worth_to_beat {
+      worth_to_beat = offer.worth
+      best = offer
+    }
+  }
+
+  best
+}
+
+fn Scene.offer(self, plan: Plan, keep_clear: [Rect], wish: Wish, sizing: Sizing) -> Offer? {
+  claim if result is some(offer) {
+    every other in plan.insets { offer.inset.box.is_apart_from(other.box) }
+  }
+
+  var obstacles = plan.insets.map(inset => inset.box) + keep_clear
+  if wish.reason is :crowded {
+    // The locator will be the same wherever the box goes, apart from rounding.
+    trial_box = Rect.sized(0.0, 0.0, sizing.width, sizing.height)
+    obstacles.push(locator_of(trial_box, @fill(trial_box, wish, sizing), plan.main))
+  }
+
+  target = toward(plan.main.apply(wish.bounds.center()), @request.frame.rect())
+  need = Need { width: sizing.width, height: sizing.height, target }
+  spot = try find_spot(@request, @ground, plan.main, obstacles, need)
+  transform = @fill(spot.box, wish, sizing)
+  if wish.reason is :crowded {
+    locator = locator_of(spot.box, transform, plan.main)
+    is_clear = plan.insets.all(other => other.box.is_apart_from(locator))
+    if not is_clear or not spot.box.is_apart_from(locator) { return none }
+  }
+
+  Offer {
+    inset: PlannedInset { box: spot.box, transform, subjects: wish.members, reason: wish.reason },
+    worth: wish.worth(sizing.scale) - covering_cost * spot.covered,
+  }
+}
+
+// Centers a wish's features in a box. Its sides were rounded, so the scale is fitted to them again.
+fn Scene.fill(self, box: Rect, wish: Wish, sizing: Sizing) -> Transform {
+  inside = box.grown(-@request.padding())
+  if wish.bounds.longer_side() == 0.0 { return place(wish.bounds, inside, sizing.scale) }
+  place(wish.bounds, inside, min(sizing.scale, fitting_scale(wish.bounds, inside)))
+}

@@ -1,0 +1,69 @@
+import insets { Feature, Options, Rect, arrange }
+import ./drawings { block, land, square, town, wide }
+
+// It fits either frame at a scale of 4.8, so towns are crowded if they're under about 2 apart.
+const county: List<Feature> = [land(0.0, 0.0, 100.0, 100.0)]
+
+test "a downtown gets an inset that spreads it out, and a locator" {
+  layout = arrange(county + block(70.0, 20.0, 6, 0.5), wide, 3)
+  [inset] = layout.insets else panic("expected one inset")
+  expect inset.reason is :crowded and inset.view.subjects.size == 36
+  expect inset.view.scale() * 0.5 >= 10.0 and inset.relative_scale == inset.view.scale() / 4.8
+  expect layout.main.scale() == 4.8 and layout.main.shown.size == 37
+
+  downtown = layout.main.transform.apply_to_rect(Rect.sized(70.0, 20.0, 2.5, 2.5))
+  expect inset.locator.contains(downtown) and downtown.grown(3.0).contains(inset.locator)
+}
+
+test "no inset is made for towns that are readable, or where it's turned off" {
+  expect arrange(county + block(70.0, 20.0, 6, 2.5), wide, 3).insets.is_empty()
+  drawing = county + block(70.0, 20.0, 6, 0.5)
+  expect arrange(drawing, wide, 0).insets.is_empty()
+  expect arrange(drawing, wide, 3, Options { min_spacing: 0.0 }).insets.is_empty()
+}
+
+test "an inset has to give the zoom that was asked for" {
+  drawing = county + block(40.0, 40.0, 11, 1.0)  // The largest inset is 4.27 times the main view.
+  expect arrange(drawing, wide, 1, Options { min_zoom: 4.2 }).insets[0].view.subjects.size == 121
+
+  // Only a part of the downtown can be shown larger than that, and no part very much larger.
+  partial = arrange(drawing, wide, 1, Options { min_zoom: 4.3 }).insets[0]
+  expect partial.view.subjects.size < 121 and partial.relative_scale >= 4.3
+  expect arrange(drawing, wide, 1, Options { min_zoom: 10.0 }).insets.is_empty()
+}
+
+test "an even crowd has no patch to pick" {
+  expect arrange(block(0.0, 0.0, 60, 1.0), wide, 3).insets.is_empty()
+}
+
+test "with one inset, the more important of two downtowns gets it" {
+  importance = each(0.5, 2.0)
+  east = block(80.0, 80.0, 5, 0.3).map(feature => Feature { ..feature, importance })
+  drawing = county + block(10.0, 10.0, 5, 0.3) + east
+  expect arrange(drawing, wide, 1).insets[0].view.subjects[0]
+    == if importance < 1.0 { 1 } else { 26 }
+  expect arrange(drawing, wide, 2).insets.size == 2
+}
+
+test "an island and a downtown compete for one inset" {
+  city = county + block(50.0, 50.0, 6, 0.1)
+  expect arrange(city + [town(3000.0, 0.0)], wide, 1).insets[0].reason is :outlying(_)
+  expect arrange(city + [town(260.0, 0.0)], wide, 1).insets[0].reason is :crowded
+  expect arrange(city + [town(3000.0, 0.0)], wide, 2).insets.size == 2
+}
+
+test "a downtown doesn't push its suburbs out of the main view" {
+  layout = arrange(block(0.0, 0.0, 5, 25.0) + block(60.0, 60.0, 20, 0.1), wide, 4)
+  expect layout.main.subjects.size == 425 and layout.insets.map(inset => inset.reason) == [:crowded]
+}
+
+test "a full frame makes room for a dense downtown" {
+  layout = arrange(county + block(50.0, 50.0, 6, 0.05), square, 1)
+  expect layout.insets.size == 1 and 0.7 <= layout.enlargement < 1.0
+}
+
+test "a crowded island is drawn large enough to read" {
+  island = block(900.0, 0.0, 4, 0.5) + [land(898.0, -2.0, 6.0, 6.0)]
+  layout = arrange(county + island, wide, 1)
+  expect layout.insets[0].reason is :outlying(_) and layout.insets[0].view.scale() * 0.5 >= 10.0
+}
