@@ -111,15 +111,15 @@ pub data Alignment { x: F64, y: F64 }
 pub const centered = Alignment { x: 0.5, y: 0.5 }
 
 // Puts content in a room at a scale that fits. If rounding would leave it sticking out, the scale
-// gives way by as little.
+// and the alignment give way by as little.
 pub fn place(content: Rect, room: Rect, scale: F64, alignment: Alignment = centered) -> Transform {
   claim room.contains(result.apply_to_rect(content))
 
   for give in [0.0, 1e-15, 1e-12, 1e-9] {
     tried = scale * (1.0 - give)
     to = Point {
-      x: room.min_x + (room.width() - content.width() * tried) * alignment.x,
-      y: room.min_y + (room.height() - content.height() * tried) * alignment.y,
+      x: room.min_x + (room.width() - content.width() * tried) * alignment.x * (1.0 - give),
+      y: room.min_y + (room.height() - content.height() * tried) * alignment.y * (1.0 - give),
     }
 
     transform = Transform { scale: tried, from: content.low_corner(), to }

@@ -36,3 +36,10 @@ test "content fits however its numbers round" (x: i32, width: u16, height: u16) 
   expect room.contains(transform.apply_to_rect(content))
   expect transform.scale >= scale * (1.0 - 1e-9)
 }
+
+test "a speck pushed to the far edge stays in its room" (width: u16) {
+  speck = Rect.sized(0.0, 0.0, 1e-15, 1e-15)
+  odd_room = Rect.sized(0.0, 0.0, 1.0 + F64(width) / 7.0, 1.0).grown(-0.056)
+  pushed = place(speck, odd_room, 1.0, Alignment { x: 1.0, y: 1.0 })
+  expect odd_room.contains(pushed.apply_to_rect(speck))
+}

@@ -103,13 +103,13 @@ fn Scene.offer(self, plan: Plan, keep_clear: [Rect], wish: Wish, sizing: Sizing)
   if wish.reason is :crowded {
     // The locator will be the same wherever the box goes, apart from rounding.
     trial_box = Rect.sized(0.0, 0.0, sizing.width, sizing.height)
-    obstacles.push(locator_of(trial_box, @fill(trial_box, wish, sizing), plan.main))
+    obstacles.push(locator_of(trial_box, try @fill(trial_box, wish, sizing), plan.main))
   }
 
   target = toward(plan.main.apply(wish.bounds.center()), @request.frame.rect())
   need = Need { width: sizing.width, height: sizing.height, target }
   spot = try find_spot(@request, @ground, plan.main, obstacles, need)
-  transform = @fill(spot.box, wish, sizing)
+  transform = try @fill(spot.box, wish, sizing)
   if wish.reason is :crowded {
     locator = locator_of(spot.box, transform, plan.main)
     is_clear = plan.insets.all(other => other.box.is_apart_from(locator))
@@ -123,8 +123,13 @@ fn Scene.offer(self, plan: Plan, keep_clear: [Rect], wish: Wish, sizing: Sizing)
 }
 
 // Centers a wish's features in a box. Its sides were rounded, so the scale is fitted to them again.
-fn Scene.fill(self, box: Rect, wish: Wish, sizing: Sizing) -> Transform {
+// Far along a very long frame, rounding can leave too little of the box, and then this returns
+// none.
+fn Scene.fill(self, box: Rect, wish: Wish, sizing: Sizing) -> Transform? {
   inside = box.grown(-@request.padding())
+  if inside.width() <= 0.0 or inside.height() <= 0.0 { return none }
   if wish.bounds.longer_side() == 0.0 { return place(wish.bounds, inside, sizing.scale) }
-  place(wish.bounds, inside, min(sizing.scale, fitting_scale(wish.bounds, inside)))
+
+  transform = place(wish.bounds, inside, min(sizing.scale, fitting_scale(wish.bounds, inside)))
+  if transform.scale >= wish.least_scale { transform } else { none }
 }
