@@ -1,0 +1,70 @@
+// Prints a map as SVG, which shows how to draw a layout.
+
+import insets { Feature, Frame, Inset, Layout, Rect, View }
+import markup
+import ./country
+
+fn main() {
+  features = country.features()
+  layout = insets.arrange(features, Frame { width: 900.0, height: 600.0 }, 3)
+  Console.print(draw(layout, features).text())
+}
+
+fn draw(layout: Layout, features: [Feature]) -> Html {
+  main = draw_view(layout.main, features)
+  boxes = layout.insets.map(inset => draw_inset(inset, features))
+  """
+    <svg xmlns="http://www.w3.org/2000/svg" width="{layout.main.box.width()}" height="{layout.main.box.height()}">
+    {main}{boxes}
+    </svg>
+    """
+}
+
+fn draw_inset(inset: Inset, features: [Feature]) -> Html {
+  box = inset.view.box
+  color = if inset.reason is :crowded { "#c0392b" } else { "#34495e" }
+  label = "×{inset.relative_scale.to_fixed(1)}"
+
+  // An outlying group's locator is off the frame, so only a crowded patch's will be seen.
+  """
+    {draw_view(inset.view, features)}{outline(box, color)}{outline(inset.locator, color)}
+    <text x="{box.min_x + 4.0}" y="{box.max_y - 4.0}" font-family="sans-serif" font-size="11" fill="{color}">{label}</text>
+    """
+}
+
+// A nested <svg> clips what's in it to its box.
+fn draw_view(view: View, features: [Feature]) -> Html {
+  (x, y, width, height) = (view.box.min_x, view.box.min_y, view.box.width(), view.box.height())
+  shapes = features.map(feature => draw_feature(feature, view))
+  """
+    <svg x="{x}" y="{y}" width="{width}" height="{height}" viewBox="{x} {y} {width} {height}">
+    <rect x="{x}" y="{y}" width="{width}" height="{height}" fill="#dcecf5"/>{shapes}
+    </svg>
+    """
+}
+
+fn draw_feature(feature: Feature, view: View) -> Html {
+  var steps = ""
+  for path in feature.shape.paths {
+    for at, point in path {
+      drawn = view.transform.apply(point)
+      steps.add(if at == 0 or feature.shape.kind is :points { "M" } else { "L" })
+      steps.add("{drawn.x.to_fixed(1)} {drawn.y.to_fixed(1)}")
+      if feature.shape.kind is :points { steps.add("h0") }
+    }
+
+    if feature.shape.kind is :area { steps.add("Z") }
+  }
+
+  match feature.shape.kind {
+    :points => "<path d='{steps}' stroke='#444' stroke-width='5' stroke-linecap='round'/>"
+    :lines => "<path d='{steps}' stroke='#888' fill='none'/>"
+    :area => "<path d='{steps}' stroke='#8a9a6b' fill='#f3efd9' fill-rule='evenodd'/>"
+  }
+}
+
+fn outline(rect: Rect, color: Str) -> Html {
+  """
+    <rect x="{rect.min_x}" y="{rect.min_y}" width="{rect.width()}" height="{rect.height()}" fill="none" stroke="{color}"/>
+    """
+}
