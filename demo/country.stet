@@ -8,7 +8,7 @@ import random
 pub fn features() -> List<Feature> {
   var rng = random.new(7)
   var all: List<Feature> = [
-    Feature { shape: coast(edit rng, 0.0, 0.0, 500.0), importance: 60.0 },
+    Feature { shape: coast(edit rng, 0.0, 0.0, 500.0), importance: 20.0 },
     Feature { shape: coast(edit rng, 560.0, 330.0, 45.0), importance: 3.0 },
     Feature { shape: coast(edit rng, -2300.0, -1700.0, 210.0), importance: 8.0 },
   ]

@@ -5,12 +5,15 @@ import /model/request { Request }
 import ./framings { Framing, earns_margin }
 import ./ground { Ground }
 import ./plan { Plan, PlannedInset, locator_of }
-import ./spots { Need, find_spot, toward }
+import ./spots { Need, distance, find_spot, toward }
 import ./wishes { Scales, Sizing, Wish }
 
 // What it costs to cover all of the importance, and to push the main view a whole frame off center.
 const covering_cost = 3.0
 const off_center_cost = 0.02
+
+// What it costs to put a required group a whole frame away from the side where it really is.
+const wrong_side_cost = 0.15
 
 // Showing the whole drawing with no insets is worth 0.
 pub data Trial { plan: Plan, worth: F64 }
@@ -31,8 +34,9 @@ pub data Scene {
 pub fn Scene.furnish(self, scales: Scales, alignment: Alignment) -> Trial? {
   claim if result is some(trial) { trial.plan.insets.size <= @request.max_insets }
 
+  room = @request.room()
   kept = @framing.bounds
-  main = place(kept, @request.room(), scales.main, alignment)
+  main = place(kept, room, scales.main, alignment)
   for group in @framing.departed {
     if not earns_margin(@request, kept, main.scale, group.bounds) { return none }
   }
@@ -43,7 +47,7 @@ pub fn Scene.furnish(self, scales: Scales, alignment: Alignment) -> Trial? {
   })
 
   var plan = Plan(main, @subjects), worth = (scales.main / scales.plain).ln()
-  worth -= off_center_cost * offset(main.apply_to_rect(kept), @request.room())
+  worth -= off_center_cost * distance(main.apply_to_rect(kept), room.center(), room)
   for wish in @wishes {
     if plan.insets.size < @request.max_insets
         and @best_offer(plan, keep_clear, wish) is some(offer) {
@@ -61,13 +65,6 @@ pub fn Scene.furnish(self, scales: Scales, alignment: Alignment) -> Trial? {
   }
 
   Trial { plan, worth }
-}
-
-// How far a rectangle is from the middle of the room, as a share of the room's sides.
-fn offset(rect: Rect, room: Rect) -> F64 {
-  across = (rect.center().x - room.center().x) / room.width()
-  along = (rect.center().y - room.center().y) / room.height()
-  across.abs() + along.abs()
 }
 
 data Offer { inset: PlannedInset, worth: F64 }
@@ -116,9 +113,16 @@ fn Scene.offer(self, plan: Plan, keep_clear: [Rect], wish: Wish, sizing: Sizing)
     if not is_clear or not spot.box.is_apart_from(locator) { return none }
   }
 
+  // The first third is free, since even the nearest corner may be that far from the target.
+  astray = if wish.is_required {
+    max(0.0, distance(spot.box, target, @request.room()) - 0.33)
+  } else {
+    0.0
+  }
+
   Offer {
     inset: PlannedInset { box: spot.box, transform, subjects: wish.members, reason: wish.reason },
-    worth: wish.worth(sizing.scale) - covering_cost * spot.covered,
+    worth: wish.worth(sizing.scale) - covering_cost * spot.covered - wrong_side_cost * astray,
   }
 }
 

@@ -91,9 +91,14 @@ fn covering(share: F64) -> F64 {
 fn awkwardness(box: Rect, room: Rect, target: Point) -> F64 {
   from_side = min(box.min_x - room.min_x, room.max_x - box.max_x) / room.width()
   from_end = min(box.min_y - room.min_y, room.max_y - box.max_y) / room.height()
-  across = (box.center().x - target.x) / room.width()
-  along = (box.center().y - target.y) / room.height()
-  4.0 * min(from_side, from_end) + from_side + from_end + (across * across + along * along).sqrt()
+  4.0 * min(from_side, from_end) + from_side + from_end + distance(box, target, room)
+}
+
+// How far a box's center is from a point, in shares of the room's sides.
+pub fn distance(box: Rect, point: Point, room: Rect) -> F64 {
+  across = (box.center().x - point.x) / room.width()
+  along = (box.center().y - point.y) / room.height()
+  (across * across + along * along).sqrt()
 }
 
 // The point itself if it's in the frame, or else where the way to it from the middle leaves.

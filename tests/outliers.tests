@@ -83,3 +83,9 @@ test "an inset covers the less important of two optional features" {
   ]
   expect arrange(drawing, wide, 1).omitted == [if importance < 1.0 { 1 } else { 2 }]
 }
+
+test "the main view slides over to keep an inset on its own side" {
+  x = each(-900.0, 900.0)
+  layout = arrange([land(0.0, 0.0, 80.0, 100.0), town(x, 50.0)], square, 1)
+  expect layout.main.scale() == 4.8 and (layout.insets[0].view.box.center().x > 250.0) == (x > 0.0)
+}
