@@ -76,6 +76,7 @@ const largest = 1e50
 pub type Request {
   pub readonly features: [Feature],
   pub readonly frame: Frame,
+  // The caller's limit, or the most that the frame could hold if that's fewer.
   pub readonly max_insets: Size,
   pub readonly options: Options,
   // Each feature's bounds, and its share of the importance. A backdrop has no share.
@@ -113,7 +114,7 @@ pub fn Request.new(
   Request {
     features,
     frame,
-    max_insets: min(max_insets, subjects.size),  // Each inset is for features of its own.
+    max_insets: min(max_insets, inset_capacity(frame, options)),
     options,
     bounds,
     shares: features.map(each => if each.role is :backdrop {
@@ -123,6 +124,12 @@ pub fn Request.new(
     }),
     subjects,
   }
+}
+
+fn inset_capacity(frame: Frame, options: Options) -> Size {
+  side = options.min_inset_size * frame.shorter_side()
+  pitch = side + options.padding * frame.shorter_side()
+  ((frame.width / pitch).ceil() * (frame.height / pitch).ceil()).to_int_clamped(0, 1 << 48)
 }
 
 // Each test is written so that a NaN fails it.

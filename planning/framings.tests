@@ -3,10 +3,9 @@ import /model/request { Feature, Frame, Options }
 
 const core = Rect.sized(0.0, 0.0, 100.0, 100.0)
 
-// The request is only read for its frame, its options and its count, which can't exceed its
-// features'.
+// The request is only read for its frame, its options and its count.
 fn framings(spots: [(F64, F64)], max_insets: Int, is_required: Bool = true) -> List<Framing> {
-  features = List.filled(9, Feature { shape: Shape.point(0.0, 0.0) })
+  features = [Feature { shape: Shape.point(0.0, 0.0) }]
   frame = Frame { width: 1000.0, height: 1000.0 }
   groups = List.filled_by(spots.size, at => Group {
     members: Frozen.of(List.filled(1, Int(at))),

@@ -8,7 +8,8 @@ import /model/request { Request }
 const min_remoteness = 1.0 / 32.0
 
 // Suburbs are far apart too, but there are many of them. So a gap only sets a group apart if few
-// others are even a third as wide. This is how many there may be, beyond one for each inset.
+// others are even a third as wide. This is how many there may be. Around a mainland, there may
+// also be one for each inset.
 const few_gaps = 8
 
 // A group may be split at a gap of at least this share of the core's longer side.
@@ -77,8 +78,8 @@ fn peel(hierarchy: Hierarchy, presences: [F64], max_insets: Int) -> (Int, List<I
     // A main view of one point would have no scale to speak of.
     if side == 0.0 { break }
 
-    gap = hierarchy.clusters[core].gap
-    if gap < side * min_remoteness or is_scatter(hierarchy, core, few_gaps + max_insets) { break }
+    if hierarchy.clusters[core].gap < side * min_remoteness { break }
+    if is_scatter(hierarchy, presences, core, max_insets) { break }
     shed.push(lesser)
     core = greater
   }
@@ -86,17 +87,21 @@ fn peel(hierarchy: Hierarchy, presences: [F64], max_insets: Int) -> (Int, List<I
   (core, shed)
 }
 
-// Whether a cluster has more than a few gaps that are at least a third of its widest.
-fn is_scatter(hierarchy: Hierarchy, cluster: Int, few: Int) -> Bool {
+// Whether a cluster falls into more than a few pieces, at the gaps that are a third of its widest.
+fn is_scatter(hierarchy: Hierarchy, presences: [F64], cluster: Int, max_insets: Int) -> Bool {
   wide = hierarchy.clusters[cluster].gap / 3.0
-  var pending: List<Int> = [cluster]
-  for _ in 0..=few {
-    next = pending.pop() else return false
-    (a, b) = hierarchy.clusters[next].halves else panic("a cluster with a gap has halves")
-    pending.append([a, b].filter(half => hierarchy.clusters[half].gap > wide))
+  var pending: List<Int> = [cluster], gap_count = 0, has_mainland = false
+  while pending.pop() is some(next) {
+    if hierarchy.clusters[next].gap > wide and hierarchy.clusters[next].halves is some((a, b)) {
+      gap_count += 1
+      if gap_count > few_gaps + max_insets { return true }
+      pending.extend([a, b])
+    } else if presences[next] >= presences[cluster] / 2.0 {
+      has_mainland = true
+    }
   }
 
-  true
+  gap_count > few_gaps and not has_mainland
 }
 
 // Far-flung islands may do better in an inset each than in one together, so this splits the

@@ -1,5 +1,5 @@
 import insets { Feature, Options, Shape, arrange }
-import ./drawings { land, path, square, town, wide }
+import ./drawings { block, land, path, square, town, wide }
 
 // Alone, it fits either frame at a scale of 4.8.
 const mainland = land(0.0, 0.0, 100.0, 100.0)
@@ -88,4 +88,15 @@ test "the main view slides over to keep an inset on its own side" {
   x = each(-900.0, 900.0)
   layout = arrange([land(0.0, 0.0, 80.0, 100.0), town(x, 50.0)], square, 1)
   expect layout.main.scale() == 4.8 and (layout.insets[0].view.box.center().x > 250.0) == (x > 0.0)
+}
+
+test "an even scatter isn't broken up, however many insets are allowed" {
+  expect arrange(block(0.0, 0.0, 5, 10.0), wide, Int.max_value()).insets.is_empty()
+}
+
+test "a mainland may have as many islands as there are insets" {
+  islands =
+    List.filled_by(12, at => town(5000.0 * (F64(at) / 2.0).cos(), 5000.0 * (F64(at) / 2.0).sin()))
+  layout = arrange([Feature { ..mainland, importance: 5.0 }] + islands, wide, 12)
+  expect layout.main.subjects == [0] and layout.main.scale() == 4.8
 }
