@@ -68,13 +68,21 @@ data Link { from: Int, to: Int, squared_gap: F64 }
 // its shortest link to another, which at least halves the number of sets.
 fn spanning_links(boxes: [Rect]) -> List<Link> {
   var tree = BoxTree.new(boxes), sets = UnionFind.new(), links = List<Link>()
+
+  // No other set is nearer than this to each entry. Sets only grow, so it stays true in later
+  // rounds.
+  var clearances = List.filled(boxes.size, 0.0)
   for _ in 0..64 {
     if links.size == boxes.size - 1 { return links }
     tree.label(edit sets)
 
     var shortest = List.filled(boxes.size, Link { from: 0, to: 0, squared_gap: F64.infinity() })
-    for entry in tree.entries {
-      tree.shorten(edit shortest[entry.set], entry, tree.nodes.size - 1)
+    for at, entry in tree.entries {
+      edit link = shortest[entry.set]
+      if clearances[at] < link.squared_gap {
+        tree.shorten(edit link, entry, tree.nodes.size - 1)
+        clearances[at] = link.squared_gap
+      }
     }
 
     for link in shortest {
@@ -156,14 +164,13 @@ fn BoxTree.label(edit self, edit sets: UnionFind) {
 // Replaces a link if the node has an entry of another set that's nearer to this one.
 fn BoxTree.shorten(self, edit link: Link, from: Entry, at: Int) {
   node = @nodes[at]
-  if node.set == from.set or node.bounds.squared_gap(from.box) >= link.squared_gap { return }
   if node.children is some((low, high)) {
-    is_low_nearer =
-      @nodes[low].bounds.squared_gap(from.box) <= @nodes[high].bounds.squared_gap(from.box)
+    var nearer = (low, @squared_gap(low, from)), farther = (high, @squared_gap(high, from))
+    if farther.1 < nearer.1 { swap(edit nearer, edit farther) }
 
     // allow(may-not-terminate): this goes down the tree, which is shallow.
-    @shorten(edit link, from, if is_low_nearer { low } else { high })
-    @shorten(edit link, from, if is_low_nearer { high } else { low })
+    if nearer.1 < link.squared_gap { @shorten(edit link, from, nearer.0) }
+    if farther.1 < link.squared_gap { @shorten(edit link, from, farther.0) }
     return
   }
 
@@ -173,4 +180,10 @@ fn BoxTree.shorten(self, edit link: Link, from: Entry, at: Int) {
       link = Link { from: from.position, to: entry.position, squared_gap }
     }
   }
+}
+
+// A node that's all in the entry's own set is as good as infinitely far.
+fn BoxTree.squared_gap(self, at: Int, from: Entry) -> F64 {
+  node = @nodes[at]
+  if node.set == from.set { F64.infinity() } else { node.bounds.squared_gap(from.box) }
 }
