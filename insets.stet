@@ -35,6 +35,7 @@ pub fn arrange(
   max_insets: Int,
   options: Options = Options {},
 ) -> Layout fails Problem {
+  // Each of these follows from the check at the end, whatever the planner does.
   claim if succeeds { result.insets.size <= max_insets }
   claim if succeeds {
     every inset in result.insets { frame.rect().contains(inset.view.box) }

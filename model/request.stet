@@ -92,6 +92,8 @@ pub fn Request.new(
   max_insets: Int,
   options: Options,
 ) -> Request {
+  claim if succeeds { result.max_insets <= max_insets }
+
   if not (smallest <= frame.width <= largest and smallest <= frame.height <= largest) {
     fail Problem.bad_frame
   }

@@ -41,6 +41,12 @@ pub fn locator_of(box: Rect, inset: Transform, main: Transform) -> Rect {
 
 pub fn Plan.to_layout(self, request: Request) -> Layout {
   claim result.insets.size == @insets.size
+  claim every i in 0..result.insets.size {
+    every j in 0..i {
+      result.insets[i].view.box.is_apart_from(result.insets[j].view.box)
+    }
+  }
+
   claim every i in 0..@insets.size { identical(result.insets[i].view.box, @insets[i].box) }
 
   frame = request.frame.rect()
