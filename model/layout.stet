@@ -1,7 +1,7 @@
 // What a caller gets back. A feature is named by its position in the caller's list, and lists of
 // features are in rising order.
 
-import /geometry/plane { Rect, Transform }
+import ../geometry/plane { Rect, Transform }
 
 // To draw a view, apply its transform to the features, and clip them to its box.
 pub data View {

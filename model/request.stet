@@ -1,7 +1,7 @@
 // What a caller asks for, and the checks on it.
 
-import /geometry/plane { Rect }
-import /geometry/shapes { Shape }
+import ../geometry/plane { Rect }
+import ../geometry/shapes { Shape }
 
 pub type Role =
   | required  // Always shown whole, and never covered.

@@ -1,8 +1,8 @@
 // The rules of NOTES.md, as a check on a finished layout. It works from the caller's own shapes,
 // and uses none of the planner's bounds, grids or groups.
 
-import /geometry/plane { Rect, fitting_scale }
-import /geometry/shapes { Shape }
+import ../geometry/plane { Rect, fitting_scale }
+import ../geometry/shapes { Shape }
 import ./layout { Inset, Layout }
 import ./request { Feature, Frame, Options }
 

@@ -1,4 +1,4 @@
-import /geometry/plane { Point, Transform }
+import ../geometry/plane { Point, Transform }
 import ./layout { View }
 
 const frame = Frame { width: 100.0, height: 100.0 }

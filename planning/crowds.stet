@@ -1,8 +1,8 @@
 // Finds the patches where features are packed more tightly than they are around them.
 
-import /geometry/linkage { Hierarchy }
-import /geometry/plane { Rect }
-import /model/request { Request }
+import ../geometry/linkage { Hierarchy }
+import ../geometry/plane { Rect }
+import ../model/request { Request }
 
 // Any scatter has a few features that happen to be close, so a patch needs this many, and this
 // share of the importance.

@@ -1,5 +1,5 @@
-import /geometry/shapes { Shape }
-import /model/request { Feature, Frame, Options }
+import ../geometry/shapes { Shape }
+import ../model/request { Feature, Frame, Options }
 
 // A square of points.
 fn block(corner: F64, count: Int, spacing: F64) -> List<Feature> {

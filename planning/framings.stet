@@ -4,8 +4,8 @@
 // one of the four sides. It looks past steps that gain nothing, since an island to the north and
 // one to the east may only pay once both have gone.
 
-import /geometry/plane { Rect, fitting_scale }
-import /model/request { Request }
+import ../geometry/plane { Rect, fitting_scale }
+import ../model/request { Request }
 import ./outliers { Group }
 
 // The bounds that the main view is fitted to, the scale that they allow, and the groups outside.

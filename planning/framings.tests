@@ -1,5 +1,5 @@
-import /geometry/shapes { Shape }
-import /model/request { Feature, Frame, Options }
+import ../geometry/shapes { Shape }
+import ../model/request { Feature, Frame, Options }
 
 const core = Rect.sized(0.0, 0.0, 100.0, 100.0)
 

@@ -1,7 +1,7 @@
 // Makes one trial plan: places the main view, and tucks insets into the room that it leaves.
 
-import /geometry/plane { Alignment, Rect, Transform, fitting_scale, place }
-import /model/request { Request }
+import ../geometry/plane { Alignment, Rect, Transform, fitting_scale, place }
+import ../model/request { Request }
 import ./framings { Framing, earns_margin }
 import ./ground { Ground }
 import ./plan { Plan, PlannedInset, locator_of }

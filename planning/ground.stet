@@ -2,9 +2,9 @@
 // would cover. A cell counts as taken if a feature so much as grazes it, so the grid may miss a
 // little room, but never offers any that isn't there.
 
-import /geometry/plane { Point, Rect, Transform }
-import /geometry/shapes { Shape, crossing }
-import /model/request { Request }
+import ../geometry/plane { Point, Rect, Transform }
+import ../geometry/shapes { Shape, crossing }
+import ../model/request { Request }
 
 // At the largest scale, the frame is this many cells each way.
 const resolution = 160

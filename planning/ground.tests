@@ -1,7 +1,7 @@
 import random
-import /geometry/plane { fitting_scale, place }
-import /geometry/shapes { ShapeKind }
-import /model/request { Feature, Frame, Options }
+import ../geometry/plane { fitting_scale, place }
+import ../geometry/shapes { ShapeKind }
+import ../model/request { Feature, Frame, Options }
 
 const frame = Frame { width: 160.0, height: 160.0 }
 

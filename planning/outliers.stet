@@ -1,8 +1,8 @@
 // Splits a drawing into a core, which the main view always shows, and the groups that lie apart.
 
-import /geometry/linkage { Hierarchy }
-import /geometry/plane { Rect }
-import /model/request { Request }
+import ../geometry/linkage { Hierarchy }
+import ../geometry/plane { Rect }
+import ../model/request { Request }
 
 // A group lies apart if its gap to the rest is at least this share of the rest's longer side.
 const min_remoteness = 1.0 / 32.0

@@ -1,5 +1,5 @@
-import /geometry/shapes { Shape }
-import /model/request { Feature, Frame, Options }
+import ../geometry/shapes { Shape }
+import ../model/request { Feature, Frame, Options }
 
 fn land(x: F64, y: F64, side: F64, importance: F64 = 1.0) -> Feature {
   Feature { shape: Shape.rectangle(x, y, side, side), importance }

@@ -1,8 +1,8 @@
 // A plan says where each view goes. This turns one into the layout that a caller gets.
 
-import /geometry/plane { Rect, Transform, fitting_scale }
-import /model/layout { Inset, Layout, Reason, View }
-import /model/request { Request }
+import ../geometry/plane { Rect, Transform, fitting_scale }
+import ../model/layout { Inset, Layout, Reason, View }
+import ../model/request { Request }
 
 pub data PlannedInset {
   box: Rect,

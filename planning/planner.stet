@@ -1,8 +1,8 @@
 // Chooses the plan that's worth most. For each framing it tries the main view at several scales and
 // alignments, tucks the insets into the room that's left, and adds up what that's worth.
 
-import /geometry/plane { Alignment, Rect, centered, place }
-import /model/request { Request }
+import ../geometry/plane { Alignment, Rect, centered, place }
+import ../model/request { Request }
 import ./crowds { Patch, crowded_patches }
 import ./framings { Framing, framings_of }
 import ./furnishing { Scene, Trial }

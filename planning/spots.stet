@@ -1,7 +1,7 @@
 // Finds the best vacant spot for a box of a given size.
 
-import /geometry/plane { Point, Rect, Transform }
-import /model/request { Request }
+import ../geometry/plane { Point, Rect, Transform }
+import ../model/request { Request }
 import ./ground { Ground }
 
 // Spots are tried at this many steps across the frame each way, and beside each obstacle.

@@ -1,6 +1,6 @@
-import /geometry/plane { place }
-import /geometry/shapes { Shape }
-import /model/request { Feature, Frame, Options, Role }
+import ../geometry/plane { place }
+import ../geometry/shapes { Shape }
+import ../model/request { Feature, Frame, Options, Role }
 
 const frame = Frame { width: 200.0, height: 100.0 }
 const top_right = Point { x: 200.0, y: 0.0 }

@@ -4,9 +4,9 @@
 // Worth is the logarithm of an enlargement, times the share of importance that gets it, so the
 // worths of a plan's parts can be added.
 
-import /geometry/plane { Rect, fitting_scale }
-import /model/layout { Reason }
-import /model/request { Request }
+import ../geometry/plane { Rect, fitting_scale }
+import ../model/layout { Reason }
+import ../model/request { Request }
 import ./crowds { Patch, readable_scale }
 import ./framings { Framing }
 import ./outliers { Group }
