@@ -12,3 +12,17 @@
 4. An outlying group is moved to an inset only when that enlarges the main view by the margin that I asked for.
 5. I never get more insets than I allowed, and all of them are inside the frame.
 6. A locator outlines just what its inset shows, and no inset hides a crowded patch's locator.
+
+## Other rules that a user would notice
+- The main view goes to the side with the most importance times size squared, so a few islets don't outvote a mainland. Enough importance overrules that. It's never fitted to a single point while there's anything else.
+- Groups are formed by the gaps between features' bounding boxes. A group is outlying if its gap is at least 1/32 of the rest's longer side.
+- More than nine pieces at similar gaps are a scatter, like suburbs, and aren't outlying. Around a mainland there may be one more for each inset allowed.
+- An outlying inset has the main view's scale where there's room. A speck is enlarged to fill the smallest box, and a crowded group is enlarged to spread it out. A large group may be reduced, but never below both a quarter of the main view's scale and the scale that it would have with no insets.
+- A group with no required feature gets an inset if one is spare, and may otherwise be left out. Leaving it out has to earn the margin too.
+- A crowded patch has at least five features and 1% of the importance, and is denser than its surroundings. So a drawing that's evenly crowded gets no inset, and features with the same center aren't a crowd.
+- A crowded patch stays in the main view too. One in an outlying group gets no inset of its own. A patch's locator may reach past the frame's edge.
+- The main view may slide off center, and shrink to as little as 40% of the scale that would fit, to make room. The margin is measured after that.
+- Insets prefer edges and corners, on the side where their features are. They may sit in a bay or a hole.
+- A drawing that's a single point is centered at a scale of 1, and one with nothing but backdrops is refused.
+- Coordinates are within ±1e50, and importances and the frame's sides are from 1e-50 to 1e50, so that no float overflows. `min_inset_size` is at least 0.001.
+- The same arguments always give the same layout.
