@@ -27,9 +27,24 @@ pub fn Rect.has(self, point: Point) -> Bool {
   @min_x <= point.x <= @max_x and @min_y <= point.y <= @max_y
 }
 
+// Whether it has any point, which it doesn't if it's inside out or has a NaN.
+pub spec fn Rect.is_proper(self) -> Bool { @min_x <= @max_x and @min_y <= @max_y }
+
+pub spec fn Rect.is_finite(self) -> Bool {
+  @min_x.is_finite() and @min_y.is_finite() and @max_x.is_finite() and @max_y.is_finite()
+}
+
 pub fn Rect.contains(self, other: Rect) -> Bool {
   claim every point: Point {
     if result and other.has(point) { @has(point) }
+  }
+
+  claim if other.is_proper() and not result {
+    any point: Point { other.has(point) and not @has(point) }
+  }
+
+  prove if other.is_proper() {
+    other.has(other.low_corner()) and other.has(other.high_corner())
   }
 
   @has(other.low_corner()) and @has(other.high_corner())
@@ -41,10 +56,29 @@ pub fn Rect.is_apart_from(self, other: Rect) -> Bool {
     if result { not (@has(point) and other.has(point)) }
   }
 
+  claim if @is_proper() and other.is_proper() and not result {
+    spec shared = Point { x: max(@min_x, other.min_x), y: max(@min_y, other.min_y) }
+    @has(shared) and other.has(shared)
+  }
+
   @max_x < other.min_x or other.max_x < @min_x or @max_y < other.min_y or other.max_y < @min_y
 }
 
+// Whether no edge of the other is beyond its own. An absent one has no edges.
+pub spec fn Rect.encloses(self, other: Rect?) -> Bool {
+  inner = other else return true
+  @min_x <= inner.min_x
+    and inner.max_x <= @max_x
+    and @min_y <= inner.min_y
+    and inner.max_y <= @max_y
+}
+
+// The least rectangle around both.
 pub fn Rect.union(self, other: Rect) -> Rect {
+  claim every outer: Rect {
+    outer.encloses(result) == (outer.encloses(self) and outer.encloses(other))
+  }
+
   Rect {
     min_x: min(@min_x, other.min_x),
     min_y: min(@min_y, other.min_y),
@@ -85,10 +119,29 @@ pub fn Transform.apply_to_rect(self, rect: Rect) -> Rect {
   Rect { min_x: low.x, min_y: low.y, max_x: high.x, max_y: high.y }
 }
 
+// Rounding never swaps two points, so whatever is in a rectangle is drawn in the rectangle's image.
+pub proof fn drawn_within(transform: Transform, rect: Rect, box: Rect) {
+  require transform.scale > 0.0, box.is_finite(), box.contains(transform.apply_to_rect(rect))
+  claim every point: Point {
+    if rect.has(point) { box.has(transform.apply(point)) }
+  }
+}
+
 // The transform that takes the frame back to the drawing.
 pub fn Transform.inverse(self) -> Transform {
+  // Each undoes the other, apart from rounding.
+  claim every point: Point {
+    spec back = @apply(result.apply(point))
+    spec slack = 1e-8 * (1.0 + @scale)
+    if 1e-6 <= @scale <= 1e6 and @from.is_modest() and @to.is_modest() and point.is_modest() {
+      (back.x - point.x).abs() <= slack and (back.y - point.y).abs() <= slack
+    }
+  }
+
   Transform { scale: 1.0 / @scale, from: @to, to: @from }
 }
+
+spec fn Point.is_modest(self) -> Bool { @x.abs() <= 1e6 and @y.abs() <= 1e6 }
 
 // For a graphics library that wants `point * scale + offset`.
 pub fn Transform.offset(self) -> Point { @apply(Point { x: 0.0, y: 0.0 }) }
@@ -98,12 +151,32 @@ const max_scale = 1e100
 
 // The largest scale at which the content fits the room. A single point fits at any, and gets 1.
 pub fn fitting_scale(content: Rect, room: Rect) -> F64 {
+  spec width = content.width()
+  spec height = content.height()
+  spec has_usual_sides = (width == 0.0 or is_usual(width))
+    and (height == 0.0 or is_usual(height))
+    and is_usual(room.width())
+    and is_usual(room.height())
+
+  // Apart from rounding, the content fits both ways, and fills the room one way.
+  claim if has_usual_sides {
+    width * result <= room.width() * (1.0 + 1e-14)
+      and height * result <= room.height() * (1.0 + 1e-14)
+  }
+
+  claim if has_usual_sides and (width > 0.0 or height > 0.0) {
+    width * result >= room.width() * (1.0 - 1e-14)
+      or height * result >= room.height() * (1.0 - 1e-14)
+  }
+
   if content.longer_side() == 0.0 { return 1.0 }
   var scale = max_scale
   if content.width() > 0.0 { scale = min(scale, room.width() / content.width()) }
   if content.height() > 0.0 { scale = min(scale, room.height() / content.height()) }
   scale
 }
+
+spec fn is_usual(length: F64) -> Bool { 1e-20 <= length <= 1e20 }
 
 // Where content sits in a room that's larger than it, from 0 at the low edge to 1 at the high one.
 pub data Alignment { x: F64, y: F64 }

@@ -43,3 +43,10 @@ test "a speck pushed to the far edge stays in its room" (width: u16) {
   pushed = place(speck, odd_room, 1.0, Alignment { x: 1.0, y: 1.0 })
   expect odd_room.contains(pushed.apply_to_rect(speck))
 }
+
+// The claims are worded in terms of `has`, so it's tried on every side of every edge.
+test "a rectangle has its edges, and nothing beyond them" {
+  x = each(9.0, 10.0, 210.0, 211.0, F64.nan())
+  y = each(9.0, 10.0, 110.0, 111.0, F64.nan())
+  expect room.has(Point { x, y }) == ((x == 10.0 or x == 210.0) and (y == 10.0 or y == 110.0))
+}

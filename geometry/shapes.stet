@@ -22,11 +22,33 @@ pub fn Shape.rectangle(x: F64, y: F64, width: F64, height: F64) -> Shape {
   ])
 }
 
-// Returns none if the shape has no points.
+pub spec fn Shape.lies_in(self, rect: Rect) -> Bool {
+  every path in @paths { has_all(rect, path) }
+}
+
+pub spec fn has_all(rect: Rect, path: [Point]) -> Bool {
+  every point in path { rect.has(point) }
+}
+
+// The least rectangle around the shape, or none if it has no points.
 pub fn Shape.bounds(self) -> Rect? {
+  claim (result is none) == every path in @paths { path.is_empty() }
+  claim every outer: Rect { outer.encloses(result) == @lies_in(outer) }
+
   var bounds: Rect? = none
-  for path in @paths {
-    for point in path { bounds = (bounds else Rect.at(point)).union(Rect.at(point)) }
+  for done, path in @paths {
+    invariant every outer: Rect {
+      outer.encloses(bounds) == every earlier in @paths[..done] { has_all(outer, earlier) }
+    }
+
+    spec before = bounds
+    for at, point in path {
+      invariant every outer: Rect {
+        outer.encloses(bounds) == (outer.encloses(before) and has_all(outer, path[..at]))
+      }
+
+      bounds = (bounds else Rect.at(point)).union(Rect.at(point))
+    }
   }
 
   bounds
