@@ -76,10 +76,37 @@ pub fn Shape.is_within(self, box: Rect, transform: Transform) -> Bool {
 
 // Whether any of the shape is drawn in a box of the frame, or on its edge.
 pub fn Shape.touches(self, box: Rect, transform: Transform) -> Bool {
+  // It misses no point or edge of any path, and no box that's inside an area.
+  claim result or every path in @paths { misses(box, @kind, path, path.size, transform) }
+
+  spec is_inside = @kind is :area and edges_left_of(box.low_corner(), @paths, transform) % 2 == 1
+  claim if is_inside { result }
+
+  // It finds nothing else.
+  claim if result and not is_inside {
+    any path in @paths {
+      any at in 0..path.size { not is_clear_of(drawn_edge(@kind, path, at, transform), box) }
+    }
+  }
+
   corner = box.low_corner()
   var surrounds_corner = false
-  for path in @paths {
+  for done, path in @paths {
+    invariant every earlier in @paths[..done] {
+      misses(box, @kind, earlier, earlier.size, transform)
+    }
+
+    invariant if @kind is :area {
+      surrounds_corner == (edges_left_of(corner, @paths[..done], transform) % 2 == 1)
+    }
+
+    spec before = edges_left_of(corner, @paths[..done], transform)
     for at, point in path {
+      invariant misses(box, @kind, path, at, transform)
+      invariant if @kind is :area {
+        surrounds_corner == ((before + ring_edges_left_of(corner, path, at, transform)) % 2 == 1)
+      }
+
       start = transform.apply(@kind.edge_start(path, at))
       end = transform.apply(point)
       if edge_touches(start, end, box) { return true }
@@ -101,6 +128,9 @@ pub fn crossing(start: Point, end: Point, y: F64) -> F64? {
 }
 
 fn edge_touches(start: Point, end: Point, box: Rect) -> Bool {
+  claim if runs_through(Edge { start, end }, box) { result }
+  claim if is_clear_of(Edge { start, end }, box) { not result }
+
   if box.has(end) { return true }
   if Rect.at(start).union(Rect.at(end)).is_apart_from(box) { return false }
 
@@ -116,4 +146,83 @@ fn edge_touches(start: Point, end: Point, box: Rect) -> Bool {
 
 fn side(start: Point, end: Point, x: F64, y: F64) -> F64 {
   (end.x - start.x) * (y - start.y) - (end.y - start.y) * (x - start.x)
+}
+
+// The terms of the claims on `touches`. They share none of its code.
+
+pub spec data Edge { start: Point, end: Point }
+
+// The edge that arrives at a path's point. A loose point, or a line's first, has one of no length.
+pub spec fn drawn_edge(kind: ShapeKind, path: [Point], at: Int, transform: Transform) -> Edge {
+  require 0 <= at < path.size
+
+  from = if kind is :points or (kind is :lines and at == 0) {
+    at
+  } else if at == 0 {
+    path.size - 1
+  } else {
+    at - 1
+  }
+
+  Edge { start: transform.apply(path[from]), end: transform.apply(path[at]) }
+}
+
+pub spec fn Edge.span(self) -> Rect { Rect.at(@start).union(Rect.at(@end)) }
+
+// This is 0 for a point on the edge's line, and has one sign on each side of it.
+pub spec fn Edge.turn_to(self, point: Point) -> F64 {
+  (@end.x - @start.x) * (point.y - @start.y) - (@end.y - @start.y) * (point.x - @start.x)
+}
+
+// The edge ends in the box, or else reaches it both ways and passes between two of its points.
+pub spec fn runs_through(edge: Edge, box: Rect) -> Bool {
+  if box.has(edge.end) { return true }
+  not edge.span().is_apart_from(box)
+    and (any left: Point { box.has(left) and edge.turn_to(left) >= 0.0 })
+    and (any right: Point { box.has(right) and edge.turn_to(right) <= 0.0 })
+}
+
+// None of a path's first few edges runs through the box.
+pub spec fn misses(
+  box: Rect,
+  kind: ShapeKind,
+  path: [Point],
+  count: Int,
+  transform: Transform,
+) -> Bool {
+  every at in 0..min(count, path.size) {
+    not runs_through(drawn_edge(kind, path, at, transform), box)
+  }
+}
+
+// The edge ends outside the box, and either stops short of it or has all its corners on one side.
+pub spec fn is_clear_of(edge: Edge, box: Rect) -> Bool {
+  corners = [
+    box.low_corner(),
+    box.high_corner(),
+    Point { x: box.min_x, y: box.max_y },
+    Point { x: box.max_x, y: box.min_y },
+  ]
+  not box.has(edge.end)
+    and (edge.span().is_apart_from(box)
+      or (every corner in corners { edge.turn_to(corner) > 0.0 })
+      or (every corner in corners { edge.turn_to(corner) < 0.0 }))
+}
+
+// How many edges a walk to the left from a point would cross. It's odd for a point inside an area.
+pub spec fn edges_left_of(point: Point, rings: [List<Point>], transform: Transform) -> Int {
+  rings.sum(ring => ring_edges_left_of(point, ring, ring.size, transform))
+}
+
+pub spec fn ring_edges_left_of(
+  point: Point,
+  ring: [Point],
+  count: Int,
+  transform: Transform,
+) -> Int {
+  if not (0 < count <= ring.size) { return 0 }
+  Edge { start, end } = drawn_edge(:area, ring, count - 1, transform)
+  is_crossed = (start.y > point.y) != (end.y > point.y)
+    and start.x + (point.y - start.y) / (end.y - start.y) * (end.x - start.x) < point.x
+  ring_edges_left_of(point, ring, count - 1, transform) + if is_crossed { 1 } else { 0 }
 }

@@ -1,3 +1,6 @@
+import math { tau }
+import random
+
 const origin = Point { x: 0.0, y: 0.0 }
 const unchanged = Transform { scale: 1.0, from: origin, to: origin }
 
@@ -44,4 +47,100 @@ test "an edge touches a box exactly when a walk along it does" (
 
   line = Shape.line([Point { x: F64(a.0), y: F64(a.1) }, Point { x: F64(b.0), y: F64(b.1) }])
   expect touches(line, F64(corner.0), F64(corner.1)) == is_met
+}
+
+type Spot = (Int, Int)
+
+// The same walk, for a box of any size. The box is measured in halves, so the steps are halved too.
+fn walk_meets(a: Spot, b: Spot, low: Spot, high: Spot) -> Bool {
+  any step in 0..=1680 {
+    x = a.0 * 1680 + (b.0 - a.0) * step
+    y = a.1 * 1680 + (b.1 - a.1) * step
+    low.0 * 840 <= x <= high.0 * 840 and low.1 * 840 <= y <= high.1 * 840
+  }
+}
+
+// How many times a ring goes around a point that isn't on it, by adding up angles.
+fn turns_around(ring: [Spot], x: F64, y: F64) -> Int {
+  var angle = 0.0
+  for at, a in ring {
+    b = ring[(at + 1) % ring.size]
+    (ax, ay, bx, by) = (F64(a.0) - x, F64(a.1) - y, F64(b.0) - x, F64(b.1) - y)
+    angle += (ax * by - ay * bx).atan2(ax * bx + ay * by)
+  }
+
+  (angle / tau).round().to_int() else panic("an angle is finite")
+}
+
+type Contact = on_edge | inside | in_hole | outside
+
+fn plain_contact(kind: ShapeKind, paths: [List<Spot>], low: Spot, high: Spot) -> Contact {
+  for path in paths {
+    for at, a in path {
+      b = match kind {
+        :points => a
+        :lines => path.get(at + 1) else a
+        :area => path.get(at + 1) else path[0]
+      }
+
+      if walk_meets(a, b, low, high) { return :on_edge }
+    }
+  }
+
+  if kind is not :area { return :outside }
+  turns =
+    paths.map(ring => turns_around(ring, F64(low.0 + high.0) / 4.0, F64(low.1 + high.1) / 4.0))
+  if turns.sum() % 2 != 0 {
+    :inside
+  } else if turns.any(each => each != 0) {
+    :in_hole
+  } else {
+    :outside
+  }
+}
+
+// Compares `touches` with the plain version on up to three paths, which may be empty, nested or
+// tangled. Returns what the plain version found.
+fn compare_contact(kind: ShapeKind, seed: Int) -> Contact {
+  var rng = random.new(seed)
+  paths = List.filled_by(1 + rng.below(3), _ => {
+    if rng.below(3) > 0 {
+      return List.filled_by(rng.below(6), _ => (rng.below(9), rng.below(9)))
+    }
+
+    (near, far) = (rng.below(3), 6 + rng.below(3))
+    [(near, near), (far, near), (far, far), (near, far)]
+  })
+
+  low: Spot = (rng.below(16), rng.below(16))
+  high: Spot = (low.0 + rng.below(4), low.1 + rng.below(4))
+  contact = plain_contact(kind, paths, low, high)
+
+  // This takes a shape's (x, y) to (2x + 100, 2y - 50), which is where the box's halves are.
+  transform = Transform {
+    scale: 2.0,
+    from: Point { x: -5.0, y: 5.0 },
+    to: Point { x: 90.0, y: -40.0 },
+  }
+
+  box = Rect.sized(F64(low.0 + 100), F64(low.1 - 50), F64(high.0 - low.0), F64(high.1 - low.1))
+  shape = Shape {
+    kind,
+    paths: paths.map(path => path.map(((x, y)) => Point { x: F64(x), y: F64(y) })),
+  }
+
+  expect shape.touches(box, transform) == (contact is :on_edge | :inside)
+  contact
+}
+
+test "a shape of several paths touches a box exactly when the plain version says so" (
+  kind: ShapeKind,
+  seed: u32,
+) {
+  _ = compare_contact(kind, seed)
+}
+
+test "the compared boxes fall on edges, inside areas, in holes and outside" {
+  contacts = List.filled_by(1000, seed => compare_contact(:area, seed))
+  for contact in Contact.all { expect contacts.count(each => each == contact) >= 30 }
 }
