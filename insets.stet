@@ -36,7 +36,10 @@ pub fn arrange(
   options: Options = Options {},
 ) -> Layout fails Problem {
   // Each of these follows from the check at the end, whatever the planner does.
-  claim if succeeds { result.insets.size <= max_insets }
+  claim if succeeds {
+    result.insets.size <= max_insets and result.main.box == frame.rect()
+  }
+
   claim if succeeds {
     every inset in result.insets { frame.rect().contains(inset.view.box) }
   }
@@ -49,15 +52,56 @@ pub fn arrange(
     }
   }
 
+  // A required feature is whole in the main view or in an outlying inset, and no inset is over it.
   claim if succeeds {
     every feature in features {
       if feature.role is :required {
-        rules.fits_a_view(result, feature.shape) and not rules.is_covered(result, feature.shape)
+        shows_whole(result.main, feature) or any inset in result.insets {
+          inset.reason is :outlying(_) and shows_whole(inset.view, feature)
+        }
       }
     }
   }
 
-  // This covers the margin and the locators too.
+  claim if succeeds {
+    every feature in features {
+      every inset in result.insets {
+        if feature.role is :required {
+          not feature.shape.touches(inset.view.box, result.main.transform)
+        }
+      }
+    }
+  }
+
+  // Each outlying inset earns the margin, as measured on features that the two views really show.
+  spec room = frame.rect().grown(-options.padding * min(frame.width, frame.height))
+
+  claim if succeeds {
+    every inset in result.insets {
+      if inset.reason is :outlying(_) {
+        shows_subjects(result.main, features)
+          and shows_subjects(inset.view, features)
+          and rules.extent_of(features, result.main.subjects) is some(kept)
+          and rules.extent_of(features, inset.view.subjects) is some(moved)
+          and result.main.scale()
+            >= (1.0 + options.margin) * plane.fitting_scale(kept.union(moved), room)
+      }
+    }
+  }
+
+  // Nothing leaves the main view for less, whatever the layout says about its insets.
+  claim if succeeds {
+    every feature in features {
+      if feature.role is not :backdrop and not shows_whole(result.main, feature) {
+        any whole: Rect {
+          is_extent(whole, features)
+            and result.main.scale() >= (1.0 + options.margin) * plane.fitting_scale(whole, room)
+        }
+      }
+    }
+  }
+
+  // This covers the locators too.
   claim if succeeds {
     rules.broken_rule(result, features, frame, max_insets, options) is none
   }
@@ -69,4 +113,26 @@ pub fn arrange(
   }
 
   arranged
+}
+
+spec fn shows_whole(view: View, feature: Feature) -> Bool {
+  view.scale() > 0.0 and every path in feature.shape.paths {
+    every point in path { view.box.has(view.transform.apply(point)) }
+  }
+}
+
+spec fn shows_subjects(view: View, features: [Feature]) -> Bool {
+  every at in view.subjects {
+    0 <= at < features.size
+      and features[at].role is not :backdrop
+      and shows_whole(view, features[at])
+  }
+}
+
+// Whether this is the least rectangle around all but the backdrops.
+spec fn is_extent(whole: Rect, features: [Feature]) -> Bool {
+  every outer: Rect {
+    outer.encloses(whole)
+      == every feature in features { feature.role is :backdrop or feature.shape.lies_in(outer) }
+  }
 }

@@ -1,9 +1,10 @@
 // The rules of NOTES.md, as a check on a finished layout. It works from the caller's own shapes,
-// and uses none of the planner's bounds, grids or groups.
+// and uses none of the planner's bounds or grids. What the layout says about itself, such as a
+// view's subjects or an inset's reason, is checked against what its views really show.
 
 import ../geometry/plane { Rect, fitting_scale }
 import ../geometry/shapes { Shape }
-import ./layout { Inset, Layout }
+import ./layout { Inset, Layout, View }
 import ./request { Feature, Frame, Options }
 
 pub type Rule =
@@ -13,6 +14,7 @@ pub type Rule =
   | margin_earned
   | within_limits
   | locators
+  | true_subjects
 
 pub fn broken_rule(
   layout: Layout,
@@ -26,17 +28,25 @@ pub fn broken_rule(
   if not shows_required(layout, features) { return :shown_whole }
   if not leaves_required_clear(layout, features) { return :features_clear }
   if not are_locators_visible(layout.insets) { return :locators }
+  if not has_true_subjects(layout, features) { return :true_subjects }
 
   room = frame.rect().grown(-options.padding * frame.shorter_side())
   if not earns_margins(layout, features, room, options.margin) { return :margin_earned }
+  if not accounts_for_the_rest(layout, features, room, options.margin) { return :margin_earned }
   none
 }
 
 fn is_within_limits(layout: Layout, frame: Frame, max_insets: Int) -> Bool {
   layout.insets.size <= max_insets
     and layout.main.box == frame.rect()
-    and layout.insets.all(inset => frame.rect().contains(inset.view.box))
+    and has_usable_scale(layout.main)
+    and layout.insets.all(
+      inset => frame.rect().contains(inset.view.box) and has_usable_scale(inset.view)
+    )
 }
+
+// At a scale of 0, any box would hold every feature.
+fn has_usable_scale(view: View) -> Bool { view.scale() > 0.0 and view.scale().is_finite() }
 
 fn are_apart(insets: [Inset]) -> Bool {
   every i in 0..insets.size {
@@ -48,16 +58,17 @@ fn shows_required(layout: Layout, features: [Feature]) -> Bool {
   features.all(feature => feature.role is not :required or fits_a_view(layout, feature.shape))
 }
 
-pub fn fits_a_view(layout: Layout, shape: Shape) -> Bool {
-  shape.is_within(layout.main.box, layout.main.transform)
-    or layout.insets.any(inset => shape.is_within(inset.view.box, inset.view.transform))
+fn fits_a_view(layout: Layout, shape: Shape) -> Bool {
+  fits(layout.main, shape) or layout.insets.any(inset => fits(inset.view, shape))
 }
+
+fn fits(view: View, shape: Shape) -> Bool { shape.is_within(view.box, view.transform) }
 
 fn leaves_required_clear(layout: Layout, features: [Feature]) -> Bool {
   features.all(feature => feature.role is not :required or not is_covered(layout, feature.shape))
 }
 
-pub fn is_covered(layout: Layout, shape: Shape) -> Bool {
+fn is_covered(layout: Layout, shape: Shape) -> Bool {
   layout.insets.any(inset => shape.touches(inset.view.box, layout.main.transform))
 }
 
@@ -67,6 +78,23 @@ fn are_locators_visible(insets: [Inset]) -> Bool {
   })
 }
 
+// Each view holds its subjects, and the main view also holds those of every crowded patch.
+fn has_true_subjects(layout: Layout, features: [Feature]) -> Bool {
+  all_fit(layout.main, features, layout.main.subjects) and layout.insets.all(inset => {
+    all_fit(inset.view, features, inset.view.subjects)
+      and (inset.reason is not :crowded or all_fit(layout.main, features, inset.view.subjects))
+  })
+}
+
+fn all_fit(view: View, features: [Feature], members: [Int]) -> Bool {
+  members.all(
+    at => 0 <= at < features.size
+      and features[at].role is not :backdrop
+      and fits(view, features[at].shape)
+  )
+}
+
+// The subjects have to be true. Then a list that leaves something out can only lessen the gain.
 fn earns_margins(layout: Layout, features: [Feature], room: Rect, margin: F64) -> Bool {
   kept = extent_of(features, layout.main.subjects) else return false
   layout.insets.all(inset => {
@@ -76,10 +104,39 @@ fn earns_margins(layout: Layout, features: [Feature], room: Rect, margin: F64) -
   })
 }
 
-fn extent_of(features: [Feature], members: [Int]) -> Rect? {
+// Whatever isn't in the main view is in an inset that had to earn the margin, or else is optional.
+// A layout doesn't name the groups that it leaves out, so those only have to earn it together.
+fn accounts_for_the_rest(layout: Layout, features: [Feature], room: Rect, margin: F64) -> Bool {
+  if features.all(feature => feature.role is :backdrop or fits(layout.main, feature.shape)) {
+    return true
+  }
+
+  drawn =
+    List.filled_by(features.size, at => Int(at)).filter(at => features[at].role is not :backdrop)
+  whole = extent_of(features, drawn) else return false
+  layout.main.scale() >= (1.0 + margin) * fitting_scale(whole, room) and features.all(feature => {
+    feature.role is not :required
+      or fits(layout.main, feature.shape)
+      or layout.insets.any(
+        inset => inset.reason is :outlying(_) and fits(inset.view, feature.shape)
+      )
+  })
+}
+
+// The least rectangle around some features, or none if they have no points.
+pub fn extent_of(features: [Feature], members: [Int]) -> Rect? {
+  claim every outer: Rect {
+    outer.encloses(result) == every member in members { features[member].shape.lies_in(outer) }
+  }
+
   var extent: Rect? = none
-  for member in members {
-    bounds = try features[member].shape.bounds()
+  for done, member in members {
+    invariant every outer: Rect {
+      outer.encloses(extent)
+        == every earlier in members[..done] { features[earlier].shape.lies_in(outer) }
+    }
+
+    bounds = features[member].shape.bounds() else continue
     extent = (extent else bounds).union(bounds)
   }
 

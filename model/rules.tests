@@ -1,5 +1,5 @@
 import ../geometry/plane { Point, Transform }
-import ./layout { View }
+import ./request { Role }
 
 const frame = Frame { width: 100.0, height: 100.0 }
 
@@ -20,11 +20,16 @@ fn sound_layout() -> Layout {
   Layout { main: view(frame.rect(), 0.0, [0]), insets, enlargement: 4.0, omitted: [] }
 }
 
-fn verdict(layout: Layout, max_insets: Int = 2, margin: F64 = 0.2) -> Rule? {
+fn verdict(
+  layout: Layout,
+  max_insets: Int = 2,
+  margin: F64 = 0.2,
+  islands: Role = :required,
+) -> Rule? {
   features = [
     Feature { shape: Shape.rectangle(0.0, 0.0, 50.0, 100.0) },
-    Feature { shape: Shape.rectangle(200.0, 0.0, 10.0, 10.0) },
-    Feature { shape: Shape.rectangle(400.0, 0.0, 10.0, 10.0) },
+    Feature { shape: Shape.rectangle(200.0, 0.0, 10.0, 10.0), role: islands },
+    Feature { shape: Shape.rectangle(400.0, 0.0, 10.0, 10.0), role: islands },
   ]
   broken_rule(layout, features, frame, max_insets, Options { margin, padding: 0.0 })
 }
@@ -57,4 +62,54 @@ test "a hidden locator is caught" {
   layout.insets[0].reason = :crowded
   layout.insets[0].locator = Rect.sized(65.0, 65.0, 10.0, 10.0)
   expect verdict(layout) == :locators
+}
+
+test "an island can't dodge the margin by being called crowded" {
+  var layout = sound_layout()
+  for edit inset in layout.insets { inset.reason = :crowded }
+  expect verdict(layout, margin: each(0.2, 100.0)) == :true_subjects
+
+  // Nor does it help to leave the islands off the lists.
+  for edit inset in layout.insets { inset.view.subjects = [] }
+  expect verdict(layout, margin: each(0.2, 100.0)) == :margin_earned
+}
+
+test "the margin can't be measured on features that a view doesn't show" {
+  var layout = sound_layout()
+  expect verdict(layout, margin: 2.0) == :margin_earned
+  match each(0..3) {
+    0 => layout.main.subjects = [0, 1, 2]
+    1 => layout.insets[0].view.subjects = [1, 2]
+    else => layout.insets[0].view.subjects = [1, each(-1, 3)]
+  }
+
+  expect verdict(layout, margin: 2.0) == :true_subjects
+}
+
+test "an outlying inset has to have something in it, and not just a backdrop" {
+  expect verdict(sound_layout(), islands: :backdrop) == :true_subjects
+  var layout = sound_layout()
+  layout.insets[0].view.subjects = []
+  expect verdict(layout) == :margin_earned
+}
+
+// With both islands, the scale would be 100 / 410.
+test "leaving islands out has to earn the margin too" {
+  layout = Layout { ..sound_layout(), insets: [] }
+  expect verdict(layout, margin: 3.09, islands: :optional) is none
+  expect verdict(layout, margin: 3.11, islands: :optional) == :margin_earned
+  expect verdict(layout, margin: 3.11, islands: :backdrop) is none
+  expect verdict(layout) == :shown_whole
+}
+
+test "a view can't hold a feature by shrinking it to nothing, or by turning it over" {
+  var layout = sound_layout()
+  scale = each(0.0, -1.0, F64.infinity(), F64.nan())
+  if each(true, false) {
+    layout.main.transform.scale = scale
+  } else {
+    layout.insets[0].view.transform.scale = scale
+  }
+
+  expect verdict(layout) == :within_limits
 }
