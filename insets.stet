@@ -101,7 +101,21 @@ pub fn arrange(
     }
   }
 
-  // This covers the locators too.
+  // A locator is its inset's window as the main view draws it, and no inset hides a patch's.
+  claim if succeeds {
+    every inset in result.insets {
+      inset.locator == result.main.transform.apply_to_rect(inset.view.window())
+    }
+  }
+
+  claim if succeeds {
+    every inset in result.insets {
+      every other in result.insets {
+        if inset.reason is :crowded { other.view.box.is_apart_from(inset.locator) }
+      }
+    }
+  }
+
   claim if succeeds {
     rules.broken_rule(result, features, frame, max_insets, options) is none
   }

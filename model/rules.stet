@@ -28,6 +28,7 @@ pub fn broken_rule(
   if not shows_required(layout, features) { return :shown_whole }
   if not leaves_required_clear(layout, features) { return :features_clear }
   if not are_locators_visible(layout.insets) { return :locators }
+  if not are_locators_true(layout) { return :locators }
   if not has_true_subjects(layout, features) { return :true_subjects }
 
   room = frame.rect().grown(-options.padding * frame.shorter_side())
@@ -76,6 +77,12 @@ fn are_locators_visible(insets: [Inset]) -> Bool {
   insets.all(inset => {
     inset.reason is not :crowded or insets.all(other => other.view.box.is_apart_from(inset.locator))
   })
+}
+
+fn are_locators_true(layout: Layout) -> Bool {
+  layout.insets.all(
+    inset => inset.locator == layout.main.transform.apply_to_rect(inset.view.window())
+  )
 }
 
 // Each view holds its subjects, and the main view also holds those of every crowded patch.

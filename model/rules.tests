@@ -64,6 +64,37 @@ test "a hidden locator is caught" {
   expect verdict(layout) == :locators
 }
 
+test "a true locator is only refused if an inset hides it" {
+  y = each(5.0, 15.0, 55.0)
+  var layout = sound_layout()
+  locator = Rect.sized(60.0, y, 10.0, 10.0)
+  box = Rect.sized(75.0, 2.0, 20.0, 20.0)
+  transform = Transform { scale: 2.0, from: locator.low_corner(), to: box.low_corner() }
+  layout.insets.push(Inset {
+    view: View { box, transform, subjects: [], shown: [] },
+    reason: :crowded,
+    relative_scale: 2.0,
+    locator,
+  })
+
+  expect verdict(layout, max_insets: 3) == if y < 50.0 { none } else { some(Rule.locators) }
+}
+
+test "a locator that outlines anything but its inset's window is caught" {
+  var layout = sound_layout()
+  edit locator = layout.insets[each(0, 1)].locator
+  nudge = each(-0.001, 0.001)
+  match each(0..5) {
+    0 => locator.min_x += nudge
+    1 => locator.min_y += nudge
+    2 => locator.max_x += nudge
+    3 => locator.max_y += nudge
+    else => locator = Rect.sized(900.0, 900.0, 20.0, 20.0)
+  }
+
+  expect verdict(layout) == :locators
+}
+
 test "an island can't dodge the margin by being called crowded" {
   var layout = sound_layout()
   for edit inset in layout.insets { inset.reason = :crowded }
