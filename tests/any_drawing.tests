@@ -4,8 +4,9 @@
 import insets {
   Feature, Frame, Layout, Options, Point, Rect, Role, Shape, ShapeKind, View, arrange,
 }
+import math { tau }
 import random
-import ./drawings { block, land, town, wide }
+import ./drawings { block, land, square, town, wide }
 
 type Budget = Int where 0 <= it <= 5
 
@@ -37,27 +38,91 @@ fn scribble(edit rng: random.Rng, x: F64, y: F64, size: F64) -> Shape {
   Shape { kind: ShapeKind.all[rng.below(3)], paths: [path] }
 }
 
-// Points all along a shape's edges.
-fn samples(shape: Shape) -> List<Point> {
-  path = shape.paths[0]
-  var found = copy path
-  edge_count = match shape.kind {
-    :points => 0
-    :lines => path.size - 1
-    :area => path.size
+// The same, but some features have a second part, and the mainland may be solid, have a lake, or be
+// in two halves. A box could sit inside any of those without meeting an edge.
+fn drawing_with_parts(seed: Int) -> List<Feature> {
+  var rng = random.new(seed + 1), features = drawing_from(seed)
+  for edit feature in features {
+    corner = feature.shape.paths[0][0]
+    if rng.below(4) == 0 {
+      feature.shape.paths.append(scribble(edit rng, corner.x, corner.y, 8.0).paths)
+    }
   }
 
-  for at in 0..edge_count {
-    (a, b) = (path[at], path[(at + 1) % path.size])
-    for step in 1..16 {
-      found.push(Point {
-        x: a.x + (b.x - a.x) * F64(step) / 16.0,
-        y: a.y + (b.y - a.y) * F64(step) / 16.0,
-      })
+  solid = Shape.rectangle(0.0, 0.0, 100.0, 100.0).paths
+  lake = Shape.rectangle(10.0, 10.0, 20.0 + rng.float() * 60.0, 20.0 + rng.float() * 60.0).paths
+  halves =
+    Shape.rectangle(0.0, 0.0, 20.0, 100.0).paths + Shape.rectangle(60.0, 0.0, 40.0, 100.0).paths
+  if [solid, solid + lake, halves].get(rng.below(5)) is some(paths) {
+    features[0].shape = Shape { kind: :area, paths }
+  }
+
+  features
+}
+
+fn corners(shape: Shape) -> List<Point> { shape.paths.flat_map(path => copy path) }
+
+// Points all along a shape's edges.
+fn samples(shape: Shape) -> List<Point> {
+  var found = corners(shape)
+  for path in shape.paths {
+    edge_count = match shape.kind {
+      :points => 0
+      :lines => path.size - 1
+      :area => path.size
+    }
+
+    for at in 0..edge_count {
+      (a, b) = (path[at], path[(at + 1) % path.size])
+      for step in 1..16 {
+        found.push(Point {
+          x: a.x + (b.x - a.x) * F64(step) / 16.0,
+          y: a.y + (b.y - a.y) * F64(step) / 16.0,
+        })
+      }
     }
   }
 
   found
+}
+
+// How many of an area's rings go around a point, by adding up angles.
+fn rings_around(shape: Shape, point: Point) -> Int {
+  if shape.kind is not :area { return 0 }
+  shape.paths.count(ring => {
+    var angle = 0.0
+    for at, a in ring {
+      b = ring[(at + 1) % ring.size]
+      (ax, ay, bx, by) = (a.x - point.x, a.y - point.y, b.x - point.x, b.y - point.y)
+      angle += (ax * by - ay * bx).atan2(ax * bx + ay * by)
+    }
+
+    ((angle / tau).round().to_int() else panic("an angle is finite")) % 2 != 0
+  })
+}
+
+// The point of the drawing that a view draws at (x, y).
+fn source(view: View, x: F64, y: F64) -> Point {
+  offset = view.transform.offset()
+  Point { x: (x - offset.x) / view.scale(), y: (y - offset.y) / view.scale() }
+}
+
+fn under_middle(box: Rect, view: View) -> Point {
+  source(view, (box.min_x + box.max_x) / 2.0, (box.min_y + box.max_y) / 2.0)
+}
+
+fn widened(box: Rect, by: F64) -> Rect {
+  Rect {
+    min_x: box.min_x - by,
+    min_y: box.min_y - by,
+    max_x: box.max_x + by,
+    max_y: box.max_y + by,
+  }
+}
+
+fn is_under(box: Rect, main: View, shape: Shape) -> Bool {
+  samples(shape).any(point => lands_in(box, main, point))
+    or rings_around(shape, under_middle(box, main)) % 2 == 1
 }
 
 fn lands_in(box: Rect, view: View, point: Point) -> Bool {
@@ -71,65 +136,175 @@ fn spread(values: [F64]) -> F64 {
   sorted[sorted.size - 1] - sorted[0]
 }
 
-fn check_features(features: [Feature], layout: Layout) {
-  views = [layout.main] + layout.insets.map(inset => inset.view)
-  for at, feature in features {
+// What was asked for, and the layout that came of it.
+data Case { features: List<Feature>, frame: Frame, options: Options, layout: Layout }
+
+fn Case.new(take features: List<Feature>, frame: Frame, budget: Int, options: Options) -> Case {
+  layout = arrange(features, frame, budget, options)
+  expect layout.insets.size <= budget
+  Case { features, frame, options, layout }
+}
+
+fn Case.length(self, share: F64) -> F64 { share * min(@frame.width, @frame.height) }
+fn Case.padding(self) -> F64 { @length(@options.padding) }
+
+// The scale at which some features fit the frame.
+fn Case.fit(self, members: [Int]) -> F64 {
+  points = members.flat_map(each => corners(@features[each].shape))
+  (width, height) = (spread(points.map(point => point.x)), spread(points.map(point => point.y)))
+  if width == 0.0 and height == 0.0 { return 1.0 }
+  borders = 2.0 * @padding()
+  min(1e100, min((@frame.width - borders) / width, (@frame.height - borders) / height))
+}
+
+fn Case.plain_scale(self) -> F64 {
+  @fit(
+    List.filled_by(@features.size, at => Int(at)).filter(at => @features[at].role is not :backdrop)
+  )
+}
+
+fn Case.check_features(self) {
+  main = @layout.main
+  views = [main] + @layout.insets.map(inset => inset.view)
+  for at, feature in @features {
     points = samples(feature.shape)
     showing = views.filter(view => view.shown.has(at))
     for view in showing { expect points.all(point => lands_in(view.box, view, point)) }
-    expect layout.omitted.has(at) == (showing.is_empty() and feature.role is not :backdrop)
-    if feature.role is :required {
-      expect not showing.is_empty()
-      for inset in layout.insets {
-        expect not points.any(point => lands_in(inset.view.box, layout.main, point))
+    expect @layout.omitted.has(at) == (showing.is_empty() and feature.role is not :backdrop)
+    if feature.role is :required { expect not showing.is_empty() }
+    for inset in @layout.insets {
+      // `lands_in` is generous by 1e-6.
+      if feature.role is :required {
+        expect not is_under(widened(inset.view.box, @padding() - 2e-6), main, feature.shape)
+      } else if main.shown.has(at) {
+        expect not is_under(widened(inset.view.box, -2e-6), main, feature.shape)
       }
     }
   }
 }
 
-fn check_insets(features: [Feature], layout: Layout, frame: Frame, margin: F64) {
-  for at, inset in layout.insets {
+fn Case.check_insets(self) {
+  main = @layout.main
+  clearance = @padding() - 1e-9
+  for at, inset in @layout.insets {
     box = inset.view.box
-    expect box.min_x > 0.0
-      and box.max_x < frame.width
-      and box.min_y > 0.0
-      and box.max_y < frame.height
-    for other in layout.insets[..at] {
-      across = min(box.max_x, other.view.box.max_x) - max(box.min_x, other.view.box.min_x)
-      along = min(box.max_y, other.view.box.max_y) - max(box.min_y, other.view.box.min_y)
-      expect across < 0.0 or along < 0.0
-    }
+    expect min(box.min_x, box.min_y) >= max(clearance, 0.0)
+    expect min(@frame.width - box.max_x, @frame.height - box.max_y) >= max(clearance, 0.0)
+    for other in @layout.insets[..at] { expect gap(box, other.view.box) > max(clearance, 0.0) }
 
     expect inset.view.subjects.all(subject => inset.view.shown.has(subject))
-    for feature in features {
-      point = feature.shape.paths[0][0]
-      expect lands_in(inset.locator, layout.main, point) == lands_in(box, inset.view, point)
+    for point in inset.view.subjects.flat_map(each => corners(@features[each].shape)) {
+      expect lands_in(widened(box, -@padding()), inset.view, point)
     }
 
-    if inset.reason is :outlying(gain) {
-      points =
-        (layout.main.subjects + inset.view.subjects).flat_map(each => features[each].shape.paths[0])
-      borders = 0.04 * min(frame.width, frame.height)
-      put_back = min(
-        (frame.width - borders) / spread(points.map(point => point.x)),
-        (frame.height - borders) / spread(points.map(point => point.y)),
-      )
-      expect gain.is_near(layout.main.scale() / put_back, 1e-6) and gain >= 1.0 + margin - 1e-9
-    } else {
-      expect inset.relative_scale >= 2.0 - 1e-9
+    for feature in @features {
+      point = feature.shape.paths[0][0]
+      expect lands_in(inset.locator, main, point) == lands_in(box, inset.view, point)
+    }
+
+    // The locator's corners are on the same ground as the box's.
+    low = source(main, inset.locator.min_x, inset.locator.min_y)
+    high = source(main, inset.locator.max_x, inset.locator.max_y)
+    expect lands_in(Rect.sized(box.min_x, box.min_y, 0.0, 0.0), inset.view, low)
+    expect lands_in(Rect.sized(box.max_x, box.max_y, 0.0, 0.0), inset.view, high)
+
+    if inset.reason is :crowded {
+      expect @layout.insets.all(other => gap(other.view.box, inset.locator) > 0.0)
+      expect inset.view.subjects.all(subject => main.subjects.has(subject))
     }
   }
 }
 
+// This is negative if they overlap.
+fn gap(a: Rect, b: Rect) -> F64 {
+  max(max(a.min_x, b.min_x) - min(a.max_x, b.max_x), max(a.min_y, b.min_y) - min(a.max_y, b.max_y))
+}
+
+fn is_at_least(value: F64, floor: F64) -> Bool { value >= floor * (1.0 - 1e-8) }
+
+fn is_about(value: F64, exact: F64) -> Bool {
+  is_at_least(value, exact) and is_at_least(exact, value)
+}
+
+// These all go by ratios, so they hold in any units.
+fn Case.check_sizes(self) {
+  main = @layout.main
+  plain = @plain_scale()
+  expect is_about(@layout.enlargement, main.scale() / plain)
+  expect is_at_least(main.scale(), 0.4 * @fit(main.subjects))
+  if not @layout.omitted.all(at => main.subjects.has(at)) {
+    expect is_at_least(@layout.enlargement, 1.0 + @options.margin)
+  }
+
+  for inset in @layout.insets {
+    box = inset.view.box
+    for side in [box.max_x - box.min_x, box.max_y - box.min_y] {
+      expect is_at_least(side, @length(@options.min_inset_size))
+      expect is_at_least(@length(@options.max_inset_size), side)
+    }
+
+    expect is_about(inset.relative_scale, inset.view.scale() / main.scale())
+    if inset.reason is :outlying(gain) {
+      expect is_about(gain, main.scale() / @fit(main.subjects + inset.view.subjects))
+      expect gain >= (1.0 + @options.margin) * (1.0 - 1e-12)
+      expect is_at_least(inset.view.scale(), min(plain, main.scale() / 4.0))
+    } else {
+      expect inset.relative_scale >= @options.min_zoom * (1.0 - 1e-12)
+      expect @options.min_spacing > 0.0 and inset.view.subjects.size >= 5
+    }
+  }
+}
+
+fn Case.check(self) {
+  @check_features()
+  @check_insets()
+  @check_sizes()
+}
+
+const tall = Frame { width: 21.0, height: 29.7 }
+
 test "any drawing keeps the rules" (seed: u32, budget: Budget, is_wide: Bool, margin_percent: u8) {
   set_time_limit(120s)
-  features = drawing_from(seed)
-  frame = if is_wide { wide } else { Frame { width: 21.0, height: 29.7 } }
-  margin = F64(margin_percent) / 100.0
-  layout = arrange(features, frame, budget, Options { margin })
-  expect layout.insets.size <= budget
-  check_features(features, layout)
-  check_insets(features, layout, frame, margin)
+  options = Options { margin: F64(margin_percent) / 100.0 }
+  Case(drawing_from(seed), if is_wide { wide } else { tall }, budget, options).check()
+}
+
+// Everything comes from the seed, since a generated number leans toward 0, where little happens.
+fn case_from(seed: Int) -> Case {
+  var rng = random.new(seed + 2)
+  min_inset_size = [0.01, 0.05, 0.14, 0.3][rng.below(4)]
+  options = Options {
+    margin: [0.0, 0.2, rng.float() * 3.0][rng.below(3)],
+    padding: [0.0, 0.4, rng.float() * 0.4][rng.below(3)] * min_inset_size,
+    min_inset_size,
+    max_inset_size: [min_inset_size, 0.45, 1.0][rng.below(3)],
+    min_spacing: [0.0, 0.02, 0.1, rng.float()][rng.below(4)],
+    min_zoom: [1.001, 2.0, 1.001 + rng.float() * 20.0][rng.below(3)],
+  }
+
+  Case(drawing_with_parts(seed), [wide, square, tall][rng.below(3)], rng.below(6), options)
+}
+
+test "any shapes keep the rules, with any options" (seed: u32) {
+  set_time_limit(120s)
+  case_from(seed).check()
+}
+
+test "those cases do get insets of both kinds, insets in lakes, and features left out" {
+  set_time_limit(120s)
+  var crowded = 0, outlying = 0, in_lakes = 0, left_out = 0
+  for seed in 0..200 {
+    case = case_from(seed)
+    case.check()
+    left_out += case.layout.omitted.size.sign()
+    for inset in case.layout.insets {
+      if inset.reason is :crowded { crowded += 1 } else { outlying += 1 }
+      middle = under_middle(inset.view.box, case.layout.main)
+      if rings_around(case.features[0].shape, middle) == 2 { in_lakes += 1 }
+    }
+  }
+
+  expect crowded >= 20 and outlying >= 50 and in_lakes >= 2 and left_out >= 5
 }
 
 test "the generated drawings do get insets of both kinds" {
@@ -138,6 +313,27 @@ test "the generated drawings do get insets of both kinds" {
     .flat_map(layout => { layout.insets.map(inset => inset.reason) })
   expect reasons.count(reason => reason is :crowded) >= 5
   expect reasons.count(reason => reason is :outlying(_)) >= 20
+}
+
+// Each island is on its own side, nearer to the mainland than to another, so it's a group by
+// itself.
+test "each optional island that's left out earns the margin by itself" (seed: u32) {
+  set_time_limit(120s)
+  var rng = random.new(seed), features: List<Feature> = [land(-50.0, -50.0, 100.0, 100.0)]
+  for (x, y) in [(1.0, 0.0), (-1.0, 0.0), (0.0, 1.0), (0.0, -1.0)] {
+    distance = 55.0 + [30.0, 100.0, 1000.0][rng.below(3)] * rng.float()
+    role = [Role.optional, :optional, :required, :backdrop][rng.below(4)]
+    features.push(Feature { ..town(x * distance, y * distance), importance: 0.01, role })
+  }
+
+  case = Case(features, [wide, square][rng.below(2)], rng.below(3), Options { margin: rng.float() })
+  case.check()
+  main = case.layout.main
+  for at in case.layout.omitted {
+    if not main.subjects.has(at) {
+      expect is_at_least(main.scale() / case.fit(main.subjects + [at]), 1.0 + case.options.margin)
+    }
+  }
 }
 
 fn moved(features: [Feature], scale: F64, shift: F64) -> List<Feature> {

@@ -23,6 +23,12 @@ test "an island only moves if the gain reaches the margin" {
   expect arrange(drawing, wide, 1, Options { margin: 0.21 }).insets.is_empty()
 }
 
+test "an optional island is only left out if the gain reaches the margin" {
+  drawing = [mainland, Feature { ..land(240.0, 0.0, 5.0, 5.0, :optional), importance: 0.01 }]
+  expect arrange(drawing, wide, 0, Options { margin: 0.19 }).omitted == [1]
+  expect arrange(drawing, wide, 0, Options { margin: 0.21 }).omitted.is_empty()
+}
+
 test "an island that costs nothing stays, even with no margin" {
   layout = arrange([mainland, land(180.0, 0.0, 5.0, 5.0)], wide, 1, Options { margin: 0.0 })
   expect layout.insets.is_empty()
