@@ -76,6 +76,9 @@ fn starts(low: F64, high: F64, length: F64, spans: [(F64, F64)]) -> List<F64> {
   var found = List.filled_by(steps + 1, step => low + slack * F64(step) / F64(steps))
   for (start, end) in spans { found.extend([start - length, end]) }
   found.retain(start => low <= start <= low + slack)
+
+  // Far along a very long frame, floats are so coarse that a box would come out another size.
+  found.retain(start => (min(start + length, high) - start - length).abs() <= length * 1e-9)
   found.sort_by(start => start)
   found.dedup()
   found

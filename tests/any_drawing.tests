@@ -357,7 +357,15 @@ test "the units of the drawing and the frame don't matter" {
   expect layout.insets.size == 2 and layout.enlargement.is_near(4.8 / 980.0 * 900.0, 0.01)
 }
 
-data Extremes { scale: u8, shift: u8, frame: u8, padding: u8, inset_size: u8 }
+data Extremes {
+  scale: u8,
+  shift: u8,
+  frame: u8,
+  padding: u8,
+  inset_size: u8,
+  margin: u8,
+  spacing: u8,
+}
 
 test "extreme numbers give a layout, and not a panic" (seed: u32, budget: Budget, pick: Extremes) {
   set_time_limit(120s)
@@ -373,14 +381,16 @@ test "extreme numbers give a layout, and not a panic" (seed: u32, budget: Budget
   ][pick.frame % 6]
   (least, most) = [(0.14, 0.45), (0.001, 0.001), (0.001, 1.0), (1.0, 1.0)][pick.inset_size % 4]
   options = Options {
-    margin: 0.0,
+    margin: [0.0, 0.0, 1e-17, 0.2, 1e308][pick.margin % 5],
+    min_spacing: [0.02, 1.0, 1e-300][pick.spacing % 3],
     padding: [0.0, 1e-17, 0.1, 0.4][pick.padding % 4] * least,
     min_inset_size: least,
     max_inset_size: most,
   }
 
-  layout =
-    arrange(moved(drawing_from(seed), scale, shift), Frame { width, height }, budget, options)
+  case = Case(moved(drawing_from(seed), scale, shift), Frame { width, height }, budget, options)
+  case.check_sizes()
+  layout = case.layout
   expect layout.main.scale() > 0.0 and layout.enlargement.is_finite()
   expect layout.insets.all(
     inset => inset.relative_scale > 0.0 and inset.locator.longer_side().is_finite()
@@ -394,6 +404,13 @@ test "a frame so long that rounding swallows a box still gets a sound layout" {
   })
 
   expect layout.insets.all(inset => inset.view.scale() > 0.0 and inset.view.box.width() > 0.0)
+}
+
+test "a frame so long that rounding would stretch a box still keeps the limits on its sides" {
+  options = Options { margin: 0.0, padding: 0.0, min_inset_size: 0.001, max_inset_size: 0.001 }
+  case = Case(drawing_from(5), Frame { width: 1.0, height: 1e13 }, 2, options)
+  case.check_sizes()
+  expect not case.layout.insets.is_empty()
 }
 
 test "a tiny drawing can slide to the edge of a very long frame" {
