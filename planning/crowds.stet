@@ -85,6 +85,10 @@ fn patch_around(request: Request, centers: Rect, spacing: F64) -> Patch? {
   share = request.share_of(members)
   if members.size < min_members or share < min_share { return none }
 
+  // The cluster's spacing may all have come from a feature that was just left out.
+  first_center = request.bounds[members[0]].center()
+  if members.all(at => request.bounds[at].center() == first_center) { return none }
+
   bounds = request.bounds_of(members)
   surroundings = bounds.grown(bounds.longer_side())
   nearby = request.subjects.count(at => surroundings.contains(request.bounds[at]))

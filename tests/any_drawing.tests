@@ -365,6 +365,7 @@ data Extremes {
   inset_size: u8,
   margin: u8,
   spacing: u8,
+  zoom: u8,
 }
 
 test "extreme numbers give a layout, and not a panic" (seed: u32, budget: Budget, pick: Extremes) {
@@ -383,6 +384,7 @@ test "extreme numbers give a layout, and not a panic" (seed: u32, budget: Budget
   options = Options {
     margin: [0.0, 0.0, 1e-17, 0.2, 1e308][pick.margin % 5],
     min_spacing: [0.02, 1.0, 1e-300][pick.spacing % 3],
+    min_zoom: [2.0, 1.0 + F64.epsilon(), 1e308][pick.zoom % 3],
     padding: [0.0, 1e-17, 0.1, 0.4][pick.padding % 4] * least,
     min_inset_size: least,
     max_inset_size: most,

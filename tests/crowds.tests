@@ -67,3 +67,15 @@ test "a crowded island is drawn large enough to read" {
   layout = arrange(county + island, wide, 1)
   expect layout.insets[0].reason is :outlying(_) and layout.insets[0].view.scale() * 0.5 >= 10.0
 }
+
+// The county's center is beside the towns, so together they're a tight cluster of centers.
+test "towns in one spot aren't a crowd, even beside the center of something large" {
+  drawing = county + block(50.1, 50.0, 3, 0.0)
+  expect arrange(drawing, wide, 1, Options { min_zoom: each(2.0, 1e308) }).insets.is_empty()
+}
+
+test "nor are shapes of different sizes that share a center" {
+  rings =
+    [0.25, 0.5, 0.75, 1.0, 1.25].map(side => land(51.0 - side / 2.0, 50.0 - side / 2.0, side, side))
+  expect arrange(county + rings, wide, 1).insets.is_empty()
+}
