@@ -35,7 +35,9 @@ pub fn arrange(
   max_insets: Int,
   options: Options = Options {},
 ) -> Layout fails Problem {
-  // Each of these follows from the check at the end, whatever the planner does.
+  // It never refuses a request that is within the limits, and never accepts another.
+  claim succeeds == request.is_valid_request(features, frame, max_insets, options)
+
   claim if succeeds {
     result.insets.size <= max_insets and result.main.box == frame.rect()
   }
@@ -93,10 +95,8 @@ pub fn arrange(
   claim if succeeds {
     every feature in features {
       if feature.role is not :backdrop and not shows_whole(result.main, feature) {
-        any whole: Rect {
-          is_extent(whole, features)
-            and result.main.scale() >= (1.0 + options.margin) * plane.fitting_scale(whole, room)
-        }
+        rules.whole_extent(features) is some(whole)
+          and result.main.scale() >= (1.0 + options.margin) * plane.fitting_scale(whole, room)
       }
     }
   }
@@ -140,13 +140,5 @@ spec fn shows_subjects(view: View, features: [Feature]) -> Bool {
     0 <= at < features.size
       and features[at].role is not :backdrop
       and shows_whole(view, features[at])
-  }
-}
-
-// Whether this is the least rectangle around all but the backdrops.
-spec fn is_extent(whole: Rect, features: [Feature]) -> Bool {
-  every outer: Rect {
-    outer.encloses(whole)
-      == every feature in features { feature.role is :backdrop or feature.shape.lies_in(outer) }
   }
 }

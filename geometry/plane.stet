@@ -187,6 +187,7 @@ pub const centered = Alignment { x: 0.5, y: 0.5 }
 // and the alignment give way by as little.
 pub fn place(content: Rect, room: Rect, scale: F64, alignment: Alignment = centered) -> Transform {
   claim room.contains(result.apply_to_rect(content))
+  claim result.scale > 0.0 and result.scale.is_finite()
 
   for give in [0.0, 1e-15, 1e-12, 1e-9] {
     tried = scale * (1.0 - give)
@@ -196,7 +197,9 @@ pub fn place(content: Rect, room: Rect, scale: F64, alignment: Alignment = cente
     }
 
     transform = Transform { scale: tried, from: content.low_corner(), to }
-    if room.contains(transform.apply_to_rect(content)) { return transform }
+    if 0.0 < tried < F64.infinity() and room.contains(transform.apply_to_rect(content)) {
+      return transform
+    }
   }
 
   panic("the content doesn't fit its room at this scale")

@@ -85,6 +85,22 @@ pub type Request {
   // The positions of the features that aren't backdrops.
   pub readonly subjects: List<Int>,
 }
+  claim smallest <= @frame.width <= largest and smallest <= @frame.height <= largest
+  claim 0.0 <= @options.padding <= 0.4
+  claim every feature in @features { is_valid(feature) }
+  claim @bounds.size == @features.size
+  claim every at, feature in @features {
+    feature.shape.lies_in(@bounds[at]) and is_usable(@bounds[at])
+  }
+  claim every at in @subjects {
+    0 <= at < @features.size and @features[at].role is not :backdrop
+  }
+  claim every at, feature in @features { feature.role is :backdrop or @subjects.has(at) }
+  claim @subjects.size > 0
+
+const world = Rect { min_x: -largest, min_y: -largest, max_x: largest, max_y: largest }
+
+pub spec fn is_usable(bounds: Rect) -> Bool { bounds.is_proper() and world.encloses(bounds) }
 
 pub fn Request.new(
   features: [Feature],
@@ -92,7 +108,14 @@ pub fn Request.new(
   max_insets: Int,
   options: Options,
 ) -> Request {
-  claim if succeeds { result.max_insets <= max_insets }
+  claim if succeeds {
+    identical(result.features, features)
+      and identical(result.frame, frame)
+      and identical(result.options, options)
+      and result.max_insets <= max_insets
+  }
+
+  claim succeeds == is_valid_request(features, frame, max_insets, options)
 
   if not (smallest <= frame.width <= largest and smallest <= frame.height <= largest) {
     fail Problem.bad_frame
@@ -103,6 +126,15 @@ pub fn Request.new(
 
   var bounds = List<Rect>(), subjects = List<Int>(), total = 0.0
   for at, feature in features {
+    invariant bounds.size == at
+    invariant every done in 0..at { is_valid(features[done]) }
+    invariant every done in 0..at {
+      features[done].shape.lies_in(bounds[done]) and is_usable(bounds[done])
+    }
+
+    invariant every done in subjects { 0 <= done < at and features[done].role is not :backdrop }
+    invariant every done in 0..at { features[done].role is :backdrop or subjects.has(done) }
+
     if not has_usable_coordinates(feature.shape) { fail Problem.bad_coordinate(at) }
     if not (smallest <= feature.importance <= largest) { fail Problem.bad_importance(at) }
     bounds.push(feature.shape.bounds() else fail Problem.empty_shape(at))
@@ -128,6 +160,31 @@ pub fn Request.new(
   }
 }
 
+// The limits that README.md and NOTES.md give. They're spelled out, so as not to share the code's.
+pub spec fn is_valid_request(
+  features: [Feature],
+  frame: Frame,
+  max_insets: Int,
+  options: Options,
+) -> Bool {
+  max_insets >= 0
+    and 1e-50 <= frame.width <= 1e50
+    and 1e-50 <= frame.height <= 1e50
+    and 0.0 <= options.margin < F64.infinity()
+    and 0.001 <= options.min_inset_size <= options.max_inset_size <= 1.0
+    and 0.0 <= options.padding <= 0.4 * options.min_inset_size
+    and 0.0 <= options.min_spacing <= 1.0
+    and 1.0 < options.min_zoom < F64.infinity()
+    and (every feature in features { is_valid(feature) })
+    and (any feature in features { feature.role is not :backdrop })
+}
+
+pub spec fn is_valid(feature: Feature) -> Bool {
+  1e-50 <= feature.importance <= 1e50
+    and feature.shape.lies_in(Rect { min_x: -1e50, min_y: -1e50, max_x: 1e50, max_y: 1e50 })
+    and any path in feature.shape.paths { not path.is_empty() }
+}
+
 fn inset_capacity(frame: Frame, options: Options) -> Size {
   side = options.min_inset_size * frame.shorter_side()
   pitch = side + options.padding * frame.shorter_side()
@@ -144,6 +201,8 @@ fn Options.check(self) {
 }
 
 fn has_usable_coordinates(shape: Shape) -> Bool {
+  claim result == shape.lies_in(world)
+
   shape.paths.all(path => path.all(point => point.x.abs() <= largest and point.y.abs() <= largest))
 }
 
@@ -153,13 +212,27 @@ pub fn Request.length(self, share: F64) -> F64 { share * @frame.shorter_side() }
 pub fn Request.padding(self) -> F64 { @length(@options.padding) }
 
 // The part of the frame that the main view's features may fill.
-pub fn Request.room(self) -> Rect { @frame.rect().grown(-@padding()) }
+pub fn Request.room(self) -> Rect {
+  claim @frame.rect().encloses(result)
+
+  @frame.rect().grown(-@padding())
+}
 
 pub fn Request.bounds_of(self, members: [Int]) -> Rect {
   require members.size > 0
+  claim is_usable(result)
+  claim every member in members { result.encloses(@bounds[member]) }
 
   var all = @bounds[members[0]]
-  for member in members { all = all.union(@bounds[member]) }
+  for at, member in members {
+    invariant is_usable(all)
+    invariant every done in members[..at] {
+      0 <= done < @bounds.size and all.encloses(@bounds[done])
+    }
+
+    all = all.union(@bounds[member])
+  }
+
   all
 }
 

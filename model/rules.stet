@@ -118,9 +118,7 @@ fn accounts_for_the_rest(layout: Layout, features: [Feature], room: Rect, margin
     return true
   }
 
-  drawn =
-    List.filled_by(features.size, at => Int(at)).filter(at => features[at].role is not :backdrop)
-  whole = extent_of(features, drawn) else return false
+  whole = whole_extent(features) else return false
   layout.main.scale() >= (1.0 + margin) * fitting_scale(whole, room) and features.all(feature => {
     feature.role is not :required
       or fits(layout.main, feature.shape)
@@ -148,4 +146,15 @@ pub fn extent_of(features: [Feature], members: [Int]) -> Rect? {
   }
 
   extent
+}
+
+// The least rectangle around all but the backdrops.
+pub fn whole_extent(features: [Feature]) -> Rect? {
+  claim every outer: Rect {
+    outer.encloses(result)
+      == every feature in features { feature.role is :backdrop or feature.shape.lies_in(outer) }
+  }
+
+  positions = List.filled_by(features.size, at => Int(at))
+  extent_of(features, positions.filter(at => features[at].role is not :backdrop))
 }
