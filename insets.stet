@@ -6,9 +6,11 @@ pub module
 import ./geometry/plane
 import ./geometry/shapes
 import ./model/layout
+import ./model/promises
 import ./model/request
 import ./model/rules
 import ./planning/planner
+import ./planning/vetting
 
 pub type Point = plane.Point
 pub type Rect = plane.Rect
@@ -38,107 +40,27 @@ pub fn arrange(
   // It never refuses a request that is within the limits, and never accepts another.
   claim succeeds == request.is_valid_request(features, frame, max_insets, options)
 
+  // These are the rules of NOTES.md. They hold whatever the planner proposes.
+  claim if succeeds { promises.shows_required(result, features) }
+  claim if succeeds { promises.keeps_insets_apart(result) }
+  claim if succeeds { promises.covers_no_required(result, features) }
   claim if succeeds {
-    result.insets.size <= max_insets and result.main.box == frame.rect()
+    promises.insets_earn_margin(result, features, frame, options)
   }
 
   claim if succeeds {
-    every inset in result.insets { frame.rect().contains(inset.view.box) }
+    promises.leaving_earns_margin(result, features, frame, options)
   }
 
   claim if succeeds {
-    every i in 0..result.insets.size {
-      every j in 0..i {
-        result.insets[i].view.box.is_apart_from(result.insets[j].view.box)
-      }
-    }
+    result.insets.size <= max_insets and promises.stays_in_frame(result, frame)
   }
 
-  // A required feature is whole in the main view or in an outlying inset, and no inset is over it.
-  claim if succeeds {
-    every feature in features {
-      if feature.role is :required {
-        shows_whole(result.main, feature) or any inset in result.insets {
-          inset.reason is :outlying(_) and shows_whole(inset.view, feature)
-        }
-      }
-    }
-  }
-
-  claim if succeeds {
-    every feature in features {
-      every inset in result.insets {
-        if feature.role is :required {
-          not feature.shape.touches(inset.view.box, result.main.transform)
-        }
-      }
-    }
-  }
-
-  // Each outlying inset earns the margin, as measured on features that the two views really show.
-  spec room = frame.rect().grown(-options.padding * min(frame.width, frame.height))
-
-  claim if succeeds {
-    every inset in result.insets {
-      if inset.reason is :outlying(_) {
-        shows_subjects(result.main, features)
-          and shows_subjects(inset.view, features)
-          and rules.extent_of(features, result.main.subjects) is some(kept)
-          and rules.extent_of(features, inset.view.subjects) is some(moved)
-          and result.main.scale()
-            >= (1.0 + options.margin) * plane.fitting_scale(kept.union(moved), room)
-      }
-    }
-  }
-
-  // Nothing leaves the main view for less, whatever the layout says about its insets.
-  claim if succeeds {
-    every feature in features {
-      if feature.role is not :backdrop and not shows_whole(result.main, feature) {
-        rules.whole_extent(features) is some(whole)
-          and result.main.scale() >= (1.0 + options.margin) * plane.fitting_scale(whole, room)
-      }
-    }
-  }
-
-  // A locator is its inset's window as the main view draws it, and no inset hides a patch's.
-  claim if succeeds {
-    every inset in result.insets {
-      inset.locator == result.main.transform.apply_to_rect(inset.view.window())
-    }
-  }
-
-  claim if succeeds {
-    every inset in result.insets {
-      every other in result.insets {
-        if inset.reason is :crowded { other.view.box.is_apart_from(inset.locator) }
-      }
-    }
-  }
-
+  claim if succeeds { promises.locates_insets(result) }
   claim if succeeds {
     rules.broken_rule(result, features, frame, max_insets, options) is none
   }
 
   checked = request.Request.new(features, frame, max_insets, options)
-  arranged = planner.best_plan(checked).to_layout(checked)
-  if rules.broken_rule(arranged, features, frame, max_insets, options) is some(rule) {
-    panic("the planned layout breaks the rule {rule}")
-  }
-
-  arranged
-}
-
-spec fn shows_whole(view: View, feature: Feature) -> Bool {
-  view.scale() > 0.0 and every path in feature.shape.paths {
-    every point in path { view.box.has(view.transform.apply(point)) }
-  }
-}
-
-spec fn shows_subjects(view: View, features: [Feature]) -> Bool {
-  every at in view.subjects {
-    0 <= at < features.size
-      and features[at].role is not :backdrop
-      and shows_whole(view, features[at])
-  }
+  vetting.vetted(planner.best_plan(checked).to_layout(checked), checked)
 }

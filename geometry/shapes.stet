@@ -22,6 +22,10 @@ pub fn Shape.rectangle(x: F64, y: F64, width: F64, height: F64) -> Shape {
   ])
 }
 
+pub spec fn Shape.has_points(self) -> Bool {
+  any path in @paths { not path.is_empty() }
+}
+
 pub spec fn Shape.lies_in(self, rect: Rect) -> Bool {
   every path in @paths { has_all(rect, path) }
 }
@@ -32,7 +36,7 @@ pub spec fn has_all(rect: Rect, path: [Point]) -> Bool {
 
 // The least rectangle around the shape, or none if it has no points.
 pub fn Shape.bounds(self) -> Rect? {
-  claim (result is none) == every path in @paths { path.is_empty() }
+  claim (result is not none) == @has_points()
   claim every outer: Rect { outer.encloses(result) == @lies_in(outer) }
 
   var bounds: Rect? = none

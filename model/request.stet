@@ -182,7 +182,7 @@ pub spec fn is_valid_request(
 pub spec fn is_valid(feature: Feature) -> Bool {
   1e-50 <= feature.importance <= 1e50
     and feature.shape.lies_in(Rect { min_x: -1e50, min_y: -1e50, max_x: 1e50, max_y: 1e50 })
-    and any path in feature.shape.paths { not path.is_empty() }
+    and feature.shape.has_points()
 }
 
 fn inset_capacity(frame: Frame, options: Options) -> Size {

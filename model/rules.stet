@@ -5,6 +5,7 @@
 import ../geometry/plane { Rect, fitting_scale }
 import ../geometry/shapes { Shape }
 import ./layout { Inset, Layout, View }
+import ./promises
 import ./request { Feature, Frame, Options }
 
 pub type Rule =
@@ -23,8 +24,29 @@ pub fn broken_rule(
   max_insets: Int,
   options: Options,
 ) -> Rule? {
+  claim never panics
+  claim if result is none { promises.shows_required(layout, features) }
+  claim if result is none { promises.keeps_insets_apart(layout) }
+  claim if result is none { promises.covers_no_required(layout, features) }
+  claim if result is none {
+    promises.insets_earn_margin(layout, features, frame, options)
+  }
+
+  claim if result is none {
+    promises.leaving_earns_margin(layout, features, frame, options)
+  }
+
+  claim if result is none {
+    layout.insets.size <= max_insets and promises.stays_in_frame(layout, frame)
+  }
+
+  claim if result is none { promises.locates_insets(layout) }
+
+  // A main view that holds everything is never refused.
+  claim if is_whole(layout, features, frame) and max_insets >= 0 { result is none }
+
   if not is_within_limits(layout, frame, max_insets) { return :within_limits }
-  if not are_apart(layout.insets) { return :insets_apart }
+  if not are_apart(layout) { return :insets_apart }
   if not shows_required(layout, features) { return :shown_whole }
   if not leaves_required_clear(layout, features) { return :features_clear }
   if not are_locators_visible(layout.insets) { return :locators }
@@ -35,6 +57,20 @@ pub fn broken_rule(
   if not earns_margins(layout, features, room, options.margin) { return :margin_earned }
   if not accounts_for_the_rest(layout, features, room, options.margin) { return :margin_earned }
   none
+}
+
+pub spec fn is_whole(layout: Layout, features: [Feature], frame: Frame) -> Bool {
+  main = layout.main
+  layout.insets.is_empty()
+    and main.box == frame.rect()
+    and has_usable_scale(main)
+    and (every feature in features { feature.role is :backdrop or fits(main, feature.shape) })
+    and main.subjects.size > 0
+    and every at in main.subjects {
+      0 <= at < features.size
+        and features[at].role is not :backdrop
+        and features[at].shape.has_points()
+    }
 }
 
 fn is_within_limits(layout: Layout, frame: Frame, max_insets: Int) -> Bool {
@@ -49,7 +85,10 @@ fn is_within_limits(layout: Layout, frame: Frame, max_insets: Int) -> Bool {
 // At a scale of 0, any box would hold every feature.
 fn has_usable_scale(view: View) -> Bool { view.scale() > 0.0 and view.scale().is_finite() }
 
-fn are_apart(insets: [Inset]) -> Bool {
+fn are_apart(layout: Layout) -> Bool {
+  claim result == promises.keeps_insets_apart(layout)
+
+  insets = layout.insets
   every i in 0..insets.size {
     every j in 0..i { insets[i].view.box.is_apart_from(insets[j].view.box) }
   }
@@ -130,12 +169,17 @@ fn accounts_for_the_rest(layout: Layout, features: [Feature], room: Rect, margin
 
 // The least rectangle around some features, or none if they have no points.
 pub fn extent_of(features: [Feature], members: [Int]) -> Rect? {
+  require every member in members { 0 <= member < features.size }
+  claim never panics
+  claim (result is not none) == any member in members { features[member].shape.has_points() }
   claim every outer: Rect {
     outer.encloses(result) == every member in members { features[member].shape.lies_in(outer) }
   }
 
   var extent: Rect? = none
   for done, member in members {
+    invariant (extent is not none)
+      == any earlier in members[..done] { features[earlier].shape.has_points() }
     invariant every outer: Rect {
       outer.encloses(extent)
         == every earlier in members[..done] { features[earlier].shape.lies_in(outer) }
@@ -150,6 +194,7 @@ pub fn extent_of(features: [Feature], members: [Int]) -> Rect? {
 
 // The least rectangle around all but the backdrops.
 pub fn whole_extent(features: [Feature]) -> Rect? {
+  claim never panics
   claim every outer: Rect {
     outer.encloses(result)
       == every feature in features { feature.role is :backdrop or feature.shape.lies_in(outer) }

@@ -1,6 +1,6 @@
 // A plan says where each view goes. This turns one into the layout that a caller gets.
 
-import ../geometry/plane { Rect, Transform, fitting_scale }
+import ../geometry/plane { Rect, Transform, drawn_within, fitting_scale, place }
 import ../model/layout { Inset, Layout, Reason, View }
 import ../model/request { Request }
 
@@ -13,7 +13,7 @@ pub data PlannedInset {
 
 pub type Plan {
   pub readonly main: Transform,
-  subjects: Frozen<List<Int>>,
+  pub readonly subjects: Frozen<List<Int>>,
   pub readonly insets: List<PlannedInset>,
 }
   claim every i in 0..@insets.size {
@@ -22,6 +22,20 @@ pub type Plan {
 
 pub fn Plan.new(main: Transform, take subjects: Frozen<List<Int>>) -> Plan {
   Plan { main, subjects, insets: [] }
+}
+
+// The whole drawing in the main view, as large as it fits.
+pub fn Plan.whole(request: Request) -> Plan {
+  claim result.insets.is_empty() and result.subjects[..] == request.subjects[..]
+  claim result.main.scale > 0.0 and result.main.scale.is_finite()
+  claim every at in request.subjects {
+    request.features[at].shape.is_within(request.frame.rect(), result.main)
+  }
+
+  bounds = request.bounds_of(request.subjects)
+  main = place(bounds, request.room(), plain_scale(request))
+  proof drawn_within(main, bounds, request.frame.rect())
+  Plan(main, Frozen.of(request.subjects))
 }
 
 pub fn Plan.add(edit self, take inset: PlannedInset) {
@@ -40,6 +54,8 @@ pub fn locator_of(box: Rect, inset: Transform, main: Transform) -> Rect {
 }
 
 pub fn Plan.to_layout(self, request: Request) -> Layout {
+  claim identical(result.main.box, request.frame.rect()) and identical(result.main.transform, @main)
+  claim result.main.subjects[..] == @subjects[..]
   claim result.insets.size == @insets.size
   claim every i in 0..result.insets.size {
     every j in 0..i {

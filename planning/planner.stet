@@ -1,7 +1,7 @@
 // Chooses the plan that's worth most. For each framing it tries the main view at several scales and
 // alignments, tucks the insets into the room that's left, and adds up what that's worth.
 
-import ../geometry/plane { Alignment, Rect, centered, place }
+import ../geometry/plane { Alignment, Rect, centered }
 import ../model/request { Request }
 import ./crowds { Patch, crowded_patches }
 import ./framings { Framing, framings_of }
@@ -24,8 +24,7 @@ pub fn best_plan(request: Request) -> Plan {
   claim result.insets.size <= request.max_insets
 
   plain = plain_scale(request)
-  whole = place(request.bounds_of(request.subjects), request.room(), plain)
-  var best = Trial { plan: Plan(whole, Frozen.of(request.subjects)), worth: 0.0 }
+  var best = Trial { plan: Plan.whole(request), worth: 0.0 }
   patches = crowded_patches(request, plain)
   planner = Planner { request, plain, patches, limits: size_limits(request) }
   for framing in planner.shortlist() { planner.try_framing(edit best, framing) }

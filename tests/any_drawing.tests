@@ -1,12 +1,10 @@
-// Tries the rules on generated drawings. `arrange` checks them too, and panics if one is broken, so
-// these look at them another way, and call none of its geometry.
+// Tries the rules on generated drawings. `arrange` checks them too, so these look at them another
+// way, and call none of its geometry.
 
-import insets {
-  Feature, Frame, Layout, Options, Point, Rect, Role, Shape, ShapeKind, View, arrange,
-}
+import insets { Feature, Frame, Layout, Options, Point, Rect, Role, Shape, ShapeKind, View }
 import math { tau }
 import random
-import ./drawings { block, land, square, town, wide }
+import ./drawings { arrange, block, land, square, town, wide }
 
 type Budget = Int where 0 <= it <= 5
 

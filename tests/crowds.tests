@@ -1,5 +1,5 @@
-import insets { Feature, Options, Rect, arrange }
-import ./drawings { block, land, square, town, wide }
+import insets { Feature, Options, Rect }
+import ./drawings { arrange, block, land, square, town, wide }
 
 // It fits either frame at a scale of 4.8, so towns are crowded if they're under about 2 apart.
 const county: List<Feature> = [land(0.0, 0.0, 100.0, 100.0)]

@@ -1,10 +1,29 @@
-// Pieces of drawings that the tests share.
+// Pieces of drawings that the tests share, and the `arrange` that they all call.
 
-import insets { Feature, Frame, Point, Role, Shape }
+import insets { Feature, Frame, Layout, Options, Point, Role, Shape }
+import ../model/request { Request }
+import ../model/rules
+import ../planning/planner
 
 // With the default padding, this leaves a room of 980 by 480.
 pub const wide = Frame { width: 1000.0, height: 500.0 }
 pub const square = Frame { width: 500.0, height: 500.0 }
+
+// `insets.arrange` falls back to the whole drawing if the planner slips, which could pass for a
+// sound choice. So this also expects that the planner's own layout was the one returned.
+pub fn arrange(
+  features: [Feature],
+  frame: Frame,
+  max_insets: Int,
+  options: Options = Options {},
+) -> Layout {
+  layout = insets.arrange(features, frame, max_insets, options)
+  request = Request(features, frame, max_insets, options)
+  planned = planner.best_plan(request).to_layout(request)
+  expect rules.broken_rule(planned, features, frame, max_insets, options) is none
+  expect layout == planned
+  layout
+}
 
 pub fn land(x: F64, y: F64, width: F64, height: F64, role: Role = :required) -> Feature {
   Feature { shape: Shape.rectangle(x, y, width, height), role }

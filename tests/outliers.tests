@@ -1,5 +1,5 @@
-import insets { Feature, Options, Shape, arrange }
-import ./drawings { block, land, path, square, town, wide }
+import insets { Feature, Options, Shape }
+import ./drawings { arrange, block, land, path, square, town, wide }
 
 // Alone, it fits either frame at a scale of 4.8.
 const mainland = land(0.0, 0.0, 100.0, 100.0)

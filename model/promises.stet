@@ -1,0 +1,103 @@
+// What `arrange` claims of a layout. These never run, and are kept apart from the check in
+// rules.stet, so that one slip can't change both.
+
+import ../geometry/plane { Rect, fitting_scale }
+import ./layout { Layout, View }
+import ./request { Feature, Frame, Options }
+import ./rules { extent_of, whole_extent }
+
+// Every required feature is whole in the main view, or else in an outlying inset.
+pub spec fn shows_required(layout: Layout, features: [Feature]) -> Bool {
+  every feature in features {
+    if feature.role is :required {
+      shows_whole(layout.main, feature) or any inset in layout.insets {
+        inset.reason is :outlying(_) and shows_whole(inset.view, feature)
+      }
+    }
+  }
+}
+
+pub spec fn covers_no_required(layout: Layout, features: [Feature]) -> Bool {
+  every feature in features {
+    every inset in layout.insets {
+      if feature.role is :required {
+        not feature.shape.touches(inset.view.box, layout.main.transform)
+      }
+    }
+  }
+}
+
+pub spec fn keeps_insets_apart(layout: Layout) -> Bool {
+  every i in 0..layout.insets.size {
+    every j in 0..i {
+      layout.insets[i].view.box.is_apart_from(layout.insets[j].view.box)
+    }
+  }
+}
+
+// Each outlying inset earns the margin, as measured on features that the two views really show.
+pub spec fn insets_earn_margin(
+  layout: Layout,
+  features: [Feature],
+  frame: Frame,
+  options: Options,
+) -> Bool {
+  every inset in layout.insets {
+    if inset.reason is :outlying(_) {
+      shows_subjects(layout.main, features)
+        and shows_subjects(inset.view, features)
+        and extent_of(features, layout.main.subjects) is some(kept)
+        and extent_of(features, inset.view.subjects) is some(moved)
+        and beats(layout.main, kept.union(moved), frame, options)
+    }
+  }
+}
+
+// Nothing leaves the main view for less than the margin, whatever the layout says about its insets.
+pub spec fn leaving_earns_margin(
+  layout: Layout,
+  features: [Feature],
+  frame: Frame,
+  options: Options,
+) -> Bool {
+  every feature in features {
+    if feature.role is not :backdrop and not shows_whole(layout.main, feature) {
+      whole_extent(features) is some(whole) and beats(layout.main, whole, frame, options)
+    }
+  }
+}
+
+pub spec fn stays_in_frame(layout: Layout, frame: Frame) -> Bool {
+  whole = Rect { min_x: 0.0, min_y: 0.0, max_x: frame.width, max_y: frame.height }
+  layout.main.box == whole and every inset in layout.insets { whole.contains(inset.view.box) }
+}
+
+// A locator is its inset's window as the main view draws it, and no inset hides a patch's.
+pub spec fn locates_insets(layout: Layout) -> Bool {
+  every inset in layout.insets {
+    inset.locator == layout.main.transform.apply_to_rect(inset.view.window())
+      and every other in layout.insets {
+        if inset.reason is :crowded { other.view.box.is_apart_from(inset.locator) }
+      }
+  }
+}
+
+pub spec fn shows_whole(view: View, feature: Feature) -> Bool {
+  view.scale() > 0.0 and every path in feature.shape.paths {
+    every point in path { view.box.has(view.transform.apply(point)) }
+  }
+}
+
+pub spec fn shows_subjects(view: View, features: [Feature]) -> Bool {
+  every at in view.subjects {
+    0 <= at < features.size
+      and features[at].role is not :backdrop
+      and shows_whole(view, features[at])
+  }
+}
+
+// Whether the main view is larger, by the margin, than one that's fitted to some content.
+pub spec fn beats(main: View, content: Rect, frame: Frame, options: Options) -> Bool {
+  room = frame.rect().grown(-options.padding * min(frame.width, frame.height))
+  main.scale() >= (1.0 + options.margin) * fitting_scale(content, room)
+}

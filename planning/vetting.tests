@@ -1,0 +1,38 @@
+import ../geometry/plane { Rect }
+import ../geometry/shapes { Shape }
+import ../model/request { Feature, Frame, Options }
+import ./planner
+
+const frame = Frame { width: 1000.0, height: 500.0 }
+
+const features: List<Feature> = [
+  Feature { shape: Shape.rectangle(0.0, 0.0, 100.0, 100.0) },
+  Feature { shape: Shape.rectangle(970.0, 0.0, 10.0, 10.0) },
+]
+
+type Slip =
+  | loses_island
+  | cuts_island
+  | covers_mainland
+  | misses_margin
+  | wrong_locator
+  | doubles_inset
+
+test "after a slip in the planner, the caller gets the whole drawing and not a panic" {
+  request = Request(features, frame, 2, Options { margin: 3.5 })
+  var layout = planner.best_plan(request).to_layout(request)
+  expect layout.insets.size == 1 and vetted(layout, request) == layout
+
+  match each(Slip.all) {
+    :loses_island => layout.insets.clear()
+    :cuts_island => layout.insets[0].view.transform.scale *= 10.0
+    :covers_mainland => layout.main.transform.to.x = layout.insets[0].view.box.min_x - 450.0
+    :misses_margin => layout.main.transform.scale = 4.0
+    :wrong_locator => layout.insets[0].locator = Rect.sized(0.0, 0.0, 1.0, 1.0)
+    :doubles_inset => layout.insets.push(layout.insets[0])
+  }
+
+  whole = vetted(layout, request)
+  expect whole.insets.is_empty() and whole.omitted.is_empty() and whole.main.shown == [0, 1]
+  expect whole.main.scale() == 1.0 and whole.enlargement == 1.0
+}
