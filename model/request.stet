@@ -1,6 +1,6 @@
 // What a caller asks for, and the checks on it.
 
-import ../geometry/plane { Rect }
+import ../geometry/plane { Rect, Transform, drawn_within }
 import ../geometry/shapes { Shape }
 
 pub type Role =
@@ -219,7 +219,8 @@ pub fn Request.room(self) -> Rect {
 }
 
 pub fn Request.bounds_of(self, members: [Int]) -> Rect {
-  require members.size > 0
+  require members.size > 0, every member in members { 0 <= member < @bounds.size }
+  claim never panics
   claim is_usable(result)
   claim every member in members { result.encloses(@bounds[member]) }
 
@@ -234,6 +235,34 @@ pub fn Request.bounds_of(self, members: [Int]) -> Rect {
   }
 
   all
+}
+
+pub spec fn Request.has_bounds(self, members: [Int], bounds: Rect) -> Bool {
+  members.size > 0
+    and (every member in members { 0 <= member < @bounds.size })
+    and identical(bounds, @bounds_of(members))
+}
+
+// Whether a transform draws the whole of some features inside a box.
+pub spec fn Request.draws(self, members: [Int], box: Rect, transform: Transform) -> Bool {
+  transform.scale > 0.0 and every member in members {
+    0 <= member < @features.size and @features[member].shape.is_within(box, transform)
+  }
+}
+
+// To draw features inside a box, it's enough to draw their bounds there.
+pub proof fn drawn_with_bounds(
+  request: Request,
+  members: [Int],
+  bounds: Rect,
+  box: Rect,
+  transform: Transform,
+) {
+  require request.has_bounds(members, bounds), request.frame.rect().encloses(box)
+  require transform.scale > 0.0, box.contains(transform.apply_to_rect(bounds))
+  claim request.draws(members, box, transform)
+
+  drawn_within(transform, bounds, box)
 }
 
 pub fn Request.share_of(self, members: [Int]) -> F64 {

@@ -11,6 +11,46 @@ import ./outliers { Group }
 // The bounds that the main view is fitted to, the scale that they allow, and the groups outside.
 pub data Framing { bounds: Rect, scale: F64, departed: List<Group> }
 
+// The same framing with its bounds taken straight from the features, and the features that stay.
+// The search should have had those bounds already. This way, no rule depends on that.
+pub fn Framing.measured(self, request: Request) -> (Framing, List<Int>) {
+  claim result.0.is_measured(request, result.1)
+
+  var has_departed = List.filled(request.features.size, false)
+  for done, group in @departed {
+    invariant every at, is_gone in has_departed {
+      if is_gone {
+        any earlier in @departed[..done] { earlier.members.has(at) }
+      }
+    }
+
+    for member in group.members[..] {
+      invariant every at, is_gone in has_departed {
+        if is_gone {
+          group.members.has(at) or any earlier in @departed[..done] { earlier.members.has(at) }
+        }
+      }
+
+      has_departed[member] = true
+    }
+  }
+
+  kept = request.subjects.filter(at => not has_departed[at])
+  departed = @departed.map(group => group.measured(request))
+  (Framing { bounds: request.bounds_of(kept), scale: @scale, departed }, kept)
+}
+
+// The bounds are true, and each required feature is either kept or in a required group.
+pub spec fn Framing.is_measured(self, request: Request, kept: [Int]) -> Bool {
+  request.has_bounds(kept, @bounds)
+    and (every group in @departed { request.has_bounds(group.members[..], group.bounds) })
+    and every at, feature in request.features {
+      if feature.role is :required {
+        kept.has(at) or any group in @departed { group.is_required and group.members.has(at) }
+      }
+    }
+}
+
 // This is enough to try every way of peeling up to five groups.
 const beam_width = 64
 

@@ -1,12 +1,12 @@
 // Makes one trial plan: places the main view, and tucks insets into the room that it leaves.
 
 import ../geometry/plane { Alignment, Rect, Transform, fitting_scale, place }
-import ../model/request { Request }
+import ../model/request { Request, drawn_with_bounds }
 import ./framings { Framing, earns_margin }
 import ./ground { Ground }
 import ./plan { Plan, PlannedInset, locator_of }
 import ./spots { Need, distance, find_spot, toward }
-import ./wishes { Scales, Sizing, Wish }
+import ./wishes { Scales, Sizing, Wish, are_for }
 
 // What it costs to cover all of the importance, and to push the main view a whole frame off center.
 const covering_cost = 3.0
@@ -32,11 +32,15 @@ pub data Scene {
 // Grants what wishes it can. Returns none if a group wouldn't earn its margin at this scale, or if
 // a required one finds no room.
 pub fn Scene.furnish(self, scales: Scales, alignment: Alignment) -> Trial? {
+  proved require @framing.is_measured(@request, @subjects[..])
+    and are_for(@wishes, @framing.departed)
   claim if result is some(trial) { trial.plan.insets.size <= @request.max_insets }
+  claim if result is some(trial) { trial.plan.shows_required(@request) }
 
   room = @request.room()
   kept = @framing.bounds
   main = place(kept, room, scales.main, alignment)
+  proof drawn_with_bounds(@request, @subjects[..], kept, @request.frame.rect(), main)
   for group in @framing.departed {
     if not earns_margin(@request, kept, main.scale, group.bounds) { return none }
   }
@@ -48,7 +52,18 @@ pub fn Scene.furnish(self, scales: Scales, alignment: Alignment) -> Trial? {
 
   var plan = Plan(main, @subjects), worth = (scales.main / scales.plain).ln()
   worth -= off_center_cost * distance(main.apply_to_rect(kept), room.center(), room)
-  for wish in @wishes {
+  for done, wish in @wishes {
+    invariant identical(plan.main, main) and identical(plan.subjects, @subjects)
+    invariant every inset in plan.insets {
+      inset.reason is :crowded or @request.draws(inset.subjects[..], inset.box, inset.transform)
+    }
+
+    invariant every earlier in @wishes[..done] {
+      if earlier.is_required {
+        any inset in plan.insets { @grants(inset, earlier) }
+      }
+    }
+
     if plan.insets.size < @request.max_insets
         and @best_offer(plan, keep_clear, wish) is some(offer) {
       if wish.reason is :crowded {
@@ -67,6 +82,18 @@ pub fn Scene.furnish(self, scales: Scales, alignment: Alignment) -> Trial? {
   Trial { plan, worth }
 }
 
+// The inset is the wish's own, and holds all that's within the wish's bounds.
+spec fn Scene.grants(self, inset: PlannedInset, wish: Wish) -> Bool {
+  identical(inset.subjects, wish.members)
+    and identical(inset.reason, wish.reason)
+    and @request.frame.rect().encloses(inset.box)
+    and if @request.has_bounds(wish.members[..], wish.bounds) {
+      @request.draws(wish.members[..], inset.box, inset.transform)
+    } else {
+      true
+    }
+}
+
 data Offer { inset: PlannedInset, worth: F64 }
 
 // The inset for a wish that's worth most, if there's room for one that's worth having.
@@ -74,6 +101,8 @@ fn Scene.best_offer(self, plan: Plan, keep_clear: [Rect], wish: Wish) -> Offer? 
   claim if result is some(offer) {
     every other in plan.insets { offer.inset.box.is_apart_from(other.box) }
   }
+
+  claim if result is some(offer) { @grants(offer.inset, wish) }
 
   var best: Offer? = none, tried: Sizing? = none
   var worth_to_beat = if wish.is_required { -F64.infinity() } else { wish.denied_worth }
@@ -96,6 +125,8 @@ fn Scene.offer(self, plan: Plan, keep_clear: [Rect], wish: Wish, sizing: Sizing)
     every other in plan.insets { offer.inset.box.is_apart_from(other.box) }
   }
 
+  claim if result is some(offer) { @grants(offer.inset, wish) }
+
   var obstacles = plan.insets.map(inset => inset.box) + keep_clear
   if wish.reason is :crowded {
     // The locator will be the same wherever the box goes, apart from rounding.
@@ -107,6 +138,10 @@ fn Scene.offer(self, plan: Plan, keep_clear: [Rect], wish: Wish, sizing: Sizing)
   need = Need { width: sizing.width, height: sizing.height, target }
   spot = try find_spot(@request, @ground, plan.main, obstacles, need)
   transform = try @fill(spot.box, wish, sizing)
+  proof if @request.has_bounds(wish.members[..], wish.bounds) {
+    drawn_with_bounds(@request, wish.members[..], wish.bounds, spot.box, transform)
+  }
+
   if wish.reason is :crowded {
     locator = locator_of(spot.box, transform, plan.main)
     is_clear = plan.insets.all(other => other.box.is_apart_from(locator))
@@ -130,6 +165,10 @@ fn Scene.offer(self, plan: Plan, keep_clear: [Rect], wish: Wish, sizing: Sizing)
 // Far along a very long frame, rounding can leave too little of the box, and then this returns
 // none.
 fn Scene.fill(self, box: Rect, wish: Wish, sizing: Sizing) -> Transform? {
+  claim if result is some(transform) {
+    transform.scale > 0.0 and box.contains(transform.apply_to_rect(wish.bounds))
+  }
+
   inside = box.grown(-@request.padding())
   if inside.width() <= 0.0 or inside.height() <= 0.0 { return none }
   if wish.bounds.longer_side() == 0.0 { return place(wish.bounds, inside, sizing.scale) }

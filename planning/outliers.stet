@@ -18,6 +18,19 @@ const min_split_gap = 0.25
 // A group is required if any of its features is.
 pub data Group { members: Frozen<List<Int>>, bounds: Rect, share: F64, is_required: Bool }
 
+pub fn Group.measured(self, request: Request) -> Group {
+  claim identical(result.members, @members) and request.has_bounds(@members[..], result.bounds)
+  claim every at in @members[..] {
+    if request.features[at].role is :required { result.is_required }
+  }
+
+  Group {
+    ..self,
+    bounds: request.bounds_of(@members[..]),
+    is_required: @members.any(at => request.features[at].role is :required),
+  }
+}
+
 pub type Outliers {
   pub readonly core: Rect,
   // Ways to group all that's outside the core, from the coarsest to the finest.

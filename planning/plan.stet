@@ -2,6 +2,7 @@
 
 import ../geometry/plane { Rect, Transform, drawn_within, fitting_scale, place }
 import ../model/layout { Inset, Layout, Reason, View }
+import ../model/promises
 import ../model/request { Request }
 
 pub data PlannedInset {
@@ -26,6 +27,7 @@ pub fn Plan.new(main: Transform, take subjects: Frozen<List<Int>>) -> Plan {
 
 // The whole drawing in the main view, as large as it fits.
 pub fn Plan.whole(request: Request) -> Plan {
+  claim result.shows_required(request)
   claim result.insets.is_empty() and result.subjects[..] == request.subjects[..]
   claim result.main.scale > 0.0 and result.main.scale.is_finite()
   claim every at in request.subjects {
@@ -40,8 +42,23 @@ pub fn Plan.whole(request: Request) -> Plan {
 
 pub fn Plan.add(edit self, take inset: PlannedInset) {
   proved require every other in @insets { inset.box.is_apart_from(other.box) }
+  claim identical(@insets, old @insets + [old inset])
 
   @insets.push(inset)
+}
+
+// Every required feature is whole in the main view, or else in an outlying inset.
+pub spec fn Plan.shows_required(self, request: Request) -> Bool {
+  request.draws(@subjects[..], request.frame.rect(), @main)
+    and (every inset in @insets {
+      inset.reason is :crowded or request.draws(inset.subjects[..], inset.box, inset.transform)
+    })
+    and every at, feature in request.features {
+      if feature.role is :required {
+        @subjects.has(at)
+          or any inset in @insets { inset.reason is :outlying(_) and inset.subjects.has(at) }
+      }
+    }
 }
 
 // The scale at which the whole drawing fits the frame, with no insets.
@@ -54,6 +71,7 @@ pub fn locator_of(box: Rect, inset: Transform, main: Transform) -> Rect {
 }
 
 pub fn Plan.to_layout(self, request: Request) -> Layout {
+  claim if @shows_required(request) { promises.shows_required(result, request.features) }
   claim identical(result.main.box, request.frame.rect()) and identical(result.main.transform, @main)
   claim result.main.subjects[..] == @subjects[..]
   claim result.insets.size == @insets.size

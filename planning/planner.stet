@@ -9,7 +9,7 @@ import ./furnishing { Scene, Trial }
 import ./ground { Ground }
 import ./outliers { Outliers }
 import ./plan { Plan, plain_scale }
-import ./wishes { Scales, Wish }
+import ./wishes { Scales, Wish, are_for }
 
 // The main view may give up some of its scale to make room.
 const shrinks = [1.0, 0.95, 0.9, 0.84, 0.77, 0.7, 0.6, 0.5, 0.4]
@@ -22,6 +22,7 @@ const framings_per_count = 3
 
 pub fn best_plan(request: Request) -> Plan {
   claim result.insets.size <= request.max_insets
+  claim result.shows_required(request)
 
   plain = plain_scale(request)
   var best = Trial { plan: Plan.whole(request), worth: 0.0 }
@@ -75,6 +76,8 @@ fn Planner.shortlist(self) -> List<Framing> {
 // come first, from the largest down, since those are the hardest to fit. The others go by their
 // gain.
 fn Planner.wishes(self, framing: Framing, scale: F64, limit: F64) -> List<Wish> {
+  claim are_for(result, framing.departed)
+
   scales = Scales { main: scale, plain: @plain }
   var wishes =
     framing.departed.map(group => Wish.for_group(@request, group, @patches, framing, scales))
@@ -83,6 +86,8 @@ fn Planner.wishes(self, framing: Framing, scale: F64, limit: F64) -> List<Wish> 
   crowds = @patches.filter_map(patch => Wish.for_patch(@request, patch, framing, scales))
   var distinct = List<Wish>()
   for crowd in crowds.sorted_by(wish => -wish.gain(@request, limit)) {
+    invariant every wish in distinct { wish.reason is :crowded }
+
     is_new = distinct.all(other => other.bounds.is_apart_from(crowd.bounds))
     if is_new and crowd.gain(@request, limit) > 0.0 { distinct.push(crowd) }
   }
@@ -106,14 +111,16 @@ fn Planner.promise(self, framing: Framing, scale: F64, limit: F64) -> F64? {
   promise
 }
 
-fn Planner.try_framing(self, edit best: Trial, framing: Framing) {
+fn Planner.try_framing(self, edit best: Trial, proposed: Framing) {
+  claim if (old best).plan.shows_required(@request) { best.plan.shows_required(@request) }
   claim if old best.plan.insets.size <= @request.max_insets {
     best.plan.insets.size <= @request.max_insets
   }
 
   // Mapping the ground is the slow part, so it's only done for a framing that might win.
-  if @promise(framing, framing.scale, @limits[0]) is some(most) and most <= best.worth { return }
-  subjects = Frozen.of(main_subjects(@request, framing))
+  if @promise(proposed, proposed.scale, @limits[0]) is some(most) and most <= best.worth { return }
+  (framing, kept) = proposed.measured(@request)
+  subjects = Frozen.of(kept)
   ground = Ground(@request, subjects[..], framing.bounds, framing.scale)
 
   for shrink in shrinks {
@@ -139,15 +146,6 @@ fn Planner.try_framing(self, edit best: Trial, framing: Framing) {
       }
     }
   }
-}
-
-fn main_subjects(request: Request, framing: Framing) -> List<Int> {
-  var has_departed = List.filled(request.features.size, false)
-  for group in framing.departed {
-    for member in group.members[..] { has_departed[member] = true }
-  }
-
-  request.subjects.filter(at => not has_departed[at])
 }
 
 // The center, and each edge that the content has room to slide to.

@@ -25,6 +25,8 @@ pub fn find_spot(
     every obstacle in obstacles { spot.box.is_apart_from(obstacle) }
   }
 
+  claim if result is some(spot) { request.room().encloses(spot.box) }
+
   room = request.room()
   padding = request.padding()
 
@@ -45,7 +47,11 @@ pub fn find_spot(
 
   var best: Spot? = none, lowest_cost = F64.infinity()
   for y in ys {
+    invariant room.encloses(best?.box)
+
     for x in xs {
+      invariant room.encloses(best?.box)
+
       // Rounding mustn't take a box past the edge that it's flush with.
       box = Rect {
         min_x: x,
@@ -70,18 +76,24 @@ pub fn find_spot(
 
 // Where a box of some length might start along one axis, between two walls and among some spans.
 fn starts(low: F64, high: F64, length: F64, spans: [(F64, F64)]) -> List<F64> {
+  claim every start in result { low <= start and min(start + length, high) <= high }
+
   slack = high - low - length
   if slack < 0.0 { return [] }
 
   var found = List.filled_by(steps + 1, step => low + slack * F64(step) / F64(steps))
   for (start, end) in spans { found.extend([start - length, end]) }
-  found.retain(start => low <= start <= low + slack)
-
-  // Far along a very long frame, floats are so coarse that a box would come out another size.
-  found.retain(start => (min(start + length, high) - start - length).abs() <= length * 1e-9)
   found.sort_by(start => start)
   found.dedup()
+  found.retain(start => low <= start <= low + slack and keeps_length(start, length, high))
   found
+}
+
+// Far along a very long frame, floats are so coarse that a box would come out another size.
+fn keeps_length(start: F64, length: F64, high: F64) -> Bool {
+  claim if result { min(start + length, high) <= high }
+
+  (min(start + length, high) - start - length).abs() <= length * 1e-9
 }
 
 // This goes by ratios, so that the lesser of two minor features is still the one to be covered.

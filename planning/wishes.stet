@@ -46,6 +46,13 @@ pub data Wish {
   denied_worth: F64,
 }
 
+pub spec fn Wish.is_for(self, group: Group) -> Bool {
+  @reason is :outlying(_)
+    and identical(@members, group.members)
+    and identical(@bounds, group.bounds)
+    and @is_required == group.is_required
+}
+
 // A group would like the main view's scale, or more if it has a patch that would be crowded at
 // that.
 pub fn Wish.for_group(
@@ -55,6 +62,8 @@ pub fn Wish.for_group(
   framing: Framing,
   scales: Scales,
 ) -> Wish {
+  claim result.is_for(group)
+
   var wanted_scale = scales.main
   for patch in patches {
     readable = readable_scale(request, patch.spacing)
@@ -81,6 +90,8 @@ pub fn Wish.for_group(
 // judged at the framing's full scale, so that shrinking the main view can't make a case for an
 // inset.
 pub fn Wish.for_patch(request: Request, patch: Patch, framing: Framing, scales: Scales) -> Wish? {
+  claim if result is some(wish) { wish.reason is :crowded }
+
   readable = readable_scale(request, patch.spacing)
   if not framing.bounds.contains(patch.bounds) or readable <= framing.scale { return none }
 
@@ -139,4 +150,14 @@ pub fn Wish.sizing(self, request: Request, limit: F64) -> Sizing? {
 
 fn scale_in_square(request: Request, content: Rect, side: F64) -> F64 {
   fitting_scale(content, Rect.sized(0.0, 0.0, side, side).grown(-request.padding()))
+}
+
+// There's a wish for each departed group, and all the others are for crowds.
+pub spec fn are_for(wishes: [Wish], departed: [Group]) -> Bool {
+  (every group in departed {
+    any wish in wishes { wish.is_for(group) }
+  })
+    and every wish in wishes {
+      wish.reason is :crowded or any group in departed { wish.is_for(group) }
+    }
 }
