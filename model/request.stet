@@ -89,9 +89,7 @@ pub type Request {
   claim 0.0 <= @options.padding <= 0.4
   claim every feature in @features { is_valid(feature) }
   claim @bounds.size == @features.size
-  claim every at, feature in @features {
-    feature.shape.lies_in(@bounds[at]) and is_usable(@bounds[at])
-  }
+  claim every at, feature in @features { is_bounds_of(feature.shape, @bounds[at]) }
   claim every at in @subjects {
     0 <= at < @features.size and @features[at].role is not :backdrop
   }
@@ -101,6 +99,10 @@ pub type Request {
 const world = Rect { min_x: -largest, min_y: -largest, max_x: largest, max_y: largest }
 
 pub spec fn is_usable(bounds: Rect) -> Bool { bounds.is_proper() and world.encloses(bounds) }
+
+pub spec fn is_bounds_of(shape: Shape, bounds: Rect) -> Bool {
+  is_usable(bounds) and every outer: Rect { outer.encloses(bounds) == shape.lies_in(outer) }
+}
 
 pub fn Request.new(
   features: [Feature],
@@ -128,9 +130,7 @@ pub fn Request.new(
   for at, feature in features {
     invariant bounds.size == at
     invariant every done in 0..at { is_valid(features[done]) }
-    invariant every done in 0..at {
-      features[done].shape.lies_in(bounds[done]) and is_usable(bounds[done])
-    }
+    invariant every done in 0..at { is_bounds_of(features[done].shape, bounds[done]) }
 
     invariant every done in subjects { 0 <= done < at and features[done].role is not :backdrop }
     invariant every done in 0..at { features[done].role is :backdrop or subjects.has(done) }
@@ -222,13 +222,17 @@ pub fn Request.bounds_of(self, members: [Int]) -> Rect {
   require members.size > 0, every member in members { 0 <= member < @bounds.size }
   claim never panics
   claim is_usable(result)
-  claim every member in members { result.encloses(@bounds[member]) }
+  claim every outer: Rect {
+    outer.encloses(result) == every member in members { @features[member].shape.lies_in(outer) }
+  }
 
   var all = @bounds[members[0]]
   for at, member in members {
     invariant is_usable(all)
-    invariant every done in members[..at] {
-      0 <= done < @bounds.size and all.encloses(@bounds[done])
+    invariant every outer: Rect {
+      outer.encloses(all)
+        == (outer.encloses(@bounds[members[0]])
+          and every done in members[..at] { @features[done].shape.lies_in(outer) })
     }
 
     all = all.union(@bounds[member])
@@ -238,9 +242,11 @@ pub fn Request.bounds_of(self, members: [Int]) -> Rect {
 }
 
 pub spec fn Request.has_bounds(self, members: [Int], bounds: Rect) -> Bool {
-  members.size > 0
-    and (every member in members { 0 <= member < @bounds.size })
-    and identical(bounds, @bounds_of(members))
+  members.size > 0 and @are_features(members) and identical(bounds, @bounds_of(members))
+}
+
+pub spec fn Request.are_features(self, members: [Int]) -> Bool {
+  every member in members { 0 <= member < @features.size }
 }
 
 // Whether a transform draws the whole of some features inside a box.
@@ -261,6 +267,8 @@ pub proof fn drawn_with_bounds(
   require request.has_bounds(members, bounds), request.frame.rect().encloses(box)
   require transform.scale > 0.0, box.contains(transform.apply_to_rect(bounds))
   claim request.draws(members, box, transform)
+
+  prove bounds.encloses(bounds)
 
   drawn_within(transform, bounds, box)
 }

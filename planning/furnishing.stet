@@ -4,7 +4,7 @@ import ../geometry/plane { Alignment, Rect, Transform, fitting_scale, place }
 import ../model/request { Request, drawn_with_bounds }
 import ./framings { Framing, earns_margin }
 import ./ground { Ground }
-import ./plan { Plan, PlannedInset, locator_of }
+import ./plan { Plan, PlannedInset, locator_of, margin_from_bounds }
 import ./spots { Need, distance, find_spot, toward }
 import ./wishes { Scales, Sizing, Wish, are_for }
 
@@ -34,8 +34,12 @@ pub data Scene {
 pub fn Scene.furnish(self, scales: Scales, alignment: Alignment) -> Trial? {
   proved require @framing.is_measured(@request, @subjects[..])
     and are_for(@wishes, @framing.departed)
-  claim if result is some(trial) { trial.plan.insets.size <= @request.max_insets }
-  claim if result is some(trial) { trial.plan.shows_required(@request) }
+  claim if result is some(trial) { trial.plan.is_sound(@request) }
+
+  // A group that is left out earns the margin too.
+  claim if result is some(trial) {
+    every group in @framing.departed { trial.plan.gains_margin_by(@request, group.members[..]) }
+  }
 
   room = @request.room()
   kept = @framing.bounds
@@ -52,7 +56,13 @@ pub fn Scene.furnish(self, scales: Scales, alignment: Alignment) -> Trial? {
 
   var plan = Plan(main, @subjects), worth = (scales.main / scales.plain).ln()
   worth -= off_center_cost * distance(main.apply_to_rect(kept), room.center(), room)
+  prove every group in @framing.departed { plan.gains_margin_by(@request, group.members[..]) } by {
+    margin_from_bounds(plan, @request, kept, group.members[..], group.bounds)
+  }
+
   for done, wish in @wishes {
+    invariant plan.earns_margins(@request)
+    invariant every inset in plan.insets { @request.frame.rect().encloses(inset.box) }
     invariant identical(plan.main, main) and identical(plan.subjects, @subjects)
     invariant every inset in plan.insets {
       inset.reason is :crowded or @request.draws(inset.subjects[..], inset.box, inset.transform)

@@ -4,6 +4,7 @@ import ../geometry/plane { Rect, Transform, drawn_within, fitting_scale, place }
 import ../model/layout { Inset, Layout, Reason, View }
 import ../model/promises
 import ../model/request { Request }
+import ../model/rules { extent_of }
 
 pub data PlannedInset {
   box: Rect,
@@ -27,7 +28,7 @@ pub fn Plan.new(main: Transform, take subjects: Frozen<List<Int>>) -> Plan {
 
 // The whole drawing in the main view, as large as it fits.
 pub fn Plan.whole(request: Request) -> Plan {
-  claim result.shows_required(request)
+  claim result.is_sound(request)
   claim result.insets.is_empty() and result.subjects[..] == request.subjects[..]
   claim result.main.scale > 0.0 and result.main.scale.is_finite()
   claim every at in request.subjects {
@@ -47,8 +48,17 @@ pub fn Plan.add(edit self, take inset: PlannedInset) {
   @insets.push(inset)
 }
 
+// What's proved of every plan that the planner keeps, with no help from the final check.
+pub spec fn Plan.is_sound(self, request: Request) -> Bool {
+  @insets.size <= request.max_insets
+    and (every inset in @insets { request.frame.rect().encloses(inset.box) })
+    and @shows_required(request)
+    and @earns_margins(request)
+}
+
 // Every required feature is whole in the main view, or else in an outlying inset.
 pub spec fn Plan.shows_required(self, request: Request) -> Bool {
+  opaque
   request.draws(@subjects[..], request.frame.rect(), @main)
     and (every inset in @insets {
       inset.reason is :crowded or request.draws(inset.subjects[..], inset.box, inset.transform)
@@ -61,6 +71,23 @@ pub spec fn Plan.shows_required(self, request: Request) -> Bool {
     }
 }
 
+// Whether the main view is larger, by the margin, than it could be with a group put back.
+pub spec fn Plan.gains_margin_by(self, request: Request, group: [Int]) -> Bool {
+  request.are_features(@subjects[..])
+    and request.are_features(group)
+    and extent_of(request.features, @subjects[..]) is some(kept)
+    and extent_of(request.features, group) is some(moved)
+    and @main.scale
+      >= (1.0 + request.options.margin) * fitting_scale(kept.union(moved), request.room())
+}
+
+pub spec fn Plan.earns_margins(self, request: Request) -> Bool {
+  opaque
+  every inset in @insets {
+    inset.reason is :crowded or @gains_margin_by(request, inset.subjects[..])
+  }
+}
+
 // The scale at which the whole drawing fits the frame, with no insets.
 pub fn plain_scale(request: Request) -> F64 {
   fitting_scale(request.bounds_of(request.subjects), request.room())
@@ -71,7 +98,6 @@ pub fn locator_of(box: Rect, inset: Transform, main: Transform) -> Rect {
 }
 
 pub fn Plan.to_layout(self, request: Request) -> Layout {
-  claim if @shows_required(request) { promises.shows_required(result, request.features) }
   claim identical(result.main.box, request.frame.rect()) and identical(result.main.transform, @main)
   claim result.main.subjects[..] == @subjects[..]
   claim result.insets.size == @insets.size
@@ -81,7 +107,8 @@ pub fn Plan.to_layout(self, request: Request) -> Layout {
     }
   }
 
-  claim every i in 0..@insets.size { identical(result.insets[i].view.box, @insets[i].box) }
+  claim every i in 0..@insets.size { is_made_from(result.insets[i], @insets[i], @main) }
+  claim if @shows_required(request) { promises.shows_required(result, request.features) }
 
   frame = request.frame.rect()
   main = View {
@@ -113,6 +140,15 @@ pub fn Plan.to_layout(self, request: Request) -> Layout {
   Layout { main, insets, enlargement: @main.scale / plain_scale(request), omitted }
 }
 
+// The inset is just as it was planned, and its locator is its window as the main view draws it.
+pub spec fn is_made_from(inset: Inset, planned: PlannedInset, main: Transform) -> Bool {
+  identical(inset.view.box, planned.box)
+    and identical(inset.view.transform, planned.transform)
+    and inset.view.subjects[..] == planned.subjects[..]
+    and identical(inset.reason, planned.reason)
+    and identical(inset.locator, main.apply_to_rect(inset.view.window()))
+}
+
 fn shown_in(request: Request, box: Rect, transform: Transform, covers: [Rect]) -> List<Int> {
   request.subjects.filter(at => {
     drawn = transform.apply_to_rect(request.bounds[at])
@@ -120,4 +156,49 @@ fn shown_in(request: Request, box: Rect, transform: Transform, covers: [Rect]) -
       cover.is_apart_from(drawn) or not request.features[at].shape.touches(cover, transform)
     })
   })
+}
+
+// The planner measures the margin on its own bounds, which are the extents of the shapes.
+pub proof fn margin_from_bounds(
+  plan: Plan,
+  request: Request,
+  kept: Rect,
+  group: [Int],
+  moved: Rect,
+) {
+  require request.has_bounds(plan.subjects[..], kept), request.has_bounds(group, moved)
+  require plan.main.scale
+    >= (1.0 + request.options.margin) * fitting_scale(kept.union(moved), request.room())
+  claim plan.gains_margin_by(request, group)
+
+  bounds_are_extent(request, plan.subjects[..], kept)
+  bounds_are_extent(request, group, moved)
+  if extent_of(request.features, plan.subjects[..]) is some(a)
+      and extent_of(request.features, group) is some(b) {
+    prove a.union(b) == kept.union(moved)
+    same_fit(a.union(b), kept.union(moved), request.room())
+  }
+}
+
+proof fn bounds_are_extent(request: Request, members: [Int], bounds: Rect) {
+  require request.has_bounds(members, bounds)
+  claim extent_of(request.features, members) is some(extent) and extent == bounds
+
+  prove request.features[members[0]].shape.has_points()
+  prove bounds.encloses(bounds)
+
+  if extent_of(request.features, members) is some(extent) {
+    prove bounds.encloses(extent)
+    prove extent.encloses(extent)
+    prove extent.encloses(bounds)
+  }
+}
+
+// Equal rectangles may still differ in the sign of a zero.
+proof fn same_fit(a: Rect, b: Rect, room: Rect) {
+  require a == b
+  claim identical(fitting_scale(a, room), fitting_scale(b, room))
+
+  prove a.width() == b.width() or a.width().is_nan() and b.width().is_nan()
+  prove a.height() == b.height() or a.height().is_nan() and b.height().is_nan()
 }

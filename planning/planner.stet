@@ -21,8 +21,7 @@ const size_count = 6
 const framings_per_count = 3
 
 pub fn best_plan(request: Request) -> Plan {
-  claim result.insets.size <= request.max_insets
-  claim result.shows_required(request)
+  claim result.is_sound(request)
 
   plain = plain_scale(request)
   var best = Trial { plan: Plan.whole(request), worth: 0.0 }
@@ -112,10 +111,7 @@ fn Planner.promise(self, framing: Framing, scale: F64, limit: F64) -> F64? {
 }
 
 fn Planner.try_framing(self, edit best: Trial, proposed: Framing) {
-  claim if (old best).plan.shows_required(@request) { best.plan.shows_required(@request) }
-  claim if old best.plan.insets.size <= @request.max_insets {
-    best.plan.insets.size <= @request.max_insets
-  }
+  claim if (old best).plan.is_sound(@request) { best.plan.is_sound(@request) }
 
   // Mapping the ground is the slow part, so it's only done for a framing that might win.
   if @promise(proposed, proposed.scale, @limits[0]) is some(most) and most <= best.worth { return }
