@@ -181,6 +181,34 @@ fn Case.check_features(self) {
   }
 }
 
+// Each list is in rising order, has no backdrop, and leaves out nothing that's plainly shown.
+fn Case.check_lists(self) {
+  boxes = @layout.insets.map(inset => inset.view.box)
+  @check_view(@layout.main, boxes)
+  for inset in @layout.insets { @check_view(inset.view, []) }
+  expect is_rising(@layout.omitted)
+}
+
+fn Case.check_view(self, view: View, covers: [Rect]) {
+  expect is_rising(view.subjects) and is_rising(view.shown)
+  for at, feature in @features {
+    if feature.role is :backdrop {
+      expect not view.subjects.has(at) and not view.shown.has(at)
+    } else if corners(feature.shape).all(point => lands_in(widened(view.box, -2e-6), view, point)) {
+      // Samples may miss an edge that clips a box, so this wants a gap as wide as their spacing.
+      points = corners(feature.shape)
+      step = max(spread(points.map(point => point.x)), spread(points.map(point => point.y)))
+        * view.scale() / 16.0
+      expect view.shown.has(at)
+        or covers.any(box => is_under(widened(box, step), view, feature.shape))
+    }
+  }
+}
+
+fn is_rising(list: [Int]) -> Bool {
+  every at in 1..list.size { list[at - 1] < list[at] }
+}
+
 fn Case.check_insets(self) {
   main = @layout.main
   clearance = @padding() - 1e-9
@@ -255,6 +283,7 @@ fn Case.check_sizes(self) {
 
 fn Case.check(self) {
   @check_features()
+  @check_lists()
   @check_insets()
   @check_sizes()
 }
@@ -345,6 +374,21 @@ fn moved(features: [Feature], scale: F64, shift: F64) -> List<Feature> {
   }
 
   all
+}
+
+// A power of two changes no ratio, even by rounding.
+test "only the ratios of importance matter, and a backdrop changes nothing" (
+  seed: u32,
+  budget: Budget,
+) {
+  set_time_limit(120s)
+  features = drawing_with_parts(seed)
+  layout = arrange(features, wide, budget)
+  heavier = features.map(feature => Feature { ..feature, importance: feature.importance * 1024.0 })
+  expect arrange(heavier, wide, budget) == layout
+
+  sea = Feature { ..land(-1e4, -1e4, 3e4, 3e4, :backdrop), importance: 1e9 }
+  expect arrange(features + [sea], wide, budget) == layout
 }
 
 test "the units of the drawing and the frame don't matter" {
