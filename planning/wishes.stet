@@ -94,6 +94,7 @@ pub fn Wish.for_patch(request: Request, patch: Patch, framing: Framing, scales: 
 
   readable = readable_scale(request, patch.spacing)
   if not framing.bounds.contains(patch.bounds) or readable <= framing.scale { return none }
+  if framing.departed.any(group => has_any_of(group, patch)) { return none }
 
   least_scale = framing.scale * request.options.min_zoom
   wanted_scale = max(readable, least_scale) * breathing_room
@@ -108,6 +109,13 @@ pub fn Wish.for_patch(request: Request, patch: Patch, framing: Framing, scales: 
     main_scale: scales.main,
     denied_worth: 0.0,
   }
+}
+
+// A group that has gone may still reach into the main view's bounds. Its members are in order.
+fn has_any_of(group: Group, patch: Patch) -> Bool {
+  not group.bounds.is_apart_from(patch.bounds) and patch.members.any(member => {
+    group.members.get(group.members.partition_point(each => each < member)) == member
+  })
 }
 
 pub fn Wish.worth(self, scale: F64) -> F64 {

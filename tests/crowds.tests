@@ -79,3 +79,13 @@ test "nor are shapes of different sizes that share a center" {
     [0.25, 0.5, 0.75, 1.0, 1.25].map(side => land(51.0 - side / 2.0, 50.0 - side / 2.0, side, side))
   expect arrange(county + rings, wide, 1).insets.is_empty()
 }
+
+// The town is in the crook of the mainland, at the near end of a long causeway.
+test "a patch in an outlying group gets no inset of its own, even within the mainland's bounds" {
+  mainland = [land(0.0, 0.0, 20.0, 100.0), land(0.0, 0.0, 100.0, 20.0)]
+  causeway = Feature { ..land(80.0, 80.0, 600.0, 0.0, :optional), importance: 0.001 }
+  towns =
+    block(78.0, 78.0, 4, 0.2).map(each => Feature { ..each, importance: 0.02, role: :optional })
+  layout = arrange(mainland + [causeway] + towns, wide, 3)
+  expect layout.main.subjects == [0, 1] and layout.insets.is_empty()
+}
