@@ -138,6 +138,9 @@ fn edge_touches(start: Point, end: Point, box: Rect) -> Bool {
   if box.has(end) { return true }
   if Rect.at(start).union(Rect.at(end)).is_apart_from(box) { return false }
 
+  // Without this step, the proof takes a long search.
+  proof corners_bound_turns(Edge { start, end }, box)
+
   // The edge misses only if all four corners are on one side of it.
   sides = [
     side(start, end, box.min_x, box.min_y),
@@ -229,4 +232,35 @@ pub spec fn ring_edges_left_of(
   is_crossed = (start.y > point.y) != (end.y > point.y)
     and start.x + (point.y - start.y) / (end.y - start.y) * (end.x - start.x) < point.x
   ring_edges_left_of(point, ring, count - 1, transform) + if is_crossed { 1 } else { 0 }
+}
+
+// If a box's corners are all on one side of a line, so is the rest of it, even after rounding.
+proof fn corners_bound_turns(edge: Edge, box: Rect) {
+  claim if is_clear_of(edge, box) { not runs_through(edge, box) }
+
+  spec across = edge.end.x - edge.start.x
+  spec along = edge.end.y - edge.start.y
+  prove every point: Point {
+    if box.has(point) {
+      not_beyond(
+        across * (point.y - edge.start.y),
+        across * (box.min_y - edge.start.y),
+        across * (box.max_y - edge.start.y),
+      )
+    }
+  }
+
+  prove every point: Point {
+    if box.has(point) {
+      not_beyond(
+        along * (point.x - edge.start.x),
+        along * (box.min_x - edge.start.x),
+        along * (box.max_x - edge.start.x),
+      )
+    }
+  }
+}
+
+spec fn not_beyond(x: F64, a: F64, b: F64) -> Bool {
+  not (x < a and x < b) and not (x > a and x > b)
 }
