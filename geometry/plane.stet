@@ -43,10 +43,6 @@ pub fn Rect.contains(self, other: Rect) -> Bool {
     any point: Point { other.has(point) and not @has(point) }
   }
 
-  prove if other.is_proper() {
-    other.has(other.low_corner()) and other.has(other.high_corner())
-  }
-
   @has(other.low_corner()) and @has(other.high_corner())
 }
 

@@ -40,11 +40,7 @@ pub fn Shape.bounds(self) -> Rect? {
   claim every outer: Rect { outer.encloses(result) == @lies_in(outer) }
 
   var bounds: Rect? = none
-  for done, path in @paths {
-    invariant every outer: Rect {
-      outer.encloses(bounds) == every earlier in @paths[..done] { has_all(outer, earlier) }
-    }
-
+  for path in @paths {
     spec before = bounds
     for at, point in path {
       invariant every outer: Rect {

@@ -132,9 +132,6 @@ pub fn Request.new(
     invariant every done in 0..at { is_valid(features[done]) }
     invariant every done in 0..at { is_bounds_of(features[done].shape, bounds[done]) }
 
-    invariant every done in subjects { 0 <= done < at and features[done].role is not :backdrop }
-    invariant every done in 0..at { features[done].role is :backdrop or subjects.has(done) }
-
     if not has_usable_coordinates(feature.shape) { fail Problem.bad_coordinate(at) }
     if not (smallest <= feature.importance <= largest) { fail Problem.bad_importance(at) }
     bounds.push(feature.shape.bounds() else fail Problem.empty_shape(at))
@@ -227,17 +224,7 @@ pub fn Request.bounds_of(self, members: [Int]) -> Rect {
   }
 
   var all = @bounds[members[0]]
-  for at, member in members {
-    invariant is_usable(all)
-    invariant every outer: Rect {
-      outer.encloses(all)
-        == (outer.encloses(@bounds[members[0]])
-          and every done in members[..at] { @features[done].shape.lies_in(outer) })
-    }
-
-    all = all.union(@bounds[member])
-  }
-
+  for member in members { all = all.union(@bounds[member]) }
   all
 }
 

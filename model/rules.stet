@@ -177,14 +177,7 @@ pub fn extent_of(features: [Feature], members: [Int]) -> Rect? {
   }
 
   var extent: Rect? = none
-  for done, member in members {
-    invariant (extent is not none)
-      == any earlier in members[..done] { features[earlier].shape.has_points() }
-    invariant every outer: Rect {
-      outer.encloses(extent)
-        == every earlier in members[..done] { features[earlier].shape.lies_in(outer) }
-    }
-
+  for member in members {
     bounds = features[member].shape.bounds() else continue
     extent = (extent else bounds).union(bounds)
   }

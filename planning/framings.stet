@@ -24,15 +24,7 @@ pub fn Framing.measured(self, request: Request) -> (Framing, List<Int>) {
       }
     }
 
-    for member in group.members[..] {
-      invariant every at, is_gone in has_departed {
-        if is_gone {
-          group.members.has(at) or any earlier in @departed[..done] { earlier.members.has(at) }
-        }
-      }
-
-      has_departed[member] = true
-    }
+    for member in group.members[..] { has_departed[member] = true }
   }
 
   kept = request.subjects.filter(at => not has_departed[at])

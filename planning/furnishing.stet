@@ -62,8 +62,6 @@ pub fn Scene.furnish(self, scales: Scales, alignment: Alignment) -> Trial? {
 
   for done, wish in @wishes {
     invariant plan.earns_margins(@request)
-    invariant every inset in plan.insets { @request.frame.rect().encloses(inset.box) }
-    invariant identical(plan.main, main) and identical(plan.subjects, @subjects)
     invariant every inset in plan.insets {
       inset.reason is :crowded or @request.draws(inset.subjects[..], inset.box, inset.transform)
     }

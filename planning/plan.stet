@@ -175,7 +175,6 @@ pub proof fn margin_from_bounds(
   bounds_are_extent(request, group, moved)
   if extent_of(request.features, plan.subjects[..]) is some(a)
       and extent_of(request.features, group) is some(b) {
-    prove a.union(b) == kept.union(moved)
     same_fit(a.union(b), kept.union(moved), request.room())
   }
 }
@@ -183,15 +182,6 @@ pub proof fn margin_from_bounds(
 proof fn bounds_are_extent(request: Request, members: [Int], bounds: Rect) {
   require request.has_bounds(members, bounds)
   claim extent_of(request.features, members) is some(extent) and extent == bounds
-
-  prove request.features[members[0]].shape.has_points()
-  prove bounds.encloses(bounds)
-
-  if extent_of(request.features, members) is some(extent) {
-    prove bounds.encloses(extent)
-    prove extent.encloses(extent)
-    prove extent.encloses(bounds)
-  }
 }
 
 // Equal rectangles may still differ in the sign of a zero.

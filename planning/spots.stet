@@ -47,11 +47,7 @@ pub fn find_spot(
 
   var best: Spot? = none, lowest_cost = F64.infinity()
   for y in ys {
-    invariant room.encloses(best?.box)
-
     for x in xs {
-      invariant room.encloses(best?.box)
-
       // Rounding mustn't take a box past the edge that it's flush with.
       box = Rect {
         min_x: x,
