@@ -24,6 +24,11 @@ test "an island just off the coast isn't an outlier" {
   expect groupings_of([mainland, land(102.0, 0.0, 50.0)]).all(groups => groups.is_empty())
 }
 
+test "an island is an outlier from a gap of 1/32 of the mainland" {
+  expect groupings_of([mainland, land(103.12, 0.0, 5.0)]).all(groups => groups.is_empty())
+  expect groupings_of([mainland, land(103.13, 0.0, 5.0)]) == [[[1]]]
+}
+
 test "a far-flung group is also tried in parts, if there are insets for them" {
   drawing = [mainland, land(900.0, 0.0, 5.0), land(900.0, 300.0, 5.0)]
   expect groupings_of(drawing, 1) == [[[1, 2]]]

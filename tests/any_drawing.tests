@@ -342,6 +342,28 @@ test "the generated drawings do get insets of both kinds" {
   expect reasons.count(reason => reason is :outlying(_)) >= 20
 }
 
+// A locator reaches past its towns, over ground that would otherwise be vacant.
+test "many downtowns never hide each other's locators" {
+  set_time_limit(120s)
+
+  // No downtown can earn this margin, so they all stay in the main view.
+  options = Options { margin: 1e6, min_inset_size: 0.4, min_spacing: 0.06, min_zoom: 1.1 }
+  var most = 0
+  for seed in 0..30 {
+    var rng = random.new(seed), towns = List<Feature>()
+    for _ in 0..4 {
+      towns.append(block(rng.float() * 200.0, rng.float() * 100.0, 3, 3.0))
+    }
+
+    role: Role = if seed % 2 == 0 { :optional } else { :required }
+    case = Case(towns.map(each => Feature { ..each, role }), wide, 4, options)
+    case.check()
+    most = max(most, case.layout.insets.count(inset => inset.reason is :crowded))
+  }
+
+  expect most >= 3
+}
+
 // Each island is on its own side, nearer to the mainland than to another, so it's a group by
 // itself.
 test "each optional island that's left out earns the margin by itself" (seed: u32) {

@@ -89,3 +89,16 @@ test "a patch in an outlying group gets no inset of its own, even within the mai
   layout = arrange(mainland + [causeway] + towns, wide, 3)
   expect layout.main.subjects == [0, 1] and layout.insets.is_empty()
 }
+
+// The towns are drawn 9.6 apart, which is 0.0192 of the frame's shorter side.
+test "towns are only crowded if they're closer than min_spacing" {
+  drawing = county + block(70.0, 20.0, 3, 2.0)
+  expect arrange(drawing, wide, 1, Options { min_spacing: 0.0193 }).insets.size == 1
+  expect arrange(drawing, wide, 1, Options { min_spacing: 0.0191 }).insets.is_empty()
+}
+
+test "a patch needs 1% of the importance" {
+  importance = each(890.0, 892.0)
+  drawing = [Feature { ..county[0], importance }] + block(70.0, 20.0, 3, 0.5)
+  expect arrange(drawing, wide, 1).insets.size == if importance < 891.0 { 1 } else { 0 }
+}

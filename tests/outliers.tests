@@ -106,3 +106,9 @@ test "a mainland may have as many islands as there are insets" {
   layout = arrange([Feature { ..mainland, importance: 5.0 }] + islands, wide, 12)
   expect layout.main.subjects == [0] and layout.main.scale() == 4.8
 }
+
+test "the main view isn't fitted to a single point, however important" {
+  capital = Feature { ..town(9000.0, 0.0), importance: 1e9 }
+  expect arrange([capital, mainland], wide, 1).main.subjects != [0]
+  expect arrange([capital, town(0.0, 0.0)], wide, 1).main.subjects == [0, 1]
+}
