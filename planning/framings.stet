@@ -124,9 +124,22 @@ fn peelings(request: Request, core: Rect, groups: [Group], depth: Int) -> List<R
 
     beam.truncate(beam_width)
     for peeled in beam.first_items(framings_per_depth) { proposals.push(sides.bounds(peeled)) }
+
+    // The margin may undo all of those, so this also takes the best that it leaves alone.
+    if beam.first_where(peeled => is_settled(request, sides.bounds(peeled), groups))
+        is some(peeled) {
+      proposals.push_unique(sides.bounds(peeled))
+    }
   }
 
   proposals
+}
+
+fn is_settled(request: Request, bounds: Rect, groups: [Group]) -> Bool {
+  scale = fitting_scale(bounds, request.room())
+  groups.all(
+    group => bounds.contains(group.bounds) or earns_margin(request, bounds, scale, group.bounds)
+  )
 }
 
 // For each side, the groups in order from the one that reaches farthest out, and each group's rank

@@ -42,6 +42,20 @@ test "any number of optional groups can go without insets" {
   expect framings(spots, 0, is_required: false).any(framing => framing.bounds == core)
 }
 
+// Several other sets of three would leave a larger view, but each has a group that misses the
+// margin.
+test "the best set is found behind better ones that the margin undoes" {
+  spots = [
+    (0.0, 800.0),
+    (0.0, 3200.0),
+    (3200.0, 0.0),
+    (0.0, -3200.0),
+    (0.0, -200.0),
+    (3200.0, 800.0),
+  ]
+  expect best_departed(framings(spots, 3)) == [0, 1, 5]
+}
+
 type Coordinate = Int where -6 <= it <= 6
 type Budget = Int where 0 <= it <= 3
 
@@ -64,7 +78,6 @@ fn plain_best_scale(spots: [(F64, F64)], max_insets: Int) -> F64? {
   scales.max_by(scale => scale)
 }
 
-// Any step on this lattice gains more than the margin, so settling can't hide the best set.
 test "the search finds the best set" (cells: [(Coordinate, Coordinate); 6], budget: Budget) {
   spots = cells.map(((x, y)) => (lattice(x), lattice(y)))
   best = framings(spots, budget).max_by(framing => framing.scale)
