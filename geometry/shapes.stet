@@ -79,7 +79,7 @@ pub fn Shape.touches(self, box: Rect, transform: Transform) -> Bool {
   // It misses no point or edge of any path, and no box that's inside an area.
   claim result or every path in @paths { misses(box, @kind, path, path.size, transform) }
 
-  spec is_inside = @kind is :area and edges_left_of(box.low_corner(), @paths, transform) % 2 == 1
+  spec is_inside = @kind is :area and edges_left_of(box.center(), @paths, transform) % 2 == 1
   claim if is_inside { result }
 
   // It finds nothing else.
@@ -89,35 +89,36 @@ pub fn Shape.touches(self, box: Rect, transform: Transform) -> Bool {
     }
   }
 
-  corner = box.low_corner()
-  var surrounds_corner = false
+  // A corner would do, but for rounding when it lies on an edge.
+  middle = box.center()
+  var surrounds_middle = false
   for done, path in @paths {
     invariant every earlier in @paths[..done] {
       misses(box, @kind, earlier, earlier.size, transform)
     }
 
     invariant if @kind is :area {
-      surrounds_corner == (edges_left_of(corner, @paths[..done], transform) % 2 == 1)
+      surrounds_middle == (edges_left_of(middle, @paths[..done], transform) % 2 == 1)
     }
 
-    spec before = edges_left_of(corner, @paths[..done], transform)
+    spec before = edges_left_of(middle, @paths[..done], transform)
     for at, point in path {
       invariant misses(box, @kind, path, at, transform)
       invariant if @kind is :area {
-        surrounds_corner == ((before + ring_edges_left_of(corner, path, at, transform)) % 2 == 1)
+        surrounds_middle == ((before + ring_edges_left_of(middle, path, at, transform)) % 2 == 1)
       }
 
       start = transform.apply(@kind.edge_start(path, at))
       end = transform.apply(point)
       if edge_touches(start, end, box) { return true }
-      if crossing(start, end, corner.y) is some(x) and x < corner.x {
-        surrounds_corner = not surrounds_corner
+      if crossing(start, end, middle.y) is some(x) and x < middle.x {
+        surrounds_middle = not surrounds_middle
       }
     }
   }
 
   // No edge meets the box, so it's either wholly inside an area or wholly outside.
-  @kind is :area and surrounds_corner
+  @kind is :area and surrounds_middle
 }
 
 // The x at which an edge crosses a height. A point at just that height counts as below it, so that

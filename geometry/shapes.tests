@@ -31,6 +31,19 @@ test "a hole is empty" {
   expect touches(shape, 4.0, 14.0) and not touches(shape, 14.0, 14.0)
 }
 
+// Rounding puts the box's corner just inside the left edge by one formula, and outside by another.
+test "a box inside an area touches it, even with a corner on its edge" {
+  ring: List<Point> =
+    [(50.0, 130.0), (150.0, 90.0), (150.0, 50.0), (60.0, 40.0)].map(((x, y)) => Point { x, y })
+  transform = Transform {
+    scale: 2.0 / 3.0,
+    from: Point { x: 30.0, y: 40.0 },
+    to: Point { x: 40.0, y: 50.0 },
+  }
+
+  expect Shape.polygon(ring).touches(Rect.sized(59.0, 70.0, 17.0, 10.0).grown(1.1), transform)
+}
+
 type Small = Int where 0 <= it <= 8
 
 // With whole coordinates up to 8, an edge meets a box's side at a multiple of 1/840 of its length.
