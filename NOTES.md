@@ -24,5 +24,8 @@
 - The main view may slide off center, and shrink to as little as 40% of the scale that would fit, to make room. The margin is measured after that.
 - Insets prefer edges and corners, on the side where their features are. They may sit in a bay or a hole.
 - A drawing that's a single point is centered at a scale of 1, and one with nothing but backdrops is refused.
-- Coordinates are within ±1e50, and importances and the frame's sides are from 1e-50 to 1e50, so that no float overflows. `min_inset_size` is at least 0.001.
+- Coordinates are within ±1e50, and importances and the frame's sides are from 1e-50 to 1e50, so that no float overflows.
+- `min_inset_size` is at least 0.001, and `max_inset_size` is from that to 1. `min_spacing` is at most 1, `min_zoom` is more than 1, no option is negative or infinite, and nor is `max_insets`. Every shape has a point.
+- If a bug made the planned layout break one of the six rules, I get the whole drawing in the main view, with no insets and no error.
+- On a frame millions of times as long as an inset, insets only go where floats are fine enough to keep their size.
 - The same arguments always give the same layout.

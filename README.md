@@ -71,13 +71,32 @@ Features are named by their positions in your list.
 NOTES.md has the finer rules of what gets an inset.
 
 ## What's proved, checked and tested
-**Proved** of the planner: no two insets overlap, and there are never more than you allowed.
+A planner proposes a layout, and a check tries it against your own shapes. If it failed, you'd get the whole drawing in the main view instead, which is proved to pass. The tests fail if that ever happens to a real plan.
 
-**Checked on every call,** against your own shapes. It's proved that no layout is returned without passing this check, and one that failed would panic.
-- Every required feature is whole in some view, and no inset touches one in the main view.
-- Every moved group earns the margin.
-- Every inset is inside the frame, and none hides a crowded patch's locator.
+**Proved** of every layout that `arrange` returns, in the words of model/promises.stet:
 
-**Only tested:** the check's own geometry and its arithmetic for the margin, that the planner always passes the check, that locators, gains and the lists of features are right, and that the choices are good. The search is a heuristic, and may miss the best layout.
+| Rule | Why it holds |
+|-|-|
+| Every required feature is whole in the main view or in an outlying inset | The planner is proved to keep it |
+| Insets don't overlap, are inside the frame, and are no more than you allowed | The planner is proved to keep it |
+| Each outlying inset earns the margin, measured on features that it and the main view really show | The planner is proved to keep it |
+| If any feature but a backdrop isn't whole in the main view, that view is larger by the margin than one of the whole drawing | It's checked on every call |
+| No inset touches a required feature in the main view | It's checked on every call |
+| A locator is its inset's window, as the main view draws it | The planner is proved to keep it |
+| No inset hides a crowded patch's locator | It's checked on every call |
+
+The check covers all seven. It's also proved that `arrange` fails just when an argument is outside the limits given here and in NOTES.md, and that the planner only leaves a group out if that earns the margin too.
+
+**Where the proofs stop.** They're about floats as `transform.apply` computes them, so your renderer may round otherwise.
+- "Touches" is proved to find every point of every path that's in a box, every edge that passes through it, and any area that has an odd number of edges to the left of the box's middle. That this amounts to overlapping, with holes and several parts, is tested against a plain version.
+- The scale that a margin is measured against is proved to be the largest that fits, for sides from 1e-20 to 1e20. A window comes from `inverse()`, which is proved to undo its transform for scales from 1e-6 to 1e6 and coordinates within ±1e6. Both allow for rounding.
+- A layout with no insets would keep every rule. That you get insets where they help is only tested.
+- They cover the calls that return. That no valid request panics is only tested, with extreme numbers too.
+
+**Only tested,** by examples and by generated drawings with every option varied:
+- The planner always passes the check.
+- Padding, the limits on an inset's sides, `min_zoom`, `min_spacing`, and the floors on the main view's and an inset's scale.
+- Gains, relative scales, `enlargement`, `shown` and `omitted` are right.
+- Which features make a group or a patch, and that the choices are good. The search is a heuristic, and may miss the best layout.
 
 bench/main.stet times large drawings. With four insets, 10,000 features took 40 ms, and a million took 6 s and under 700 MB. Dozens of insets add a second or two.
