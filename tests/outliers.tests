@@ -112,3 +112,10 @@ test "the main view isn't fitted to a single point, however important" {
   expect arrange([capital, mainland], wide, 1).main.subjects != [0]
   expect arrange([capital, town(0.0, 0.0)], wide, 1).main.subjects == [0, 1]
 }
+
+test "an islet doesn't take the main view from a city of points" {
+  city = block(0.0, 0.0, 5, 25.0) + block(60.0, 60.0, 20, 0.1)
+  layout = arrange(city + [land(900.0, 0.0, 2.0, 2.0)], wide, 3)
+  expect layout.main.subjects.size == 425 and layout.main.scale() == 4.8
+  expect layout.insets.map(inset => inset.view.subjects.size) == [1, 400]
+}
