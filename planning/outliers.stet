@@ -12,6 +12,10 @@ const min_remoteness = 1.0 / 32.0
 // also be one for each inset.
 const few_gaps = 8
 
+// Many small features mark out more ground than they take up. So each counts as at least this share
+// of the longer side of their scatter.
+const scatter_grain = 1.0 / 32.0
+
 // A group may be split at a gap of at least this share of the core's longer side.
 const min_split_gap = 0.25
 
@@ -39,10 +43,11 @@ pub type Outliers {
 
 pub fn Outliers.new(request: Request) -> Outliers {
   hierarchy = Hierarchy(request.subjects.map(at => request.bounds[at]))
-  (core_cluster, branches) = peel(hierarchy, presences(request, hierarchy), request.max_insets)
+  shares = hierarchy.totals(request.subjects.map(at => request.shares[at]))
+  (core_cluster, branches) =
+    peel(hierarchy, presences(request, hierarchy), spreads(hierarchy, shares), request.max_insets)
   core = hierarchy.clusters[core_cluster].bounds
 
-  shares = hierarchy.totals(request.subjects.map(at => request.shares[at]))
   required_counts = hierarchy.totals(
     request.subjects.map(at => if request.features[at].role is :required { 1.0 } else { 0.0 })
   )
@@ -80,12 +85,51 @@ fn presences(request: Request, hierarchy: Hierarchy) -> List<F64> {
   }))
 }
 
+// Each cluster's claim to the main view by the ground that the scatters in it mark out.
+fn spreads(hierarchy: Hierarchy, shares: [F64]) -> List<F64> {
+  var found = List<F64>()
+  for at, cluster in hierarchy.clusters {
+    var spread = if cluster.halves is some((a, b)) { found[a] + found[b] } else { 0.0 }
+    if has_many_pieces(hierarchy, at) {
+      grain = cluster.bounds.longer_side() * scatter_grain
+      spread = max(spread, shares[at] * grain * grain)
+    }
+
+    found.push(spread)
+  }
+
+  found
+}
+
+// Whether more than a few of a cluster's gaps are at least a third of its widest. That includes a
+// cluster of many features that all touch, such as the segments of a coast.
+fn has_many_pieces(hierarchy: Hierarchy, cluster: Int) -> Bool {
+  wide = hierarchy.clusters[cluster].gap / 3.0
+  var pending: List<Int> = [cluster], gap_count = 0
+  while gap_count <= few_gaps and pending.pop() is some(next) {
+    if hierarchy.clusters[next].gap >= wide and hierarchy.clusters[next].halves is some((a, b)) {
+      gap_count += 1
+      pending.extend([a, b])
+    }
+  }
+
+  gap_count > few_gaps
+}
+
 // Walks down from the whole drawing, and sheds the lesser half for as long as that lies apart.
 // Returns the cluster that's left, and those that were shed.
-fn peel(hierarchy: Hierarchy, presences: [F64], max_insets: Int) -> (Int, List<Int>) {
+fn peel(
+  hierarchy: Hierarchy,
+  presences: [F64],
+  spreads: [F64],
+  max_insets: Int,
+) -> (Int, List<Int>) {
   var core = hierarchy.root(), shed = List<Int>()
   while hierarchy.clusters[core].halves is some((a, b)) {
-    (greater, lesser) = if presences[a] >= presences[b] { (a, b) } else { (b, a) }
+    // Islands that lie all around a mainland don't mark out a country of their own.
+    is_beside = hierarchy.clusters[a].bounds.is_apart_from(hierarchy.clusters[b].bounds)
+    weights = [a, b].map(half => max(presences[half], if is_beside { spreads[half] } else { 0.0 }))
+    (greater, lesser) = if weights[0] >= weights[1] { (a, b) } else { (b, a) }
     side = hierarchy.clusters[greater].bounds.longer_side()
 
     // A main view of one point would have no scale to speak of.

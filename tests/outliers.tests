@@ -119,3 +119,8 @@ test "an islet doesn't take the main view from a city of points" {
   expect layout.main.subjects.size == 425 and layout.main.scale() == 4.8
   expect layout.insets.map(inset => inset.view.subjects.size) == [1, 400]
 }
+
+test "a hundred islets don't take the main view from a mainland, though they spread wider" {
+  layout = arrange([mainland] + block(1500.0, 0.0, 10, 22.0), wide, 1)
+  expect layout.main.subjects == [0] and layout.insets[0].view.subjects.size == 100
+}
