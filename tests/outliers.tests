@@ -124,3 +124,8 @@ test "a hundred islets don't take the main view from a mainland, though they spr
   layout = arrange([mainland] + block(1500.0, 0.0, 10, 22.0), wide, 1)
   expect layout.main.subjects == [0] and layout.insets[0].view.subjects.size == 100
 }
+
+test "a remote point gets an inset, however many features share it" {
+  layout = arrange([mainland] + List.filled(each(1, 20), town(9000.0, 0.0)), wide, 3)
+  expect layout.main.subjects == [0] and layout.main.scale() == 4.8 and layout.insets.size == 1
+}
