@@ -30,9 +30,12 @@ fn country_of(makeup: Makeup, edit rng: random.Rng) -> List<Feature> {
   }
 }
 
+// A small shape, or a single point that may have any number of features and any importance.
 fn islet(edit rng: random.Rng, x: F64, y: F64) -> List<Feature> {
   side = [0.0, 0.01, 2.0, 20.0][rng.below(4)]
-  [land(x, y, side, side)]
+  if side > 0.0 { return [land(x, y, side, side)] }
+  importance = [1.0, 30.0, 1e9][rng.below(3)]
+  List.filled([1, 5, 500][rng.below(3)], Feature { ..town(x, y), importance })
 }
 
 test "a country keeps the main view, whatever it's made of, and remote islets get insets" (
