@@ -14,7 +14,7 @@
 6. A locator outlines just what its inset shows, and no inset hides a crowded patch's locator.
 
 ## Other rules that a user would notice
-- The main view goes to the side with the most importance times size squared, added up over its features, so a few islets don't outvote a mainland. Enough importance overrules that. It's never fitted to a single point while there's anything else.
+- The main view goes to the side with the most importance times size squared, added up over its features, so a few islets don't outvote a mainland. Enough importance overrules that. It's never fitted to a single point while there's anything else, so a remote point may go in an inset however important it is.
 - Where more than nine pieces touch or lie at similar gaps, each of their features counts as at least 1/32 as large as they are together. So a country of points keeps the main view from an islet. That doesn't hold if the two sides' bounding boxes overlap, as with islands all around a mainland.
 - Groups are formed by the gaps between features' bounding boxes. A group is outlying if its gap is at least 1/32 of the rest's longer side.
 - More than nine pieces at similar gaps are a scatter, like suburbs, and aren't outlying. Around a mainland there may be one more for each inset allowed.

@@ -128,7 +128,12 @@ fn peel(
   while hierarchy.clusters[core].halves is some((a, b)) {
     // Islands that lie all around a mainland don't mark out a country of their own.
     is_beside = hierarchy.clusters[a].bounds.is_apart_from(hierarchy.clusters[b].bounds)
-    weights = [a, b].map(half => max(presences[half], if is_beside { spreads[half] } else { 0.0 }))
+    weights = [a, b].map(half => {
+      // A single point can't have the main view, so it mustn't keep it from the other half.
+      if hierarchy.clusters[half].bounds.longer_side() == 0.0 { return -1.0 }
+      max(presences[half], if is_beside { spreads[half] } else { 0.0 })
+    })
+
     (greater, lesser) = if weights[0] >= weights[1] { (a, b) } else { (b, a) }
     side = hierarchy.clusters[greater].bounds.longer_side()
 
