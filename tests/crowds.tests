@@ -36,6 +36,11 @@ test "an even crowd has no patch to pick" {
   expect arrange(block(0.0, 0.0, 60, 1.0), wide, 3).insets.is_empty()
 }
 
+test "nor has an evenly crowded line, even at its ends" {
+  stations = List.filled_by(200, at => town(F64(at), 0.0))
+  expect arrange(stations, wide, 3).insets.is_empty()
+}
+
 test "with one inset, the more important of two downtowns gets it" {
   importance = each(0.5, 2.0)
   east = block(80.0, 80.0, 5, 0.3).map(feature => Feature { ..feature, importance })
