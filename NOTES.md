@@ -20,7 +20,8 @@
 - More than nine pieces at similar gaps are a scatter, like suburbs, and aren't outlying. Around a mainland there may be one more for each inset allowed.
 - An outlying inset has the main view's scale where there's room. A speck is enlarged to fill the smallest box, and a crowded group is enlarged to spread it out. A large group may be reduced, but never below both a quarter of the main view's scale and the scale that it would have with no insets.
 - A group with no required feature gets an inset if one is spare, and may otherwise be left out. Leaving it out has to earn the margin too.
-- A crowded patch has at least five features and 1% of the importance, and is denser than its surroundings. So a drawing that's evenly crowded gets no inset, and features with the same center aren't a crowd.
+- A crowded patch has at least five features and 1% of the importance, and is denser than its surroundings. Features with the same center aren't a crowd.
+- A drawing that's evenly crowded gets no inset. No part is picked from a crowd that runs across half of the main view's features with gaps of at most 1.5 times that part's spacing. A smaller one may have just a part shown.
 - A crowded patch stays in the main view too. One in an outlying group gets no inset of its own. A patch's locator may reach past the frame's edge.
 - The main view may slide off center, and shrink to as little as 40% of the scale that would fit, to make room. The margin is measured after that.
 - Insets prefer edges and corners, on the side where their features are. They may sit in a bay or a hole.

@@ -12,7 +12,8 @@ pub data Cluster {
   gap: F64,
 }
 
-// The first clusters are the boxes, in order. Every other comes after its halves.
+// The first clusters are the boxes, in order. The others are in order of their gaps, so each comes
+// after its halves.
 pub type Hierarchy { pub readonly clusters: List<Cluster> }
 
 pub fn Hierarchy.new(boxes: [Rect]) -> Hierarchy {
@@ -51,6 +52,19 @@ pub fn Hierarchy.members(self, cluster: Int) -> List<Int> {
 
   members.sort()
   members
+}
+
+// The cluster that one grows into, by the joins that cross no more than a gap.
+pub fn Hierarchy.joined_within(self, cluster: Int, gap: F64) -> Int {
+  var joined = cluster
+  for at in cluster + 1..@clusters.size {
+    if @clusters[at].gap > gap { break }
+    if @clusters[at].halves is some((first, second)) and (first == joined or second == joined) {
+      joined = at
+    }
+  }
+
+  joined
 }
 
 // Given a value for each box, returns the total for each cluster.

@@ -8,6 +8,7 @@ test "the farthest box joins last" {
   expect root.gap == 47.0 and root.size == 4 and root.bounds == Rect.sized(0.0, 0.0, 50.0, 0.0)
   expect hierarchy.members(5) == [0, 2, 3]
   expect hierarchy.totals([1.0, 2.0, 4.0, 8.0]) == [1.0, 2.0, 4.0, 8.0, 5.0, 13.0, 15.0]
+  expect [0.9, 1.0, 46.0, 47.0].map(gap => hierarchy.joined_within(0, gap)) == [0, 4, 5, 6]
 }
 
 expect Hierarchy([dot(1.0)]).members(0) == [0]

@@ -13,8 +13,18 @@ const min_share = 0.01
 // own features. Any more, and it's just a sample of an even crowd.
 const max_surroundings = 2.5
 
-// `spacing` is the usual distance from a feature's center to its neighbor's.
-pub data Patch { members: Frozen<List<Int>>, bounds: Rect, share: F64, spacing: F64 }
+// A crowd runs on evenly for as long as its gaps are at most this many times its spacing.
+const even_gap = 1.5
+
+pub data Patch {
+  members: Frozen<List<Int>>,
+  bounds: Rect,
+  share: F64,
+  // The usual distance from a feature's center to its neighbor's.
+  spacing: F64,
+  // The longer side of the even crowd that the patch is only a part of, or else 0.
+  sprawl: F64,
+}
 
 // The scale at which features of some spacing stop being crowded.
 pub fn readable_scale(request: Request, spacing: F64) -> F64 {
@@ -36,7 +46,8 @@ pub fn crowded_patches(request: Request, scale: F64) -> List<Patch> {
     if shares[at] < min_share { continue }
     spacing = spacings[at] else continue
     if readable_scale(request, spacing) <= scale { continue }
-    if patch_around(request, hierarchy.clusters[at].bounds, spacing) is some(patch) {
+    sprawl = sprawl_of(hierarchy, at, spacing)
+    if patch_around(request, hierarchy.clusters[at].bounds, spacing, sprawl) is some(patch) {
       patches.push(patch)
     }
   }
@@ -77,9 +88,14 @@ fn distinct_clusters(hierarchy: Hierarchy) -> List<Int> {
 
 fn size_step(bounds: Rect) -> F64 { (bounds.longer_side().log2() * 4.0).floor() }
 
+fn sprawl_of(hierarchy: Hierarchy, cluster: Int, spacing: F64) -> F64 {
+  crowd = hierarchy.joined_within(cluster, even_gap * spacing)
+  if crowd == cluster { 0.0 } else { hierarchy.clusters[crowd].bounds.longer_side() }
+}
+
 // A patch is the features that lie wholly around a cluster of centers, which leaves out a county
 // that only happens to be centered on its town.
-fn patch_around(request: Request, centers: Rect, spacing: F64) -> Patch? {
+fn patch_around(request: Request, centers: Rect, spacing: F64, sprawl: F64) -> Patch? {
   reach = centers.grown(2.0 * spacing)
   members = request.subjects.filter(at => reach.contains(request.bounds[at]))
   share = request.share_of(members)
@@ -93,5 +109,5 @@ fn patch_around(request: Request, centers: Rect, spacing: F64) -> Patch? {
   surroundings = bounds.grown(bounds.longer_side())
   nearby = request.subjects.count(at => surroundings.contains(request.bounds[at]))
   if F64(nearby) > max_surroundings * F64(members.size) { return none }
-  Patch { members: Frozen.of(members), bounds, share, spacing }
+  Patch { members: Frozen.of(members), bounds, share, spacing, sprawl }
 }
