@@ -129,3 +129,11 @@ test "a remote point gets an inset, however many features share it" {
   layout = arrange([mainland] + List.filled(each(1, 20), town(9000.0, 0.0)), wide, 3)
   expect layout.main.subjects == [0] and layout.main.scale() == 4.8 and layout.insets.size == 1
 }
+
+// The wedge is nowhere near the frame, but its edges are so long that rounding loses their ends.
+test "a vast outlying area doesn't cost the drawing its insets" {
+  wedge = Shape.polygon(path([(1e20, -1e20), (300.0, 99.0), (2e20, -1e20)]))
+  drawing = [Feature { ..mainland, importance: 1e50 }, Feature { shape: wedge }, town(-1e24, 0.0)]
+  layout = arrange(drawing, wide, 3)
+  expect layout.main.scale() == 4.8 and layout.insets.size == 2
+}
