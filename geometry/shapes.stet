@@ -124,6 +124,9 @@ pub fn Shape.touches(self, box: Rect, transform: Transform) -> Bool {
 // The x at which an edge crosses a height. A point at just that height counts as below it, so that
 // a ring always has an even number of crossings.
 pub fn crossing(start: Point, end: Point, y: F64) -> F64? {
+  // However long the edge is, rounding never puts the crossing beyond its ends.
+  claim if result is some(x) { not_beyond(x, start.x, end.x) }
+
   if (start.y > y) == (end.y > y) { return none }
   start.x + (y - start.y) / (end.y - start.y) * (end.x - start.x)
 }

@@ -157,3 +157,17 @@ test "the compared boxes fall on edges, inside areas, in holes and outside" {
   contacts = List.filled_by(1000, seed => compare_contact(:area, seed))
   for contact in Contact.all { expect contacts.count(each => each == contact) >= 30 }
 }
+
+test "an area that's all on one side of a box doesn't touch it, however far it reaches" (
+  seed: u32,
+  is_on_left: Bool,
+) {
+  var rng = random.new(seed)
+  ring = List.filled_by(3 + rng.below(3), _ => {
+    reach = [10.0, 1e9, 1e20, 1e50][rng.below(4)]
+    x = 3.0 + rng.float() * reach
+    Point { x: if is_on_left { -x } else { x }, y: (rng.float() - 0.5) * reach }
+  })
+
+  expect not touches(Shape.polygon(ring), -1.0, -1.0)
+}
