@@ -128,7 +128,8 @@ pub fn crossing(start: Point, end: Point, y: F64) -> F64? {
   claim if result is some(x) { not_beyond(x, start.x, end.x) }
 
   if (start.y > y) == (end.y > y) { return none }
-  start.x + (y - start.y) / (end.y - start.y) * (end.x - start.x)
+  x = start.x + (y - start.y) / (end.y - start.y) * (end.x - start.x)
+  x.clamp(min(start.x, end.x), max(start.x, end.x))
 }
 
 fn edge_touches(start: Point, end: Point, box: Rect) -> Bool {
@@ -229,8 +230,9 @@ pub spec fn ring_edges_left_of(
 ) -> Int {
   if not (0 < count <= ring.size) { return 0 }
   Edge { start, end } = drawn_edge(:area, ring, count - 1, transform)
+  x = start.x + (point.y - start.y) / (end.y - start.y) * (end.x - start.x)
   is_crossed = (start.y > point.y) != (end.y > point.y)
-    and start.x + (point.y - start.y) / (end.y - start.y) * (end.x - start.x) < point.x
+    and x.clamp(min(start.x, end.x), max(start.x, end.x)) < point.x
   ring_edges_left_of(point, ring, count - 1, transform) + if is_crossed { 1 } else { 0 }
 }
 
