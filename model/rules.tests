@@ -124,6 +124,25 @@ test "an outlying inset has to have something in it, and not just a backdrop" {
   expect verdict(layout) == :margin_earned
 }
 
+// Both views show the town, so nothing has moved, and the main view is no larger for the inset.
+test "the margin can't be measured on a single point, which fits at any scale" {
+  features = [
+    Feature { shape: Shape.rectangle(0.0, 0.0, 5.0, 10.0) },
+    Feature { shape: Shape.point(1.0, 1.0) },
+  ]
+  var main = view(frame.rect(), 0.0, [1])
+  main.transform.scale = 10.0
+  inset = Inset {
+    view: view(Rect.sized(70.0, 30.0, 20.0, 20.0), 0.0, [1]),
+    reason: :outlying(10.0),
+    relative_scale: 0.1,
+    locator: Rect.sized(0.0, 0.0, 200.0, 200.0),
+  }
+
+  layout = Layout { main, insets: [inset], enlargement: 1.0, omitted: [] }
+  expect broken_rule(layout, features, frame, 1, Options { padding: 0.0 }) == :margin_earned
+}
+
 // With both islands, the scale would be 100 / 410.
 test "leaving islands out has to earn the margin too" {
   layout = Layout { ..sound_layout(), insets: [] }
