@@ -96,8 +96,10 @@ pub spec fn shows_subjects(view: View, features: [Feature]) -> Bool {
   }
 }
 
-// Whether the main view is larger, by the margin, than one that's fitted to some content.
+// Whether the main view is larger, by the margin, than one that's fitted to some content. A
+// single point fits at any scale, so nothing beats that.
 pub spec fn beats(main: View, content: Rect, frame: Frame, options: Options) -> Bool {
   room = frame.rect().grown(-options.padding * min(frame.width, frame.height))
-  main.scale() >= (1.0 + options.margin) * fitting_scale(content, room)
+  content.longer_side() > 0.0
+    and main.scale() >= (1.0 + options.margin) * fitting_scale(content, room)
 }
