@@ -146,8 +146,13 @@ fn earns_margins(layout: Layout, features: [Feature], room: Rect, margin: F64) -
   layout.insets.all(inset => {
     if inset.reason is :crowded { return true }
     moved = extent_of(features, inset.view.subjects) else return false
-    layout.main.scale() >= (1.0 + margin) * fitting_scale(kept.union(moved), room)
+    is_larger(layout.main, kept.union(moved), room, margin)
   })
+}
+
+// A single point fits at any scale, so no view is larger than one of that.
+fn is_larger(main: View, content: Rect, room: Rect, margin: F64) -> Bool {
+  content.longer_side() > 0.0 and main.scale() >= (1.0 + margin) * fitting_scale(content, room)
 }
 
 // Whatever isn't in the main view is in an inset that had to earn the margin, or else is optional.
@@ -158,7 +163,7 @@ fn accounts_for_the_rest(layout: Layout, features: [Feature], room: Rect, margin
   }
 
   whole = whole_extent(features) else return false
-  layout.main.scale() >= (1.0 + margin) * fitting_scale(whole, room) and features.all(feature => {
+  is_larger(layout.main, whole, room, margin) and features.all(feature => {
     feature.role is not :required
       or fits(layout.main, feature.shape)
       or layout.insets.any(

@@ -54,8 +54,11 @@ const optional_depth = 8
 
 // Whether a main view of `kept` at this scale is larger, by the margin, than any with `group` too.
 pub fn earns_margin(request: Request, kept: Rect, scale: F64, group: Rect) -> Bool {
-  put_back = fitting_scale(kept.union(group), request.room())
-  scale > put_back and scale >= (1.0 + request.options.margin) * put_back
+  both = kept.union(group)
+  put_back = fitting_scale(both, request.room())
+  both.longer_side() > 0.0
+    and scale > put_back
+    and scale >= (1.0 + request.options.margin) * put_back
 }
 
 // In each framing some group has departed, every one of those earns the margin, and there are

@@ -77,6 +77,7 @@ pub spec fn Plan.gains_margin_by(self, request: Request, group: [Int]) -> Bool {
     and request.are_features(group)
     and extent_of(request.features, @subjects[..]) is some(kept)
     and extent_of(request.features, group) is some(moved)
+    and kept.union(moved).longer_side() > 0.0
     and @main.scale
       >= (1.0 + request.options.margin) * fitting_scale(kept.union(moved), request.room())
 }
@@ -167,6 +168,7 @@ pub proof fn margin_from_bounds(
   moved: Rect,
 ) {
   require request.has_bounds(plan.subjects[..], kept), request.has_bounds(group, moved)
+  require kept.union(moved).longer_side() > 0.0
   require plan.main.scale
     >= (1.0 + request.options.margin) * fitting_scale(kept.union(moved), request.room())
   claim plan.gains_margin_by(request, group)
@@ -188,6 +190,7 @@ proof fn bounds_are_extent(request: Request, members: [Int], bounds: Rect) {
 proof fn same_fit(a: Rect, b: Rect, room: Rect) {
   require a == b
   claim identical(fitting_scale(a, room), fitting_scale(b, room))
+  claim (a.longer_side() > 0.0) == (b.longer_side() > 0.0)
 
   prove a.width() == b.width() or a.width().is_nan() and b.width().is_nan()
   prove a.height() == b.height() or a.height().is_nan() and b.height().is_nan()
