@@ -40,3 +40,11 @@ test "the gaps are those that trying every pair finds" (seed: u16, count: u8) {
   expect hierarchy.clusters[boxes.size..].map(cluster => cluster.gap) == plain_gaps(boxes)
   expect hierarchy.members(hierarchy.root()).size == boxes.size
 }
+
+// Trying every pair would take minutes, so the time limit is part of this test.
+test "many long bars, one above another, are joined quickly" {
+  set_time_limit(30s)
+  var rng = random.new(1)
+  bars = List.filled_by(100_000, at => Rect.sized(rng.float() * 1e8, F64(at), 1e8, 0.0))
+  expect Hierarchy(bars).clusters[bars.size..].all(cluster => cluster.gap == 1.0)
+}
