@@ -1,3 +1,4 @@
+import math { tau }
 import random
 
 fn dot(x: F64) -> Rect { Rect.sized(x, 0.0, 0.0, 0.0) }
@@ -47,4 +48,37 @@ test "many long bars, one above another, are joined quickly" {
   var rng = random.new(1)
   bars = List.filled_by(100_000, at => Rect.sized(rng.float() * 1e8, F64(at), 1e8, 0.0))
   expect Hierarchy(bars).clusters[bars.size..].all(cluster => cluster.gap == 1.0)
+}
+
+type Pattern = scatter | rows | columns | spiral | ring_and_hub | ring_and_spot
+
+// Boxes that are hard to tell apart by their centers, or that are all about as far from others.
+fn boxes_in(pattern: Pattern, count: Int) -> List<Rect> {
+  var rng = random.new(count)
+  List.filled_by(count, at => {
+    (step, share) = (F64(at), F64(at) / F64(count))
+    match pattern {
+      :scatter => Rect.sized(rng.float(), rng.float(), 0.0, 0.0)
+      :rows => Rect.sized(rng.float() * 1e8, step, 1e8 + rng.float() * 1e8, 0.5)
+      :columns => Rect.sized(step, rng.float() * 1e8, 0.5, 1e8 + rng.float() * 1e8)
+      :spiral => around((rng.float() * -200.0).exp(), step)
+      :ring_and_hub => around(if at % 2 == 0 { 1.0 } else { rng.float() * 1e-6 }, share * tau)
+      :ring_and_spot => around(if at % 2 == 0 { 1.0 } else { 0.0 }, share * tau)
+    }
+  })
+}
+
+fn around(radius: F64, angle: F64) -> Rect {
+  Rect.sized(radius * angle.cos(), radius * angle.sin(), 0.0, 0.0)
+}
+
+test "awkward patterns have the gaps that trying every pair finds" {
+  boxes = boxes_in(each(Pattern.all), each(9, 100, 1000))
+  expect Hierarchy(boxes).clusters[boxes.size..].map(cluster => cluster.gap) == plain_gaps(boxes)
+}
+
+test "no pattern takes anything like the time of trying every pair" {
+  set_time_limit(60s)
+  boxes = boxes_in(each(Pattern.all), 200_000)
+  expect Hierarchy(boxes).clusters.size == 2 * boxes.size - 1
 }
