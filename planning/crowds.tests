@@ -1,3 +1,4 @@
+import random
 import ../geometry/shapes { Shape }
 import ../model/request { Feature, Frame, Options }
 
@@ -46,5 +47,11 @@ test "large shapes that share a center aren't a crowd" {
 
 test "a slightly tighter part of an even crowd isn't a patch" {
   drawing = block(0.0, 20, 2.0) + block(19.0, 2, 2.0)
+  expect patches(drawing).all(patch => patch.members.size == drawing.size)
+}
+
+test "nor is any other part of it, whatever order the features come in" (seed: u16) {
+  var drawing = block(0.0, 20, 2.0) + block(19.0, 2, 2.0), rng = random.new(seed)
+  rng.shuffle(edit drawing)
   expect patches(drawing).all(patch => patch.members.size == drawing.size)
 }
