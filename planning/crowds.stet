@@ -26,6 +26,9 @@ pub data Patch {
   sprawl: F64,
 }
 
+// A crowd that's alike across half of some bounds has no part to pick there, not even an end.
+pub fn Patch.stands_out_in(self, bounds: Rect) -> Bool { @sprawl < bounds.longer_side() / 2.0 }
+
 // The scale at which features of some spacing stop being crowded.
 pub fn readable_scale(request: Request, spacing: F64) -> F64 {
   request.length(request.options.min_spacing) / spacing
@@ -52,6 +55,8 @@ pub fn crowded_patches(request: Request, scale: F64) -> List<Patch> {
     }
   }
 
+  whole = request.bounds_of(request.subjects)
+  patches.retain(patch => patch.stands_out_in(whole))
   patches
 }
 

@@ -25,9 +25,6 @@ const min_relative_scale = 0.25
 // A crowd would like this many times the scale at which it stops being crowded.
 const breathing_room = 1.5
 
-// The share of the main view's longer side at which an even crowd is too large to pick a part of.
-const max_sprawl = 0.5
-
 // What an inset costs, so that a group isn't split over two for nothing.
 const clutter = 0.005
 
@@ -98,9 +95,7 @@ pub fn Wish.for_patch(request: Request, patch: Patch, framing: Framing, scales: 
   readable = readable_scale(request, patch.spacing)
   if not framing.bounds.contains(patch.bounds) or readable <= framing.scale { return none }
   if framing.departed.any(group => has_any_of(group, patch)) { return none }
-
-  // A crowd that's alike across much of the main view has no part to pick, not even an end.
-  if patch.sprawl >= framing.bounds.longer_side() * max_sprawl { return none }
+  if not patch.stands_out_in(framing.bounds) { return none }
 
   least_scale = framing.scale * request.options.min_zoom
   wanted_scale = max(readable, least_scale) * breathing_room
