@@ -82,20 +82,22 @@ data Link { from: Int, to: Int, squared_gap: F64 }
 // its shortest link to another, which at least halves the number of sets.
 fn spanning_links(boxes: [Rect]) -> List<Link> {
   var tree = BoxTree.new(boxes), sets = UnionFind.new(), links = List<Link>()
-
-  // No other set is nearer than this to each entry. Sets only grow, so it stays true in later
-  // rounds.
-  var clearances = List.filled(boxes.size, 0.0)
   for _ in 0..64 {
     if links.size == boxes.size - 1 { return links }
     tree.label(edit sets)
 
     var shortest = List.filled(boxes.size, Link { from: 0, to: 0, squared_gap: F64.infinity() })
-    for at, entry in tree.entries {
-      edit link = shortest[entry.set]
-      if clearances[at] < link.squared_gap {
-        tree.shorten(edit link, entry, tree.nodes.size - 1)
-        clearances[at] = link.squared_gap
+    var pending: List<Int> = [tree.root()]
+    while pending.pop() is some(at) {
+      node = tree.nodes[at]
+      if node.set is some(set) {
+        tree.shorten_from_node(edit shortest[set], at, tree.root())
+      } else if node.children is some((low, high)) {
+        pending.extend([high, low])
+      } else {
+        for entry in tree.entries[node.start..node.end] {
+          tree.shorten(edit shortest[entry.set], entry, tree.root())
+        }
       }
     }
 
@@ -124,6 +126,8 @@ fn BoxTree.new(boxes: [Rect]) -> BoxTree {
   tree
 }
 
+fn BoxTree.root(self) -> Int { @nodes.size - 1 }
+
 // Below this depth, nodes are split by count, so that wildly uneven boxes can't make a deep tree.
 const max_spatial_depth = 64
 
@@ -131,8 +135,7 @@ fn BoxTree.add_node(edit self, start: Int, end: Int, depth: Int) -> Int {
   var bounds = @entries[start].box, children: (Int, Int)? = none
   for entry in @entries[start..end] { bounds = bounds.union(entry.box) }
   if end - start > leaf_size {
-    var middle = start + partition(edit @entries[start..end])
-    if middle <= start or middle >= end or depth > max_spatial_depth { middle = (start + end) / 2 }
+    middle = start + partition(edit @entries[start..end], depth > max_spatial_depth)
 
     // allow(may-not-terminate): each half is smaller, and max_spatial_depth keeps the tree shallow.
     children = (@add_node(start, middle, depth + 1), @add_node(middle, end, depth + 1))
@@ -142,23 +145,35 @@ fn BoxTree.add_node(edit self, start: Int, end: Int, depth: Int) -> Int {
   @nodes.size - 1
 }
 
-// Cuts the spread of the entries' centers in half, moves the low ones first, and counts those.
-fn partition(edit entries: [Entry]) -> Int {
-  var spread = Rect.at(entries[0].box.center())
-  for entry in entries { spread = spread.union(Rect.at(entry.box.center())) }
+// Cuts the spread of the entries' centers in half, or else their count. Moves the low ones first,
+// and counts those, which are never all or none.
+fn partition(edit entries: [Entry], by_count: Bool) -> Int {
+  var spread = Rect.at(entries[0].box.center()), widths = 0.0, heights = 0.0
+  for entry in entries {
+    spread = spread.union(Rect.at(entry.box.center()))
+    widths += entry.box.width()
+    heights += entry.box.height()
+  }
 
-  cut = spread.center()
-  is_wide = spread.width() >= spread.height()
+  // A cut doesn't part boxes that are longer that way than their centers are spread.
+  count = F64(entries.size)
+  is_wide = spread.width() - widths / count >= spread.height() - heights / count
+  cut = center_along(spread, is_wide)
   var low_count = 0
   for at in 0..entries.size {
-    center = entries[at].box.center()
-    if (is_wide and center.x < cut.x) or (not is_wide and center.y < cut.y) {
+    if center_along(entries[at].box, is_wide) < cut {
       entries.swap(at, low_count)
       low_count += 1
     }
   }
 
-  low_count
+  if 0 < low_count < entries.size and not by_count { return low_count }
+  entries.sort_by(entry => center_along(entry.box, is_wide))
+  entries.size / 2
+}
+
+fn center_along(box: Rect, is_wide: Bool) -> F64 {
+  if is_wide { box.center().x } else { box.center().y }
 }
 
 fn BoxTree.label(edit self, edit sets: UnionFind) {
@@ -194,6 +209,30 @@ fn BoxTree.shorten(self, edit link: Link, from: Entry, at: Int) {
       link = Link { from: from.position, to: entry.position, squared_gap }
     }
   }
+}
+
+// The same for all the entries of a node that's in one set. One by one, a tight cluster's entries
+// would each have to look at everything that's about as far away.
+fn BoxTree.shorten_from_node(self, edit link: Link, own: Int, other: Int) {
+  (from, to) = (@nodes[own], @nodes[other])
+  if to.set == from.set or from.bounds.squared_gap(to.bounds) >= link.squared_gap { return }
+
+  // allow(may-not-terminate): this goes down the tree, which is shallow.
+  if from.children is some(halves) and from.bounds.longer_side() > to.bounds.longer_side() {
+    for half in @nearer_first(halves, to.bounds) { @shorten_from_node(edit link, half, other) }
+  } else if to.children is some(halves) {
+    for half in @nearer_first(halves, from.bounds) { @shorten_from_node(edit link, own, half) }
+  } else {
+    for entry in @entries[to.start..to.end] {
+      if @squared_gap(own, entry) < link.squared_gap { @shorten(edit link, entry, own) }
+    }
+  }
+}
+
+fn BoxTree.nearer_first(self, halves: (Int, Int), box: Rect) -> [Int; 2] {
+  (low, high) = halves
+  is_low_nearer = @nodes[low].bounds.squared_gap(box) <= @nodes[high].bounds.squared_gap(box)
+  if is_low_nearer { [low, high] } else { [high, low] }
 }
 
 // A node that's all in the entry's own set is as good as infinitely far.
