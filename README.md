@@ -38,7 +38,7 @@ the mainland's middle is drawn at 500, 250
 To draw a view, apply its transform to the features and clip them to its box. Draw the main view first. demo/main.stet does that for an invented country, and prints SVG: `stet run demo/main.stet > map.svg`.
 
 ## What you give
-`arrange(features, frame, max_insets, options)` only fails for a bad argument, with a `Problem` that names it. Where no inset helps or fits, the main view shows everything.
+`arrange(features, frame, max_insets, options)` only fails for a bad argument, with a `Problem` that names it. Where no inset helps or fits, the main view shows all that's required.
 
 - A **shape** is `Shape.point`, `Shape.line`, `Shape.polygon` or `Shape.rectangle`. For several parts or holes, write `Shape { kind: :area, paths }`, or `:lines` or `:points`. A feature is never split between views, so make each island that may move a feature of its own.
 - **Importance** is any positive number, and is 1 by default. Only its ratios matter.
@@ -61,17 +61,17 @@ Features are named by their positions in your list.
 | | |
 |-|-|
 | `layout.main`, `inset.view` | A view. It has a `box` in the frame, a `transform`, its `scale()` and the `window()` of the drawing that it shows. `subjects` are the features that it was fitted around, and `shown` are all those that are whole and uncovered in it |
-| `transform` | `apply(point)` takes the drawing to the frame, and `inverse()` goes back. It's the same as `point * scale + offset()` |
+| `transform` | `apply(point)` takes the drawing to the frame, and `inverse()` goes back. It's the same as `point * scale + offset()`, but rounds less for a small drawing far from the origin |
 | `inset.reason` | `:crowded`, or `:outlying(gain)`, where the main view is `gain` times as large as it could be with that group put back |
 | `inset.relative_scale` | The inset's scale divided by the main view's |
-| `inset.locator` | The outline of the inset's window, as the main view draws it. An outlying group's is off the frame, on the side where the group really is. For a key map, draw each `window()` |
+| `inset.locator` | The outline of the inset's window, as the main view draws it. An outlying group's is on the side where the group really is, and usually off the frame. For a key map, draw each `window()` |
 | `layout.enlargement` | The main view's scale divided by the one at which the whole drawing fits. It's under 1 if the main view made room for a crowded patch's inset |
 | `layout.omitted` | The optional features that no view shows whole |
 
 NOTES.md has the finer rules of what gets an inset.
 
 ## What's proved, checked and tested
-A planner proposes a layout, and a check tries it against your own shapes. If it failed, you'd get the whole drawing in the main view instead, which is proved to pass. The tests fail if that ever happens to a real plan.
+A planner proposes a layout, and a check tries it against your own shapes. If it failed, you'd get the whole drawing in the main view instead, which is proved to pass. Nothing tells you that it happened. The tests fail if it happens to any plan of theirs.
 
 **Proved** of every layout that `arrange` returns, in the words of model/promises.stet:
 
@@ -97,6 +97,6 @@ The check covers all seven. It's also proved that `arrange` fails just when an a
 - The planner always passes the check.
 - Padding, the limits on an inset's sides, `min_zoom`, `min_spacing`, and the floors on the main view's and an inset's scale.
 - Gains, relative scales, `enlargement`, `shown` and `omitted` are right.
-- Which features make a group or a patch, and that the choices are good. The search is a heuristic, and may miss the best layout.
+- Which side gets the main view, which features make a group or a patch, and that the choices are good. The margin is proved of an inset's features together, so that none of them rides along for nothing is a matter of grouping. The search is a heuristic, and may miss the best layout.
 
-bench/main.stet times large drawings. With four insets, 10,000 features took 40 ms, and a million took 6 s and under 700 MB. Dozens of insets add a second or two.
+bench/main.stet times large drawings. With four insets, 10,000 features took 60 ms, and a million took 8 s and under 700 MB. Dozens of insets add a second or two, but the time grows steeply past that: 160 small ones took 30 s. So pass the `max_insets` that you really want.

@@ -30,7 +30,7 @@ pub type Inset = layout.Inset
 pub type Reason = layout.Reason
 
 // Lays a drawing out as a main view and at most `max_insets` insets. It only fails for a bad
-// argument. Where no inset helps or fits, the main view shows everything.
+// argument. Where no inset helps or fits, the main view shows all that's required.
 pub fn arrange(
   features: [Feature],
   frame: Frame,

@@ -25,7 +25,7 @@ fn draw_inset(inset: Inset, features: [Feature]) -> Html {
   color = if inset.reason is :crowded { "#c0392b" } else { "#34495e" }
   label = "×{inset.relative_scale.to_fixed(1)}"
 
-  // An outlying group's locator is off the frame, so only a crowded patch's will be seen.
+  // An outlying group's locator is usually off the frame, where it won't be seen.
   """
     {draw_view(inset.view, features)}{outline(box, color)}{outline(inset.locator, color)}
     <text x="{box.min_x + 4.0}" y="{box.max_y - 4.0}" font-family="sans-serif" font-size="11" fill="{color}">{label}</text>

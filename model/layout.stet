@@ -32,8 +32,8 @@ pub data Inset {
   reason: Reason,
   // The inset's scale divided by the main view's.
   relative_scale: F64,
-  // The outline of the inset's window, as the main view draws it. For an outlying group it reaches
-  // off the frame, toward where the group really is.
+  // The outline of the inset's window, as the main view draws it. For an outlying group it lies
+  // where the group really is, which is usually off the frame.
   locator: Rect,
 }
 

@@ -137,3 +137,16 @@ test "a vast outlying area doesn't cost the drawing its insets" {
   layout = arrange(drawing, wide, 3)
   expect layout.main.scale() == 4.8 and layout.insets.size == 2
 }
+
+test "a minor optional island is left out, with insets to spare, if room would cost too much" {
+  importance = each(0.01, 1.0)
+  island = Feature { ..land(900.0, 0.0, 5.0, 5.0, :optional), importance }
+  expect arrange([mainland, island], square, 3).omitted.size == if importance < 1.0 { 1 } else { 0 }
+}
+
+test "a chain of islands that starts near the mainland has a locator that's partly in the frame" {
+  chain = List.filled_by(8, at => land(140.0 + F64(at) * 20.0, 0.0, 3.0, 3.0))
+  layout = arrange([Feature { ..mainland, importance: 100.0 }] + chain, wide, 3)
+  [inset] = layout.insets else panic("expected one inset")
+  expect inset.locator.min_x < 1000.0 < inset.locator.max_x
+}
