@@ -1,13 +1,7 @@
 # Notes
 
 ## Open questions about the spec
-- **What is the margin measured against, when several groups move?** Each group has to earn it alone: the main view has to be that much larger than it could be with just that group put back. The other reading, that the groups earn it together, would let a group that gains nothing ride along.
-- **Which features are required?** The spec gives features only an importance. Here each also has a role, which is required unless the caller says otherwise.
-- **What is the locator of an outlying group?** It's the inset's window as the main view would draw it, so it lies on the side where the group really is. That's usually off the frame. For a group that starts near the mainland, part of it may be in the frame, and under an inset.
-- **Should a caller be told when the planner's layout was refused?** Today they silently get the whole drawing, which looks like a choice to use no insets. No valid request is known to cause that. The alternatives are a panic, a failure of its own, or a flag on the layout.
-- **Should an optional group always get a spare inset?** Today a minor one is left out if the main view would have to shrink to make room. The alternative is to show it whenever the margin allows.
-- **Can a downtown be a mainland?** Today it can, if it outweighs its suburbs and nearly as many insets are allowed as there are suburbs. With 25 suburbs and 20 insets, 19 suburbs get one each. The alternative is never to break up a scatter, which would deny a country of points its dozen islands.
-- **Is a chance clump a crowd?** Today it is, so 500 towns at random may get insets of seven towns each. The alternative is to ask more of a patch than five features and 1%, which would lose small, real ones.
+None.
 
 ## Rules that must always hold
 1. Every required feature is shown whole in at least one view.
@@ -16,15 +10,18 @@
 4. An outlying group is moved to an inset only when that enlarges the main view by the margin that I asked for.
 5. I never get more insets than I allowed, and all of them are inside the frame.
 6. A locator outlines just what its inset shows, and no inset hides a crowded patch's locator.
+7. A layout is marked as the fallback exactly when the planned one was refused.
 
 ## Other rules that a user would notice
 - The main view goes to the side with the most importance times size squared, added up over its features, so a few islets don't outvote a mainland. Enough importance overrules that. It's never fitted to a single point while there's anything else, so a remote point may go in an inset however important it is.
 - Where more than nine pieces touch or lie at similar gaps, each of their features counts as at least 1/32 as large as they are together. So a country of points keeps the main view from an islet. That doesn't hold if the two sides' bounding boxes overlap, as with islands all around a mainland.
 - Groups are formed by the gaps between features' bounding boxes. A group is outlying if its gap is at least 1/32 of the rest's longer side.
 - More than nine pieces at similar gaps are a scatter, like suburbs, and aren't outlying. Around a mainland there may be one more for each inset allowed.
+- Each group earns the margin alone: the main view is that much larger than it could be with just that group put back.
+- An outlying group's locator lies where the group really is. If the group starts near the mainland, part of its locator may be in the frame, and under an inset.
 - An outlying inset has the main view's scale where there's room. A speck is enlarged to fill the smallest box, and a crowded group is enlarged to spread it out. A large group may be reduced, but never below both a quarter of the main view's scale and the scale that it would have with no insets.
 - A group with no required feature gets an inset if one is spare and the room is worth its cost, and may otherwise be left out. Leaving it out has to earn the margin too.
-- A crowded patch has at least five features and 1% of the importance, and is denser than its surroundings. Features with the same center aren't a crowd.
+- A crowded patch has at least five features and 1% of the importance, and is denser than its surroundings. Features with the same center aren't a crowd, but a chance clump is.
 - A drawing that's evenly crowded gets no inset. A crowd is even while its gaps are at most 1.5 times a patch's spacing, and no patch is picked from one that's half as long as the main view's contents. A smaller one may have just a part shown.
 - A crowded patch stays in the main view too. One in an outlying group gets no inset of its own. A patch's locator may reach past the frame's edge.
 - The main view may slide off center, and shrink to as little as 40% of the scale that would fit, to make room. The margin is measured after that.
@@ -32,6 +29,6 @@
 - A drawing that's a single point is centered at a scale of 1, and one with nothing but backdrops is refused.
 - Coordinates are within ±1e50, and importances and the frame's sides are from 1e-50 to 1e50, so that no float overflows. The main view's scale is at most 1e100, so a drawing too tiny for that doesn't fill the frame.
 - `min_inset_size` is at least 0.001, and `max_inset_size` is from that to 1. `min_spacing` is at most 1, `min_zoom` is more than 1, no option is negative or infinite, and nor is `max_insets`. Every shape has a point.
-- If a bug made the planned layout break one of the six rules, I get the whole drawing in the main view, with no insets and no error.
+- If a bug made the planned layout break one of rules 1 to 6, I get the fallback: the whole drawing in the main view, with no insets and no error. A layout that the planner chose isn't the fallback, even if it has no insets.
 - On a frame millions of times as long as an inset, insets only go where floats are fine enough to keep their size.
 - The same arguments always give the same layout.
