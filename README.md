@@ -67,11 +67,12 @@ Features are named by their positions in your list.
 | `inset.locator` | The outline of the inset's window, as the main view draws it. An outlying group's is on the side where the group really is, and usually off the frame. For a key map, draw each `window()` |
 | `layout.enlargement` | The main view's scale divided by the one at which the whole drawing fits. It's under 1 if the main view made room for a crowded patch's inset |
 | `layout.omitted` | The optional features that no view shows whole |
+| `layout.is_fallback` | Whether this is the whole drawing, given in place of a plan that failed the check below. That would be a bug in this package. It's false for any layout that the planner chose, even one with no insets |
 
 NOTES.md has the finer rules of what gets an inset.
 
 ## What's proved, checked and tested
-A planner proposes a layout, and a check tries it against your own shapes. If it failed, you'd get the whole drawing in the main view instead, which is proved to pass. Nothing tells you that it happened. The tests fail if it happens to any plan of theirs.
+A planner proposes a layout, and a check tries it against your own shapes. If it failed, you'd get the whole drawing in the main view instead, which is proved to pass. It's also proved that `is_fallback` is true exactly when that happened. The tests fail if it happens to any plan of theirs.
 
 **Proved** of every layout that `arrange` returns, in the words of model/promises.stet:
 

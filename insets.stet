@@ -61,6 +61,13 @@ pub fn arrange(
     rules.broken_rule(result, features, frame, max_insets, options) is none
   }
 
+  // The caller gets the vetted layout unchanged, and only the whole drawing is the fallback.
+  claim if succeeds {
+    last vetting.vetted returned layout and identical(result, layout)
+  }
+
+  claim if succeeds and result.is_fallback { rules.is_whole(result, features, frame) }
+
   checked = request.Request.new(features, frame, max_insets, options)
   vetting.vetted(planner.best_plan(checked).to_layout(checked), checked)
 }

@@ -44,4 +44,6 @@ pub data Layout {
   enlargement: F64,
   // The optional features that no view shows whole.
   omitted: List<Int>,
+  // Whether this is the whole drawing, given in place of a plan that failed the check.
+  is_fallback: Bool = false,
 }

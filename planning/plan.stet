@@ -102,6 +102,7 @@ pub fn Plan.to_layout(self, request: Request) -> Layout {
   claim identical(result.main.box, request.frame.rect()) and identical(result.main.transform, @main)
   claim result.main.subjects[..] == @subjects[..]
   claim result.insets.size == @insets.size
+  claim not result.is_fallback
   claim every i in 0..result.insets.size {
     every j in 0..i {
       result.insets[i].view.box.is_apart_from(result.insets[j].view.box)

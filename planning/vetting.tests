@@ -18,10 +18,10 @@ type Slip =
   | wrong_locator
   | doubles_inset
 
-test "after a slip in the planner, the caller gets the whole drawing and not a panic" {
+test "after a slip in the planner, the caller gets the whole drawing, marked as the fallback" {
   request = Request(features, frame, 2, Options { margin: 3.5 })
   var layout = planner.best_plan(request).to_layout(request)
-  expect layout.insets.size == 1 and vetted(layout, request) == layout
+  expect layout.insets.size == 1 and vetted(layout, request) == layout and not layout.is_fallback
 
   match each(Slip.all) {
     :loses_island => layout.insets.clear()
@@ -35,4 +35,11 @@ test "after a slip in the planner, the caller gets the whole drawing and not a p
   whole = vetted(layout, request)
   expect whole.insets.is_empty() and whole.omitted.is_empty() and whole.main.shown == [0, 1]
   expect whole.main.scale() == 1.0 and whole.enlargement == 1.0
+  expect whole.is_fallback
+}
+
+test "the whole drawing isn't the fallback when the planner chose it" {
+  request = Request(features, frame, each(0, 2), Options { margin: 9.0 })
+  layout = vetted(planner.best_plan(request).to_layout(request), request)
+  expect layout.insets.is_empty() and layout.main.shown == [0, 1] and not layout.is_fallback
 }

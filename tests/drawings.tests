@@ -9,8 +9,8 @@ import ../planning/planner
 pub const wide = Frame { width: 1000.0, height: 500.0 }
 pub const square = Frame { width: 500.0, height: 500.0 }
 
-// `insets.arrange` falls back to the whole drawing if the planner slips, which could pass for a
-// sound choice. So this also expects that the planner's own layout was the one returned.
+// `insets.arrange` falls back to the whole drawing if the planner slips. So this also expects that
+// the planner's own layout was the one returned, and that it says so.
 pub fn arrange(
   features: [Feature],
   frame: Frame,
@@ -21,7 +21,7 @@ pub fn arrange(
   request = Request(features, frame, max_insets, options)
   planned = planner.best_plan(request).to_layout(request)
   expect rules.broken_rule(planned, features, frame, max_insets, options) is none
-  expect layout == planned
+  expect layout == planned and not layout.is_fallback
   layout
 }
 
