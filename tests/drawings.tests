@@ -8,6 +8,7 @@ import ../planning/planner
 // With the default padding, this leaves a room of 980 by 480.
 pub const wide = Frame { width: 1000.0, height: 500.0 }
 pub const square = Frame { width: 500.0, height: 500.0 }
+pub const page = Frame { width: 900.0, height: 600.0 }
 
 // `insets.arrange` falls back to the whole drawing if the planner slips. So this also expects that
 // the planner's own layout was the one returned, and that it says so.
@@ -40,3 +41,6 @@ pub fn block(x: F64, y: F64, count: Int, spacing: F64) -> List<Feature> {
     at => town(x + F64(at % count) * spacing, y + F64(at / count) * spacing),
   )
 }
+
+// The positions from `start` up to `end`, as a view lists its features.
+pub fn positions(start: Int, end: Int) -> List<Int> { List.filled_by(end - start, at => start + at) }
