@@ -1,7 +1,9 @@
 // Suburbs stay together, and only a mainland's islands get an inset each.
 
-import insets { Feature }
-import ./drawings { arrange, block, land, page, positions, town }
+import insets { Feature, Layout, Shape }
+import math { tau }
+import random
+import ./drawings { arrange, block, land, page, path, positions, town }
 
 // A downtown of 49 points, and then 14 suburbs.
 fn city() -> List<Feature> {
@@ -40,4 +42,130 @@ test "a remote scatter shares one inset, however many are allowed" {
   layout = arrange(block(0.0, 0.0, 7, 10.0) + block(2000.0, 0.0, 4, 30.0), page, each(1, 6, 20))
   expect layout.main.subjects == positions(0, 49)
   expect layout.insets.map(inset => inset.view.subjects) == [positions(49, 65)]
+}
+
+type Downtown =
+  | towns
+  | buildings
+  | crammed_buildings
+  | streets
+  | flat_areas
+  | towns_in_one_feature
+  | buildings_among_trees
+  | towns_and_a_kiosk
+
+// It's about 1 each way, and none of it is a mainland.
+fn downtown_of(kind: Downtown, count: Int) -> List<Feature> {
+  spacing = 1.0 / F64(count)
+  towns = block(0.0, 0.0, count, spacing)
+  all_in_one = Feature {
+    shape: Shape { kind: :points, paths: towns.map(each => each.shape.paths[0]) },
+  }
+
+  match kind {
+    :towns => towns
+    :buildings => as_squares(towns, spacing / 2.0)
+    :crammed_buildings => as_squares(towns, spacing - 1e-9)
+    :streets => positions(0, count).map(at => Feature {
+      shape: Shape.line(path([(F64(at) * spacing, 0.0), (F64(at) * spacing, 1.0)])),
+    })
+    :flat_areas => as_squares(towns, 0.0)
+    :towns_in_one_feature => [all_in_one]
+    :buildings_among_trees => as_squares(towns, spacing / 2.0) + [all_in_one]
+    :towns_and_a_kiosk => towns + [land(0.0, 0.0, 0.01, 0.01)]
+  }
+}
+
+// Points or small squares, about `spacing` apart, that fill rows of five around (x, y).
+fn suburbs_around(edit rng: random.Rng, x: F64, y: F64, count: Int, spacing: F64) -> List<Feature> {
+  towns = positions(0, count + 1)
+    .filter(at => at != 7)
+    .map(
+      at => town(
+        x + (F64(at % 5 - 2) + rng.float() / 10.0) * spacing,
+        y + (F64(at / 5 - 1) + rng.float() / 10.0) * spacing,
+      )
+    )
+
+  if rng.below(2) == 0 { towns } else { as_squares(towns, 0.01) }
+}
+
+// Whether some view was fitted around all of these features.
+fn are_together(layout: Layout, members: [Int]) -> Bool {
+  views = [layout.main] + layout.insets.map(inset => inset.view)
+  views.any(view => members.all(at => view.subjects.has(at)))
+}
+
+test "with no mainland, no number of insets parts a scatter, at home or far away" (seed: u32) {
+  set_time_limit(120s)
+  var rng = random.new(seed)
+  importance = [1.0, 1000.0][rng.below(2)]
+  downtown = downtown_of(Downtown.all[rng.below(Downtown.all.size)], 2 + rng.below(7))
+  home = downtown.map(each => Feature { ..each, importance })
+    + suburbs_around(edit rng, 0.0, 0.0, 9 + rng.below(16), 10.0)
+
+  var features = copy home
+  if rng.below(2) == 0 {
+    features.append(suburbs_around(edit rng, 3000.0, 0.0, 10 + rng.below(10), 15.0))
+  }
+
+  layout = arrange(features, page, rng.below(30))
+  expect are_together(layout, positions(0, home.size))
+  expect are_together(layout, positions(home.size, features.size))
+}
+
+// Each is so near the next that together they're one group, well apart from the middle.
+fn ring_of(count: Int, radius: F64) -> List<Feature> {
+  List.filled_by(count, at => {
+    angle = F64(at) / F64(count) * tau
+    town(radius * angle.cos(), radius * angle.sin())
+  })
+}
+
+test "a ring of suburbs isn't parted either" {
+  set_time_limit(120s)
+  downtown = downtown_of(each(Downtown.all), each(2, 7))
+  features = downtown.map(each => Feature { ..each, importance: 1000.0 }) + ring_of(24, 20.0)
+  expect are_together(arrange(features, page, 24), positions(downtown.size, features.size))
+}
+
+test "nor is a scatter that's far off to one side of a mainland" {
+  mainland = Feature { ..land(0.0, 0.0, 60.0, 60.0), importance: 10.0 }
+  layout = arrange([mainland] + block(2000.0, 0.0, 4, 30.0), page, each(1, 6, 20))
+  expect layout.insets.map(inset => inset.view.subjects) == [positions(1, 17)]
+}
+
+type Mainland = area | line | parcels | coast_segments
+
+// It's 100 each way, from (0, 0).
+fn mainland_of(kind: Mainland) -> List<Feature> {
+  corners = path([(0.0, 0.0), (100.0, 0.0), (100.0, 100.0), (0.0, 100.0)])
+  match kind {
+    :area => [Feature { shape: Shape.polygon(corners) }]
+    :line => [Feature { shape: Shape.line(corners) }]
+    :parcels => as_squares(block(0.0, 0.0, 10, 10.0), 10.0)
+    :coast_segments =>
+      positions(0, 4).map(at => Feature { shape: Shape.line([corners[at], corners[(at + 1) % 4]]) })
+  }
+}
+
+test "a mainland of any makeup, with towns and islets, may have a dozen islands" (seed: u32) {
+  set_time_limit(120s)
+  var rng = random.new(seed), country = mainland_of(Mainland.all[rng.below(Mainland.all.size)])
+  importance = [1.0, 1000.0][rng.below(2)]
+  for _ in 0..[0, 3, 200][rng.below(3)] {
+    country.push(Feature { ..town(rng.float() * 100.0, rng.float() * 100.0), importance })
+  }
+
+  side = [0.0, 2.0][rng.below(2)]
+  for at in 0..rng.below(9) {
+    country.push(Feature {
+      ..land(101.0 + rng.float() * 9.0, F64(at) * 12.0, side, side),
+      importance,
+    })
+  }
+
+  islands = ring_of(10 + rng.below(3), 5000.0)
+  layout = arrange(country + islands, page, 12)
+  expect layout.main.subjects.all(at => at < country.size) and layout.main.scale() > 3.0
 }
