@@ -1,7 +1,7 @@
 # Notes
 
 ## Open questions about the spec
-None.
+- **Is a remote scatter "around" a mainland?** Only if it's at least a third as long as its gap, as a ring or an arc of islands is. A compact one that's far off is a place of its own, and shares one inset. The alternative is to part it wherever the drawing has a mainland, which would tear up a remote city.
 
 ## Rules that must always hold
 1. Every required feature is shown whole in at least one view.
@@ -11,12 +11,15 @@ None.
 5. I never get more insets than I allowed, and all of them are inside the frame.
 6. A locator outlines just what its inset shows, and no inset hides a crowded patch's locator.
 7. A layout is marked as the fallback exactly when the planned one was refused.
+8. With no mainland, allowing more insets never breaks up a scatter.
 
 ## Other rules that a user would notice
 - The main view goes to the side with the most importance times size squared, added up over its features, so a few islets don't outvote a mainland. Enough importance overrules that. It's never fitted to a single point while there's anything else, so a remote point may go in an inset however important it is.
 - Where more than nine pieces touch or lie at similar gaps, each of their features counts as at least 1/32 as large as they are together. So a country of points keeps the main view from an islet. That doesn't hold if the two sides' bounding boxes overlap, as with islands all around a mainland.
 - Groups are formed by the gaps between features' bounding boxes. A group is outlying if its gap is at least 1/32 of the rest's longer side.
-- More than nine pieces at similar gaps are a scatter, like suburbs, and aren't outlying. Around a mainland there may be one more for each inset allowed.
+- More than nine pieces at similar gaps are a scatter, like suburbs, which stays in the main view or moves as one group. Gaps are similar down to a third of the widest. Only around a mainland may there be one more piece for each inset allowed.
+- A mainland is a line or an area, or several whose bounding boxes touch, with any towns on it and islets off its coast. It has to outweigh the other pieces together. Points never make one, even as a single feature, and nor do shapes with gaps between them.
+- Islets count toward a mainland while they at most double its length, and their sizes squared add up to at most half of its own.
 - Each group earns the margin alone: the main view is that much larger than it could be with just that group put back.
 - An outlying group's locator lies where the group really is. If the group starts near the mainland, part of its locator may be in the frame, and under an inset.
 - An outlying inset has the main view's scale where there's room. A speck is enlarged to fill the smallest box, and a crowded group is enlarged to spread it out. A large group may be reduced, but never below both a quarter of the main view's scale and the scale that it would have with no insets.

@@ -69,7 +69,13 @@ Features are named by their positions in your list.
 | `layout.omitted` | The optional features that no view shows whole |
 | `layout.is_fallback` | Whether this is the whole drawing, given in place of a plan that failed the check below. That would be a bug in this package. It's false for any layout that the planner chose, even one with no insets |
 
-NOTES.md has the finer rules of what gets an inset.
+## What gets an inset
+More than nine pieces at similar gaps are a scatter, like suburbs, and stay together however many insets you allow. Only around a mainland may there be one more piece for each inset. A mainland is a line or an area, or several whose bounding boxes touch, and may have towns on it and islets off its coast. Points never make one, and nor do shapes with gaps between them.
+
+- **Nine pieces or fewer may still be parted,** so a downtown's eight suburbs may go into insets. To keep them, allow fewer insets or raise `margin`.
+- **A country of points with many islands needs its outline,** or it's all one scatter. Add the outline as a line or an area that isn't a backdrop.
+
+NOTES.md has the finer rules.
 
 ## What's proved, checked and tested
 A planner proposes a layout, and a check tries it against your own shapes. If it failed, you'd get the whole drawing in the main view instead, which is proved to pass. It's also proved that `is_fallback` is true exactly when that happened. The tests fail if it happens to any plan of theirs.
@@ -98,6 +104,7 @@ The check covers all seven. It's also proved that `arrange` fails just when an a
 - The planner always passes the check.
 - Padding, the limits on an inset's sides, `min_zoom`, `min_spacing`, and the floors on the main view's and an inset's scale.
 - Gains, relative scales, `enlargement`, `shown` and `omitted` are right.
+- With no mainland, no number of insets breaks up a scatter.
 - Which side gets the main view, which features make a group or a patch, and that the choices are good. The margin is proved of an inset's features together, so that none of them rides along for nothing is a matter of grouping. The search is a heuristic, and may miss the best layout.
 
 bench/main.stet times large drawings. With four insets, 10,000 features took 60 ms, and a million took 8 s and under 700 MB. Dozens of insets add a second or two, but the time grows steeply past that: 160 small ones took 30 s. So pass the `max_insets` that you really want.

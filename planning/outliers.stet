@@ -3,6 +3,7 @@
 import ../geometry/linkage { Hierarchy }
 import ../geometry/plane { Rect }
 import ../model/request { Request }
+import ./mainlands { mainland_presences }
 
 // A group lies apart if its gap to the rest is at least this share of the rest's longer side.
 const min_remoteness = 1.0 / 32.0
@@ -44,15 +45,15 @@ pub type Outliers {
 pub fn Outliers.new(request: Request) -> Outliers {
   hierarchy = Hierarchy(request.subjects.map(at => request.bounds[at]))
   shares = hierarchy.totals(request.subjects.map(at => request.shares[at]))
-  (core_cluster, branches) =
-    peel(hierarchy, presences(request, hierarchy), spreads(hierarchy, shares), request.max_insets)
+  weights = weights_of(request, hierarchy, shares)
+  (core_cluster, branches) = peel(hierarchy, weights, request.max_insets)
   core = hierarchy.clusters[core_cluster].bounds
 
   required_counts = hierarchy.totals(
     request.subjects.map(at => if request.features[at].role is :required { 1.0 } else { 0.0 })
   )
 
-  splittings = splittings_of(hierarchy, branches, core, request.max_insets)
+  splittings = splittings_of(hierarchy, weights, branches, core, request.max_insets)
   groupings = splittings.map(clusters => clusters.map(cluster => Group {
     members: Frozen.of(hierarchy.members(cluster).map(at => request.subjects[at])),
     bounds: hierarchy.clusters[cluster].bounds,
@@ -63,10 +64,24 @@ pub fn Outliers.new(request: Request) -> Outliers {
   Outliers { core, groupings }
 }
 
+// For each cluster, its two claims to the main view, and the presence of its chief mainland.
+data Weights { presences: List<F64>, spreads: List<F64>, mainlands: List<F64> }
+
+fn weights_of(request: Request, hierarchy: Hierarchy, shares: [F64]) -> Weights {
+  presences = presences_of(request, hierarchy)
+  mainlands = mainland_presences(request, hierarchy, presences)
+  Weights { presences, spreads: spreads_of(hierarchy, shares), mainlands }
+}
+
+// Whether a part of a cluster has a mainland that outweighs all the rest of the cluster.
+fn Weights.has_mainland_of(self, part: Int, cluster: Int) -> Bool {
+  @mainlands[part] > @presences[cluster] / 2.0
+}
+
 // Each cluster's claim to the main view, which is its features' importance times the ground that
 // they take up. By importance alone, three islets would outvote one mainland. Even a point takes up
 // a little ground, by how far apart features usually are.
-fn presences(request: Request, hierarchy: Hierarchy) -> List<F64> {
+fn presences_of(request: Request, hierarchy: Hierarchy) -> List<F64> {
   // These are in rising order. Copies of one point say nothing about spacing.
   gaps = hierarchy.clusters.filter_map(cluster => {
     if cluster.size > 1 and cluster.bounds.longer_side() > 0.0 { cluster.gap } else { none }
@@ -86,7 +101,7 @@ fn presences(request: Request, hierarchy: Hierarchy) -> List<F64> {
 }
 
 // Each cluster's claim to the main view by the ground that the scatters in it mark out.
-fn spreads(hierarchy: Hierarchy, shares: [F64]) -> List<F64> {
+fn spreads_of(hierarchy: Hierarchy, shares: [F64]) -> List<F64> {
   var found = List<F64>()
   for at, cluster in hierarchy.clusters {
     var spread = if cluster.halves is some((a, b)) { found[a] + found[b] } else { 0.0 }
@@ -116,33 +131,36 @@ fn has_many_pieces(hierarchy: Hierarchy, cluster: Int) -> Bool {
   gap_count > few_gaps
 }
 
+// A cluster that lies apart from the core.
+data Branch { cluster: Int, is_around_mainland: Bool }
+
 // Walks down from the whole drawing, and sheds the lesser half for as long as that lies apart.
 // Returns the cluster that's left, and those that were shed.
-fn peel(
-  hierarchy: Hierarchy,
-  presences: [F64],
-  spreads: [F64],
-  max_insets: Int,
-) -> (Int, List<Int>) {
-  var core = hierarchy.root(), shed = List<Int>()
+fn peel(hierarchy: Hierarchy, weights: Weights, max_insets: Int) -> (Int, List<Branch>) {
+  var core = hierarchy.root(), shed = List<Branch>()
   while hierarchy.clusters[core].halves is some((a, b)) {
     // Islands that lie all around a mainland don't mark out a country of their own.
     is_beside = hierarchy.clusters[a].bounds.is_apart_from(hierarchy.clusters[b].bounds)
-    weights = [a, b].map(half => {
+    claims = [a, b].map(half => {
       // A single point can't have the main view, so it mustn't keep it from the other half.
       if hierarchy.clusters[half].bounds.longer_side() == 0.0 { return -1.0 }
-      max(presences[half], if is_beside { spreads[half] } else { 0.0 })
+      max(weights.presences[half], if is_beside { weights.spreads[half] } else { 0.0 })
     })
 
-    (greater, lesser) = if weights[0] >= weights[1] { (a, b) } else { (b, a) }
+    (greater, lesser) = if claims[0] >= claims[1] { (a, b) } else { (b, a) }
     side = hierarchy.clusters[greater].bounds.longer_side()
 
     // A main view of one point would have no scale to speak of.
     if side == 0.0 { break }
 
-    if hierarchy.clusters[core].gap < side * min_remoteness { break }
-    if is_scatter(hierarchy, presences, core, max_insets) { break }
-    shed.push(lesser)
+    gap = hierarchy.clusters[core].gap
+    if gap < side * min_remoteness { break }
+    if is_scatter(hierarchy, weights, core, max_insets) { break }
+
+    // What's much farther off than it is long is a place of its own.
+    is_around_mainland = weights.has_mainland_of(greater, greater)
+      and hierarchy.clusters[lesser].bounds.longer_side() >= gap / 3.0
+    shed.push(Branch { cluster: lesser, is_around_mainland })
     core = greater
   }
 
@@ -150,7 +168,7 @@ fn peel(
 }
 
 // Whether a cluster falls into more than a few pieces, at the gaps that are a third of its widest.
-fn is_scatter(hierarchy: Hierarchy, presences: [F64], cluster: Int, max_insets: Int) -> Bool {
+fn is_scatter(hierarchy: Hierarchy, weights: Weights, cluster: Int, max_insets: Int) -> Bool {
   wide = hierarchy.clusters[cluster].gap / 3.0
   var pending: List<Int> = [cluster], gap_count = 0, has_mainland = false
   while pending.pop() is some(next) {
@@ -158,7 +176,7 @@ fn is_scatter(hierarchy: Hierarchy, presences: [F64], cluster: Int, max_insets: 
       gap_count += 1
       if gap_count > few_gaps + max_insets { return true }
       pending.extend([a, b])
-    } else if presences[next] >= presences[cluster] / 2.0 {
+    } else if weights.has_mainland_of(next, cluster) {
       has_mainland = true
     }
   }
@@ -167,25 +185,36 @@ fn is_scatter(hierarchy: Hierarchy, presences: [F64], cluster: Int, max_insets: 
 }
 
 // Far-flung islands may do better in an inset each than in one together, so this splits the
-// clusters at their widest gaps, one at a time. It returns each of the first few stages, and then
-// fewer.
+// branches at their widest gaps, one at a time. It returns the clusters at each of the first few
+// stages, and then at fewer.
 fn splittings_of(
   hierarchy: Hierarchy,
-  take clusters: List<Int>,
+  weights: Weights,
+  take branches: List<Branch>,
   core: Rect,
   max_insets: Int,
 ) -> List<List<Int>> {
-  var stages: List<List<Int>> = [clusters]
+  var stages: List<List<Branch>> = [branches]
   for splits in 1..max_insets {
-    widest = clusters.find_max_by(cluster => hierarchy.clusters[cluster].gap) else break
-    cluster = hierarchy.clusters[clusters[widest]]
-    (first, second) = cluster.halves else break
-    if cluster.gap < core.longer_side() * min_split_gap { break }
-    clusters[widest] = first
-    clusters.push(second)
-    if splits <= 4 or (splits & (splits - 1)) == 0 { stages.push(clusters) }
+    gaps = branches.map(branch => gap_to_split(hierarchy, weights, branch, max_insets))
+    widest = gaps.find_max_by(gap => gap) else break
+    if gaps[widest] < core.longer_side() * min_split_gap { break }
+    branch = branches[widest]
+    (first, second) = hierarchy.clusters[branch.cluster].halves else break
+    branches[widest].cluster = first
+    branches.push(Branch { ..branch, cluster: second })
+    if splits <= 4 or (splits & (splits - 1)) == 0 { stages.push(branches) }
   }
 
-  if stages.last() != clusters { stages.push(clusters) }
-  stages
+  if stages.last() != branches { stages.push(branches) }
+  stages.map(stage => stage.map(branch => branch.cluster))
+}
+
+// A scatter has no gap to be split at, unless it lies around a mainland.
+fn gap_to_split(hierarchy: Hierarchy, weights: Weights, branch: Branch, max_insets: Int) -> F64 {
+  if not branch.is_around_mainland and is_scatter(hierarchy, weights, branch.cluster, max_insets) {
+    return 0.0
+  }
+
+  hierarchy.clusters[branch.cluster].gap
 }

@@ -43,4 +43,6 @@ pub fn block(x: F64, y: F64, count: Int, spacing: F64) -> List<Feature> {
 }
 
 // The positions from `start` up to `end`, as a view lists its features.
-pub fn positions(start: Int, end: Int) -> List<Int> { List.filled_by(end - start, at => start + at) }
+pub fn positions(start: Int, end: Int) -> List<Int> {
+  List.filled_by(end - start, at => start + at)
+}

@@ -44,6 +44,19 @@ test "a remote scatter shares one inset, however many are allowed" {
   expect layout.insets.map(inset => inset.view.subjects) == [positions(49, 65)]
 }
 
+test "a country of points needs its outline to have a dozen islands" {
+  drawing = block(0.0, 0.0, 11, 10.0) + ring_of(12, 5000.0)
+  expect arrange(drawing, page, 12).main.subjects == positions(0, 133)
+
+  outlined = arrange(drawing + [land(0.0, 0.0, 100.0, 100.0)], page, 12)
+  expect outlined.main.subjects == positions(0, 121) + [133]
+}
+
+test "a close ring of islands may be parted around a mainland" {
+  mainland = Feature { ..land(0.0, 0.0, 100.0, 100.0), importance: 10.0 }
+  expect arrange([mainland] + ring_of(24, 5000.0), page, 24).main.subjects == [0]
+}
+
 type Downtown =
   | towns
   | buildings
@@ -72,7 +85,8 @@ fn downtown_of(kind: Downtown, count: Int) -> List<Feature> {
     :flat_areas => as_squares(towns, 0.0)
     :towns_in_one_feature => [all_in_one]
     :buildings_among_trees => as_squares(towns, spacing / 2.0) + [all_in_one]
-    :towns_and_a_kiosk => towns + [land(0.0, 0.0, 0.01, 0.01)]
+    // Among just a few towns, the kiosk would outweigh them, and be a mainland.
+    :towns_and_a_kiosk => block(0.0, 0.0, count + 3, spacing) + [land(0.0, 0.0, 0.01, 0.01)]
   }
 }
 
