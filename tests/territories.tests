@@ -1,7 +1,8 @@
 // A territory may be too large for any inset until the main view has shrunk.
 
-import insets { Feature, Options }
-import ./drawings { arrange, land, page }
+import insets { Feature, Options, Role }
+import random
+import ./drawings { arrange, land, page, town }
 
 // Alone, it fits the page at a scale of 5.76.
 const mainland = Feature { ..land(0.0, 0.0, 100.0, 100.0), importance: 100.0 }
@@ -17,4 +18,27 @@ test "the main view shrinks a little to give a large territory an inset" {
 test "a territory stays if the shrunken main view would miss the margin" {
   layout = arrange([mainland, land(300.0, 0.0, 200.0, 200.0)], page, 1, Options { margin: 2.0 })
   expect layout.insets.is_empty() and layout.enlargement == 1.0
+}
+
+// A minor optional territory may be left out, so an optional one here has a weighty capital.
+test "a territory of any size gets an inset, if some main view plainly allows one" (seed: u32) {
+  set_time_limit(120s)
+  var rng = random.new(seed)
+  side = 100.0 + rng.float() * 280.0
+  distance = 300.0 + rng.float() * 500.0
+  x = [100.0 + distance, -distance - side][rng.below(2)]
+  (role, importance) = [(Role.required, 1.0), (:required, 100.0), (:optional, 100.0)][rng.below(3)]
+  capital = Feature { ..town(x + 1.0, 1.0), importance, role }
+  drawing = [mainland, land(x, 0.0, side, side, role), capital, town(1.0, 1.0)]
+
+  // The largest inset has 246 inside it, and may have a quarter of the main view's scale. The two
+  // fit side by side. A search by steps may fall short of the largest main view, but not by a
+  // fifth.
+  sure_scale = 0.8 * min(5.76, 4.0 * 246.0 / side)
+  plain_scale = min(876.0 / (100.0 + distance + side), 576.0 / side)
+  margin = rng.float() * (sure_scale / plain_scale - 1.0)
+
+  layout = arrange(drawing, page, 1, Options { margin })
+  expect layout.insets.map(inset => inset.view.subjects) == [[1, 2]]
+  expect layout.main.scale() >= sure_scale
 }
