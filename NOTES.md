@@ -27,7 +27,7 @@
 - A crowded patch has at least five features and 1% of the importance, and is denser than its surroundings. Features with the same center aren't a crowd, but a chance clump is.
 - A drawing that's evenly crowded gets no inset. A crowd is even while its gaps are at most 1.5 times a patch's spacing, and no patch is picked from one that's half as long as the main view's contents. A smaller one may have just a part shown.
 - A crowded patch stays in the main view too. One in an outlying group gets no inset of its own. A patch's locator may reach past the frame's edge.
-- The main view may slide off center, and shrink to as little as 40% of the scale that would fit, to make room. The margin is measured after that.
+- The main view may slide off center, and shrink to as little as 40% of the scale that would fit, to make room, or to bring a large group's inset up to a quarter of its scale. The margin is measured after that.
 - Insets prefer edges and corners, on the side where their features are. They may sit in a bay or a hole.
 - A drawing that's a single point is centered at a scale of 1, and one with nothing but backdrops is refused.
 - Coordinates are within ±1e50, and importances and the frame's sides are from 1e-50 to 1e50, so that no float overflows. The main view's scale is at most 1e100, so a drawing too tiny for that doesn't fill the frame.

@@ -4,14 +4,14 @@
 import ../geometry/plane { Alignment, Rect, centered }
 import ../model/request { Request }
 import ./crowds { Patch, crowded_patches }
-import ./framings { Framing, framings_of }
+import ./framings { Framing, earns_margin, framings_of }
 import ./furnishing { Scene, Trial }
 import ./ground { Ground }
 import ./outliers { Outliers }
 import ./plan { Plan, plain_scale }
 import ./wishes { Scales, Wish, are_for }
 
-// The main view may give up some of its scale to make room.
+// The main view may give up some of its scale to make room, or to let a large group have an inset.
 const shrinks = [1.0, 0.95, 0.9, 0.84, 0.77, 0.7, 0.6, 0.5, 0.4]
 
 // The longest side of an inset is tried at this many sizes.
@@ -47,9 +47,7 @@ fn Planner.shortlist(self) -> List<Framing> {
   var ranked = List<(F64, Framing)>()
   for groups in outliers.groupings {
     for framing in take framings_of(@request, outliers.core, groups) {
-      if @promise(framing, framing.scale, @limits[0]) is some(promise) {
-        ranked.push((promise, framing))
-      }
+      if @best_promise(framing) is some(promise) { ranked.push((promise, framing)) }
     }
   }
 
@@ -110,11 +108,36 @@ fn Planner.promise(self, framing: Framing, scale: F64, limit: F64) -> F64? {
   promise
 }
 
+// The most that a framing promises at any scale that earns its margins. A group may be too large
+// for an inset until the main view has shrunk. Once none is, shrinking only promises less.
+fn Planner.best_promise(self, framing: Framing) -> F64? {
+  var best: F64? = none
+  for shrink in shrinks {
+    scale = framing.scale * shrink
+    earns_margins =
+      framing.departed.all(group => earns_margin(@request, framing.bounds, scale, group.bounds))
+    if not earns_margins { break }
+    promise = @promise(framing, scale, @limits[0]) else continue
+    best = max(best else promise, promise)
+    if @could_inset_every_group(framing, scale) { break }
+  }
+
+  best
+}
+
+fn Planner.could_inset_every_group(self, framing: Framing, scale: F64) -> Bool {
+  scales = Scales { main: scale, plain: @plain }
+  framing.departed.all(group => {
+    wish = Wish.for_group(@request, group, @patches, framing, scales)
+    wish.sizing(@request, @limits[0]) is not none
+  })
+}
+
 fn Planner.try_framing(self, edit best: Trial, proposed: Framing) {
   claim if (old best).plan.is_sound(@request) { best.plan.is_sound(@request) }
 
   // Mapping the ground is the slow part, so it's only done for a framing that might win.
-  if @promise(proposed, proposed.scale, @limits[0]) is some(most) and most <= best.worth { return }
+  if @best_promise(proposed) is some(most) and most <= best.worth { return }
   (framing, kept) = proposed.measured(@request)
   subjects = Frozen.of(kept)
   ground = Ground(@request, subjects[..], framing.bounds, framing.scale)

@@ -42,3 +42,25 @@ test "a territory of any size gets an inset, if some main view plainly allows on
   expect layout.insets.map(inset => inset.view.subjects) == [[1, 2]]
   expect layout.main.scale() >= sure_scale
 }
+
+// Several other sets of groups would promise more, if only the main view could shrink that far.
+test "plans that shrink past the margin don't crowd out one that keeps it" {
+  places = [
+    (0.0, 0.0, 100.0, 20.0, Role.required),
+    (-370.0, -269.0, 343.0, 0.5, :optional),
+    (264.0, 359.0, 79.0, 0.4, :optional),
+    (34.0, -773.0, 296.0, 0.5, :required),
+    (589.0, -104.0, 260.0, 0.2, :optional),
+    (353.0, -420.0, 257.0, 0.7, :required),
+    (-566.0, 605.0, 144.0, 1.0, :optional),
+    (-10.0, 847.0, 78.0, 0.5, :optional),
+  ]
+
+  drawing = places.map(((x, y, side, importance, role)) => Feature {
+    ..land(x, y, side, side, role),
+    importance,
+  })
+
+  layout = arrange(drawing, page, 2, Options { margin: 0.537 })
+  expect layout.insets.size == 2 and layout.enlargement > 2.0
+}
