@@ -1,5 +1,5 @@
 import insets { Feature, Options, Rect }
-import ./drawings { arrange, block, land, square, town, wide }
+import ./drawings { arrange, block, land, page, positions, square, town, wide }
 
 // It fits either frame at a scale of 4.8, so towns are crowded if they're under about 2 apart.
 const county: List<Feature> = [land(0.0, 0.0, 100.0, 100.0)]
@@ -39,6 +39,30 @@ test "an even crowd has no patch to pick" {
 test "nor has an evenly crowded line, even at its ends" {
   stations = List.filled_by(200, at => town(F64(at), 0.0))
   expect arrange(stations, wide, 3).insets.is_empty()
+}
+
+// The line is short beside the whole drawing, so only the main view's contents can rule it out.
+test "nor has one that only fills the main view once a far point has gone" {
+  stations = List.filled_by(200, at => town(F64(at), 0.0))
+  [inset] = arrange(stations + [town(5000.0, 0.0)], page, 3).insets else panic("expected one inset")
+  expect inset.reason is :outlying(_) and inset.view.subjects == [200]
+}
+
+// A downtown whose towns are 1 apart, and a row of towns about 100 long that starts from its edge.
+fn downtown_and_row(gap: F64, count: Int) -> List<Feature> {
+  block(0.0, 0.0, 7, 1.0) + List.filled_by(count, at => town(6.0 + gap * F64(at + 1), 3.0))
+}
+
+test "a downtown stands out from a row whose gaps are over 1.5 times its own" {
+  (gap, count) = each((2.0, 50), (1.51, 66))
+  [inset] = arrange(downtown_and_row(gap, count), page, 1).insets else panic("expected one inset")
+  expect inset.reason is :crowded and positions(0, 49).all(at => inset.view.shown.has(at))
+}
+
+test "a downtown and a row whose gaps are up to 1.5 times its own are one even crowd" {
+  expect arrange(downtown_and_row(each(1.0, 1.5), 66), page, 1, Options {
+    min_spacing: 0.05,
+  }).insets.is_empty()
 }
 
 test "with one inset, the more important of two downtowns gets it" {

@@ -44,6 +44,15 @@ test "a remote scatter shares one inset, however many are allowed" {
   expect layout.insets.map(inset => inset.view.subjects) == [positions(49, 65)]
 }
 
+fn row_of_squares(count: Int) -> List<Feature> {
+  List.filled_by(count, at => land(30.0 * F64(at), 0.0, 10.0, 10.0))
+}
+
+test "ten pieces at similar gaps are a scatter, and nine may be parted" {
+  expect arrange(row_of_squares(10), page, each(2, 9)).insets.is_empty()
+  expect not arrange(row_of_squares(9), page, 9).insets.is_empty()
+}
+
 test "a country of points needs its outline to have a dozen islands" {
   drawing = block(0.0, 0.0, 11, 10.0) + ring_of(12, 5000.0)
   expect arrange(drawing, page, 12).main.subjects == positions(0, 133)
