@@ -213,7 +213,7 @@ fn splittings_of(
 // A scatter has no gap to be split at, unless it lies around a mainland.
 fn gap_to_split(hierarchy: Hierarchy, weights: Weights, branch: Branch, max_insets: Int) -> F64 {
   if not branch.is_around_mainland and is_scatter(hierarchy, weights, branch.cluster, max_insets) {
-    return 0.0
+    return -F64.infinity()
   }
 
   hierarchy.clusters[branch.cluster].gap

@@ -66,6 +66,13 @@ test "a close ring of islands may be parted around a mainland" {
   expect arrange([mainland] + ring_of(24, 5000.0), page, 24).main.subjects == [0]
 }
 
+// Even the least gap would be wide enough to split at, beside a core so small.
+test "a remote scatter stays whole beside the smallest of cores" {
+  core = [town(0.0, 0.0), town(5e-324, 0.0)].map(each => Feature { ..each, importance: 100.0 })
+  layout = arrange(core + block(2000.0, 0.0, 4, 30.0), page, 20)
+  expect are_together(layout, positions(2, 18))
+}
+
 type Downtown =
   | towns
   | buildings
