@@ -74,8 +74,10 @@ More than nine pieces at similar gaps are a scatter, like suburbs, and stay toge
 
 - **Nine pieces or fewer may still be parted,** so a downtown's eight suburbs may go into insets. To keep them, allow fewer insets or raise `margin`.
 - **A country of points with many islands needs its outline,** or it's all one scatter. Add the outline as a line or an area that isn't a backdrop.
+- **A minor optional group may be left out, even with insets to spare,** if the main view would have to shrink to make room. Raise its importance, or make it `:required` to be sure of it.
+- **A chance clump is a crowd,** so towns at random may get insets of a few towns each. Lower `min_spacing` until only a real downtown is crowded, or set it to 0 for no crowded insets at all.
 
-NOTES.md has the finer rules.
+The main view may shrink, to make room or to bring a large territory's inset up to a quarter of its scale. The margin is measured after that. NOTES.md has the finer rules.
 
 ## What's proved, checked and tested
 A planner proposes a layout, and a check tries it against your own shapes. If it failed, you'd get the whole drawing in the main view instead, which is proved to pass. It's also proved that `is_fallback` is true exactly when that happened. The tests fail if it happens to any plan of theirs.
@@ -104,7 +106,7 @@ The check covers all seven. It's also proved that `arrange` fails just when an a
 - The planner always passes the check.
 - Padding, the limits on an inset's sides, `min_zoom`, `min_spacing`, and the floors on the main view's and an inset's scale.
 - Gains, relative scales, `enlargement`, `shown` and `omitted` are right.
-- With no mainland, no number of insets breaks up a scatter.
+- With no mainland, no number of insets breaks up a scatter. That's tried with the default options.
 - Which side gets the main view, which features make a group or a patch, and that the choices are good. The margin is proved of an inset's features together, so that none of them rides along for nothing is a matter of grouping. The search is a heuristic, and may miss the best layout.
 
 bench/main.stet times large drawings. With four insets, 10,000 features took 60 ms, and a million took 8 s and under 700 MB. Dozens of insets add a second or two, but the time grows steeply past that: 160 small ones took 30 s. So pass the `max_insets` that you really want.

@@ -1,4 +1,5 @@
 import insets { Feature, Options, Rect }
+import random
 import ./drawings { arrange, block, land, page, positions, square, town, wide }
 
 // It fits either frame at a scale of 4.8, so towns are crowded if they're under about 2 apart.
@@ -130,4 +131,15 @@ test "a patch needs 1% of the importance" {
   importance = each(890.0, 892.0)
   drawing = [Feature { ..county[0], importance }] + block(70.0, 20.0, 3, 0.5)
   expect arrange(drawing, wide, 1).insets.size == if importance < 891.0 { 1 } else { 0 }
+}
+
+test "a lower min_spacing tells a downtown from chance clumps" {
+  var rng = random.new(1)
+  towns = List.filled_by(500, _ => town(rng.float() * 100.0, rng.float() * 100.0))
+  drawing = block(50.0, 50.0, 5, 0.2) + towns
+  expect arrange(drawing, page, 4).insets.any(inset => inset.view.subjects[0] >= 25)
+
+  [inset] = arrange(drawing, page, 4, Options { min_spacing: 0.005 }).insets
+    else panic("expected one inset")
+  expect inset.view.subjects.first_items(25) == positions(0, 25)
 }
