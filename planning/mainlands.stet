@@ -54,19 +54,18 @@ fn landmasses(request: Request, hierarchy: Hierarchy, presences: [F64]) -> List<
     return touching_sets(hierarchy, presences)
   }
 
-  // Loose points' bounds would pass for land, and join up the shapes among them, so they shrink
-  // to nothing.
-  var boxes = request.subjects.map(at => request.bounds[at])
-  var kept = copy presences[..boxes.size]
+  // Loose points' bounds would pass for land, and join up the shapes among them. So this joins the
+  // lines and areas again, by themselves.
+  var lands = List.filled(request.subjects.size, Land {}), solids = List<Int>()
   for position, at in request.subjects {
-    if is_loose_points(request, at) {
-      boxes[position] = Rect.at(boxes[position].center())
-      kept[position] = 0.0
-    }
+    if request.features[at].shape.kind is not :points { solids.push(position) }
   }
 
-  solid = Hierarchy(boxes)
-  touching_sets(solid, solid.totals(kept))
+  if solids.is_empty() { return lands }
+  joined = Hierarchy(solids.map(position => hierarchy.clusters[position].bounds))
+  joined_presences = joined.totals(solids.map(position => presences[position]))
+  for at, land in touching_sets(joined, joined_presences) { lands[solids[at]] = land }
+  lands
 }
 
 // Whether a feature is several points, with nothing between them.
