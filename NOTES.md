@@ -1,7 +1,7 @@
 # Notes
 
 ## Open questions about the spec
-- **Is a remote scatter "around" a mainland?** Only if it's at least a third as long as its gap, as a ring or an arc of islands is. A compact one that's far off is a place of its own, and shares one inset. The alternative is to part it wherever the drawing has a mainland, which would tear up a remote city.
+- **May a crowded patch's locator run under a strip?** A locator may reach past the frame's edge, and a strip's inner edge stands in for that. But no panel may hide one, and that rule wins. So beside a strip the main view makes way or the inset is given up, where a smaller frame would have kept both.
 
 ## Rules that must always hold
 1. Every required feature is shown whole in at least one view.
@@ -12,12 +12,16 @@
 6. A locator outlines just what its inset shows, and no inset hides a crowded patch's locator.
 7. A layout is marked as the fallback exactly when the planned one was refused.
 8. With no mainland, allowing more insets never breaks up a scatter.
+9. Every panel gets its box, inside the frame. None overlaps an inset, covers any part of a required feature in the main view, or hides a crowded patch's locator, and a floating one overlaps no other panel.
+
+Rules 1 to 8 hold with panels too.
 
 ## Other rules that a user would notice
 - The main view goes to the side with the most importance times size squared, added up over its features, so a few islets don't outvote a mainland. Enough importance overrules that. It's never fitted to a single point while there's anything else, so a remote point may go in an inset however important it is.
 - Where more than nine pieces touch or lie at similar gaps, each of their features counts as at least 1/32 as large as they are together. So a country of points keeps the main view from an islet. That doesn't hold if the two sides' bounding boxes overlap, as with islands all around a mainland.
 - Groups are formed by the gaps between features' bounding boxes. A group is outlying if its gap is at least 1/32 of the rest's longer side.
 - More than nine pieces at similar gaps are a scatter, like suburbs, which stays in the main view or moves as one group. Gaps are similar down to a third of the widest. Only around a mainland may there be one more piece for each inset allowed.
+- A remote scatter is only around a mainland if it's at least a third as long as its gap, as a ring or an arc of islands is. A compact one that's far off is a place of its own, and shares one inset.
 - A mainland is a line or an area, or several whose bounding boxes touch, with any towns on it and islets off its coast. It has to outweigh the other pieces together. Points never make one, even as a single feature, and nor do shapes with gaps between them.
 - Islets count toward a mainland while they at most double its length, and their sizes squared add up to at most half of its own.
 - Each group earns the margin alone: the main view is that much larger than it could be with just that group put back.
@@ -28,10 +32,16 @@
 - A drawing that's evenly crowded gets no inset. A crowd is even while its gaps are at most 1.5 times a patch's spacing, and no patch is picked from one that's half as long as the main view's contents. A smaller one may have just a part shown.
 - A crowded patch stays in the main view too. One in an outlying group gets no inset of its own. A patch's locator may reach past the frame's edge.
 - The main view may slide off center, and shrink to as little as 40% of the scale that would fit, to make room, or to bring a large group's inset up to a quarter of its scale. The margin is measured after that.
+- Where even 40% won't clear the panels, the main view shrinks as far as it has to, and that isn't the fallback. It may also go below 40% to uncover optional features where that pays, or, once it's below, to make room for an outlying group's inset.
 - Insets prefer edges and corners, on the side where their features are. They may sit in a bay or a hole.
-- A drawing that's a single point is centered at a scale of 1, and one with nothing but backdrops is refused.
+- Insets, required features and floating panels keep the padding from every panel. With no padding, a panel may share an edge with another or with an inset, and a strip with a feature.
+- A panel may cover an optional feature at the same price as an inset, which goes by how much of the feature is under it. The main view then doesn't count as showing it.
+- A fixed panel within the padding of three sides of the frame, or of what other strips leave, is a strip. One that reaches past such a side is within the padding of it. The main view's box is what the strips leave, and stands in for the frame in these rules, except that lengths are still shares of the whole frame's shorter side.
+- Other panels don't change what the margin, gains and enlargement are measured against, or the scale at which a patch is judged to be crowded.
+- A floating panel that's larger than the frame is a bad argument. One that only lacks room for its padding is refused for lack of room.
+- A drawing that's a single point is centered at a scale of 1, unless a panel is in the way, and one with nothing but backdrops is refused.
 - Coordinates are within ±1e50, and importances and the frame's sides are from 1e-50 to 1e50, so that no float overflows. The main view's scale is at most 1e100, so a drawing too tiny for that doesn't fill the frame.
 - `min_inset_size` is at least 0.001, and `max_inset_size` is from that to 1. `min_spacing` is at most 1, `min_zoom` is more than 1, no option is negative or infinite, and nor is `max_insets`. Every shape has a point.
-- If a bug made the planned layout break one of rules 1 to 6, I get the fallback: the whole drawing in the main view, with no insets and no error. A layout that the planner chose isn't the fallback, even if it has no insets.
-- On a frame millions of times as long as an inset, insets only go where floats are fine enough to keep their size.
+- If a bug made the planned layout break one of rules 1 to 6 or 9, I get the fallback: the whole drawing in the main view, clear of every panel, with no insets and no error. A layout that the planner chose isn't the fallback, even if it has no insets.
+- On a frame millions of times as long as an inset, insets only go where floats are fine enough to keep their size. A floating panel's size is only as exact as the floats where it's put, and room that's too narrow for them to tell apart doesn't count.
 - The same arguments always give the same layout.
