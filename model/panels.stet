@@ -1,0 +1,54 @@
+// Room that a caller asks for, to draw a title, a legend or a scale bar in.
+
+import ../geometry/plane { Rect }
+
+// Panels are in the frame's units.
+pub type Panel =
+  // It gets exactly this rectangle.
+  | fixed(Rect)
+  // It gets a place of this size, wherever there's room.
+  | floating(width: F64, height: F64)
+
+pub fn fixed_boxes(panels: [Panel]) -> List<Rect> {
+  panels.filter_map(panel => if panel is :fixed(box) { some(box) } else { none })
+}
+
+// A little more than rounding can have moved a coordinate of the frame. A caller who works out an
+// exact fit shouldn't lose it to the last digit.
+pub fn hair(coordinate: F64) -> F64 { coordinate * 1e-14 }
+
+// What the strips leave of the frame. If they leave nothing, it may be inside out.
+pub fn main_box(frame: Rect, padding: F64, panels: [Panel]) -> Rect {
+  var box = frame
+
+  // A cut may make a strip of a panel that was passed over, but never the reverse.
+  for _ in panels {
+    for panel in panels {
+      if panel is :fixed(rect) { box = without_strip(box, rect, padding) }
+    }
+  }
+
+  box
+}
+
+// Cuts a panel off at its inner edge, if it comes within the padding of three of the box's sides.
+fn without_strip(box: Rect, panel: Rect, padding: F64) -> Rect {
+  inner = box.grown(-padding)
+  left = panel.min_x <= inner.min_x + hair(inner.min_x)
+  right = panel.max_x >= inner.max_x - hair(inner.max_x)
+  top = panel.min_y <= inner.min_y + hair(inner.min_y)
+  bottom = panel.max_y >= inner.max_y - hair(inner.max_y)
+
+  var rest = box
+  if left and right and top {
+    if panel.max_y > box.min_y { rest.min_y = panel.max_y }
+  } else if left and right and bottom {
+    if panel.min_y < box.max_y { rest.max_y = panel.min_y }
+  } else if top and bottom and left {
+    if panel.max_x > box.min_x { rest.min_x = panel.max_x }
+  } else if top and bottom and right {
+    if panel.min_x < box.max_x { rest.max_x = panel.min_x }
+  }
+
+  rest
+}
