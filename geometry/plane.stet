@@ -60,6 +60,11 @@ pub fn Rect.is_apart_from(self, other: Rect) -> Bool {
   @max_x < other.min_x or other.max_x < @min_x or @max_y < other.min_y or other.max_y < @min_y
 }
 
+// Whether one reaches into the other. To share an edge or a corner isn't enough.
+pub fn Rect.overlaps(self, other: Rect) -> Bool {
+  other.min_x < @max_x and @min_x < other.max_x and other.min_y < @max_y and @min_y < other.max_y
+}
+
 // Whether no edge of the other is beyond its own. An absent one has no edges.
 pub spec fn Rect.encloses(self, other: Rect?) -> Bool {
   inner = other else return true
@@ -80,6 +85,16 @@ pub fn Rect.union(self, other: Rect) -> Rect {
     min_y: min(@min_y, other.min_y),
     max_x: max(@max_x, other.max_x),
     max_y: max(@max_y, other.max_y),
+  }
+}
+
+// The part of it that's in another, which is inside out if they're apart.
+pub fn Rect.clipped_to(self, other: Rect) -> Rect {
+  Rect {
+    min_x: max(@min_x, other.min_x),
+    min_y: max(@min_y, other.min_y),
+    max_x: min(@max_x, other.max_x),
+    max_y: min(@max_y, other.max_y),
   }
 }
 

@@ -17,6 +17,23 @@ pub fn fixed_boxes(panels: [Panel]) -> List<Rect> {
 // exact fit shouldn't lose it to the last digit.
 pub fn hair(coordinate: F64) -> F64 { coordinate * 1e-14 }
 
+// Whether each panel has its box in the frame, and no floating one overlaps another panel.
+pub fn are_placed(boxes: [Rect], frame: Rect, panels: [Panel]) -> Bool {
+  boxes.size == panels.size and every at, box in boxes {
+    frame.contains(box) and match panels[at] {
+      :fixed(rect) => box == rect
+      :floating(width, height) =>
+        has_size(box, width, height)
+          and every other in 0..boxes.size { other == at or not box.overlaps(boxes[other]) }
+    }
+  }
+}
+
+fn has_size(box: Rect, width: F64, height: F64) -> Bool {
+  (box.width() - width).abs() <= box.max_x * 1e-13
+    and (box.height() - height).abs() <= box.max_y * 1e-13
+}
+
 // What the strips leave of the frame. If they leave nothing, it may be inside out.
 pub fn main_box(frame: Rect, padding: F64, panels: [Panel]) -> Rect {
   var box = frame
