@@ -6,6 +6,7 @@ pub module
 import ./geometry/plane
 import ./geometry/shapes
 import ./model/layout
+import ./model/panels as panel
 import ./model/promises
 import ./model/request
 import ./model/rules
@@ -22,6 +23,7 @@ pub type Feature = request.Feature
 pub type Role = request.Role
 pub type Frame = request.Frame
 pub type Options = request.Options
+pub type Panel = panel.Panel
 pub type Problem = request.Problem
 
 pub type Layout = layout.Layout
@@ -29,16 +31,18 @@ pub type View = layout.View
 pub type Inset = layout.Inset
 pub type Reason = layout.Reason
 
-// Lays a drawing out as a main view and at most `max_insets` insets. It only fails for a bad
-// argument. Where no inset helps or fits, the main view shows all that's required.
+// Lays a drawing out as a main view and at most `max_insets` insets, and leaves room for up to 16
+// panels. It only fails for a bad argument, or for panels that leave no room. Where no inset helps
+// or fits, the main view shows all that's required.
 pub fn arrange(
   features: [Feature],
   frame: Frame,
   max_insets: Int,
   options: Options = Options {},
+  panels: [Panel] = [],
 ) -> Layout fails Problem {
   // It never refuses a request that is within the limits, and never accepts another.
-  claim succeeds == request.is_valid_request(features, frame, max_insets, options)
+  claim succeeds == request.is_valid_request(features, frame, max_insets, options, panels)
 
   // These are the rules of NOTES.md. They hold whatever the planner proposes.
   claim if succeeds { promises.shows_required(result, features) }
@@ -53,12 +57,14 @@ pub fn arrange(
   }
 
   claim if succeeds {
-    result.insets.size <= max_insets and promises.stays_in_frame(result, frame)
+    result.insets.size <= max_insets and promises.stays_in_frame(result, frame, options, panels)
   }
 
   claim if succeeds { promises.locates_insets(result) }
+  claim if succeeds { promises.places_panels(result, frame, panels) }
+  claim if succeeds { promises.panels_hide_nothing(result, features) }
   claim if succeeds {
-    rules.broken_rule(result, features, frame, max_insets, options) is none
+    rules.broken_rule(result, features, frame, max_insets, options, panels) is none
   }
 
   // The caller gets the vetted layout unchanged, and only the whole drawing is the fallback.
@@ -66,8 +72,10 @@ pub fn arrange(
     last vetting.vetted returned layout and identical(result, layout)
   }
 
-  claim if succeeds and result.is_fallback { rules.is_whole(result, features, frame) }
+  claim if succeeds and result.is_fallback {
+    rules.is_whole(result, features, frame, options, panels)
+  }
 
-  checked = request.Request.new(features, frame, max_insets, options)
+  checked = request.Request.new(features, frame, max_insets, options, panels)
   vetting.vetted(planner.best_plan(checked).to_layout(checked), checked)
 }

@@ -5,12 +5,12 @@ import ../geometry/plane { Rect, Transform }
 
 // To draw a view, apply its transform to the features, and clip them to its box.
 pub data View {
-  // Where the view is in the frame. The main view's box is the whole frame.
+  // Where the view is in the frame. The main view's box is all that the strips leave of it.
   box: Rect,
   transform: Transform,
   // The features that the view was fitted around.
   subjects: List<Int>,
-  // Every feature that's whole in the box with no inset over it, apart from backdrops.
+  // Every feature that's whole in the box with no inset or panel over it, apart from backdrops.
   shown: List<Int>,
 }
 
@@ -40,10 +40,12 @@ pub data Inset {
 pub data Layout {
   main: View,
   insets: List<Inset>,
-  // The main view's scale divided by the one at which the whole drawing fits the frame.
+  // The main view's scale divided by the one at which the whole drawing fits its box.
   enlargement: F64,
   // The optional features that no view shows whole.
   omitted: List<Int>,
   // Whether this is the whole drawing, given in place of a plan that failed the check.
   is_fallback: Bool = false,
+  // A box for each panel, in the caller's order.
+  panels: List<Rect> = [],
 }

@@ -13,6 +13,14 @@ pub fn fixed_boxes(panels: [Panel]) -> List<Rect> {
   panels.filter_map(panel => if panel is :fixed(box) { some(box) } else { none })
 }
 
+// Each test is written so that a NaN fails it.
+pub fn Panel.could_lie_in(self, frame: Rect) -> Bool {
+  match self {
+    :fixed(box) => box.min_x < box.max_x and box.min_y < box.max_y and frame.contains(box)
+    :floating(width, height) => 0.0 < width <= frame.max_x and 0.0 < height <= frame.max_y
+  }
+}
+
 // A little more than rounding can have moved a coordinate of the frame. A caller who works out an
 // exact fit shouldn't lose it to the last digit.
 pub fn hair(coordinate: F64) -> F64 { coordinate * 1e-14 }
@@ -22,9 +30,8 @@ pub fn are_placed(boxes: [Rect], frame: Rect, panels: [Panel]) -> Bool {
   boxes.size == panels.size and every at, box in boxes {
     frame.contains(box) and match panels[at] {
       :fixed(rect) => box == rect
-      :floating(width, height) =>
-        has_size(box, width, height)
-          and every other in 0..boxes.size { other == at or not box.overlaps(boxes[other]) }
+      :floating(width, height) => has_size(box, width, height)
+        and every other in 0..boxes.size { other == at or not box.overlaps(boxes[other]) }
     }
   }
 }

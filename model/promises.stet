@@ -3,6 +3,7 @@
 
 import ../geometry/plane { Rect, fitting_scale }
 import ./layout { Layout, View }
+import ./panels { Panel, main_box }
 import ./request { Feature, Frame, Options }
 import ./rules { extent_of, whole_extent }
 
@@ -67,9 +68,68 @@ pub spec fn leaving_earns_margin(
   }
 }
 
-pub spec fn stays_in_frame(layout: Layout, frame: Frame) -> Bool {
+pub spec fn stays_in_frame(
+  layout: Layout,
+  frame: Frame,
+  options: Options,
+  panels: [Panel],
+) -> Bool {
   whole = Rect { min_x: 0.0, min_y: 0.0, max_x: frame.width, max_y: frame.height }
-  layout.main.box == whole and every inset in layout.insets { whole.contains(inset.view.box) }
+  layout.main.box == main_box(whole, options.padding * min(frame.width, frame.height), panels)
+    and whole.encloses(layout.main.box)
+    and (not panels.is_empty() or layout.main.box == whole)
+    and every inset in layout.insets { layout.main.box.contains(inset.view.box) }
+}
+
+// Each panel has its box in the frame. A floating one has its size, apart from rounding, and
+// overlaps no other.
+pub spec fn places_panels(layout: Layout, frame: Frame, panels: [Panel]) -> Bool {
+  whole = Rect { min_x: 0.0, min_y: 0.0, max_x: frame.width, max_y: frame.height }
+  layout.panels.size == panels.size and every at, box in layout.panels {
+    whole.contains(box) and match panels[at] {
+      :fixed(rect) => box == rect
+      :floating(width, height) => (box.max_x - box.min_x - width).abs() <= box.max_x * 1e-13
+        and (box.max_y - box.min_y - height).abs() <= box.max_y * 1e-13
+        and every other in 0..layout.panels.size {
+          other == at or not box.overlaps(layout.panels[other])
+        }
+    }
+  }
+}
+
+// No panel is over an inset, a patch's locator, or what the main view draws of a required feature.
+pub spec fn panels_hide_nothing(layout: Layout, features: [Feature]) -> Bool {
+  main = layout.main
+  every panel in layout.panels {
+    (every inset in layout.insets {
+      not panel.overlaps(inset.view.box)
+        and not (inset.reason is :crowded and panel.overlaps(inset.locator))
+    })
+      and every feature in features {
+        if feature.role is :required and panel.overlaps(main.box) {
+          lies_beside(feature, panel, main)
+            or not feature.shape.touches(panel.clipped_to(main.box), main.transform)
+        }
+      }
+  }
+}
+
+// All of a feature is drawn to one side of a box.
+pub spec fn lies_beside(feature: Feature, box: Rect, view: View) -> Bool {
+  paths = feature.shape.paths
+  drawn = view.transform
+  (every path in paths {
+    every point in path { drawn.apply(point).x < box.min_x }
+  })
+    or (every path in paths {
+      every point in path { drawn.apply(point).x > box.max_x }
+    })
+    or (every path in paths {
+      every point in path { drawn.apply(point).y < box.min_y }
+    })
+    or (every path in paths {
+      every point in path { drawn.apply(point).y > box.max_y }
+    })
 }
 
 // A locator is its inset's window as the main view draws it, and no inset hides a patch's.
@@ -99,7 +159,7 @@ pub spec fn shows_subjects(view: View, features: [Feature]) -> Bool {
 // Whether the main view is larger, by the margin, than one that's fitted to some content. A
 // single point fits at any scale, so nothing beats that.
 pub spec fn beats(main: View, content: Rect, frame: Frame, options: Options) -> Bool {
-  room = frame.rect().grown(-options.padding * min(frame.width, frame.height))
+  room = main.box.grown(-options.padding * min(frame.width, frame.height))
   content.longer_side() > 0.0
     and main.scale() >= (1.0 + options.margin) * fitting_scale(content, room)
 }

@@ -2,6 +2,8 @@
 
 import ../geometry/plane { Rect, Transform, drawn_within }
 import ../geometry/shapes { Shape }
+import ./panels { Panel, main_box }
+import ./reserve { Reserve, reserve_for }
 
 pub type Role =
   | required  // Always shown whole, and never covered.
@@ -35,7 +37,7 @@ pub data Options {
   min_zoom: F64 = 2.0,
 }
 
-// A number in a case is the feature's position in the list.
+// A number in a case is the feature's or the panel's position in its list.
 pub type Problem =
   | nothing_to_show
   | empty_shape(Int)
@@ -48,6 +50,9 @@ pub type Problem =
   | bad_inset_sizes
   | bad_min_spacing
   | bad_min_zoom
+  | too_many_panels
+  | bad_panel(Int)
+  | no_room_for_panels
 
 pub Problem is Shown {
   fn text(self) -> Text {
@@ -64,6 +69,9 @@ pub Problem is Shown {
         "inset sizes have to satisfy 0.001 <= min_inset_size <= max_inset_size <= 1"
       :bad_min_spacing => "min_spacing has to be from 0 to 1"
       :bad_min_zoom => "min_zoom has to be finite, and more than 1"
+      :too_many_panels => "there can be at most {max_panels} panels"
+      :bad_panel(at) => "panel {at} has to have positive sides, and be able to lie inside the frame"
+      :no_room_for_panels => "the panels leave no room for the map"
     }
   }
 }
@@ -72,13 +80,19 @@ pub Problem is Shown {
 const smallest = 1e-50
 const largest = 1e50
 
+const max_panels = 16
+
 // A request that has passed its checks.
 pub type Request {
   pub readonly features: [Feature],
   pub readonly frame: Frame,
-  // The caller's limit, or the most that the frame could hold if that's fewer.
+  // The caller's limit, or the most that the main view's box could hold if that's fewer.
   pub readonly max_insets: Size,
   pub readonly options: Options,
+  pub readonly panels: [Panel],
+  // What the strips leave of the frame, and one way to place the panels that suits any drawing.
+  pub readonly main_box: Rect,
+  pub readonly reserve: Reserve,
   // Each feature's bounds, and its share of the importance. A backdrop has no share.
   pub readonly bounds: List<Rect>,
   pub readonly shares: List<F64>,
@@ -87,6 +101,12 @@ pub type Request {
 }
   claim smallest <= @frame.width <= largest and smallest <= @frame.height <= largest
   claim 0.0 <= @options.padding <= 0.4
+  claim identical(
+    @main_box,
+    main_box(@frame.rect(), @options.padding * @frame.shorter_side(), @panels),
+  )
+  claim @frame.rect().encloses(@main_box)
+  claim @reserve.is_sound(@frame.rect(), @main_box, @panels)
   claim every feature in @features { is_valid(feature) }
   claim @bounds.size == @features.size
   claim every at, feature in @features { is_bounds_of(feature.shape, @bounds[at]) }
@@ -109,15 +129,17 @@ pub fn Request.new(
   frame: Frame,
   max_insets: Int,
   options: Options,
+  panels: [Panel] = [],
 ) -> Request {
   claim if succeeds {
     identical(result.features, features)
       and identical(result.frame, frame)
       and identical(result.options, options)
+      and identical(result.panels, panels)
       and result.max_insets <= max_insets
   }
 
-  claim succeeds == is_valid_request(features, frame, max_insets, options)
+  claim succeeds == is_valid_request(features, frame, max_insets, options, panels)
 
   if not (smallest <= frame.width <= largest and smallest <= frame.height <= largest) {
     fail Problem.bad_frame
@@ -142,11 +164,23 @@ pub fn Request.new(
   }
 
   if subjects.is_empty() { fail Problem.nothing_to_show }
+
+  if panels.size > max_panels { fail Problem.too_many_panels }
+  if panels.find_where(panel => not panel.could_lie_in(frame.rect())) is some(at) {
+    fail Problem.bad_panel(at)
+  }
+
+  padding = options.padding * frame.shorter_side()
+  reserve = reserve_for(frame.rect(), padding, panels) else fail Problem.no_room_for_panels
+  box = main_box(frame.rect(), padding, panels)
   Request {
     features,
     frame,
-    max_insets: min(max_insets, inset_capacity(frame, options)),
+    max_insets: min(max_insets, inset_capacity(box, frame, options)),
     options,
+    panels,
+    main_box: box,
+    reserve,
     bounds,
     shares: features.map(each => if each.role is :backdrop {
       0.0
@@ -157,12 +191,14 @@ pub fn Request.new(
   }
 }
 
-// The limits that README.md and NOTES.md give. They're spelled out, so as not to share the code's.
+// The limits that README.md and NOTES.md give. They're spelled out, so as not to share the code's,
+// apart from the search for room.
 pub spec fn is_valid_request(
   features: [Feature],
   frame: Frame,
   max_insets: Int,
   options: Options,
+  panels: [Panel],
 ) -> Bool {
   max_insets >= 0
     and 1e-50 <= frame.width <= 1e50
@@ -174,6 +210,17 @@ pub spec fn is_valid_request(
     and 1.0 < options.min_zoom < F64.infinity()
     and (every feature in features { is_valid(feature) })
     and (any feature in features { feature.role is not :backdrop })
+    and panels.size <= 16
+    and (every panel in panels { is_valid_panel(panel, frame) })
+    and reserve_for(frame.rect(), options.padding * frame.shorter_side(), panels) is not none
+}
+
+pub spec fn is_valid_panel(panel: Panel, frame: Frame) -> Bool {
+  match panel {
+    :fixed(box) =>
+      0.0 <= box.min_x < box.max_x <= frame.width and 0.0 <= box.min_y < box.max_y <= frame.height
+    :floating(width, height) => 0.0 < width <= frame.width and 0.0 < height <= frame.height
+  }
 }
 
 pub spec fn is_valid(feature: Feature) -> Bool {
@@ -182,10 +229,10 @@ pub spec fn is_valid(feature: Feature) -> Bool {
     and feature.shape.has_points()
 }
 
-fn inset_capacity(frame: Frame, options: Options) -> Size {
+fn inset_capacity(box: Rect, frame: Frame, options: Options) -> Size {
   side = options.min_inset_size * frame.shorter_side()
   pitch = side + options.padding * frame.shorter_side()
-  ((frame.width / pitch).ceil() * (frame.height / pitch).ceil()).to_int_clamped(0, 1 << 48)
+  ((box.width() / pitch).ceil() * (box.height() / pitch).ceil()).to_int_clamped(0, 1 << 48)
 }
 
 // Each test is written so that a NaN fails it.
@@ -208,11 +255,16 @@ pub fn Request.length(self, share: F64) -> F64 { share * @frame.shorter_side() }
 
 pub fn Request.padding(self) -> F64 { @length(@options.padding) }
 
-// The part of the frame that the main view's features may fill.
+// The part of the main view's box that its features may fill, where no panel is in the way.
 pub fn Request.room(self) -> Rect {
-  claim @frame.rect().encloses(result)
+  claim @main_box.encloses(result)
 
-  @frame.rect().grown(-@padding())
+  @main_box.grown(-@padding())
+}
+
+// Whether there's any panel that the strips haven't cut off.
+pub fn Request.has_panels_in_view(self) -> Bool {
+  @panels.any(panel => panel is not :fixed(_)) or @reserve.boxes.any(box => box.overlaps(@main_box))
 }
 
 pub fn Request.bounds_of(self, members: [Int]) -> Rect {

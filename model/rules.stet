@@ -2,9 +2,10 @@
 // and uses none of the planner's bounds or grids. What the layout says about itself, such as a
 // view's subjects or an inset's reason, is checked against what its views really show.
 
-import ../geometry/plane { Rect, fitting_scale }
+import ../geometry/plane { Rect, Transform, fitting_scale }
 import ../geometry/shapes { Shape }
 import ./layout { Inset, Layout, View }
+import ./panels { Panel, are_placed, main_box }
 import ./promises
 import ./request { Feature, Frame, Options }
 
@@ -16,6 +17,8 @@ pub type Rule =
   | within_limits
   | locators
   | true_subjects
+  | panels_placed
+  | panels_clear
 
 pub fn broken_rule(
   layout: Layout,
@@ -23,6 +26,7 @@ pub fn broken_rule(
   frame: Frame,
   max_insets: Int,
   options: Options,
+  panels: [Panel] = [],
 ) -> Rule? {
   claim never panics
   claim if result is none { promises.shows_required(layout, features) }
@@ -37,32 +41,52 @@ pub fn broken_rule(
   }
 
   claim if result is none {
-    layout.insets.size <= max_insets and promises.stays_in_frame(layout, frame)
+    layout.insets.size <= max_insets and promises.stays_in_frame(layout, frame, options, panels)
   }
 
   claim if result is none { promises.locates_insets(layout) }
+  claim if result is none { promises.places_panels(layout, frame, panels) }
+  claim if result is none { promises.panels_hide_nothing(layout, features) }
 
-  // A main view that holds everything is never refused.
-  claim if is_whole(layout, features, frame) and max_insets >= 0 { result is none }
+  // A main view that holds everything clear of the panels is never refused.
+  claim if is_whole(layout, features, frame, options, panels) and max_insets >= 0 { result is none }
 
-  if not is_within_limits(layout, frame, max_insets) { return :within_limits }
+  padding = options.padding * frame.shorter_side()
+  box = main_box(frame.rect(), padding, panels)
+  if not is_within_limits(layout, box, max_insets) { return :within_limits }
   if not are_apart(layout) { return :insets_apart }
   if not shows_required(layout, features) { return :shown_whole }
   if not leaves_required_clear(layout, features) { return :features_clear }
   if not are_locators_visible(layout.insets) { return :locators }
   if not are_locators_true(layout) { return :locators }
   if not has_true_subjects(layout, features) { return :true_subjects }
+  if not are_placed(layout.panels, frame.rect(), panels) { return :panels_placed }
+  if layout.panels.any(panel => hides_anything(panel, layout, features)) { return :panels_clear }
 
-  room = frame.rect().grown(-options.padding * frame.shorter_side())
+  room = layout.main.box.grown(-options.padding * frame.shorter_side())
   if not earns_margins(layout, features, room, options.margin) { return :margin_earned }
   if not accounts_for_the_rest(layout, features, room, options.margin) { return :margin_earned }
   none
 }
 
-pub spec fn is_whole(layout: Layout, features: [Feature], frame: Frame) -> Bool {
+pub spec fn is_whole(
+  layout: Layout,
+  features: [Feature],
+  frame: Frame,
+  options: Options,
+  panels: [Panel],
+) -> Bool {
   main = layout.main
   layout.insets.is_empty()
-    and main.box == frame.rect()
+    and main.box == main_box(frame.rect(), options.padding * frame.shorter_side(), panels)
+    and are_placed(layout.panels, frame.rect(), panels)
+    and (every panel in layout.panels {
+      every feature in features {
+        if feature.role is not :backdrop and panel.overlaps(main.box) {
+          promises.lies_beside(feature, panel, main)
+        }
+      }
+    })
     and has_usable_scale(main)
     and (every feature in features { feature.role is :backdrop or fits(main, feature.shape) })
     and main.subjects.size > 0
@@ -73,12 +97,12 @@ pub spec fn is_whole(layout: Layout, features: [Feature], frame: Frame) -> Bool 
     }
 }
 
-fn is_within_limits(layout: Layout, frame: Frame, max_insets: Int) -> Bool {
+fn is_within_limits(layout: Layout, box: Rect, max_insets: Int) -> Bool {
   layout.insets.size <= max_insets
-    and layout.main.box == frame.rect()
+    and layout.main.box == box
     and has_usable_scale(layout.main)
     and layout.insets.all(
-      inset => frame.rect().contains(inset.view.box) and has_usable_scale(inset.view)
+      inset => layout.main.box.contains(inset.view.box) and has_usable_scale(inset.view)
     )
 }
 
@@ -110,6 +134,28 @@ fn leaves_required_clear(layout: Layout, features: [Feature]) -> Bool {
 
 fn is_covered(layout: Layout, shape: Shape) -> Bool {
   layout.insets.any(inset => shape.touches(inset.view.box, layout.main.transform))
+}
+
+fn hides_anything(panel: Rect, layout: Layout, features: [Feature]) -> Bool {
+  hides_inset = layout.insets.any(inset => {
+    panel.overlaps(inset.view.box) or (inset.reason is :crowded and panel.overlaps(inset.locator))
+  })
+
+  // The main view is clipped to its box, so a strip covers none of it.
+  main = layout.main
+  hides_inset
+    or (panel.overlaps(main.box) and features.any(feature => {
+      feature.role is :required
+        and not is_beside(feature.shape, panel, main.transform)
+        and feature.shape.touches(panel.clipped_to(main.box), main.transform)
+    }))
+}
+
+fn is_beside(shape: Shape, box: Rect, transform: Transform) -> Bool {
+  shape.paths.all(path => path.all(point => transform.apply(point).x < box.min_x))
+    or shape.paths.all(path => path.all(point => transform.apply(point).x > box.max_x))
+    or shape.paths.all(path => path.all(point => transform.apply(point).y < box.min_y))
+    or shape.paths.all(path => path.all(point => transform.apply(point).y > box.max_y))
 }
 
 fn are_locators_visible(insets: [Inset]) -> Bool {

@@ -163,3 +163,72 @@ test "a view can't hold a feature by shrinking it to nothing, or by turning it o
 
   expect verdict(layout) == :within_limits
 }
+
+// The mainland fills the left half, and the insets are from (70, 30) to (90, 50) and 30 lower.
+fn panel_verdict(layout: Layout, panels: [Panel], role: Role = :required) -> Rule? {
+  features = [
+    Feature { shape: Shape.rectangle(0.0, 0.0, 50.0, 100.0), role },
+    Feature { shape: Shape.rectangle(200.0, 0.0, 10.0, 10.0) },
+    Feature { shape: Shape.rectangle(400.0, 0.0, 10.0, 10.0) },
+  ]
+  broken_rule(layout, features, frame, 3, Options { padding: 0.0 }, panels)
+}
+
+fn with_panels(take panels: List<Rect>) -> Layout { Layout { ..sound_layout(), panels } }
+
+const vacant = Rect.sized(60.0, 0.0, 20.0, 10.0)
+
+test "a panel that's missing, moved, resized or outside the frame is caught" {
+  asked = each(Panel.fixed(vacant), :floating(20.0, 10.0))
+  expect panel_verdict(with_panels([vacant]), [asked]) is none
+  expect panel_verdict(with_panels([]), [asked]) == :panels_placed
+  wrong = each(
+    Rect.sized(60.0, 0.0, 20.001, 10.0),
+    Rect.sized(60.0, 0.0, 20.0, 9.999),
+    Rect.sized(81.0, 0.0, 20.0, 10.0),
+  )
+  expect panel_verdict(with_panels([wrong]), [asked]) == :panels_placed
+}
+
+test "only fixed panels may overlap" {
+  (fixed, floating) = (Panel.fixed(vacant), Panel.floating(20.0, 10.0))
+  layout = with_panels([vacant, vacant])
+  expect panel_verdict(layout, [fixed, fixed]) is none
+  expect panel_verdict(layout, [fixed, floating]) == :panels_placed
+  expect panel_verdict(layout, [floating, fixed]) == :panels_placed
+}
+
+test "a panel over an inset or a required feature is caught" {
+  on_inset = Rect.sized(60.0, 21.0, 20.0, 10.0)
+  expect panel_verdict(with_panels([on_inset]), [:fixed(on_inset)]) == :panels_clear
+
+  on_land = Rect.sized(each(10.0, 49.0), 10.0, 20.0, 10.0)
+  expect panel_verdict(with_panels([on_land]), [:fixed(on_land)]) == :panels_clear
+  expect panel_verdict(with_panels([on_land]), [:fixed(on_land)], :optional) is none
+}
+
+test "a panel over a patch's locator is caught" {
+  var layout = sound_layout()
+  locator = Rect.sized(55.0, 5.0, 10.0, 10.0)
+  box = Rect.sized(75.0, 2.0, 20.0, 20.0)
+  transform = Transform { scale: 2.0, from: locator.low_corner(), to: box.low_corner() }
+  layout.insets.push(Inset {
+    view: View { box, transform, subjects: [], shown: [] },
+    reason: :crowded,
+    relative_scale: 2.0,
+    locator,
+  })
+
+  y = each(14.0, 15.0)
+  layout.panels = [Rect.sized(55.0, y, 5.0, 5.0)]
+  expect panel_verdict(layout, [:floating(5.0, 5.0)])
+    == if y < 15.0 { some(Rule.panels_clear) } else { none }
+}
+
+test "the main view's box has to be what the strips leave" {
+  strip = Rect.sized(95.0, 0.0, 5.0, 100.0)
+  var layout = with_panels([strip])
+  expect panel_verdict(layout, [:fixed(strip)]) == :within_limits
+  layout.main.box.max_x = 95.0
+  expect panel_verdict(layout, [:fixed(strip)]) is none
+}

@@ -44,7 +44,7 @@ pub fn Scene.furnish(self, scales: Scales, alignment: Alignment) -> Trial? {
   room = @request.room()
   kept = @framing.bounds
   main = place(kept, room, scales.main, alignment)
-  proof drawn_with_bounds(@request, @subjects[..], kept, @request.frame.rect(), main)
+  proof drawn_with_bounds(@request, @subjects[..], kept, @request.main_box, main)
   for group in @framing.departed {
     if not earns_margin(@request, kept, main.scale, group.bounds) { return none }
   }
@@ -54,7 +54,8 @@ pub fn Scene.furnish(self, scales: Scales, alignment: Alignment) -> Trial? {
     if wish.is_required { main.apply_to_rect(wish.bounds) } else { none }
   })
 
-  var plan = Plan(main, @subjects), worth = (scales.main / scales.plain).ln()
+  var plan = Plan(main, @subjects, @request.reserve.boxes)
+  var worth = (scales.main / scales.plain).ln()
   worth -= off_center_cost * distance(main.apply_to_rect(kept), room.center(), room)
   prove every group in @framing.departed { plan.gains_margin_by(@request, group.members[..]) } by {
     margin_from_bounds(plan, @request, kept, group.members[..], group.bounds)
@@ -94,7 +95,7 @@ pub fn Scene.furnish(self, scales: Scales, alignment: Alignment) -> Trial? {
 spec fn Scene.grants(self, inset: PlannedInset, wish: Wish) -> Bool {
   identical(inset.subjects, wish.members)
     and identical(inset.reason, wish.reason)
-    and @request.frame.rect().encloses(inset.box)
+    and @request.main_box.encloses(inset.box)
     and if @request.has_bounds(wish.members[..], wish.bounds) {
       @request.draws(wish.members[..], inset.box, inset.transform)
     } else {
@@ -142,7 +143,7 @@ fn Scene.offer(self, plan: Plan, keep_clear: [Rect], wish: Wish, sizing: Sizing)
     obstacles.push(locator_of(trial_box, try @fill(trial_box, wish, sizing), plan.main))
   }
 
-  target = toward(plan.main.apply(wish.bounds.center()), @request.frame.rect())
+  target = toward(plan.main.apply(wish.bounds.center()), @request.main_box)
   need = Need { width: sizing.width, height: sizing.height, target }
   spot = try find_spot(@request, @ground, plan.main, obstacles, need)
   transform = try @fill(spot.box, wish, sizing)
@@ -153,6 +154,7 @@ fn Scene.offer(self, plan: Plan, keep_clear: [Rect], wish: Wish, sizing: Sizing)
   if wish.reason is :crowded {
     locator = locator_of(spot.box, transform, plan.main)
     is_clear = plan.insets.all(other => other.box.is_apart_from(locator))
+      and not plan.panels.any(panel => panel.overlaps(locator))
     if not is_clear or not spot.box.is_apart_from(locator) { return none }
   }
 

@@ -6,7 +6,7 @@ import ../geometry/plane { Point, Rect, Transform }
 import ../geometry/shapes { Shape, crossing }
 import ../model/request { Request }
 
-// At the largest scale, the frame is this many cells each way.
+// At the largest scale, the main view's box is this many cells each way.
 const resolution = 160
 
 // In cells. It's far more than any rounding error.
@@ -17,12 +17,12 @@ const units_per_share = 1e12
 
 pub type Ground { grid: Grid, required: Sums, optional: Sums }
 
-// The members have to lie within the bounds, which fit the frame at this scale.
+// The members have to lie within the bounds, which fit the main view's box at this scale.
 pub fn Ground.new(request: Request, members: [Int], bounds: Rect, scale: F64) -> Ground {
   grid = Grid {
     origin: bounds.low_corner(),
-    columns_per_unit: scale / request.frame.width * F64(resolution),
-    rows_per_unit: scale / request.frame.height * F64(resolution),
+    columns_per_unit: scale / request.main_box.width() * F64(resolution),
+    rows_per_unit: scale / request.main_box.height() * F64(resolution),
   }
 
   var required = List.filled(cell_count, 0), optional = List.filled(cell_count, 0)

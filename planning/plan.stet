@@ -17,28 +17,36 @@ pub type Plan {
   pub readonly main: Transform,
   pub readonly subjects: Frozen<List<Int>>,
   pub readonly insets: List<PlannedInset>,
+  pub panels: List<Rect>,
 }
   claim every i in 0..@insets.size {
     every j in 0..i { @insets[i].box.is_apart_from(@insets[j].box) }
   }
 
-pub fn Plan.new(main: Transform, take subjects: Frozen<List<Int>>) -> Plan {
-  Plan { main, subjects, insets: [] }
+pub fn Plan.new(
+  main: Transform,
+  take subjects: Frozen<List<Int>>,
+  take panels: List<Rect>,
+) -> Plan {
+  Plan { main, subjects, insets: [], panels }
 }
 
-// The whole drawing in the main view, as large as it fits.
+// The whole drawing in the main view, as large as it fits the room that the panels are sure to
+// leave.
 pub fn Plan.whole(request: Request) -> Plan {
   claim result.is_sound(request)
   claim result.insets.is_empty() and result.subjects[..] == request.subjects[..]
   claim result.main.scale > 0.0 and result.main.scale.is_finite()
+  claim identical(result.panels, request.reserve.boxes)
   claim every at in request.subjects {
-    request.features[at].shape.is_within(request.frame.rect(), result.main)
+    request.features[at].shape.is_within(request.reserve.room, result.main)
   }
 
   bounds = request.bounds_of(request.subjects)
-  main = place(bounds, request.room(), plain_scale(request))
-  proof drawn_within(main, bounds, request.frame.rect())
-  Plan(main, Frozen.of(request.subjects))
+  room = request.reserve.room
+  main = place(bounds, room, fitting_scale(bounds, room))
+  proof drawn_within(main, bounds, room)
+  Plan(main, Frozen.of(request.subjects), request.reserve.boxes)
 }
 
 pub fn Plan.add(edit self, take inset: PlannedInset) {
@@ -51,7 +59,7 @@ pub fn Plan.add(edit self, take inset: PlannedInset) {
 // What's proved of every plan that the planner keeps, with no help from the final check.
 pub spec fn Plan.is_sound(self, request: Request) -> Bool {
   @insets.size <= request.max_insets
-    and (every inset in @insets { request.frame.rect().encloses(inset.box) })
+    and (every inset in @insets { request.main_box.encloses(inset.box) })
     and @shows_required(request)
     and @earns_margins(request)
 }
@@ -59,7 +67,7 @@ pub spec fn Plan.is_sound(self, request: Request) -> Bool {
 // Every required feature is whole in the main view, or else in an outlying inset.
 pub spec fn Plan.shows_required(self, request: Request) -> Bool {
   opaque
-  request.draws(@subjects[..], request.frame.rect(), @main)
+  request.draws(@subjects[..], request.main_box, @main)
     and (every inset in @insets {
       inset.reason is :crowded or request.draws(inset.subjects[..], inset.box, inset.transform)
     })
@@ -89,7 +97,7 @@ pub spec fn Plan.earns_margins(self, request: Request) -> Bool {
   }
 }
 
-// The scale at which the whole drawing fits the frame, with no insets.
+// The scale at which the whole drawing fits the main view's box, with no inset or panel in it.
 pub fn plain_scale(request: Request) -> F64 {
   fitting_scale(request.bounds_of(request.subjects), request.room())
 }
@@ -99,10 +107,10 @@ pub fn locator_of(box: Rect, inset: Transform, main: Transform) -> Rect {
 }
 
 pub fn Plan.to_layout(self, request: Request) -> Layout {
-  claim identical(result.main.box, request.frame.rect()) and identical(result.main.transform, @main)
+  claim identical(result.main.box, request.main_box) and identical(result.main.transform, @main)
   claim result.main.subjects[..] == @subjects[..]
   claim result.insets.size == @insets.size
-  claim not result.is_fallback
+  claim not result.is_fallback and identical(result.panels, @panels)
   claim every i in 0..result.insets.size {
     every j in 0..i {
       result.insets[i].view.box.is_apart_from(result.insets[j].view.box)
@@ -112,12 +120,12 @@ pub fn Plan.to_layout(self, request: Request) -> Layout {
   claim every i in 0..@insets.size { is_made_from(result.insets[i], @insets[i], @main) }
   claim if @shows_required(request) { promises.shows_required(result, request.features) }
 
-  frame = request.frame.rect()
+  covers = @insets.map(inset => inset.box) + @panels.filter(box => box.overlaps(request.main_box))
   main = View {
-    box: frame,
+    box: request.main_box,
     transform: @main,
     subjects: copy @subjects[..],
-    shown: shown_in(request, frame, @main, @insets.map(inset => inset.box)),
+    shown: shown_in(request, request.main_box, @main, covers),
   }
 
   insets = @insets.map(inset => Inset {
@@ -139,7 +147,7 @@ pub fn Plan.to_layout(self, request: Request) -> Layout {
   }
 
   omitted = request.subjects.filter(at => not is_shown[at])
-  Layout { main, insets, enlargement: @main.scale / plain_scale(request), omitted }
+  Layout { main, insets, enlargement: @main.scale / plain_scale(request), omitted, panels: @panels }
 }
 
 // The inset is just as it was planned, and its locator is its window as the main view draws it.

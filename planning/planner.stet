@@ -25,6 +25,7 @@ pub fn best_plan(request: Request) -> Plan {
 
   plain = plain_scale(request)
   var best = Trial { plan: Plan.whole(request), worth: 0.0 }
+  if request.has_panels_in_view() { return best.plan }
   patches = crowded_patches(request, plain)
   planner = Planner { request, plain, patches, limits: size_limits(request) }
   for framing in planner.shortlist() { planner.try_framing(edit best, framing) }

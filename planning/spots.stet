@@ -31,7 +31,7 @@ pub fn find_spot(
   padding = request.padding()
 
   // Rectangles that touch aren't apart, so a box stands a hair farther off than the padding.
-  standoff = padding + request.frame.rect().longer_side() * 1e-12
+  standoff = padding + request.main_box.longer_side() * 1e-12
   xs = starts(
     room.min_x,
     room.max_x,

@@ -1,6 +1,6 @@
 // The last word on a layout. One that breaks a rule never reaches the caller, who gets the whole
-// drawing in the main view instead, marked as the fallback. That's always allowed, and is proved to
-// keep every rule.
+// drawing in the main view instead, clear of the panels and marked as the fallback. That's always
+// allowed, and is proved to keep every rule.
 
 import ../model/layout { Layout }
 import ../model/request { Request }
@@ -11,19 +11,24 @@ pub fn vetted(take proposal: Layout, request: Request) -> Layout {
   proved require not proposal.is_fallback
   claim keeps_rules(result, request)
   claim result.is_fallback == not keeps_rules(old proposal, request)
-  claim if result.is_fallback { rules.is_whole(result, request.features, request.frame) }
+  claim if result.is_fallback {
+    rules.is_whole(result, request.features, request.frame, request.options, request.panels)
+  }
+
   claim if keeps_rules(old proposal, request) { identical(result, old proposal) }
 
   if keeps_rules(proposal, request) { proposal } else { fallback(request) }
 }
 
 fn keeps_rules(layout: Layout, request: Request) -> Bool {
-  rules.broken_rule(layout, request.features, request.frame, request.max_insets, request.options)
-    is none
+  rules.broken_rule(
+    layout, request.features, request.frame, request.max_insets, request.options, request.panels,
+  ) is none
 }
 
 fn fallback(request: Request) -> Layout {
-  claim result.is_fallback and rules.is_whole(result, request.features, request.frame)
+  claim result.is_fallback
+    and rules.is_whole(result, request.features, request.frame, request.options, request.panels)
 
   Layout { ..Plan.whole(request).to_layout(request), is_fallback: true }
 }

@@ -1,5 +1,6 @@
 import ../geometry/plane { Rect }
 import ../geometry/shapes { Shape }
+import ../model/panels { Panel }
 import ../model/request { Feature, Frame, Options }
 import ./planner
 
@@ -42,4 +43,20 @@ test "the whole drawing isn't the fallback when the planner chose it" {
   request = Request(features, frame, each(0, 2), Options { margin: 9.0 })
   layout = vetted(planner.best_plan(request).to_layout(request), request)
   expect layout.insets.is_empty() and layout.main.shown == [0, 1] and not layout.is_fallback
+}
+
+test "the fallback has every panel, and keeps clear of them" {
+  title = Rect.sized(0.0, 0.0, 1000.0, 50.0)
+  key = Rect.sized(0.0, 200.0, 490.0, 100.0)
+  panels: List<Panel> = [:floating(100.0, 400.0), :fixed(title), :fixed(key)]
+  request = Request(features, frame, 2, Options {}, panels)
+  var layout = planner.best_plan(request).to_layout(request)
+  layout.panels.clear()
+
+  whole = vetted(layout, request)
+  expect whole.is_fallback and whole.insets.is_empty() and whole.main.shown == [0, 1]
+  expect whole.panels == [Rect.sized(500.0, 60.0, 100.0, 400.0), title, key]
+  expect whole.main.box == Rect.sized(0.0, 50.0, 1000.0, 450.0)
+  expect whole.main.transform.offset().x >= 610.0
+    and whole.main.scale().is_near(380.0 / 980.0, 1e-9)
 }

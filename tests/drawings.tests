@@ -1,6 +1,6 @@
 // Pieces of drawings that the tests share, and the `arrange` that they all call.
 
-import insets { Feature, Frame, Layout, Options, Point, Role, Shape }
+import insets { Feature, Frame, Layout, Options, Panel, Point, Rect, Role, Shape }
 import ../model/request { Request }
 import ../model/rules
 import ../planning/planner
@@ -17,11 +17,12 @@ pub fn arrange(
   frame: Frame,
   max_insets: Int,
   options: Options = Options {},
+  panels: [Panel] = [],
 ) -> Layout {
-  layout = insets.arrange(features, frame, max_insets, options)
-  request = Request(features, frame, max_insets, options)
+  layout = insets.arrange(features, frame, max_insets, options, panels)
+  request = Request(features, frame, max_insets, options, panels)
   planned = planner.best_plan(request).to_layout(request)
-  expect rules.broken_rule(planned, features, frame, max_insets, options) is none
+  expect rules.broken_rule(planned, features, frame, max_insets, options, panels) is none
   expect layout == planned and not layout.is_fallback
   layout
 }
@@ -31,6 +32,14 @@ pub fn land(x: F64, y: F64, width: F64, height: F64, role: Role = :required) -> 
 }
 
 pub fn town(x: F64, y: F64) -> Feature { Feature { shape: Shape.point(x, y) } }
+
+pub fn rect(min_x: F64, min_y: F64, max_x: F64, max_y: F64) -> Rect {
+  Rect { min_x, min_y, max_x, max_y }
+}
+
+pub fn fixed(min_x: F64, min_y: F64, max_x: F64, max_y: F64) -> Panel {
+  :fixed(rect(min_x, min_y, max_x, max_y))
+}
 
 pub fn path(corners: [(F64, F64)]) -> List<Point> { corners.map(((x, y)) => Point { x, y }) }
 
