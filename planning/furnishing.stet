@@ -9,8 +9,8 @@ import ./spots { Need, distance, find_spot, toward }
 import ./wishes { Scales, Sizing, Wish, are_for }
 
 // What it costs to cover all of the importance, and to push the main view a whole frame off center.
-const covering_cost = 3.0
-const off_center_cost = 0.02
+pub const covering_cost = 3.0
+pub const off_center_cost = 0.02
 
 // What it costs to put a required group a whole frame away from the side where it really is.
 const wrong_side_cost = 0.15
@@ -29,9 +29,9 @@ pub data Scene {
   limits: [F64],
 }
 
-// Grants what wishes it can. Returns none if a group wouldn't earn its margin at this scale, or if
-// a required one finds no room.
-pub fn Scene.furnish(self, scales: Scales, alignment: Alignment) -> Trial? {
+// Grants what wishes it can, around the panels. Returns none if a group wouldn't earn its margin at
+// this scale, or if a required one finds no room.
+pub fn Scene.furnish(self, scales: Scales, alignment: Alignment, panels: [Rect]) -> Trial? {
   proved require @framing.is_measured(@request, @subjects[..])
     and are_for(@wishes, @framing.departed)
   claim if result is some(trial) { trial.plan.is_sound(@request) }
@@ -54,7 +54,9 @@ pub fn Scene.furnish(self, scales: Scales, alignment: Alignment) -> Trial? {
     if wish.is_required { main.apply_to_rect(wish.bounds) } else { none }
   })
 
-  var plan = Plan(main, @subjects, @request.reserve.boxes)
+  keep_clear.append(panels.filter(box => box.overlaps(@request.main_box)))
+
+  var plan = Plan(main, @subjects, panels)
   var worth = (scales.main / scales.plain).ln()
   worth -= off_center_cost * distance(main.apply_to_rect(kept), room.center(), room)
   prove every group in @framing.departed { plan.gains_margin_by(@request, group.members[..]) } by {

@@ -1,11 +1,12 @@
 // Chooses the plan that's worth most. For each framing it tries the main view at several scales and
 // alignments, tucks the insets into the room that's left, and adds up what that's worth.
 
-import ../geometry/plane { Alignment, Rect, centered }
 import ../model/request { Request }
+import ./clearing { clearing_scale, stances_of }
 import ./crowds { Patch, crowded_patches }
+import ./footprints { Footprint }
 import ./framings { Framing, earns_margin, framings_of }
-import ./furnishing { Scene, Trial }
+import ./furnishing { Scene, Trial, covering_cost, off_center_cost }
 import ./ground { Ground }
 import ./outliers { Outliers }
 import ./plan { Plan, plain_scale }
@@ -25,7 +26,13 @@ pub fn best_plan(request: Request) -> Plan {
 
   plain = plain_scale(request)
   var best = Trial { plan: Plan.whole(request), worth: 0.0 }
-  if request.has_panels_in_view() { return best.plan }
+  if request.panels.any(panel => panel is not :fixed(_)) { return best.plan }
+
+  // That plan takes no care where the main view and the panels go, so it shouldn't win a tie.
+  if request.has_panels_in_view() {
+    best.worth = (best.plan.main.scale / plain).ln() - off_center_cost
+  }
+
   patches = crowded_patches(request, plain)
   planner = Planner { request, plain, patches, limits: size_limits(request) }
   for framing in planner.shortlist() { planner.try_framing(edit best, framing) }
@@ -143,8 +150,8 @@ fn Planner.try_framing(self, edit best: Trial, proposed: Framing) {
   subjects = Frozen.of(kept)
   ground = Ground(@request, subjects[..], framing.bounds, framing.scale)
 
-  for shrink in shrinks {
-    scale = framing.scale * shrink
+  for scale in @scales(framing, ground) {
+    stances = stances_of(Footprint(@request, framing, ground, scale))
 
     // Large insets may leave no room for the last, so this also tries holding them all smaller.
     for first_limit in [0, size_count / 2, size_count - 1] {
@@ -159,26 +166,29 @@ fn Planner.try_framing(self, edit best: Trial, proposed: Framing) {
         limits,
       }
 
-      for alignment in alignments(@request, framing.bounds, scale) {
-        if promise <= best.worth { break }
-        trial = scene.furnish(Scales { main: scale, plain: @plain }, alignment) else continue
-        if trial.worth > best.worth { best = trial }
+      for stance in stances {
+        cost = covering_cost * stance.covered
+        if promise - cost <= best.worth { continue }
+        scales = Scales { main: scale, plain: @plain }
+        trial = scene.furnish(scales, stance.alignment, stance.panels) else continue
+        if trial.worth - cost > best.worth { best = Trial { ..trial, worth: trial.worth - cost } }
       }
     }
   }
 }
 
-// The center, and each edge that the content has room to slide to.
-fn alignments(request: Request, content: Rect, scale: F64) -> List<Alignment> {
-  room = request.room()
-  var found: List<Alignment> = [centered]
-  for y in [0.5, 0.0, 1.0] {
-    for x in [0.5, 0.0, 1.0] {
-      slides_x = x == 0.5 or content.width() * scale < room.width() * 0.999
-      slides_y = y == 0.5 or content.height() * scale < room.height() * 0.999
-      if slides_x and slides_y { found.push_unique(Alignment { x, y }) }
-    }
+// The scales to try for a framing's main view, from the largest down.
+fn Planner.scales(self, framing: Framing, ground: Ground) -> List<F64> {
+  var scales = List.filled_by(shrinks.size, at => framing.scale * shrinks[at])
+  if not @request.has_panels_in_view() { return scales }
+  clearing = clearing_scale(@request, framing, ground) else return scales
+
+  // If the floor has given way, the groups still need room, or they'd shrink the view even more.
+  if clearing < scales[scales.size - 1] and not framing.departed.is_empty() {
+    for shrink in shrinks { scales.push(clearing * shrink) }
+  } else {
+    scales.push_unique(clearing)
   }
 
-  found
+  scales.sorted_by(scale => -scale)
 }

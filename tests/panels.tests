@@ -1,9 +1,21 @@
 // The page is 900 by 600, so the padding is 12.
 
-import insets { Feature, Frame, Layout, Options, Panel, Rect }
-import ./drawings { arrange, block, fixed, land, page, rect }
+import insets { Feature, Frame, Layout, Options, Panel, Point, Role, Shape }
+import ./drawings { arrange, block, fixed, land, page, path, rect, town }
 
 const square = Feature { ..land(0.0, 0.0, 100.0, 100.0), importance: 100.0 }
+
+const ell = Feature {
+  shape: Shape.polygon(path([
+    (0.0, 0.0),
+    (146.0, 0.0),
+    (146.0, 48.0),
+    (73.0, 48.0),
+    (73.0, 96.0),
+    (0.0, 96.0),
+  ])),
+  importance: 100.0,
+}
 
 fn island(x: F64) -> Feature { land(x, 0.0, 10.0, 10.0) }
 
@@ -15,6 +27,55 @@ fn laid_out(features: [Feature], max_insets: Int, panels: [Panel]) -> Layout {
 
 fn has_one_gain(layout: Layout, expected: F64) -> Bool {
   layout.insets is [inset] and inset.reason is :outlying(gain) and (gain - expected).abs() < 5e-4
+}
+
+test "the main view stays, slides or shrinks for a fixed panel, as it must" {
+  alone = laid_out([square], 0, []).main
+  expect laid_out([square], 0, [fixed(0.0, 0.0, 120.0, 100.0)]).main == alone
+
+  slid = laid_out([square], 0, [fixed(0.0, 0.0, 250.0, 100.0)]).main
+  expect slid.scale().is_near(5.76, 1e-9) and 262.0 <= slid.transform.offset().x < 262.001
+
+  shrunk = laid_out([square], 0, [fixed(100.0, 100.0, 900.0, 600.0)])
+  expect 0.759 <= shrunk.main.scale() <= 0.76 + 1e-9 and shrunk.main.box == page.rect()
+}
+
+test "the main view slides to an exact fit between two panels" {
+  panels: List<Panel> = [fixed(0.0, 0.0, 201.0, 100.0), fixed(801.0, 500.0, 900.0, 600.0)]
+  main = laid_out([square], 0, panels).main
+  expect main.scale().is_near(5.76, 1e-9) and main.transform.offset().x.is_near(213.0, 1e-9)
+}
+
+test "a lone point slides out from under a panel, at a scale of 1" {
+  main = laid_out([town(0.0, 0.0)], 0, [fixed(430.0, 200.0, 600.0, 400.0)]).main
+  expect main.scale() == 1.0 and main.transform.offset().x.is_near(418.0, 1e-9)
+}
+
+test "the margin is measured after the main view has shrunk for a panel" {
+  drawing = [square, island(190.0)]
+  expect has_one_gain(laid_out(drawing, 1, []), 1.315)
+
+  layout = laid_out(drawing, 1, [fixed(0.0, 0.0, 400.0, 100.0)])
+  expect layout.insets.is_empty() and layout.main.scale().is_near(4.38, 1e-9)
+  expect layout.enlargement.is_near(1.0, 1e-9)
+}
+
+test "a group still moves where the floor has given way" {
+  layout = laid_out([square, island(9000.0)], 1, [fixed(150.0, 150.0, 900.0, 600.0)])
+  expect layout.insets.size == 1 and 1.25 <= layout.main.scale() <= 1.26 + 1e-9
+}
+
+test "a panel covers a point only if it's optional, and that pays" {
+  panels: List<Panel> = [fixed(700.0, 400.0, 900.0, 600.0)]
+  minor = Feature { ..town(130.0, 80.0), importance: 0.001, role: :optional }
+  covered = laid_out([ell, minor], 0, panels)
+  expect covered.main.scale().is_near(6.0, 1e-9) and covered.main.shown == [0]
+  expect covered.omitted == [1]
+
+  kept = each(Feature { ..minor, role: :required }, Feature { ..minor, importance: 50.0 })
+  shown = laid_out([ell, kept], 0, panels)
+  expect 5.0 <= shown.main.scale() <= 5.2 and shown.main.shown == [0, 1]
+  expect shown.omitted.is_empty()
 }
 
 test "a strip leaves the views of a smaller frame" {

@@ -1,0 +1,152 @@
+// Slides and shrinks the main view until it's clear of the panels.
+
+import ../geometry/plane { Alignment, Rect, centered, fitting_scale }
+import ../model/panels { fixed_boxes, hair }
+import ../model/request { Request }
+import ./footprints { Footprint }
+import ./framings { Framing }
+import ./furnishing { covering_cost, off_center_cost }
+import ./ground { Ground }
+
+// The main view is tried at this many steps across its slack each way, and beside each panel.
+const slide_steps = 64
+
+// The search for a scale goes down by about this share at a time, but by more if that would take
+// too many steps. It then halves the last step this many times.
+const scale_step = 0.03
+const max_scale_steps = 150
+const halvings = 8
+
+// A place for the main view, a box for each panel, and the share of importance that those cover.
+pub data Stance { alignment: Alignment, panels: List<Rect>, covered: F64 }
+
+// The scale that's worth most once the panels are clear, or none if no scale that's of any use
+// clears them. A panel may fit a hole only at a large scale, so this can't just bisect.
+pub fn clearing_scale(request: Request, framing: Framing, ground: Ground) -> F64? {
+  depth = max(0.0, (framing.scale / least_useful_scale(request, framing)).ln())
+  steps = (depth / scale_step).ceil().to_int_clamped(1, max_scale_steps)
+
+  // A shrink here is the logarithm of what the scale is divided by, which is also what that costs.
+  var best: F64? = none, lowest_cost = F64.infinity(), step = depth / F64(steps)
+  for count in 0..=steps {
+    shrink = F64(count) * step
+    if shrink >= lowest_cost { break }
+    if cost_of(request, framing, ground, shrink) is some(cost) and cost < lowest_cost {
+      best = shrink
+      lowest_cost = cost
+    }
+  }
+
+  var shrink = try best
+  for _ in 0..halvings {
+    step /= 2.0
+    if step < shrink
+        and cost_of(request, framing, ground, shrink - step) is some(cost)
+        and cost < lowest_cost {
+      shrink -= step
+      lowest_cost = cost
+    }
+  }
+
+  framing.scale / shrink.exp()
+}
+
+// Below this, a group would miss its margin, or the room that's sure to be left would do better.
+fn least_useful_scale(request: Request, framing: Framing) -> F64 {
+  var least = fitting_scale(framing.bounds, request.reserve.room)
+  for group in framing.departed {
+    put_back = fitting_scale(framing.bounds.union(group.bounds), request.room())
+    least = max(least, (1.0 + request.options.margin) * put_back * (1.0 + 1e-8))
+  }
+
+  least
+}
+
+fn cost_of(request: Request, framing: Framing, ground: Ground, shrink: F64) -> F64? {
+  stances = stances_of(Footprint(request, framing, ground, framing.scale / shrink.exp()))
+  shrink + covering_cost * (try stances.min_by(stance => stance.covered)).covered
+}
+
+// The main view at the center and at each edge, or as near to those as the panels allow.
+pub fn stances_of(footprint: Footprint) -> List<Stance> {
+  slides_of(footprint).map(slide => Stance {
+    alignment: slide.alignment,
+    panels: footprint.request.reserve.boxes,
+    covered: slide.covered,
+  })
+}
+
+// A place for the main view, and the share of importance that the fixed panels cover there.
+data Slide { alignment: Alignment, covered: F64 }
+
+fn slides_of(footprint: Footprint) -> List<Slide> {
+  request = footprint.request
+  wanted = alignments(request, footprint.bounds, footprint.scale)
+  fixed = fixed_boxes(request.panels).filter(box => box.overlaps(request.main_box))
+  if fixed.is_empty() {
+    return wanted.map(alignment => Slide { alignment, covered: 0.0 })
+  }
+
+  room = request.room()
+  (width, height) =
+    (footprint.bounds.width() * footprint.scale, footprint.bounds.height() * footprint.scale)
+  padded = fixed.map(box => box.grown(request.padding()))
+  xs = shares(room.min_x, room.max_x, width, padded.map(box => (box.min_x, box.max_x)))
+  ys = shares(room.min_y, room.max_y, height, padded.map(box => (box.min_y, box.max_y)))
+  var clear = List<Slide>()
+  for y in ys {
+    for x in xs {
+      if slide_to(footprint, Alignment { x, y }, fixed) is some(slide) { clear.push(slide) }
+    }
+  }
+
+  (slack_x, slack_y) = (1.0 - width / room.width(), 1.0 - height / room.height())
+  var found = List<Slide>()
+  for alignment in wanted {
+    nearest = clear.min_by(slide => {
+      across = (slide.alignment.x - alignment.x) * slack_x
+      along = (slide.alignment.y - alignment.y) * slack_y
+      covering_cost * slide.covered + off_center_cost * (across * across + along * along).sqrt()
+    })
+
+    if nearest is some(slide) { found.push_unique(slide) }
+  }
+
+  found
+}
+
+fn slide_to(footprint: Footprint, alignment: Alignment, fixed: [Rect]) -> Slide? {
+  main = footprint.main(alignment)
+  var covered = 0.0
+  for box in fixed { covered += try footprint.covered_by(box, main) }
+  Slide { alignment, covered }
+}
+
+// Where content of some length might sit along one axis, between two walls and among some spans.
+// Each is a share of its slack.
+fn shares(low: F64, high: F64, length: F64, spans: [(F64, F64)]) -> List<F64> {
+  slack = high - low - length
+  if slack <= hair(high) { return [0.5] }
+
+  var found = List.filled_by(slide_steps + 1, step => F64(step) / F64(slide_steps))
+  for (start, end) in spans {
+    found.extend([(start - hair(start) - length - low) / slack, (end + hair(end) - low) / slack])
+  }
+
+  found.filter(share => 0.0 <= share <= 1.0)
+}
+
+// The center, and each edge that the content has room to slide to.
+fn alignments(request: Request, content: Rect, scale: F64) -> List<Alignment> {
+  room = request.room()
+  var found: List<Alignment> = [centered]
+  for y in [0.5, 0.0, 1.0] {
+    for x in [0.5, 0.0, 1.0] {
+      slides_x = x == 0.5 or content.width() * scale < room.width() * 0.999
+      slides_y = y == 0.5 or content.height() * scale < room.height() * 0.999
+      if slides_x and slides_y { found.push_unique(Alignment { x, y }) }
+    }
+  }
+
+  found
+}

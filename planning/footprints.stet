@@ -1,0 +1,46 @@
+// What a framing's main view takes up at one scale, as a panel sees it.
+
+import ../geometry/plane { Alignment, Rect, Transform, place }
+import ../model/request { Request }
+import ./framings { Framing }
+import ./ground { Ground }
+
+pub data Footprint {
+  request: read Request,
+  ground: read Ground,
+  bounds: Rect,
+  scale: F64,
+  // The bounds of the required groups that have moved, but might still reach into the main view.
+  groups: List<Rect>,
+}
+
+pub fn Footprint.new(request: Request, framing: Framing, ground: Ground, scale: F64) -> Footprint {
+  reach = framing.bounds.grown(request.main_box.longer_side() / scale)
+  groups = framing.departed.filter_map(group => {
+    if group.is_required and not group.bounds.is_apart_from(reach) { group.bounds } else { none }
+  })
+
+  Footprint { request, ground, bounds: framing.bounds, scale, groups }
+}
+
+pub fn Footprint.main(self, alignment: Alignment) -> Transform {
+  place(@bounds, @request.room(), @scale, alignment)
+}
+
+// The share of importance that a panel would cover, or none if it would come within the padding of
+// something required.
+pub fn Footprint.covered_by(self, panel: Rect, main: Transform) -> F64? {
+  surround = with_padding(@request, panel).clipped_to(@request.main_box)
+  for group in @groups {
+    if not surround.is_apart_from(main.apply_to_rect(group)) { return none }
+  }
+
+  // The ground's cells reach a little past the bounds, and would spoil an exact fit.
+  if surround.is_apart_from(main.apply_to_rect(@bounds)) { return 0.0 }
+  @ground.covered_share(surround, main)
+}
+
+// This stops just short of the padding, so that rounding doesn't rule out what's exactly that far.
+pub fn with_padding(request: Request, panel: Rect) -> Rect {
+  panel.grown(request.padding() * (1.0 - 1e-11))
+}
