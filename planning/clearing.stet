@@ -3,6 +3,7 @@
 import ../geometry/plane { Alignment, Rect, centered, fitting_scale }
 import ../model/panels { fixed_boxes, hair }
 import ../model/request { Request }
+import ./floating { place_floating }
 import ./footprints { Footprint }
 import ./framings { Framing }
 import ./furnishing { covering_cost, off_center_cost }
@@ -69,10 +70,13 @@ fn cost_of(request: Request, framing: Framing, ground: Ground, shrink: F64) -> F
 
 // The main view at the center and at each edge, or as near to those as the panels allow.
 pub fn stances_of(footprint: Footprint) -> List<Stance> {
-  slides_of(footprint).map(slide => Stance {
-    alignment: slide.alignment,
-    panels: footprint.request.reserve.boxes,
-    covered: slide.covered,
+  slides_of(footprint).filter_map(slide => {
+    floating = try place_floating(footprint, footprint.main(slide.alignment))
+    Stance {
+      alignment: slide.alignment,
+      panels: floating.boxes,
+      covered: slide.covered + floating.covered,
+    }
   })
 }
 

@@ -10,6 +10,7 @@ pub data Footprint {
   ground: read Ground,
   bounds: Rect,
   scale: F64,
+  is_full_size: Bool,
   // The bounds of the required groups that have moved, but might still reach into the main view.
   groups: List<Rect>,
 }
@@ -20,7 +21,14 @@ pub fn Footprint.new(request: Request, framing: Framing, ground: Ground, scale: 
     if group.is_required and not group.bounds.is_apart_from(reach) { group.bounds } else { none }
   })
 
-  Footprint { request, ground, bounds: framing.bounds, scale, groups }
+  Footprint {
+    request,
+    ground,
+    bounds: framing.bounds,
+    scale,
+    is_full_size: scale == framing.scale,
+    groups,
+  }
 }
 
 pub fn Footprint.main(self, alignment: Alignment) -> Transform {

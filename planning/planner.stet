@@ -26,7 +26,6 @@ pub fn best_plan(request: Request) -> Plan {
 
   plain = plain_scale(request)
   var best = Trial { plan: Plan.whole(request), worth: 0.0 }
-  if request.panels.any(panel => panel is not :fixed(_)) { return best.plan }
 
   // That plan takes no care where the main view and the panels go, so it shouldn't win a tie.
   if request.has_panels_in_view() {

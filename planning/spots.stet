@@ -93,13 +93,13 @@ fn keeps_length(start: F64, length: F64, high: F64) -> Bool {
 }
 
 // This goes by ratios, so that the lesser of two minor features is still the one to be covered.
-fn covering(share: F64) -> F64 {
+pub fn covering(share: F64) -> F64 {
   if share > 0.0 { 10.0 + 2.0 * (share * 1e12).log1p() } else { 0.0 }
 }
 
 // A box looks best against an edge, better still in a corner, and near what it stands for. This is
 // always under 10, so any of it is better than covering a feature.
-fn awkwardness(box: Rect, room: Rect, target: Point) -> F64 {
+pub fn awkwardness(box: Rect, room: Rect, target: Point) -> F64 {
   from_side = min(box.min_x - room.min_x, room.max_x - box.max_x) / room.width()
   from_end = min(box.min_y - room.min_y, room.max_y - box.max_y) / room.height()
   4.0 * min(from_side, from_end) + from_side + from_end + distance(box, target, room)

@@ -1,7 +1,7 @@
 // The page is 900 by 600, so the padding is 12.
 
 import insets { Feature, Frame, Layout, Options, Panel, Point, Role, Shape }
-import ./drawings { arrange, block, fixed, land, page, path, rect, town }
+import ./drawings { arrange, block, fixed, land, page, path, positions, rect, town }
 
 const square = Feature { ..land(0.0, 0.0, 100.0, 100.0), importance: 100.0 }
 
@@ -76,6 +76,51 @@ test "a panel covers a point only if it's optional, and that pays" {
   shown = laid_out([ell, kept], 0, panels)
   expect 5.0 <= shown.main.scale() <= 5.2 and shown.main.shown == [0, 1]
   expect shown.omitted.is_empty()
+}
+
+test "a floating panel sits in a bay, and else the main view shrinks for it" {
+  legend: List<Panel> = [:floating(300.0, 200.0)]
+  in_bay = laid_out([ell], 0, legend)
+  expect in_bay.main.scale().is_near(6.0, 1e-9)
+    and in_bay.panels == [rect(588.0, 388.0, 888.0, 588.0)]
+
+  beside = laid_out([land(0.0, 0.0, 146.0, 96.0)], 0, legend)
+  expect 3.86 <= beside.main.scale() <= 3.87
+  expect beside.enlargement.is_near(beside.main.scale() / 6.0, 1e-9)
+}
+
+test "a floating panel sits in a hole that's only a little larger" {
+  paths =
+    Shape.rectangle(0.0, 0.0, 146.0, 96.0).paths + Shape.rectangle(31.0, 22.0, 57.0, 40.0).paths
+  layout = laid_out([Feature { shape: Shape { kind: :area, paths } }], 0, [:floating(300.0, 200.0)])
+  expect layout.main.scale().is_near(6.0, 1e-9)
+}
+
+test "floating panels take the corners first" {
+  corners = laid_out([square], 0, List.filled(4, Panel.floating(100.0, 50.0))).panels
+  expect corners.map(box => (box.min_x, box.min_y)).sorted_by(corner => corner)
+    == [(12.0, 12.0), (12.0, 538.0), (788.0, 12.0), (788.0, 538.0)]
+}
+
+test "a floating panel takes a place that it was sized to fit exactly" {
+  layout = laid_out([square], 0, [fixed(0.0, 0.0, 300.0, 200.0), :floating(288.0, 376.0)])
+  expect layout.main.scale().is_near(5.76, 1e-9)
+    and layout.panels[1] == rect(12.0, 212.0, 300.0, 588.0)
+}
+
+test "panels come back in order, and leave room for both kinds of inset" {
+  panels: List<Panel> = [
+    :floating(120.0, 200.0),
+    fixed(780.0, 0.0, 900.0, 200.0),
+    :floating(120.0, 40.0),
+  ]
+  layout = laid_out(with_island_and_downtown, 2, panels)
+  expect layout.panels.map(box => (box.width().round(), box.height().round()))
+    == [(120.0, 200.0), (120.0, 200.0), (120.0, 40.0)]
+  expect layout.panels[1] == rect(780.0, 0.0, 900.0, 200.0)
+    and layout.main.scale().is_near(5.76, 1e-9)
+  expect layout.insets.map(inset => inset.reason is :crowded) == [false, true]
+  expect layout.insets.map(inset => inset.view.subjects) == [[1], positions(2, 27)]
 }
 
 test "a strip leaves the views of a smaller frame" {
