@@ -3,7 +3,7 @@
 import ../geometry/plane { Alignment, Rect, centered, fitting_scale }
 import ../model/panels { fixed_boxes, hair }
 import ../model/request { Request }
-import ./floating { place_floating }
+import ./floating { Placing, place_floating }
 import ./footprints { Footprint }
 import ./framings { Framing }
 import ./furnishing { covering_cost, off_center_cost }
@@ -18,8 +18,13 @@ const scale_step = 0.03
 const max_scale_steps = 150
 const halvings = 8
 
-// A place for the main view, a box for each panel, and the share of importance that those cover.
-pub data Stance { alignment: Alignment, panels: List<Rect>, covered: F64 }
+// A place for the main view, and the share of importance that the fixed panels cover there.
+pub data Slide { alignment: Alignment, covered: F64 }
+
+// A slide at which the floating panels find room too.
+pub data Stance { slide: Slide, floating: Placing }
+
+pub fn Stance.covered(self) -> F64 { @slide.covered + @floating.covered }
 
 // The scale that's worth most once the panels are clear, or none if no scale that's of any use
 // clears them. A panel may fit a hole only at a large scale, so this can't just bisect.
@@ -65,23 +70,15 @@ fn least_useful_scale(request: Request, framing: Framing) -> F64 {
 
 fn cost_of(request: Request, framing: Framing, ground: Ground, shrink: F64) -> F64? {
   stances = stances_of(Footprint(request, framing, ground, framing.scale / shrink.exp()))
-  shrink + covering_cost * (try stances.min_by(stance => stance.covered)).covered
+  shrink + covering_cost * (try stances.min_by(stance => stance.covered())).covered()
 }
 
 // The main view at the center and at each edge, or as near to those as the panels allow.
 pub fn stances_of(footprint: Footprint) -> List<Stance> {
   slides_of(footprint).filter_map(slide => {
-    floating = try place_floating(footprint, footprint.main(slide.alignment))
-    Stance {
-      alignment: slide.alignment,
-      panels: floating.boxes,
-      covered: slide.covered + floating.covered,
-    }
+    Stance { slide, floating: try place_floating(footprint, footprint.main(slide.alignment)) }
   })
 }
-
-// A place for the main view, and the share of importance that the fixed panels cover there.
-data Slide { alignment: Alignment, covered: F64 }
 
 fn slides_of(footprint: Footprint) -> List<Slide> {
   request = footprint.request

@@ -18,20 +18,21 @@ pub data Placing { boxes: List<Rect>, covered: F64 }
 
 data Floater { at: Int, width: F64, height: F64 }
 
-// Places the largest first. One that finds no room goes first in the next attempt.
-pub fn place_floating(footprint: Footprint, main: Transform) -> Placing? {
+// Keeps clear of the fixed panels, and of whatever else is taken. The largest is placed first, but
+// one that finds no room goes first in the next attempt.
+pub fn place_floating(footprint: Footprint, main: Transform, taken: [Rect] = []) -> Placing? {
   request = footprint.request
-  var order = List<Floater>(), fixed = List<Rect>()
+  var order = List<Floater>(), obstacles = copy taken
   for at, panel in request.panels {
     match panel {
-      :fixed(box) => if box.overlaps(request.main_box) { fixed.push(box) }
+      :fixed(box) => if box.overlaps(request.main_box) { obstacles.push(box) }
       :floating(width, height) => order.push(Floater { at, width, height })
     }
   }
 
   order.sort_by(floater => -floater.width * floater.height)
   for _ in 0..attempts {
-    spots = spots_in_order(footprint, main, fixed, order)
+    spots = spots_in_order(footprint, main, obstacles, order)
     if spots.size == order.size {
       var placing = Placing { boxes: request.reserve.boxes, covered: 0.0 }
       for rank, spot in spots {

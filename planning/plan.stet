@@ -56,6 +56,13 @@ pub fn Plan.add(edit self, take inset: PlannedInset) {
   @insets.push(inset)
 }
 
+// The insets' boxes and the patches' locators, which a panel has to keep off.
+pub fn Plan.taken(self) -> List<Rect> {
+  patches = @insets.filter(inset => inset.reason is :crowded)
+  @insets.map(inset => inset.box)
+    + patches.map(inset => locator_of(inset.box, inset.transform, @main))
+}
+
 // What's proved of every plan that the planner keeps, with no help from the final check.
 pub spec fn Plan.is_sound(self, request: Request) -> Bool {
   @insets.size <= request.max_insets

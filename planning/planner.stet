@@ -1,9 +1,12 @@
 // Chooses the plan that's worth most. For each framing it tries the main view at several scales and
 // alignments, tucks the insets into the room that's left, and adds up what that's worth.
 
+import ../geometry/plane { Rect }
+import ../model/panels { fixed_boxes }
 import ../model/request { Request }
-import ./clearing { clearing_scale, stances_of }
+import ./clearing { Stance, clearing_scale, stances_of }
 import ./crowds { Patch, crowded_patches }
+import ./floating { place_floating }
 import ./footprints { Footprint }
 import ./framings { Framing, earns_margin, framings_of }
 import ./furnishing { Scene, Trial, covering_cost, off_center_cost }
@@ -150,7 +153,8 @@ fn Planner.try_framing(self, edit best: Trial, proposed: Framing) {
   ground = Ground(@request, subjects[..], framing.bounds, framing.scale)
 
   for scale in @scales(framing, ground) {
-    stances = stances_of(Footprint(@request, framing, ground, scale))
+    footprint = Footprint(@request, framing, ground, scale)
+    stances = stances_of(footprint)
 
     // Large insets may leave no room for the last, so this also tries holding them all smaller.
     for first_limit in [0, size_count / 2, size_count - 1] {
@@ -166,14 +170,40 @@ fn Planner.try_framing(self, edit best: Trial, proposed: Framing) {
       }
 
       for stance in stances {
-        cost = covering_cost * stance.covered
-        if promise - cost <= best.worth { continue }
-        scales = Scales { main: scale, plain: @plain }
-        trial = scene.furnish(scales, stance.alignment, stance.panels) else continue
-        if trial.worth - cost > best.worth { best = Trial { ..trial, worth: trial.worth - cost } }
+        if promise - covering_cost * stance.slide.covered <= best.worth { continue }
+        @try_stance(edit best, scene, footprint, stance)
       }
     }
   }
+}
+
+// A floating panel may take the only spot that suits an inset, or the reverse. So each gets a turn
+// at choosing first.
+fn Planner.try_stance(self, edit best: Trial, scene: Scene, footprint: Footprint, stance: Stance) {
+  proved require scene.framing.is_measured(scene.request, scene.subjects[..])
+    and are_for(scene.wishes, scene.framing.departed)
+  claim if (old best).plan.is_sound(scene.request) { best.plan.is_sound(scene.request) }
+
+  scales = Scales { main: footprint.scale, plain: @plain }
+  slide = stance.slide
+  fixed = fixed_boxes(@request.panels)
+  if fixed.size < @request.panels.size
+      and scene.furnish(scales, slide.alignment, fixed) is some(trial)
+      and trial.worth - covering_cost * slide.covered > best.worth
+      and place_floating(footprint, trial.plan.main, trial.plan.taken()) is some(floating) {
+    keep_better(edit best, trial, floating.boxes, slide.covered + floating.covered)
+  }
+
+  if scene.furnish(scales, slide.alignment, stance.floating.boxes) is some(trial) {
+    keep_better(edit best, trial, stance.floating.boxes, stance.covered())
+  }
+}
+
+// `covered` is the share of importance that's under the panels.
+fn keep_better(edit best: Trial, take trial: Trial, panels: [Rect], covered: F64) {
+  trial.plan.panels = panels
+  trial.worth -= covering_cost * covered
+  if trial.worth > best.worth { best = trial }
 }
 
 // The scales to try for a framing's main view, from the largest down.

@@ -187,3 +187,26 @@ test "panels that leave no room are refused, whatever the drawing" {
   expect laid_out(drawing, max_insets, [:floating(890.0, 50.0)]) fails :no_room_for_panels
   expect laid_out(drawing, max_insets, [half, half]).panels.size == 2
 }
+
+// The bay is where a panel would go first, but only the bay is large enough for the territory.
+test "a floating panel leaves an inset the only place that suits it" {
+  outline = [(0.0, 0.0), (146.0, 0.0), (146.0, 50.0), (100.0, 50.0), (100.0, 96.0), (0.0, 96.0)]
+  lake = Shape.rectangle(20.0, 20.0, 30.0, 30.0).paths
+  drawing = [
+    Feature { shape: Shape { kind: :area, paths: lake + [path(outline)] }, importance: 10.0 },
+    land(900.0, 900.0, 36.0, 36.0),
+  ]
+  alone = laid_out(drawing, 1, [])
+  layout = laid_out(drawing, 1, [:floating(100.0, 100.0)])
+  expect alone.insets.size == 1 and layout == Layout { ..alone, panels: layout.panels }
+}
+
+test "a floating panel leaves a patch's locator in sight" {
+  corners = [town(0.0, 0.0), town(0.0, 96.0), town(146.0, 0.0), town(146.0, 96.0)]
+  drawing = corners + block(each(5.0, 140.0), each(5.0, 90.0), 5, 0.2)
+  layout = arrange(drawing, page, 1, Options { margin: 1e6 }, [
+    :floating(60.0, 10.0),
+    :floating(200.0, 200.0),
+  ])
+  expect layout.insets.size == 1 and layout.main.scale().is_near(6.0, 1e-9)
+}
