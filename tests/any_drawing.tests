@@ -1,9 +1,10 @@
 // Tries the rules on generated drawings. `arrange` checks them too, so these look at them another
 // way, and call none of its geometry.
 
-import insets { Feature, Frame, Layout, Options, Point, Rect, Role, Shape, ShapeKind, View }
+import insets { Feature, Frame, Layout, Options, Panel, Point, Rect, Role, Shape, ShapeKind, View }
 import math { tau }
 import random
+import ../model/request { Request }
 import ./drawings { arrange, block, land, square, town, wide }
 
 type Budget = Int where 0 <= it <= 5
@@ -135,24 +136,41 @@ fn spread(values: [F64]) -> F64 {
 }
 
 // What was asked for, and the layout that came of it.
-data Case { features: List<Feature>, frame: Frame, options: Options, layout: Layout }
+data Case {
+  features: List<Feature>,
+  frame: Frame,
+  options: Options,
+  panels: List<Panel>,
+  layout: Layout,
+}
 
-fn Case.new(take features: List<Feature>, frame: Frame, budget: Int, options: Options) -> Case {
-  layout = arrange(features, frame, budget, options)
+fn Case.new(
+  take features: List<Feature>,
+  frame: Frame,
+  budget: Int,
+  options: Options,
+  take panels: List<Panel> = [],
+) -> Case {
+  layout = arrange(features, frame, budget, options, panels)
   expect layout.insets.size <= budget
-  Case { features, frame, options, layout }
+  expect not panels.is_empty() or layout.main.box == Rect.sized(0.0, 0.0, frame.width, frame.height)
+  Case { features, frame, options, panels, layout }
 }
 
 fn Case.length(self, share: F64) -> F64 { share * min(@frame.width, @frame.height) }
 fn Case.padding(self) -> F64 { @length(@options.padding) }
 
-// The scale at which some features fit the frame.
+// The scale at which some features fit the main view's box.
 fn Case.fit(self, members: [Int]) -> F64 {
   points = members.flat_map(each => corners(@features[each].shape))
   (width, height) = (spread(points.map(point => point.x)), spread(points.map(point => point.y)))
   if width == 0.0 and height == 0.0 { return 1.0 }
   borders = 2.0 * @padding()
-  min(1e100, min((@frame.width - borders) / width, (@frame.height - borders) / height))
+  box = @layout.main.box
+  min(
+    1e100,
+    min((box.max_x - box.min_x - borders) / width, (box.max_y - box.min_y - borders) / height),
+  )
 }
 
 fn Case.plain_scale(self) -> F64 {
@@ -183,7 +201,7 @@ fn Case.check_features(self) {
 
 // Each list is in rising order, has no backdrop, and leaves out nothing that's plainly shown.
 fn Case.check_lists(self) {
-  boxes = @layout.insets.map(inset => inset.view.box)
+  boxes = @layout.insets.map(inset => inset.view.box) + @panels_in_view()
   @check_view(@layout.main, boxes)
   for inset in @layout.insets { @check_view(inset.view, []) }
   expect is_rising(@layout.omitted)
@@ -214,8 +232,7 @@ fn Case.check_insets(self) {
   clearance = @padding() - 1e-9
   for at, inset in @layout.insets {
     box = inset.view.box
-    expect min(box.min_x, box.min_y) >= max(clearance, 0.0)
-    expect min(@frame.width - box.max_x, @frame.height - box.max_y) >= max(clearance, 0.0)
+    expect depth(box, main.box) >= max(clearance, 0.0)
     for other in @layout.insets[..at] { expect gap(box, other.view.box) > max(clearance, 0.0) }
 
     expect inset.view.subjects.all(subject => inset.view.shown.has(subject))
@@ -246,6 +263,64 @@ fn gap(a: Rect, b: Rect) -> F64 {
   max(max(a.min_x, b.min_x) - min(a.max_x, b.max_x), max(a.min_y, b.min_y) - min(a.max_y, b.max_y))
 }
 
+// How far inside another box one is.
+fn depth(inner: Rect, outer: Rect) -> F64 {
+  min(
+    min(inner.min_x - outer.min_x, inner.min_y - outer.min_y),
+    min(outer.max_x - inner.max_x, outer.max_y - inner.max_y),
+  )
+}
+
+fn Case.panels_in_view(self) -> List<Rect> {
+  @layout.panels.filter(box => gap(box, @layout.main.box) < 0.0)
+}
+
+fn Case.check_panels(self) {
+  main = @layout.main
+  clearance = max(@padding() - 1e-9, 0.0)
+  expect @layout.panels.size == @panels.size
+  for at, box in @layout.panels {
+    match @panels[at] {
+      :fixed(asked) => expect box == asked
+      :floating(width, height) => {
+        expect is_about(box.max_x - box.min_x, width) and is_about(box.max_y - box.min_y, height)
+        expect depth(box, main.box) >= clearance
+        for other_at, other in @layout.panels {
+          expect other_at == at or gap(box, other) >= clearance
+        }
+      }
+    }
+
+    for inset in @layout.insets {
+      expect gap(box, inset.view.box) >= clearance
+      if inset.reason is :crowded { expect gap(box, inset.locator) >= 0.0 }
+    }
+  }
+
+  for box in @panels_in_view() {
+    for at, feature in @features {
+      if feature.role is :required {
+        expect not is_under(
+          widened(box, @padding()).clipped_to(main.box).grown(-2e-6),
+          main,
+          feature.shape,
+        )
+      } else if main.shown.has(at) {
+        expect not is_under(widened(box, -2e-6), main, feature.shape)
+      }
+    }
+  }
+}
+
+// The floor may only give way where the panels leave no plain room for a view at that scale.
+fn Case.must_keep_floor(self, floor: F64) -> Bool {
+  if @panels_in_view().is_empty() { return true }
+  room = Request(@features, @frame, 0, @options, @panels).reserve.room
+  points = @layout.main.subjects.flat_map(each => corners(@features[each].shape))
+  spread(points.map(point => point.x)) * floor < room.width()
+    and spread(points.map(point => point.y)) * floor < room.height()
+}
+
 fn is_at_least(value: F64, floor: F64) -> Bool { value >= floor * (1.0 - 1e-8) }
 
 fn is_about(value: F64, exact: F64) -> Bool {
@@ -257,7 +332,8 @@ fn Case.check_sizes(self) {
   main = @layout.main
   plain = @plain_scale()
   expect is_about(@layout.enlargement, main.scale() / plain)
-  expect is_at_least(main.scale(), 0.4 * @fit(main.subjects))
+  floor = 0.4 * @fit(main.subjects)
+  expect is_at_least(main.scale(), floor) or not @must_keep_floor(floor)
   if not @layout.omitted.all(at => main.subjects.has(at)) {
     expect is_at_least(@layout.enlargement, 1.0 + @options.margin)
   }
@@ -285,6 +361,7 @@ fn Case.check(self) {
   @check_features()
   @check_lists()
   @check_insets()
+  @check_panels()
   @check_sizes()
 }
 
@@ -297,7 +374,7 @@ test "any drawing keeps the rules" (seed: u32, budget: Budget, is_wide: Bool, ma
 }
 
 // Everything comes from the seed, since a generated number leans toward 0, where little happens.
-fn case_from(seed: Int) -> Case {
+fn case_from(seed: Int, has_panels: Bool = false) -> Case {
   var rng = random.new(seed + 2)
   min_inset_size = [0.01, 0.05, 0.14, 0.3][rng.below(4)]
   options = Options {
@@ -309,7 +386,87 @@ fn case_from(seed: Int) -> Case {
     min_zoom: [1.001, 2.0, 1.001 + rng.float() * 20.0][rng.below(3)],
   }
 
-  Case(drawing_with_parts(seed), [wide, square, tall][rng.below(3)], rng.below(6), options)
+  frame = [wide, square, tall][rng.below(3)]
+  budget = rng.below(6)
+  var features = drawing_with_parts(seed), panels = List<Panel>()
+  if has_panels {
+    panels = panels_from(edit rng, frame, options)
+    if rng.below(4) == 0 { features[0].role = :optional }
+  }
+
+  Case(features, frame, budget, options, panels)
+}
+
+// Strips, panels in corners, on edges and in the middle, and floating ones. Any that would leave no
+// room is passed over.
+fn panels_from(edit rng: random.Rng, frame: Frame, options: Options) -> List<Panel> {
+  var panels = List<Panel>()
+  for _ in 0..[1, 2, 3, 6][rng.below(4)] {
+    (min_x, max_x) = span_from(edit rng, frame.width)
+    (min_y, max_y) = span_from(edit rng, frame.height)
+    panels.push(
+      if rng.below(2) == 0 {
+        :fixed(Rect { min_x, min_y, max_x, max_y })
+      } else {
+        :floating(max_x - min_x, max_y - min_y)
+      }
+    )
+
+    _ = Request([town(0.0, 0.0)], frame, 0, options, panels) catch :no_room_for_panels {
+      _ = panels.pop()
+    }
+  }
+
+  panels
+}
+
+fn span_from(edit rng: random.Rng, whole: F64) -> (F64, F64) {
+  length = whole * (0.01 + rng.float() * [0.1, 0.3, 0.3, 0.9][rng.below(4)])
+  start = (whole - length) * rng.float()
+  [
+    (0.0, whole),
+    (0.0, length),
+    (0.0, length),
+    (whole - length, whole),
+    (start, start + length),
+  ][rng.below(5)]
+}
+
+test "any panels keep the rules, with any shapes and options" (seed: u32) {
+  set_time_limit(120s)
+  case_from(seed, has_panels: true).check()
+}
+
+test "those cases do get strips, insets of both kinds, covered features and a floor that gives way" {
+  set_time_limit(120s)
+  var strips = 0, crowded = 0, outlying = 0, covered = 0, below_floor = 0
+  for seed in 0..150 {
+    case = case_from(seed, has_panels: true)
+    case.check()
+    main = case.layout.main
+    if main.box != case.frame.rect() { strips += 1 }
+    if case.panels_in_view().is_empty() { continue }
+    crowded += case.layout.insets.count(inset => inset.reason is :crowded)
+    outlying += case.layout.insets.count(inset => inset.reason is :outlying(_))
+    if case.layout.insets.is_empty() and main.subjects.any(at => not main.shown.has(at)) {
+      covered += 1
+    }
+
+    if main.scale() < 0.39 * case.fit(main.subjects) { below_floor += 1 }
+  }
+
+  expect strips >= 10 and crowded >= 10 and outlying >= 20 and covered >= 2 and below_floor >= 2
+}
+
+// A patch's locator may reach past a frame's edge but not under a strip, so those are turned off.
+test "beside a strip, any drawing has the views of a smaller frame" (seed: u32, budget: Budget) {
+  set_time_limit(120s)
+  options = Options { min_spacing: 0.0 }
+  strip = Rect.sized(700.0, 0.0, 300.0, 500.0)
+  smaller =
+    arrange(drawing_with_parts(seed), Frame { width: 700.0, height: 500.0 }, budget, options)
+  expect arrange(drawing_with_parts(seed), wide, budget, options, [:fixed(strip)])
+    == Layout { ..smaller, panels: [strip] }
 }
 
 test "any shapes keep the rules, with any options" (seed: u32) {
@@ -434,6 +591,15 @@ data Extremes {
 
 test "extreme numbers give a layout, and not a panic" (seed: u32, budget: Budget, pick: Extremes) {
   set_time_limit(120s)
+  check_extremes(seed, budget, pick, has_panels: false)
+}
+
+test "so do extreme numbers with panels" (seed: u32, budget: Budget, pick: Extremes) {
+  set_time_limit(120s)
+  check_extremes(seed, budget, pick, has_panels: true)
+}
+
+fn check_extremes(seed: Int, budget: Int, pick: Extremes, has_panels: Bool) {
   scale = [1.0, 1e-320, 1e-150, 1e-99, 1e30][pick.scale % 5]
   shift = [0.0, 1e14, 1e16, 1e19][pick.shift % 4]
   (width, height) = [
@@ -454,7 +620,10 @@ test "extreme numbers give a layout, and not a panic" (seed: u32, budget: Budget
     max_inset_size: most,
   }
 
-  case = Case(moved(drawing_from(seed), scale, shift), Frame { width, height }, budget, options)
+  frame = Frame { width, height }
+  var rng = random.new(seed), panels = List<Panel>()
+  if has_panels { panels = panels_from(edit rng, frame, options) }
+  case = Case(moved(drawing_from(seed), scale, shift), frame, budget, options, panels)
   case.check_sizes()
   layout = case.layout
   expect layout.main.scale() > 0.0 and layout.enlargement.is_finite()
