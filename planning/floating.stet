@@ -3,7 +3,7 @@
 import ../geometry/plane { Rect, Transform }
 import ../model/panels { hair }
 import ./footprints { Footprint, with_padding }
-import ./spots { Spot, awkwardness, covering }
+import ./spots { Spot, covering, from_corners }
 
 // Spots are tried at this many steps across the room each way, and beside each obstacle. A bay or a
 // hole is largest before the main view shrinks, so there a closer look may save it from that.
@@ -105,7 +105,7 @@ fn best_spot(
   for (min_y, max_y) in ys {
     for (min_x, max_x) in xs {
       box = Rect { min_x, min_y, max_x, max_y }
-      cost = awkwardness(box, room, room.center())
+      cost = from_corners(box, room)
       if cost >= lowest_cost { continue }
       covered = footprint.covered_by(box, main) else continue
       surround = with_padding(request, box)

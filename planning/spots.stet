@@ -99,10 +99,14 @@ pub fn covering(share: F64) -> F64 {
 
 // A box looks best against an edge, better still in a corner, and near what it stands for. This is
 // always under 10, so any of it is better than covering a feature.
-pub fn awkwardness(box: Rect, room: Rect, target: Point) -> F64 {
+fn awkwardness(box: Rect, room: Rect, target: Point) -> F64 {
+  from_corners(box, room) + distance(box, target, room)
+}
+
+pub fn from_corners(box: Rect, room: Rect) -> F64 {
   from_side = min(box.min_x - room.min_x, room.max_x - box.max_x) / room.width()
   from_end = min(box.min_y - room.min_y, room.max_y - box.max_y) / room.height()
-  4.0 * min(from_side, from_end) + from_side + from_end + distance(box, target, room)
+  4.0 * min(from_side, from_end) + from_side + from_end
 }
 
 // How far a box's center is from a point, in shares of the room's sides.

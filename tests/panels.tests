@@ -102,6 +102,11 @@ test "floating panels take the corners first" {
     == [(12.0, 12.0), (12.0, 538.0), (788.0, 12.0), (788.0, 538.0)]
 }
 
+test "floating panels as wide as the room stack up from its ends" {
+  layout = laid_out([town(0.0, 0.0)], 0, List.filled(3, Panel.floating(876.0, 47.0)))
+  expect layout.panels.map(box => box.min_y) == [12.0, 541.0, 71.0]
+}
+
 test "a floating panel takes a place that it was sized to fit exactly" {
   layout = laid_out([square], 0, [fixed(0.0, 0.0, 300.0, 200.0), :floating(288.0, 376.0)])
   expect layout.main.scale().is_near(5.76, 1e-9)
