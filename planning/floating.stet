@@ -32,7 +32,7 @@ pub fn place_floating(footprint: Footprint, main: Transform, taken: [Rect] = [])
 
   order.sort_by(floater => -floater.width * floater.height)
   for _ in 0..attempts {
-    spots = spots_in_order(footprint, main, obstacles, order)
+    spots = spots_in_order(footprint, main, copy obstacles, order)
     if spots.size == order.size {
       var placing = Placing { boxes: request.reserve.boxes, covered: 0.0 }
       for rank, spot in spots {
