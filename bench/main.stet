@@ -1,6 +1,6 @@
 // Times `arrange` on large and awkward drawings. The argument is the number of features.
 
-import insets { Feature, Frame, Point, Role, Shape }
+import insets { Feature, Frame, Panel, Point, Rect, Role, Shape }
 import math { tau }
 import random
 
@@ -66,9 +66,25 @@ fn around(step: Int, steps: Int, radius: F64) -> Point {
   Point { x: radius * angle.cos(), y: radius * angle.sin() }
 }
 
+// Times a drawing with no panels, with a title and a legend, and with as many panels as it may
+// have.
 fn time(name: Str, features: [Feature], max_insets: Int) {
+  title = Panel.fixed(Rect.sized(0.0, 0.0, 300.0, 50.0))
+  most = List.filled_by(16, at => if at % 2 == 0 {
+    Panel.fixed(Rect.sized(F64(at) * 55.0, F64(at % 4) * 280.0, 40.0, 20.0 + F64(at)))
+  } else {
+    Panel.floating(60.0 + F64(at), 150.0 - F64(at) * 5.0)
+  })
+
+  time_with(name, features, max_insets, [])
+  time_with("  with 2 panels", features, max_insets, [title, :floating(200.0, 150.0)])
+  time_with("  with 16 panels", features, max_insets, most)
+}
+
+fn time_with(name: Str, features: [Feature], max_insets: Int, panels: [Panel]) {
   start = Clock.monotonic()
-  layout = insets.arrange(features, Frame { width: 900.0, height: 600.0 }, max_insets)
+  layout =
+    insets.arrange(features, Frame { width: 900.0, height: 600.0 }, max_insets, panels: panels)
   elapsed = Clock.monotonic() - start
   Console.print(
     "{name}: {layout.insets.size} insets, main view ×{layout.enlargement.to_fixed(2)}, {elapsed.ms()} ms"
