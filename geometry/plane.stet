@@ -62,6 +62,12 @@ pub fn Rect.is_apart_from(self, other: Rect) -> Bool {
 
 // Whether one reaches into the other. To share an edge or a corner isn't enough.
 pub fn Rect.overlaps(self, other: Rect) -> Bool {
+  claim every point: Point {
+    if @min_x < point.x < @max_x and @min_y < point.y < @max_y and other.has(point) { result }
+  }
+
+  claim if @is_apart_from(other) { not result }
+
   other.min_x < @max_x and @min_x < other.max_x and other.min_y < @max_y and @min_y < other.max_y
 }
 
@@ -90,6 +96,8 @@ pub fn Rect.union(self, other: Rect) -> Rect {
 
 // The part of it that's in another, which is inside out if they're apart.
 pub fn Rect.clipped_to(self, other: Rect) -> Rect {
+  claim every point: Point { result.has(point) == (@has(point) and other.has(point)) }
+
   Rect {
     min_x: max(@min_x, other.min_x),
     min_y: max(@min_y, other.min_y),

@@ -43,6 +43,9 @@ fn has_size(box: Rect, width: F64, height: F64) -> Bool {
 
 // What the strips leave of the frame. If they leave nothing, it may be inside out.
 pub fn main_box(frame: Rect, padding: F64, panels: [Panel]) -> Rect {
+  claim if frame.is_proper() { frame.encloses(result) }
+  claim if panels.is_empty() { identical(result, frame) }
+
   var box = frame
 
   // A cut may make a strip of a panel that was passed over, but never the reverse.

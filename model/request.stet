@@ -153,6 +153,7 @@ pub fn Request.new(
     invariant bounds.size == at
     invariant every done in 0..at { is_valid(features[done]) }
     invariant every done in 0..at { is_bounds_of(features[done].shape, bounds[done]) }
+    invariant every done in 0..at { features[done].role is :backdrop or subjects.has(done) }
 
     if not has_usable_coordinates(feature.shape) { fail Problem.bad_coordinate(at) }
     if not (smallest <= feature.importance <= largest) { fail Problem.bad_importance(at) }

@@ -13,6 +13,11 @@ pub data Reserve { boxes: List<Rect>, room: Rect }
 // Tries the floating panels in a row and in a column, in each rectangle that's clear of the fixed
 // ones. Returns the way that leaves the largest room, or none if no way leaves enough.
 pub fn reserve_for(frame: Rect, padding: F64, panels: [Panel]) -> Reserve? {
+  claim if panels.is_empty() { result is not none }
+  claim if frame.contains(frame.grown(-padding)) and result is some(reserve) {
+    reserve.is_sound(frame, main_box(frame, padding, panels), panels)
+  }
+
   main = main_box(frame, padding, panels)
   if panels.is_empty() { return Reserve { boxes: [], room: main.grown(-padding) } }
 

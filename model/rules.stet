@@ -53,7 +53,7 @@ pub fn broken_rule(
 
   padding = options.padding * frame.shorter_side()
   box = main_box(frame.rect(), padding, panels)
-  if not is_within_limits(layout, box, max_insets) { return :within_limits }
+  if not is_within_limits(layout, frame, box, max_insets) { return :within_limits }
   if not are_apart(layout) { return :insets_apart }
   if not shows_required(layout, features) { return :shown_whole }
   if not leaves_required_clear(layout, features) { return :features_clear }
@@ -79,6 +79,7 @@ pub spec fn is_whole(
   main = layout.main
   layout.insets.is_empty()
     and main.box == main_box(frame.rect(), options.padding * frame.shorter_side(), panels)
+    and frame.rect().contains(main.box)
     and are_placed(layout.panels, frame.rect(), panels)
     and (every panel in layout.panels {
       every feature in features {
@@ -97,9 +98,10 @@ pub spec fn is_whole(
     }
 }
 
-fn is_within_limits(layout: Layout, box: Rect, max_insets: Int) -> Bool {
+fn is_within_limits(layout: Layout, frame: Frame, box: Rect, max_insets: Int) -> Bool {
   layout.insets.size <= max_insets
     and layout.main.box == box
+    and frame.rect().contains(box)
     and has_usable_scale(layout.main)
     and layout.insets.all(
       inset => layout.main.box.contains(inset.view.box) and has_usable_scale(inset.view)
