@@ -208,11 +208,17 @@ pub fn place(content: Rect, room: Rect, scale: F64, alignment: Alignment = cente
   claim room.contains(result.apply_to_rect(content))
   claim result.scale > 0.0 and result.scale.is_finite()
 
-  for give in [0.0, 1e-15, 1e-12, 1e-9] {
+  // A share of the slack may be less than a float can tell, so the last try backs off by more.
+  for (give, retreat) in [(0.0, 0.0), (1e-15, 0.0), (1e-12, 0.0), (1e-9, 0.0), (1e-12, 1e-15)] {
     tried = scale * (1.0 - give)
-    to = Point {
+    var to = Point {
       x: room.min_x + (room.width() - content.width() * tried) * alignment.x * (1.0 - give),
       y: room.min_y + (room.height() - content.height() * tried) * alignment.y * (1.0 - give),
+    }
+
+    if retreat > 0.0 {
+      to.x = max(room.min_x, to.x - room.max_x.abs() * retreat)
+      to.y = max(room.min_y, to.y - room.max_y.abs() * retreat)
     }
 
     transform = Transform { scale: tried, from: content.low_corner(), to }

@@ -50,3 +50,11 @@ test "a rectangle has its edges, and nothing beyond them" {
   y = each(9.0, 10.0, 110.0, 111.0, F64.nan())
   expect room.has(Point { x, y }) == ((x == 10.0 or x == 210.0) and (y == 10.0 or y == 110.0))
 }
+
+test "content that all but fills its room can be placed against the far edge" {
+  tight = Rect { min_x: 1.2496157174046581e-51, min_y: 5.6e-52, max_x: 9.44e-51, max_y: 9.44e-51 }
+  content = Rect.sized(0.0, 0.0, 100.0, 100.0)
+  drawn = place(content, tight, 8.190384272595343e-53, Alignment { x: 1.0, y: 0.0 })
+    .apply_to_rect(content)
+  expect tight.contains(drawn) and (drawn.max_x / tight.max_x).is_near(1.0, 1e-12)
+}
