@@ -1,12 +1,17 @@
 // Prints a map as SVG, which shows how to draw a layout.
 
-import insets { Feature, Frame, Inset, Layout, Rect, View }
+import insets { Feature, Frame, Inset, Layout, Panel, Rect, View }
 import markup
 import ./country
 
+const frame = Frame { width: 900.0, height: 600.0 }
+
+// The title has its own corner, and the legend goes wherever there's room.
+const panels: List<Panel> = [:fixed(Rect.sized(630.0, 12.0, 258.0, 44.0)), :floating(150.0, 100.0)]
+
 fn main() {
   features = country.features()
-  layout = insets.arrange(features, Frame { width: 900.0, height: 600.0 }, 3)
+  layout = insets.arrange(features, frame, 3, panels: panels)
   Console.print(draw(layout, features).text())
 }
 
@@ -14,9 +19,34 @@ fn draw(layout: Layout, features: [Feature]) -> Html {
   main = draw_view(layout.main, features)
   boxes = layout.insets.map(inset => draw_inset(inset, features))
   """
-    <svg xmlns="http://www.w3.org/2000/svg" width="{layout.main.box.width()}" height="{layout.main.box.height()}">
-    {main}{boxes}
+    <svg xmlns="http://www.w3.org/2000/svg" width="{frame.width}" height="{frame.height}">
+    {main}{boxes}{draw_title(layout.panels[0])}{draw_legend(layout.panels[1])}
     </svg>
+    """
+}
+
+fn draw_title(box: Rect) -> Html {
+  """
+    {card(box)}
+    <text x="{box.center().x}" y="{box.center().y + 8.0}" font-family="serif" font-size="24" text-anchor="middle">An Invented Country</text>
+    """
+}
+
+fn draw_legend(box: Rect) -> Html {
+  """
+    {card(box)}
+    <g transform="translate({box.min_x} {box.min_y})" font-family="sans-serif" font-size="12">
+    <rect x="12" y="12" width="16" height="12" stroke="#8a9a6b" fill="#f3efd9"/><text x="38" y="22">Land</text>
+    <circle cx="20" cy="39" r="2.5" fill="#444"/><text x="38" y="43">Town</text>
+    <rect x="12" y="54" width="16" height="12" stroke="#34495e" fill="none"/><text x="38" y="64">Outlying group</text>
+    <rect x="12" y="75" width="16" height="12" stroke="#c0392b" fill="none"/><text x="38" y="85">Crowded patch</text>
+    </g>
+    """
+}
+
+fn card(box: Rect) -> Html {
+  """
+    <rect x="{box.min_x}" y="{box.min_y}" width="{box.width()}" height="{box.height()}" fill="white" stroke="#888"/>
     """
 }
 
