@@ -2,6 +2,7 @@
 
 ## Open questions about the spec
 - **May a crowded patch's locator run under a strip?** A locator may reach past the frame's edge, and a strip's inner edge stands in for that. But no panel may hide one, and that rule wins. So beside a strip the main view makes way or the inset is given up, where a smaller frame would have kept both.
+- **Should more panels be accepted than the ticket's least?** The test for room is just the ticket's row or column. So in a frame of 900 by 600, a floating legend of 200 by 500 with a floating title of 600 by 50 is refused, though they'd fit as an L. A wider test would be harder to state.
 
 ## Rules that must always hold
 1. Every required feature is shown whole in at least one view.
@@ -25,7 +26,7 @@ Rules 1 to 8 hold with panels too.
 - A mainland is a line or an area, or several whose bounding boxes touch, with any towns on it and islets off its coast. It has to outweigh the other pieces together. Points never make one, even as a single feature, and nor do shapes with gaps between them.
 - Islets count toward a mainland while they at most double its length, and their sizes squared add up to at most half of its own.
 - Each group earns the margin alone: the main view is that much larger than it could be with just that group put back.
-- An outlying group's locator lies where the group really is. If the group starts near the mainland, part of its locator may be in the frame, and under an inset.
+- An outlying group's locator lies where the group really is. If the group starts near the mainland, part of its locator may be in the frame, and under an inset or a panel. No panel goes over the bounding box of a required group there.
 - An outlying inset has the main view's scale where there's room. A speck is enlarged to fill the smallest box, and a crowded group is enlarged to spread it out. A large group may be reduced, but never below both a quarter of the main view's scale and the scale that it would have with no insets.
 - A group with no required feature gets an inset if one is spare and the room is worth its cost, and may otherwise be left out. Leaving it out has to earn the margin too.
 - A crowded patch has at least five features and 1% of the importance, and is denser than its surroundings. Features with the same center aren't a crowd, but a chance clump is.
@@ -34,10 +35,10 @@ Rules 1 to 8 hold with panels too.
 - The main view may slide off center, and shrink to as little as 40% of the scale that would fit, to make room, or to bring a large group's inset up to a quarter of its scale. The margin is measured after that.
 - Where even 40% won't clear the panels, the main view shrinks as far as it has to, and that isn't the fallback. It may also go below 40% to uncover optional features where that pays, or, once it's below, to make room for an outlying group's inset.
 - Insets prefer edges and corners, on the side where their features are. They may sit in a bay or a hole.
-- Insets, required features and floating panels keep the padding from every panel. With no padding, a panel may share an edge with another or with an inset, and a strip with a feature.
-- A panel may cover an optional feature at the same price as an inset, which goes by how much of the feature is under it. The main view then doesn't count as showing it.
-- A fixed panel within the padding of three sides of the frame, or of what other strips leave, is a strip. One that reaches past such a side is within the padding of it. The main view's box is what the strips leave, and stands in for the frame in these rules, except that lengths are still shares of the whole frame's shorter side.
-- Other panels don't change what the margin, gains and enlargement are measured against, or the scale at which a patch is judged to be crowded.
+- With no padding, a panel may share an edge with another or with an inset, and a strip with a feature.
+- A panel may cover an optional feature at the same price as an inset, which goes by how much of the feature is under it. So a panel may clip the corner of a large optional area, which is then omitted.
+- A panel that reaches past a side of what other strips leave is within the padding of that side. The main view's box stands in for the frame in these rules.
+- A patch is judged to be crowded at the scale that the main view had before it shrank for any panel.
 - A floating panel that's larger than the frame is a bad argument. One that only lacks room for its padding is refused for lack of room.
 - A drawing that's a single point is centered at a scale of 1, unless a panel is in the way, and one with nothing but backdrops is refused.
 - Coordinates are within ±1e50, and importances and the frame's sides are from 1e-50 to 1e50, so that no float overflows. The main view's scale is at most 1e100, so a drawing too tiny for that doesn't fill the frame.

@@ -1,5 +1,5 @@
 # insets
-Decides which outlying or crowded parts of a drawing deserve their own boxes, and tucks those insets into the main view's empty space. You give it shapes, their importance, a frame and the most insets allowed. It returns a transform for every view, with scale factors and locator outlines, and leaves the drawing to you.
+Decides which outlying or crowded parts of a drawing deserve their own boxes, and tucks those insets into the main view's empty space. You give it shapes, their importance, a frame, the most insets allowed, and any panels to leave room for. It returns a transform for every view, with scale factors and locator outlines, and leaves the drawing to you.
 
 Add it to your project with `stet add PATH/TO/THIS/FOLDER local/insets`, and then:
 
@@ -35,10 +35,10 @@ crowded: 25 shown, at 7.8 times the scale
 the mainland's middle is drawn at 500, 250
 ```
 
-To draw a view, apply its transform to the features and clip them to its box. Draw the main view first. demo/main.stet does that for an invented country, and prints SVG: `stet run demo/main.stet > map.svg`.
+To draw a view, apply its transform to the features and clip them to its box. Draw the main view first. demo/main.stet does that for an invented country with a title and a legend, and prints SVG: `stet run demo/main.stet > map.svg`.
 
 ## What you give
-`arrange(features, frame, max_insets, options)` only fails for a bad argument, with a `Problem` that names it. Where no inset helps or fits, the main view shows all that's required.
+`arrange(features, frame, max_insets, options, panels)` only fails for a bad argument or for panels that leave no room, with a `Problem` that names the cause. Where no inset helps or fits, the main view shows all that's required.
 
 - A **shape** is `Shape.point`, `Shape.line`, `Shape.polygon` or `Shape.rectangle`. For several parts or holes, write `Shape { kind: :area, paths }`, or `:lines` or `:points`. A feature is never split between views, so make each island that may move a feature of its own.
 - **Importance** is any positive number, and is 1 by default. Only its ratios matter.
@@ -55,6 +55,29 @@ To draw a view, apply its transform to the features and clip them to its box. Dr
 
 Padding, sizes and spacing are shares of the frame's shorter side. Pass options as `insets.Options { margin: 0.5 }`.
 
+## Panels
+A panel is room for you to draw in, such as a title, a legend or a scale bar. Pass up to 16, in the frame's units, and `layout.panels` has a box for each, in your order.
+
+```stet
+title = insets.Panel.fixed(insets.Rect.sized(0.0, 0.0, 1000.0, 50.0))
+legend = insets.Panel.floating(200.0, 150.0)
+layout = insets.arrange(features, frame, 2, panels: [title, legend])
+```
+
+- A **fixed** panel gets exactly its rectangle. Fixed panels may overlap each other and reach the frame's edge.
+- A **floating** panel gets a place of its width and height, by preference in a corner or on an edge, or else in a bay or a hole. It keeps the padding from the frame's edges and from every other panel.
+- A **strip** is a fixed panel that comes within the padding of three sides of the frame, like the title above, or of what other strips leave. It's cut off at its inner edge, and `layout.main.box` is what's left. Everything is laid out and measured as if that were the frame, but in the whole frame's coordinates, and the options are still shares of the whole frame's shorter side.
+
+Insets and required features keep the padding from every panel, and no panel hides a crowded patch's locator. An optional feature may be covered where that pays, and then the main view doesn't count as showing it. The main view slides and shrinks to clear the panels, below its usual floor of 40% if it has to. An inset that finds no room is given up, but a panel never is. Panels don't count toward `max_insets`.
+
+**A large legend may keep a group from moving.** Unless it's a strip, a panel doesn't change what the margin, gains and enlargement are measured against, while the main view's own scale is taken after it has shrunk for the panel. So the group may miss the margin. Making the legend a strip avoids that.
+
+**Refusals.** More than 16 is `:too_many_panels`. A panel with a side that isn't positive and finite, or that can't lie inside the frame, is `:bad_panel(position)`. The rest are accepted if they pass this test, whatever the drawing, and are otherwise `:no_room_for_panels`:
+
+> Some rectangle of the frame that's clear of the fixed panels holds all the floating ones and a square a tenth of the frame's shorter side, in one row or one column, with the padding at its edges and once between neighbors.
+
+So large floating panels that would only fit in a grid or an L are refused. Make one of them fixed.
+
 ## What you get
 Features are named by their positions in your list.
 
@@ -65,7 +88,8 @@ Features are named by their positions in your list.
 | `inset.reason` | `:crowded`, or `:outlying(gain)`, where the main view is `gain` times as large as it could be with that group put back |
 | `inset.relative_scale` | The inset's scale divided by the main view's |
 | `inset.locator` | The outline of the inset's window, as the main view draws it. An outlying group's is on the side where the group really is, and usually off the frame. For a key map, draw each `window()` |
-| `layout.enlargement` | The main view's scale divided by the one at which the whole drawing fits. It's under 1 if the main view made room for a crowded patch's inset |
+| `layout.enlargement` | The main view's scale divided by the one at which the whole drawing fits its box. It's under 1 if the main view made room for a panel or a crowded patch's inset |
+| `layout.panels` | A box for each panel |
 | `layout.omitted` | The optional features that no view shows whole |
 | `layout.is_fallback` | Whether this is the whole drawing, given in place of a plan that failed the check below. That would be a bug in this package. It's false for any layout that the planner chose, even one with no insets |
 
@@ -80,25 +104,29 @@ More than nine pieces at similar gaps are a scatter, like suburbs, and stay toge
 The main view may shrink, to make room or to bring a large territory's inset up to a quarter of its scale. The margin is measured after that. NOTES.md has the finer rules.
 
 ## What's proved, checked and tested
-A planner proposes a layout, and a check tries it against your own shapes. If it failed, you'd get the whole drawing in the main view instead, which is proved to pass. It's also proved that `is_fallback` is true exactly when that happened. The tests fail if it happens to any plan of theirs.
+A planner proposes a layout, and a check tries it against your own shapes. If it failed, you'd get the whole drawing in the main view instead, with every panel and clear of them, which is proved to pass. It's also proved that `is_fallback` is true exactly when that happened. The tests fail if it happens to any plan of theirs.
 
 **Proved** of every layout that `arrange` returns, in the words of model/promises.stet:
 
 | Rule | Why it holds |
 |-|-|
 | Every required feature is whole in the main view or in an outlying inset | The planner is proved to keep it |
-| Insets don't overlap, are inside the frame, and are no more than you allowed | The planner is proved to keep it |
+| Insets don't overlap, are inside the main view's box and the frame, and are no more than you allowed | The planner is proved to keep it |
 | Each outlying inset earns the margin, measured on features that it and the main view really show | The planner is proved to keep it |
 | If any feature but a backdrop isn't whole in the main view, that view is larger by the margin than one of the whole drawing | It's checked on every call |
 | No inset touches a required feature in the main view | It's checked on every call |
 | A locator is its inset's window, as the main view draws it | The planner is proved to keep it |
 | No inset hides a crowded patch's locator | It's checked on every call |
+| Every panel has a box inside the frame. A fixed one has its rectangle, and a floating one has its size and overlaps no other | It's checked on every call |
+| No panel overlaps an inset or a crowded patch's locator, or touches what the main view draws of a required feature | It's checked on every call |
 
-The check covers all seven. It's also proved that `arrange` fails just when an argument is outside the limits given here and in NOTES.md, and that the planner only leaves a group out if that earns the margin too.
+The check covers all nine. It's also proved that `arrange` fails just when an argument is outside the limits given here and in NOTES.md, or its search finds no room for the panels, and that the planner only leaves a group out if that earns the margin too.
 
 **Where the proofs stop.** They're about floats as `transform.apply` computes them, so your renderer may round otherwise.
 - "Touches" is proved to find every point of every path that's in a box, every edge that passes through it, and any area that has an odd number of edges to the left of the box's middle. That this amounts to overlapping, with holes and several parts, is tested against a plain version.
 - The scale that a margin is measured against is proved to be the largest that fits, for sides from 1e-20 to 1e20. A window comes from `inverse()`, which is proved to undo its transform for scales from 1e-6 to 1e6 and coordinates within ±1e6. Both allow for rounding.
+- The main view's box is proved to be inside the frame, and to be all of it if there are no panels. That it's just what the strips leave is only tested. So is that the search for room agrees with the test under Panels.
+- A floating panel's size is exact to 1e-13 of its coordinates. A panel may share an edge with an inset or another panel, and a strip with a feature.
 - A layout with no insets would keep every rule. That you get insets where they help is only tested.
 - They cover the calls that return. That no valid request panics is only tested, with extreme numbers too.
 
@@ -106,7 +134,8 @@ The check covers all seven. It's also proved that `arrange` fails just when an a
 - The planner always passes the check.
 - Padding, the limits on an inset's sides, `min_zoom`, `min_spacing`, and the floors on the main view's and an inset's scale.
 - Gains, relative scales, `enlargement`, `shown` and `omitted` are right.
+- The main view gives up little for the panels. Of 4,500 random countries of a few rectangles, with up to six panels, a plain search found a scale over 4% larger for 6, and at worst 16% larger. A place that fits to within about 1% of the frame may be missed, and so may a tight packing of several floating panels.
 - With no mainland, no number of insets breaks up a scatter. That's tried with the default options.
 - Which side gets the main view, which features make a group or a patch, and that the choices are good. The margin is proved of an inset's features together, so that none of them rides along for nothing is a matter of grouping. The search is a heuristic, and may miss the best layout.
 
-bench/main.stet times large drawings. With four insets, 10,000 features took 60 ms, and a million took 8 s and under 700 MB. Dozens of insets add a second or two, but the time grows steeply past that: 160 small ones took 30 s. So pass the `max_insets` that you really want.
+bench/main.stet times large drawings. With four insets, 10,000 features took 60 ms, and a million took 8 s and under 700 MB. Dozens of insets add a second or two, but the time grows steeply past that: 160 small ones took 30 s. So pass the `max_insets` that you really want. Panels added at most a tenth of a second to four insets on 10,000 features, and 16 of them added a few seconds to dozens of insets.
