@@ -1,8 +1,8 @@
 # Notes
 
 ## Open questions about the spec
-- **May a crowded patch's locator run under a strip?** A locator may reach past the frame's edge, and a strip's inner edge stands in for that. But no panel may hide one, and that rule wins. So beside a strip the main view makes way or the inset is given up, where a smaller frame would have kept both.
-- **Should more panels be accepted than the ticket's least?** The test for room is just the ticket's row or column. So in a frame of 900 by 600, a floating legend of 200 by 500 with a floating title of 600 by 50 is refused, though they'd fit as an L. A wider test would be harder to state.
+- **Should a group keep its inset where rounding costs it the margin?** The ticket expects the same groups, but rule 4 outranks that, and a gain is the round scale over an unrounded one. So a group that falls from a gain of 1.32 to 1.14 is put back, and the main view goes from 5.76 to 4, not 5. Measuring the margin before rounding would keep the group, but would return gains under the margin.
+- **What should give way where the smaller map would put something under an inset or a panel?** Rules 3, 6 and 9 outrank the ticket. Insets and floating panels move first. Then the main view slides, even off center. Then a patch or an optional group loses its inset, and only then does the scale go down by more steps.
 
 ## Rules that must always hold
 1. Every required feature is shown whole in at least one view.
@@ -14,8 +14,9 @@
 7. A layout is marked as the fallback exactly when the planned one was refused.
 8. With no mainland, allowing more insets never breaks up a scatter.
 9. Every panel gets its box, inside the frame. None overlaps an inset, covers any part of a required feature in the main view, or hides a crowded patch's locator, and a floating one overlaps no other panel.
+10. With `round_scale`, the main view's scale is round, as nearly as a float can hold it. Without it, I get the same answers as if there were no such option, and as fast.
 
-Rules 1 to 8 hold with panels too.
+Rules 1 to 8 hold with panels too, and rules 1 to 9 at a round scale.
 
 ## Other rules that a user would notice
 - The main view goes to the side with the most importance times size squared, added up over its features, so a few islets don't outvote a mainland. Enough importance overrules that. It's never fitted to a single point while there's anything else, so a remote point may go in an inset however important it is.
@@ -34,15 +35,19 @@ Rules 1 to 8 hold with panels too.
 - A crowded patch stays in the main view too. One in an outlying group gets no inset of its own. A patch's locator may reach past the frame's edge.
 - The main view may slide off center, and shrink to as little as 40% of the scale that would fit, to make room, or to bring a large group's inset up to a quarter of its scale. The margin is measured after that.
 - Where even 40% won't clear the panels, the main view shrinks as far as it has to, and that isn't the fallback. It may also go below 40% to uncover optional features where that pays, or, once it's below, to make room for an outlying group's inset.
+- Rounding comes last, and may take the main view below 40%. What's crowded, what's a speck and which optional groups get insets are judged before it.
+- A scale that's under a round one by at most 1e-11 of it counts as round, and the difference comes out of the padding. With no padding to take it from, the scale may be up to 1e-15 under the nearest float, and otherwise goes down a step.
 - Insets prefer edges and corners, on the side where their features are. They may sit in a bay or a hole.
 - With no padding, a panel may share an edge with another or with an inset, and a strip with a feature.
 - A panel may cover an optional feature at the same price as an inset, which goes by how much of the feature is under it. So a panel may clip the corner of a large optional area, which is then omitted.
 - A panel that reaches past a side of what other strips leave is within the padding of that side. The main view's box stands in for the frame in these rules.
+- A crowded patch's locator may not run under a strip. So beside a strip the main view makes way or the inset is given up, where a smaller frame would have kept both.
+- The test for room is just a row or a column. So in a frame of 900 by 600, a floating 200 by 500 with a floating 600 by 50 is refused, though they'd fit as an L.
 - A patch is judged to be crowded at the scale that the main view had before it shrank for any panel.
 - A floating panel that's larger than the frame is a bad argument. One that only lacks room for its padding is refused for lack of room.
 - A drawing that's a single point is centered at a scale of 1, unless a panel is in the way, and one with nothing but backdrops is refused.
 - Coordinates are within ±1e50, and importances and the frame's sides are from 1e-50 to 1e50, so that no float overflows. The main view's scale is at most 1e100, so a drawing too tiny for that doesn't fill the frame.
 - `min_inset_size` is at least 0.001, and `max_inset_size` is from that to 1. `min_spacing` is at most 1, `min_zoom` is more than 1, no option is negative or infinite, and nor is `max_insets`. Every shape has a point.
-- If a bug made the planned layout break one of rules 1 to 6 or 9, I get the fallback: the whole drawing in the main view, clear of every panel, with no insets and no error. A layout that the planner chose isn't the fallback, even if it has no insets.
+- If a bug made the planned layout break one of rules 1 to 6, 9 or 10, I get the fallback: the whole drawing in the main view, clear of every panel, with no insets and no error. A layout that the planner chose isn't the fallback, even if it has no insets.
 - On a frame millions of times as long as an inset, insets only go where floats are fine enough to keep their size. A floating panel's size is only as exact as the floats where it's put, and room that's too narrow for them to tell apart doesn't count.
 - The same arguments always give the same layout.
