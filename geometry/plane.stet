@@ -202,6 +202,26 @@ pub data Alignment { x: F64, y: F64 }
 
 pub const centered = Alignment { x: 0.5, y: 0.5 }
 
+// Where a box sits in a room. One that's centered but for rounding is exactly so.
+pub fn alignment_of(box: Rect, room: Rect) -> Alignment {
+  Alignment {
+    x: share_of_slack(box.min_x - room.min_x, room.max_x - box.max_x, room.width()),
+    y: share_of_slack(box.min_y - room.min_y, room.max_y - box.max_y, room.height()),
+  }
+}
+
+fn share_of_slack(before: F64, after: F64, length: F64) -> F64 {
+  if (before - after).abs() <= length * 1e-8 { 0.5 } else { before / (before + after) }
+}
+
+// The center of a box of some size that sits this way in a room.
+pub fn Alignment.center_in(self, room: Rect, width: F64, height: F64) -> Point {
+  Point {
+    x: room.min_x + (room.width() - width) * @x + width / 2.0,
+    y: room.min_y + (room.height() - height) * @y + height / 2.0,
+  }
+}
+
 // Puts content in a room at a scale that fits. If rounding would leave it sticking out, the scale
 // and the alignment give way by as little.
 pub fn place(content: Rect, room: Rect, scale: F64, alignment: Alignment = centered) -> Transform {

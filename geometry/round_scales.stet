@@ -69,6 +69,7 @@ pub fn place_exactly(
   scale: F64,
   alignment: Alignment,
 ) -> Transform {
+  require scale > 0.0
   claim box.contains(result.apply_to_rect(content)) and identical(result.scale, scale)
 
   x = room.min_x + (room.width() - content.width() * scale) * alignment.x

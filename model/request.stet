@@ -1,6 +1,7 @@
 // What a caller asks for, and the checks on it.
 
-import ../geometry/plane { Rect, Transform, drawn_within }
+import ../geometry/plane { Alignment, Rect, Transform, drawn_within, place }
+import ../geometry/round_scales { place_exactly }
 import ../geometry/shapes { Shape }
 import ./panels { Panel, main_box }
 import ./reserve { Reserve, reserve_for }
@@ -35,6 +36,8 @@ pub data Options {
   min_spacing: F64 = 0.02,
   // How many times the main view's scale a crowded patch needs, to be worth an inset.
   min_zoom: F64 = 2.0,
+  // Whether the main view goes down to a round scale, such as 1:25,000.
+  round_scale: Bool = false,
 }
 
 // A number in a case is the feature's or the panel's position in its list.
@@ -261,6 +264,23 @@ pub fn Request.room(self) -> Rect {
   claim @main_box.encloses(result)
 
   @main_box.grown(-@padding())
+}
+
+// Puts the main view's features in their room. Only an exact scale never gives way to fit it.
+pub fn Request.place_main(
+  self,
+  bounds: Rect,
+  scale: F64,
+  alignment: Alignment,
+  is_exact: Bool,
+) -> Transform {
+  claim result.scale > 0.0 and @main_box.contains(result.apply_to_rect(bounds))
+
+  if is_exact {
+    place_exactly(bounds, @room(), @main_box, scale, alignment)
+  } else {
+    place(bounds, @room(), scale, alignment)
+  }
 }
 
 // Whether there's any panel that the strips haven't cut off.

@@ -116,7 +116,7 @@ fn slides_of(footprint: Footprint) -> List<Slide> {
   found
 }
 
-fn slide_to(footprint: Footprint, alignment: Alignment, fixed: [Rect]) -> Slide? {
+pub fn slide_to(footprint: Footprint, alignment: Alignment, fixed: [Rect]) -> Slide? {
   main = footprint.main(alignment)
   var covered = 0.0
   for box in fixed { covered += try footprint.covered_by(box, main) }

@@ -7,6 +7,7 @@ import ./spots { Spot, covering, from_corners }
 
 // Spots are tried at this many steps across the room each way, and beside each obstacle. A bay or a
 // hole is largest before the main view shrinks, so there a closer look may save it from that.
+// The same goes for a round scale, where shrinking would cost a whole step.
 const steps = 40
 const close_steps = 160
 
@@ -61,7 +62,8 @@ fn spots_in_order(
   var spots = List<Spot>()
   for floater in order {
     var found = best_spot(footprint, main, obstacles, floater, steps)
-    if footprint.is_full_size and not (found is some(rough) and rough.covered == 0.0) {
+    if (footprint.is_full_size or footprint.is_exact)
+        and not (found is some(rough) and rough.covered == 0.0) {
       found = best_spot(footprint, main, obstacles, floater, close_steps)
     }
 

@@ -1,6 +1,6 @@
 // What a framing's main view takes up at one scale, as a panel sees it.
 
-import ../geometry/plane { Alignment, Rect, Transform, place }
+import ../geometry/plane { Alignment, Rect, Transform }
 import ../model/request { Request }
 import ./framings { Framing }
 import ./ground { Ground }
@@ -11,6 +11,8 @@ pub data Footprint {
   bounds: Rect,
   scale: F64,
   is_full_size: Bool,
+  // Whether the scale is a round one, which has to be kept to the last digit.
+  is_exact: Bool = false,
   // The bounds of the required groups that have moved, but might still reach into the main view.
   groups: List<Rect>,
 }
@@ -32,7 +34,7 @@ pub fn Footprint.new(request: Request, framing: Framing, ground: Ground, scale: 
 }
 
 pub fn Footprint.main(self, alignment: Alignment) -> Transform {
-  place(@bounds, @request.room(), @scale, alignment)
+  @request.place_main(@bounds, @scale, alignment, @is_exact)
 }
 
 // The share of importance that a panel would cover, or none if it would come within the padding of

@@ -75,7 +75,7 @@ pub fn framings_of(request: Request, core: Rect, groups: [Group]) -> List<Framin
 
   var framings = List<Framing>()
   for proposal in proposals {
-    framing = settle(request, proposal, groups)
+    framing = settle(request, proposal, groups, bounds => fitting_scale(bounds, request.room()))
     if framing.departed.is_empty() or framings.any(each => each.bounds == framing.bounds) {
       continue
     }
@@ -88,13 +88,19 @@ pub fn framings_of(request: Request, core: Rect, groups: [Group]) -> List<Framin
   framings
 }
 
-// Puts back each group that doesn't earn the margin, until all the rest do.
-fn settle(request: Request, proposal: Rect, groups: [Group]) -> Framing {
+// Puts back each group that doesn't earn the margin, until all the rest do. `scale_for` gives the
+// scale that the main view would have with some bounds.
+pub fn settle(
+  request: Request,
+  proposal: Rect,
+  groups: [Group],
+  scale_for: fn(Rect) -> F64,
+) -> Framing {
   var bounds = proposal, departed = copy groups
   for _ in 0..=groups.size {
     count = departed.size
     departed.retain(group => {
-      stays_out = earns_margin(request, bounds, fitting_scale(bounds, request.room()), group.bounds)
+      stays_out = earns_margin(request, bounds, scale_for(bounds), group.bounds)
       if not stays_out { bounds = bounds.union(group.bounds) }
       stays_out
     })

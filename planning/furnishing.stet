@@ -27,6 +27,8 @@ pub data Scene {
   wishes: List<Wish>,
   // The sizes to try for an inset's longest side, from the largest down.
   limits: [F64],
+  // Whether the main view's scale is a round one, which has to be kept to the last digit.
+  is_exact: Bool = false,
 }
 
 // Grants what wishes it can, around the panels. Returns none if a group wouldn't earn its margin at
@@ -43,7 +45,7 @@ pub fn Scene.furnish(self, scales: Scales, alignment: Alignment, panels: [Rect])
 
   room = @request.room()
   kept = @framing.bounds
-  main = place(kept, room, scales.main, alignment)
+  main = @request.place_main(kept, scales.main, alignment, @is_exact)
   proof drawn_with_bounds(@request, @subjects[..], kept, @request.main_box, main)
   for group in @framing.departed {
     if not earns_margin(@request, kept, main.scale, group.bounds) { return none }
@@ -145,8 +147,19 @@ fn Scene.offer(self, plan: Plan, keep_clear: [Rect], wish: Wish, sizing: Sizing)
     obstacles.push(locator_of(trial_box, try @fill(trial_box, wish, sizing), plan.main))
   }
 
-  target = toward(plan.main.apply(wish.bounds.center()), @request.main_box)
-  need = Need { width: sizing.width, height: sizing.height, target }
+  target = if wish.place is some(alignment) {
+    alignment.center_in(@request.room(), sizing.width, sizing.height)
+  } else {
+    toward(plan.main.apply(wish.bounds.center()), @request.main_box)
+  }
+
+  need = Need {
+    width: sizing.width,
+    height: sizing.height,
+    target,
+    had_place: wish.place is not none,
+  }
+
   spot = try find_spot(@request, @ground, plan.main, obstacles, need)
   transform = try @fill(spot.box, wish, sizing)
   proof if @request.has_bounds(wish.members[..], wish.bounds) {

@@ -1,9 +1,11 @@
 // A plan says where each view goes. This turns one into the layout that a caller gets.
 
-import ../geometry/plane { Rect, Transform, drawn_within, fitting_scale, place }
+import ../geometry/plane { Rect, Transform, centered, drawn_within, fitting_scale, place }
+import ../geometry/round_scales { is_round, place_exactly, round_fitting_scale }
 import ../model/layout { Inset, Layout, Reason, View }
 import ../model/promises
 import ../model/request { Request }
+import ../model/reserve { Reserve }
 import ../model/rules { extent_of }
 
 pub data PlannedInset {
@@ -46,6 +48,27 @@ pub fn Plan.whole(request: Request) -> Plan {
   room = request.reserve.room
   main = place(bounds, room, fitting_scale(bounds, room))
   proof drawn_within(main, bounds, room)
+  Plan(main, Frozen.of(request.subjects), request.reserve.boxes)
+}
+
+// The same at the largest round scale, up to `most`.
+pub fn Plan.round_whole(request: Request, most: F64) -> Plan {
+  claim result.is_sound(request)
+  claim is_round(result.main.scale)
+
+  bounds = request.bounds_of(request.subjects)
+  room = request.reserve.room
+
+  // An exact fit may need a hair of the padding.
+  wider = Reserve { ..request.reserve, room: room.grown(request.padding() / 2.0) }
+  box = if wider.is_sound(request.frame.rect(), request.main_box, request.panels) {
+    wider.room
+  } else {
+    room
+  }
+
+  main = place_exactly(bounds, room, box, round_fitting_scale(bounds, room, box, most), centered)
+  proof drawn_within(main, bounds, box)
   Plan(main, Frozen.of(request.subjects), request.reserve.boxes)
 }
 

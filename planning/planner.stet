@@ -13,6 +13,7 @@ import ./furnishing { Scene, Trial, covering_cost, off_center_cost }
 import ./ground { Ground }
 import ./outliers { Outliers }
 import ./plan { Plan, plain_scale }
+import ./rounding { rounded }
 import ./wishes { Scales, Wish, are_for }
 
 // The main view may give up some of its scale to make room, or to let a large group have an inset.
@@ -20,6 +21,9 @@ const shrinks = [1.0, 0.95, 0.9, 0.84, 0.77, 0.7, 0.6, 0.5, 0.4]
 
 // The longest side of an inset is tried at this many sizes.
 const size_count = 6
+
+// Large insets may leave no room for the last, so they're also all held to smaller sizes.
+pub const first_limits = [0, size_count / 2, size_count - 1]
 
 // How many of the most promising framings are tried for each number of required insets.
 const framings_per_count = 3
@@ -37,12 +41,23 @@ pub fn best_plan(request: Request) -> Plan {
 
   patches = crowded_patches(request, plain)
   planner = Planner { request, plain, patches, limits: size_limits(request) }
-  for framing in planner.shortlist() { planner.try_framing(edit best, framing) }
-  best.plan
+  framings = planner.shortlist()
+  var chosen = framings.size - 1
+  for at, framing in framings {
+    worth_before = best.worth
+    planner.try_framing(edit best, framing)
+    if best.worth > worth_before { chosen = at }
+  }
+
+  if request.options.round_scale {
+    rounded(planner, best.plan, framings[chosen])
+  } else {
+    best.plan
+  }
 }
 
 // `limits` are the sizes to try for an inset's longest side, from the largest down.
-type Planner { request: read Request, plain: F64, patches: List<Patch>, limits: List<F64> }
+pub data Planner { request: read Request, plain: F64, patches: List<Patch>, limits: List<F64> }
 
 fn size_limits(request: Request) -> List<F64> {
   least = request.length(request.options.min_inset_size)
@@ -51,7 +66,7 @@ fn size_limits(request: Request) -> List<F64> {
 }
 
 // The framings to try, from the most promising down. Some are kept for each number of insets, since
-// there may be no room for those that need the most.
+// there may be no room for those that need the most. The last is the whole drawing.
 fn Planner.shortlist(self) -> List<Framing> {
   outliers = Outliers(@request)
   var ranked = List<(F64, Framing)>()
@@ -156,8 +171,7 @@ fn Planner.try_framing(self, edit best: Trial, proposed: Framing) {
     footprint = Footprint(@request, framing, ground, scale)
     stances = stances_of(footprint)
 
-    // Large insets may leave no room for the last, so this also tries holding them all smaller.
-    for first_limit in [0, size_count / 2, size_count - 1] {
+    for first_limit in first_limits {
       limits = @limits[first_limit..]
       promise = @promise(framing, scale, limits[0]) else continue
       scene = Scene {
@@ -179,7 +193,13 @@ fn Planner.try_framing(self, edit best: Trial, proposed: Framing) {
 
 // A floating panel may take the only spot that suits an inset, or the reverse. So each gets a turn
 // at choosing first.
-fn Planner.try_stance(self, edit best: Trial, scene: Scene, footprint: Footprint, stance: Stance) {
+pub fn Planner.try_stance(
+  self,
+  edit best: Trial,
+  scene: Scene,
+  footprint: Footprint,
+  stance: Stance,
+) {
   proved require scene.framing.is_measured(scene.request, scene.subjects[..])
     and are_for(scene.wishes, scene.framing.departed)
   claim if (old best).plan.is_sound(scene.request) { best.plan.is_sound(scene.request) }
@@ -200,7 +220,7 @@ fn Planner.try_stance(self, edit best: Trial, scene: Scene, footprint: Footprint
 }
 
 // `covered` is the share of importance that's under the panels.
-fn keep_better(edit best: Trial, take trial: Trial, panels: [Rect], covered: F64) {
+pub fn keep_better(edit best: Trial, take trial: Trial, panels: [Rect], covered: F64) {
   trial.plan.panels = panels
   trial.worth -= covering_cost * covered
   if trial.worth > best.worth { best = trial }

@@ -4,11 +4,14 @@ import ../geometry/plane { Point, Rect, Transform }
 import ../model/request { Request }
 import ./ground { Ground }
 
-// Spots are tried at this many steps across the frame each way, and beside each obstacle.
+// Spots are tried at this many steps across the frame each way, and beside each obstacle. A box
+// that had a place gets a closer look, since its bay or hole may now be a tight fit.
 const steps = 40
+const close_steps = 160
 
 // What a box is looking for: its size, and a point of the frame that it would like to be near.
-pub data Need { width: F64, height: F64, target: Point }
+// That's where it was, if it had a place.
+pub data Need { width: F64, height: F64, target: Point, had_place: Bool = false }
 
 // `covered` is the share of importance in the optional features that the box hides.
 pub data Spot { box: Rect, covered: F64 }
@@ -32,16 +35,19 @@ pub fn find_spot(
 
   // Rectangles that touch aren't apart, so a box stands a hair farther off than the padding.
   standoff = padding + request.main_box.longer_side() * 1e-12
+  step_count = if need.had_place { close_steps } else { steps }
   xs = starts(
     room.min_x,
     room.max_x,
     need.width,
+    step_count,
     obstacles.map(each => (each.min_x - standoff, each.max_x + standoff)),
   )
   ys = starts(
     room.min_y,
     room.max_y,
     need.height,
+    step_count,
     obstacles.map(each => (each.min_y - standoff, each.max_y + standoff)),
   )
 
@@ -58,7 +64,7 @@ pub fn find_spot(
 
       padded = box.grown(padding)
       covered = ground.covered_share(padded, main) else continue
-      cost = awkwardness(box, room, need.target) + covering(covered)
+      cost = awkwardness(box, room, need) + covering(covered)
       if cost < lowest_cost
           and obstacles.all(each => box.is_apart_from(each) and padded.is_apart_from(each)) {
         best = Spot { box, covered }
@@ -71,13 +77,13 @@ pub fn find_spot(
 }
 
 // Where a box of some length might start along one axis, between two walls and among some spans.
-fn starts(low: F64, high: F64, length: F64, spans: [(F64, F64)]) -> List<F64> {
+fn starts(low: F64, high: F64, length: F64, step_count: Int, spans: [(F64, F64)]) -> List<F64> {
   claim every start in result { low <= start and min(start + length, high) <= high }
 
   slack = high - low - length
   if slack < 0.0 { return [] }
 
-  var found = List.filled_by(steps + 1, step => low + slack * F64(step) / F64(steps))
+  var found = List.filled_by(step_count + 1, step => low + slack * F64(step) / F64(step_count))
   for (start, end) in spans { found.extend([start - length, end]) }
   found.sort_by(start => start)
   found.dedup()
@@ -99,8 +105,9 @@ pub fn covering(share: F64) -> F64 {
 
 // A box looks best against an edge, better still in a corner, and near what it stands for. This is
 // always under 10, so any of it is better than covering a feature.
-fn awkwardness(box: Rect, room: Rect, target: Point) -> F64 {
-  from_corners(box, room) + distance(box, target, room)
+fn awkwardness(box: Rect, room: Rect, need: Need) -> F64 {
+  pull = if need.had_place { 4.0 } else { 1.0 }
+  from_corners(box, room) + pull * distance(box, need.target, room)
 }
 
 pub fn from_corners(box: Rect, room: Rect) -> F64 {

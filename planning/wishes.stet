@@ -4,7 +4,7 @@
 // Worth is the logarithm of an enlargement, times the share of importance that gets it, so the
 // worths of a plan's parts can be added.
 
-import ../geometry/plane { Rect, fitting_scale }
+import ../geometry/plane { Alignment, Rect, fitting_scale }
 import ../model/layout { Reason }
 import ../model/request { Request }
 import ./crowds { Patch, readable_scale }
@@ -44,6 +44,8 @@ pub data Wish {
   main_scale: F64,
   // The worth with no inset.
   denied_worth: F64,
+  // Where its inset sat in the room, if a plan is being furnished again.
+  place: Alignment? = none,
 }
 
 pub spec fn Wish.is_for(self, group: Group) -> Bool {
@@ -143,9 +145,10 @@ pub fn Wish.sizing(self, request: Request, limit: F64) -> Sizing? {
     return Sizing { width: least_side, height: least_side, scale: @wanted_scale }
   }
 
-  // What would be a speck in even the smallest box is enlarged to fill it.
+  // What would be a speck in even the smallest box is enlarged to fill it. That's only judged the
+  // first time that a plan is furnished.
   filling = scale_in_square(request, @bounds, least_side)
-  desired = if @wanted_scale < filling / 2.0 { filling } else { @wanted_scale }
+  desired = if @place is none and @wanted_scale < filling / 2.0 { filling } else { @wanted_scale }
   scale = min(desired, scale_in_square(request, @bounds, limit))
   if scale < @least_scale { return none }
 
