@@ -63,6 +63,7 @@ pub fn arrange(
   claim if succeeds { promises.locates_insets(result) }
   claim if succeeds { promises.places_panels(result, frame, panels) }
   claim if succeeds { promises.panels_hide_nothing(result, features) }
+  claim if succeeds { promises.rounds_scale(result, options) }
   claim if succeeds {
     rules.broken_rule(result, features, frame, max_insets, options, panels) is none
   }

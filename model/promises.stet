@@ -2,6 +2,7 @@
 // rules.stet, so that one slip can't change both.
 
 import ../geometry/plane { Rect, fitting_scale }
+import ../geometry/round_scales { round_scales }
 import ./layout { Layout, View }
 import ./panels { Panel, main_box }
 import ./request { Feature, Frame, Options }
@@ -140,6 +141,12 @@ pub spec fn locates_insets(layout: Layout) -> Bool {
         if inset.reason is :crowded { other.view.box.is_apart_from(inset.locator) }
       }
   }
+}
+
+// If it was asked for, the main view's scale is a round one, or one of the next few floats down.
+pub spec fn rounds_scale(layout: Layout, options: Options) -> Bool {
+  not options.round_scale
+    or any round in round_scales { round * (1.0 - 1e-15) <= layout.main.scale() <= round }
 }
 
 pub spec fn shows_whole(view: View, feature: Feature) -> Bool {

@@ -3,6 +3,7 @@
 // view's subjects or an inset's reason, is checked against what its views really show.
 
 import ../geometry/plane { Rect, Transform, fitting_scale }
+import ../geometry/round_scales { is_round }
 import ../geometry/shapes { Shape }
 import ./layout { Inset, Layout, View }
 import ./panels { Panel, are_placed, main_box }
@@ -19,6 +20,7 @@ pub type Rule =
   | true_subjects
   | panels_placed
   | panels_clear
+  | round_scale
 
 pub fn broken_rule(
   layout: Layout,
@@ -47,6 +49,7 @@ pub fn broken_rule(
   claim if result is none { promises.locates_insets(layout) }
   claim if result is none { promises.places_panels(layout, frame, panels) }
   claim if result is none { promises.panels_hide_nothing(layout, features) }
+  claim if result is none { promises.rounds_scale(layout, options) }
 
   // A main view that holds everything clear of the panels is never refused.
   claim if is_whole(layout, features, frame, options, panels) and max_insets >= 0 { result is none }
@@ -62,6 +65,7 @@ pub fn broken_rule(
   if not has_true_subjects(layout, features) { return :true_subjects }
   if not are_placed(layout.panels, frame.rect(), panels) { return :panels_placed }
   if layout.panels.any(panel => hides_anything(panel, layout, features)) { return :panels_clear }
+  if options.round_scale and not is_round(layout.main.scale()) { return :round_scale }
 
   room = layout.main.box.grown(-options.padding * frame.shorter_side())
   if not earns_margins(layout, features, room, options.margin) { return :margin_earned }
@@ -89,6 +93,7 @@ pub spec fn is_whole(
       }
     })
     and has_usable_scale(main)
+    and promises.rounds_scale(layout, options)
     and (every feature in features { feature.role is :backdrop or fits(main, feature.shape) })
     and main.subjects.size > 0
     and every at in main.subjects {

@@ -30,5 +30,11 @@ fn fallback(request: Request) -> Layout {
   claim result.is_fallback
     and rules.is_whole(result, request.features, request.frame, request.options, request.panels)
 
-  Layout { ..Plan.whole(request).to_layout(request), is_fallback: true }
+  plan = if request.options.round_scale {
+    Plan.round_whole(request, F64.infinity())
+  } else {
+    Plan.whole(request)
+  }
+
+  Layout { ..plan.to_layout(request), is_fallback: true }
 }

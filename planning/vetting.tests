@@ -60,3 +60,20 @@ test "the fallback has every panel, and keeps clear of them" {
   expect whole.main.transform.offset().x >= 610.0
     and whole.main.scale().is_near(380.0 / 980.0, 1e-9)
 }
+
+test "a scale that should be round and isn't is refused, and the fallback's is round" {
+  panels: List<Panel> = each([], [:floating(100.0, 400.0)])
+  request = Request(features, frame, 2, Options { round_scale: true }, panels)
+  unrounded = Request(features, frame, 2, Options {}, panels)
+  whole = vetted(planner.best_plan(unrounded).to_layout(unrounded), request)
+  expect whole.is_fallback and whole.main.shown == [0, 1] and keeps_rules(whole, request)
+  expect whole.main.scale() == if panels.is_empty() { 1.0 } else { 1.0 / 1.5 }
+  expect whole.enlargement == whole.main.scale()
+}
+
+test "the fallback keeps a round scale that fits exactly, however its numbers round" {
+  (units, side) = (each(1.5, 10.0, 25_000.0, 1e5), F64(each(100..130)))
+  drawing = [Feature { shape: Shape.rectangle(0.0, 0.0, 1.0, side * 0.96 * units) }]
+  request = Request(drawing, Frame { width: side, height: side }, 0, Options { round_scale: true })
+  expect fallback(request).main.scale() == 1.0 / units
+}
