@@ -139,6 +139,7 @@ fn spread(values: [F64]) -> F64 {
 data Case {
   features: List<Feature>,
   frame: Frame,
+  budget: Int,
   options: Options,
   panels: List<Panel>,
   layout: Layout,
@@ -154,7 +155,7 @@ fn Case.new(
   layout = arrange(features, frame, budget, options, panels)
   expect layout.insets.size <= budget
   expect not panels.is_empty() or layout.main.box == Rect.sized(0.0, 0.0, frame.width, frame.height)
-  Case { features, frame, options, panels, layout }
+  Case { features, frame, budget, options, panels, layout }
 }
 
 fn Case.length(self, share: F64) -> F64 { share * min(@frame.width, @frame.height) }
@@ -327,13 +328,33 @@ fn is_about(value: F64, exact: F64) -> Bool {
   is_at_least(value, exact) and is_at_least(exact, value)
 }
 
+fn is_about_exactly(value: F64, exact: F64) -> Bool { (value / exact).is_near(1.0, 1.5e-15) }
+
+// The largest round scale that's no more than this one, apart from the errors of floats.
+fn next_round(scale: F64) -> F64 {
+  var exponent = (-scale.log10()).floor().to_int() else panic("a scale is finite")
+  loop {
+    for tenths in [10, 15, 20, 25, 30, 40, 50, 60, 80] {
+      round = 1.0 / F64.from_decimal(tenths, exponent - 1)
+      if round <= scale * (1.0 + 1e-11) { return round }
+    }
+
+    exponent += 1
+  }
+}
+
 // These all go by ratios, so they hold in any units.
 fn Case.check_sizes(self) {
   main = @layout.main
   plain = @plain_scale()
   expect is_about(@layout.enlargement, main.scale() / plain)
   floor = 0.4 * @fit(main.subjects)
-  expect is_at_least(main.scale(), floor) or not @must_keep_floor(floor)
+  if @options.round_scale {
+    expect is_about_exactly(main.scale(), next_round(main.scale()))
+  } else {
+    expect is_at_least(main.scale(), floor) or not @must_keep_floor(floor)
+  }
+
   if not @layout.omitted.all(at => main.subjects.has(at)) {
     expect is_at_least(@layout.enlargement, 1.0 + @options.margin)
   }
@@ -456,6 +477,84 @@ test "those cases do get strips, insets of both kinds, covered features and a fl
   }
 
   expect strips >= 10 and crowded >= 10 and outlying >= 20 and covered >= 2 and below_floor >= 2
+}
+
+fn Case.rounded(self) -> Case {
+  Case(@features, @frame, @budget, Options { ..@options, round_scale: true }, @panels)
+}
+
+fn Case.contents(self) -> List<List<Int>> { @layout.insets.map(inset => inset.view.subjects) }
+
+fn Case.is_centered(self) -> Bool {
+  main = @layout.main
+  points = main.subjects.flat_map(each => corners(@features[each].shape))
+  var bounds = Rect.at(points[0])
+  for point in points { bounds = bounds.union(Rect.at(point)) }
+  lands_in(Rect.at(main.box.center()), main, bounds.center())
+}
+
+// Whether every group that has moved would earn its margin at another scale. The groups that were
+// left out aren't named, so each of their features has to earn it.
+fn Case.keeps_margins_at(self, scale: F64) -> Bool {
+  kept = @layout.main.subjects
+  moved =
+    @layout.insets.filter(inset => inset.reason is :outlying(_)).map(inset => inset.view.subjects)
+  left_out = List.filled_by(@features.size, at => Int(at)).filter(at => {
+    @features[at].role is :optional and not kept.has(at) and not moved.any(group => group.has(at))
+  })
+
+  (moved + left_out.map(at => List.filled(1, at))).all(
+    group => scale > (1.0 + @options.margin) * @fit(kept + group)
+  )
+}
+
+test "a round scale keeps the rules, never enlarges the map, and gives nothing a new inset" (
+  seed: u32,
+  has_panels: Bool,
+) {
+  set_time_limit(120s)
+  before = case_from(seed, has_panels)
+  case = before.rounded()
+  case.check()
+  expect is_at_least(next_round(before.layout.main.scale()), case.layout.main.scale())
+  expect case.contents().all(subjects => before.contents().has(subjects))
+  expect before.layout.main.subjects.all(at => case.layout.main.subjects.has(at))
+}
+
+// More has to give way in about 1 of 200 cases, where a bay or a hole has become too small. So
+// these are a fixed sample, which names its exceptions.
+test "where the margin allows, a round scale gives much the same map, one step down" {
+  set_time_limit(120s)
+  has_panels = each(false, true)
+  var with_insets = 0, centered = 0, put_back = 0, exceptions = List<Int>()
+  for seed in 0..100 {
+    before = case_from(seed, has_panels)
+    case = before.rounded()
+    case.check()
+    scale = next_round(before.layout.main.scale())
+    if not before.keeps_margins_at(scale) {
+      if case.layout.main.subjects != before.layout.main.subjects { put_back += 1 }
+      continue
+    }
+
+    with_insets += before.layout.insets.size.sign()
+    if before.is_centered() { centered += 1 }
+    is_alike = is_about_exactly(case.layout.main.scale(), scale)
+      and case.layout.main.subjects == before.layout.main.subjects
+      and case.contents() == before.contents()
+      and (case.is_centered() or not before.is_centered())
+      and every at, inset in before.layout.insets {
+        not is_about(inset.relative_scale, 1.0)
+          or is_about(case.layout.insets[at].relative_scale, 1.0)
+      }
+
+    if not is_alike { exceptions.push(seed) }
+  }
+
+  expect with_insets >= 30 and centered >= 20 and put_back >= 5
+
+  // That one has an inset in a lake, which is too small for it a step down.
+  expect exceptions == if has_panels { [] } else { [17] }
 }
 
 // A patch's locator may reach past a frame's edge but not under a strip, so those are turned off.
@@ -599,7 +698,18 @@ test "so do extreme numbers with panels" (seed: u32, budget: Budget, pick: Extre
   check_extremes(seed, budget, pick, has_panels: true)
 }
 
-fn check_extremes(seed: Int, budget: Int, pick: Extremes, has_panels: Bool) {
+test "and at a round scale" (seed: u32, budget: Budget, pick: Extremes, has_panels: Bool) {
+  set_time_limit(120s)
+  check_extremes(seed, budget, pick, has_panels, round_scale: true)
+}
+
+fn check_extremes(
+  seed: Int,
+  budget: Int,
+  pick: Extremes,
+  has_panels: Bool,
+  round_scale: Bool = false,
+) {
   scale = [1.0, 1e-320, 1e-150, 1e-99, 1e30][pick.scale % 5]
   shift = [0.0, 1e14, 1e16, 1e19][pick.shift % 4]
   (width, height) = [
@@ -618,6 +728,7 @@ fn check_extremes(seed: Int, budget: Int, pick: Extremes, has_panels: Bool) {
     padding: [0.0, 1e-17, 0.1, 0.4][pick.padding % 4] * least,
     min_inset_size: least,
     max_inset_size: most,
+    round_scale,
   }
 
   frame = Frame { width, height }
