@@ -45,7 +45,7 @@ const tolerance = 1e-11
 // The largest round scale, up to `most`, at which the content fits the room. Those errors may take
 // it past the room, but never out of the box, which is around the room.
 pub fn round_fitting_scale(content: Rect, room: Rect, box: Rect, most: F64) -> F64 {
-  claim is_round(result) and result > 0.0 and result.is_finite()
+  claim is_round(result)
 
   limit = min(most, fitting_scale(content, room)) * (1.0 + tolerance)
   for round in reverse round_scales[..round_scales.partition_point(each => each <= limit)] {
@@ -69,7 +69,7 @@ pub fn place_exactly(
   scale: F64,
   alignment: Alignment,
 ) -> Transform {
-  require scale > 0.0
+  require scale > 0.0, scale.is_finite()
   claim box.contains(result.apply_to_rect(content)) and identical(result.scale, scale)
 
   x = room.min_x + (room.width() - content.width() * scale) * alignment.x

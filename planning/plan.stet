@@ -54,22 +54,29 @@ pub fn Plan.whole(request: Request) -> Plan {
 // The same at the largest round scale, up to `most`.
 pub fn Plan.round_whole(request: Request, most: F64) -> Plan {
   claim result.is_sound(request)
-  claim is_round(result.main.scale)
+  claim result.insets.is_empty() and result.subjects[..] == request.subjects[..]
+  claim result.main.scale > 0.0 and result.main.scale.is_finite() and is_round(result.main.scale)
+  claim identical(result.panels, request.reserve.boxes)
+  claim every at in request.subjects {
+    request.features[at].shape.is_within(wider_reserve(request).room, result.main)
+  }
 
   bounds = request.bounds_of(request.subjects)
   room = request.reserve.room
-
-  // An exact fit may need a hair of the padding.
-  wider = Reserve { ..request.reserve, room: room.grown(request.padding() / 2.0) }
-  box = if wider.is_sound(request.frame.rect(), request.main_box, request.panels) {
-    wider.room
-  } else {
-    room
-  }
-
+  box = wider_reserve(request).room
   main = place_exactly(bounds, room, box, round_fitting_scale(bounds, room, box, most), centered)
   proof drawn_within(main, bounds, box)
   Plan(main, Frozen.of(request.subjects), request.reserve.boxes)
+}
+
+// An exact fit may need a hair of the padding, so this takes in half of it.
+pub fn wider_reserve(request: Request) -> Reserve {
+  claim result.is_sound(request.frame.rect(), request.main_box, request.panels)
+  claim identical(result.boxes, request.reserve.boxes)
+
+  wider = Reserve { ..request.reserve, room: request.reserve.room.grown(request.padding() / 2.0) }
+  is_sound = wider.is_sound(request.frame.rect(), request.main_box, request.panels)
+  if is_sound { wider } else { request.reserve }
 }
 
 pub fn Plan.add(edit self, take inset: PlannedInset) {

@@ -1,7 +1,7 @@
 // Takes a finished plan down to a round scale. A smaller main view may bring a coast, a group or a
 // locator under an inset or a panel. So the plan is furnished again, with the choices that it made.
 
-import ../geometry/plane { Rect, alignment_of, centered }
+import ../geometry/plane { Alignment, Rect, alignment_of, centered }
 import ../geometry/round_scales { round_fitting_scale }
 import ../model/panels { fixed_boxes }
 import ../model/request { Request }
@@ -68,11 +68,14 @@ fn refurnished(planner: Planner, former: Plan, proposed: Framing, scale: F64) ->
   footprint = Footprint { ..Footprint(request, framing, ground, scale), is_exact: true }
   scales = Scales { main: scale, plain: planner.plain }
 
-  var best = Trial { plan: Plan.whole(request), worth: -F64.infinity() }
   var scenes = List<Scene>()
   for may_grow in [false, true] {
+    invariant are_ready(scenes, request)
+
     wishes = former_wishes(request, former, framing, scales, may_grow)
     for first_limit in first_limits {
+      invariant are_ready(scenes, request)
+
       limits = planner.limits[first_limit..]
       scenes.push(Scene {
         request,
@@ -94,31 +97,64 @@ fn refurnished(planner: Planner, former: Plan, proposed: Framing, scale: F64) ->
     centered
   }
 
-  // The floating panels go first where they were, so they only move if that pays.
-  if slide_to(footprint, alignment, in_view(request, former.panels)) is some(slide) {
-    for scene in scenes {
-      if scene.furnish(scales, alignment, former.panels) is some(trial) {
-        keep_better(edit best, trial, former.panels, slide.covered)
-      }
-    }
-  }
-
+  var best = Trial { plan: Plan.whole(request), worth: -F64.infinity() }
+  try_former_panels(edit best, scenes, footprint, alignment, scales, former.panels)
   if slide_to(footprint, alignment, in_view(request, fixed_boxes(request.panels))) is some(slide)
       and place_floating(footprint, footprint.main(alignment)) is some(floating) {
-    stance = Stance { slide, floating }
-    for scene in scenes { planner.try_stance(edit best, scene, footprint, stance) }
+    try_stances(planner, edit best, scenes, footprint, [Stance { slide, floating }])
   }
 
-  wanted = scenes[0].wishes.count(wish => wish.place is not none)
-  if best.worth.is_finite() and best.plan.insets.size == wanted { return best.plan }
-
   // The main view only slides where that saves an inset or makes room for a panel.
-  best.worth += same_place_worth
-  for stance in stances_of(footprint) {
-    for scene in scenes { planner.try_stance(edit best, scene, footprint, stance) }
+  wanted = scenes[0].wishes.count(wish => wish.place is not none)
+  if not best.worth.is_finite() or best.plan.insets.size < wanted {
+    best.worth += same_place_worth
+    try_stances(planner, edit best, scenes, footprint, stances_of(footprint))
   }
 
   if best.worth.is_finite() { best.plan } else { none }
+}
+
+spec fn are_ready(scenes: [Scene], request: Request) -> Bool {
+  every scene in scenes {
+    identical(scene.request, request)
+      and scene.framing.is_measured(scene.request, scene.subjects[..])
+      and are_for(scene.wishes, scene.framing.departed)
+  }
+}
+
+// This is tried first, so that the floating panels only move if that pays.
+fn try_former_panels(
+  edit best: Trial,
+  scenes: [Scene],
+  footprint: Footprint,
+  alignment: Alignment,
+  scales: Scales,
+  panels: [Rect],
+) {
+  proved require are_ready(scenes, footprint.request) and best.plan.is_sound(footprint.request)
+  claim best.plan.is_sound(footprint.request)
+
+  slide = slide_to(footprint, alignment, in_view(footprint.request, panels)) else return
+  for scene in scenes {
+    if scene.furnish(scales, alignment, panels) is some(trial) {
+      keep_better(edit best, trial, panels, slide.covered)
+    }
+  }
+}
+
+fn try_stances(
+  planner: Planner,
+  edit best: Trial,
+  scenes: [Scene],
+  footprint: Footprint,
+  stances: [Stance],
+) {
+  proved require are_ready(scenes, planner.request) and best.plan.is_sound(planner.request)
+  claim best.plan.is_sound(planner.request)
+
+  for stance in stances {
+    for scene in scenes { planner.try_stance(edit best, scene, footprint, stance) }
+  }
 }
 
 fn in_view(request: Request, panels: [Rect]) -> List<Rect> {

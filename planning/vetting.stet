@@ -5,7 +5,7 @@
 import ../model/layout { Layout }
 import ../model/request { Request }
 import ../model/rules
-import ./plan { Plan }
+import ./plan { Plan, wider_reserve }
 
 pub fn vetted(take proposal: Layout, request: Request) -> Layout {
   proved require not proposal.is_fallback
@@ -30,11 +30,23 @@ fn fallback(request: Request) -> Layout {
   claim result.is_fallback
     and rules.is_whole(result, request.features, request.frame, request.options, request.panels)
 
-  plan = if request.options.round_scale {
-    Plan.round_whole(request, F64.infinity())
-  } else {
-    Plan.whole(request)
+  if request.options.round_scale { return round_fallback(request) }
+  Layout { ..Plan.whole(request).to_layout(request), is_fallback: true }
+}
+
+fn round_fallback(request: Request) -> Layout {
+  claim result.is_fallback
+    and rules.is_whole(result, request.features, request.frame, request.options, request.panels)
+
+  layout = Plan.round_whole(request, F64.infinity()).to_layout(request)
+  spec room = wider_reserve(request).room
+  prove every feature in request.features {
+    feature.role is :backdrop or feature.shape.is_within(room, layout.main.transform)
   }
 
-  Layout { ..plan.to_layout(request), is_fallback: true }
+  prove every panel in layout.panels {
+    not panel.overlaps(layout.main.box) or panel.is_apart_from(room)
+  }
+
+  Layout { ..layout, is_fallback: true }
 }
