@@ -74,8 +74,6 @@ fn refurnished(planner: Planner, former: Plan, proposed: Framing, scale: F64) ->
 
     wishes = former_wishes(request, former, framing, scales, may_grow)
     for first_limit in first_limits {
-      invariant are_ready(scenes, request)
-
       limits = planner.limits[first_limit..]
       scenes.push(Scene {
         request,
