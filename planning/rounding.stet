@@ -1,7 +1,7 @@
 // Takes a finished plan down to a round scale. A smaller main view may bring a coast, a group or a
 // locator under an inset or a panel. So the plan is furnished again, with the choices that it made.
 
-import ../geometry/plane { Alignment, Rect, alignment_of, centered }
+import ../geometry/plane { Alignment, Rect, alignment_of, centered, fitting_scale }
 import ../geometry/round_scales { round_fitting_scale }
 import ../model/panels { fixed_boxes }
 import ../model/request { Request }
@@ -33,14 +33,12 @@ pub fn rounded(planner: Planner, plan: Plan, proposed: Framing) -> Plan {
   request = planner.request
   var framing = proposed, most = plan.main.scale
   loop {
-    // The margin outranks keeping the same groups.
-    framing = settle(
-      request,
-      framing.bounds,
-      framing.departed,
-      bounds => round_scale(request, bounds, most),
+    // The margin outranks keeping the same groups. Those that cost least go back first, since the
+    // rest may then earn it.
+    groups = framing.departed.sorted_by(
+      group => -fitting_scale(framing.bounds.union(group.bounds), request.room())
     )
-
+    framing = settle(request, framing.bounds, groups, bounds => round_scale(request, bounds, most))
     scale = round_scale(request, framing.bounds, most)
     if scale == plan.main.scale { return plan }
     if refurnished(planner, plan, framing, scale) is some(found) { return found }

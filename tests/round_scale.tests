@@ -116,6 +116,14 @@ test "the other groups and patches then keep their insets" {
   expect layout.insets.map(inset => inset.view.subjects) == [[2], positions(3, 28)]
 }
 
+test "where two groups miss the margin, the nearer goes back, and the other may then earn it" {
+  drawing = [square(100.0), island(215.0), island(-100.0)]
+  expect arrange(drawing, page, 2, Options { margin: 0.3 }).insets.size == 2
+
+  layout = arrange(drawing, page, 2, Options { ..on, margin: 0.3 })
+  expect layout.main.subjects == [0, 2] and layout.main.scale() == 4.0
+}
+
 test "an inset moves off a group that the smaller map brings into the frame" {
   reef = rect(-150.0, 0.0, -35.0, 2.0)
   drawing = [square(120.0), Feature { ..land(-150.0, 0.0, 115.0, 2.0), importance: 0.01 }]
