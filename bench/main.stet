@@ -1,6 +1,6 @@
 // Times `arrange` on large and awkward drawings. The argument is the number of features.
 
-import insets { Feature, Frame, Panel, Point, Rect, Role, Shape }
+import insets { Feature, Frame, Options, Panel, Point, Rect, Role, Shape }
 import math { tau }
 import random
 
@@ -67,7 +67,7 @@ fn around(step: Int, steps: Int, radius: F64) -> Point {
 }
 
 // Times a drawing with no panels, with a title and a legend, and with as many panels as it may
-// have.
+// have. The first and the last are timed at a round scale too.
 fn time(name: Str, features: [Feature], max_insets: Int) {
   title = Panel.fixed(Rect.sized(0.0, 0.0, 300.0, 50.0))
   most = List.filled_by(16, at => if at % 2 == 0 {
@@ -79,12 +79,25 @@ fn time(name: Str, features: [Feature], max_insets: Int) {
   time_with(name, features, max_insets, [])
   time_with("  with 2 panels", features, max_insets, [title, :floating(200.0, 150.0)])
   time_with("  with 16 panels", features, max_insets, most)
+  time_with("  at a round scale", features, max_insets, [], round_scale: true)
+  time_with("  and with 16 panels", features, max_insets, most, round_scale: true)
 }
 
-fn time_with(name: Str, features: [Feature], max_insets: Int, panels: [Panel]) {
+fn time_with(
+  name: Str,
+  features: [Feature],
+  max_insets: Int,
+  panels: [Panel],
+  round_scale: Bool = false,
+) {
   start = Clock.monotonic()
-  layout =
-    insets.arrange(features, Frame { width: 900.0, height: 600.0 }, max_insets, panels: panels)
+  layout = insets.arrange(
+    features,
+    Frame { width: 900.0, height: 600.0 },
+    max_insets,
+    Options { round_scale },
+    panels,
+  )
   elapsed = Clock.monotonic() - start
   Console.print(
     "{name}: {layout.insets.size} insets, main view ×{layout.enlargement.to_fixed(2)}, {elapsed.ms()} ms"
