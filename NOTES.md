@@ -36,6 +36,8 @@ Rules 1 to 8 hold with panels too, and rules 1 to 9 at a round scale.
 - The main view may slide off center, and shrink to as little as 40% of the scale that would fit, to make room, or to bring a large group's inset up to a quarter of its scale. The margin is measured after that.
 - Where even 40% won't clear the panels, the main view shrinks as far as it has to, and that isn't the fallback. It may also go below 40% to uncover optional features where that pays, or, once it's below, to make room for an outlying group's inset.
 - Rounding comes last, and may take the main view below 40%. What's crowded, what's a speck and which optional groups get insets are judged before it.
+- Where several groups miss the margin at a round scale, the nearest go back first. The main view is then centered if there's room, and a spare inset isn't used for anything new.
+- A main view that was off center keeps to the same side at a round scale, and a reduced inset may grow into the new room.
 - A scale that's under a round one by at most 1e-11 of it counts as round, and the difference comes out of the padding. With no padding to take it from, the scale may be up to 1e-15 under the nearest float, and otherwise goes down a step.
 - Insets prefer edges and corners, on the side where their features are. They may sit in a bay or a hole.
 - With no padding, a panel may share an edge with another or with an inset, and a strip with a feature.

@@ -52,8 +52,18 @@ To draw a view, apply its transform to the features and clip them to its box. Dr
 | `min_inset_size`, `max_inset_size` | 0.14, 0.45 | The least and the most for each side of an inset |
 | `min_spacing` | 0.02 | Features that are drawn closer than this are crowded. 0 turns those insets off |
 | `min_zoom` | 2 | A crowded patch's inset has at least this many times the main view's scale |
+| `round_scale` | false | Takes the main view down to a round scale, such as 1:25,000 |
 
 Padding, sizes and spacing are shares of the frame's shorter side. Pass options as `insets.Options { margin: 0.5 }`.
+
+## A round scale
+With `Options { round_scale: true }`, the main view goes down from the scale that it would have had to the next round one, so 1:24,306 becomes 1:25,000. A scale is round when one unit of the frame stands for 1, 1.5, 2, 2.5, 3, 4, 5, 6 or 8 units of the drawing, times any power of ten. One that's already round stays. It's the nearest float, unless there's no padding and that would cut off a drawing that fits exactly. Then it's up to 1e-15 less.
+
+You get much the same map, a little smaller, with the same groups and patches in its insets, and a centered main view stays centered. The insets' own scales needn't be round, but an outlying one has the main view's where there's room. All that's returned describes the map as it's drawn. Enlargement and gains divide the round scale by the same unrounded ones as ever. The option causes no refusals.
+
+**It costs up to a third of the scale,** which is the widest step, from just under 1 to 1/1.5. No other step costs more than a quarter. That may take the main view below its 40% floor. It can cost more in two cases, since the rules come first:
+- **A group that misses the margin at the round scale is put back,** and the main view is fitted around it and rounded again. Others may then miss it too, so at worst you get the whole drawing, at a round scale. That's likeliest with many islands at all distances, or a large margin. A group is safe if its gain without the option is at least 1.5 times `1 + margin`, and no other is put back. Lower `margin` to keep more.
+- **A bay or a hole shrinks with the map,** and may become too small for its inset or panel. Insets and floating panels then move. If that won't do, the main view slides, even off center, then a patch or an optional group loses its inset, and last the scale goes down by as many steps as it must.
 
 ## Panels
 A panel is room for you to draw in, such as a title, a legend or a scale bar. Pass up to 16, in the frame's units, and `layout.panels` has a box for each, in your order.
@@ -88,7 +98,7 @@ Features are named by their positions in your list.
 | `inset.reason` | `:crowded`, or `:outlying(gain)`, where the main view is `gain` times as large as it could be with that group put back |
 | `inset.relative_scale` | The inset's scale divided by the main view's |
 | `inset.locator` | The outline of the inset's window, as the main view draws it. An outlying group's is on the side where the group really is, and usually off the frame. For a key map, draw each `window()` |
-| `layout.enlargement` | The main view's scale divided by the one at which the whole drawing fits its box. It's under 1 if the main view made room for a panel or a crowded patch's inset |
+| `layout.enlargement` | The main view's scale divided by the one at which the whole drawing fits its box. It may be under 1 if the main view made room for a panel or a crowded patch's inset, or went down to a round scale |
 | `layout.panels` | A box for each panel |
 | `layout.omitted` | The optional features that no view shows whole |
 | `layout.is_fallback` | Whether this is the whole drawing, given in place of a plan that failed the check below. That would be a bug in this package. It's false for any layout that the planner chose, even one with no insets |
@@ -104,7 +114,7 @@ More than nine pieces at similar gaps are a scatter, like suburbs, and stay toge
 The main view may shrink, to make room or to bring a large territory's inset up to a quarter of its scale. The margin is measured after that. NOTES.md has the finer rules.
 
 ## What's proved, checked and tested
-A planner proposes a layout, and a check tries it against your own shapes. If it failed, you'd get the whole drawing in the main view instead, with every panel and clear of them, which is proved to pass. It's also proved that `is_fallback` is true exactly when that happened. The tests fail if it happens to any plan of theirs.
+A planner proposes a layout, and a check tries it against your own shapes. If it failed, you'd get the whole drawing in the main view instead, with every panel and clear of them, and at a round scale if you asked for one. That's proved to pass. It's also proved that `is_fallback` is true exactly when that happened. The tests fail if it happens to any plan of theirs.
 
 **Proved** of every layout that `arrange` returns, in the words of model/promises.stet:
 
@@ -119,14 +129,16 @@ A planner proposes a layout, and a check tries it against your own shapes. If it
 | No inset hides a crowded patch's locator | It's checked on every call |
 | Every panel has a box inside the frame. A fixed one has its rectangle, and a floating one has its size and overlaps no other | It's checked on every call |
 | No panel overlaps an inset or a crowded patch's locator, or touches what the main view draws of a required feature | It's checked on every call |
+| With `round_scale`, the main view's scale is one from a list of round ones, or at most 1e-15 under it | It's checked on every call |
 
-The check covers all nine. It's also proved that `arrange` fails just when an argument is outside the limits given here and in NOTES.md, or its search finds no room for the panels, and that the planner only leaves a group out if that earns the margin too.
+The check covers all ten. It's also proved that `arrange` fails just when an argument is outside the limits given here and in NOTES.md, or its search finds no room for the panels, and that the planner only leaves a group out if that earns the margin too.
 
 **Where the proofs stop.** They're about floats as `transform.apply` computes them, so your renderer may round otherwise.
 - "Touches" is proved to find every point of every path that's in a box, every edge that passes through it, and any area that has an odd number of edges to the left of the box's middle. That this amounts to overlapping, with holes and several parts, is tested against a plain version.
 - The scale that a margin is measured against is proved to be the largest that fits, for sides from 1e-20 to 1e20. A window comes from `inverse()`, which is proved to undo its transform for scales from 1e-6 to 1e6 and coordinates within ±1e6. Both allow for rounding.
 - The main view's box is proved to be inside the frame, and to be all of it if there are no panels. That it's just what the strips leave is only tested. So is that the search for room agrees with the test under Panels.
 - A floating panel's size is exact to 1e-13 of its coordinates. A panel may share an edge with an inset or another panel, and a strip with a feature.
+- That the list holds the round scales is only tested, entry by entry. So is that you get the next one down, and the nearest float to it.
 - A layout with no insets would keep every rule. That you get insets where they help is only tested.
 - They cover the calls that return. That no valid request panics is only tested, with extreme numbers too.
 
@@ -135,7 +147,8 @@ The check covers all nine. It's also proved that `arrange` fails just when an ar
 - Padding, the limits on an inset's sides, `min_zoom`, `min_spacing`, and the floors on the main view's and an inset's scale.
 - Gains, relative scales, `enlargement`, `shown` and `omitted` are right.
 - The main view gives up little for the panels. Of 4,500 random countries of a few rectangles, with up to six panels, a plain search found a scale over 4% larger for 6, and at worst 16% larger. A place that fits to within about 1% of the frame may be missed, and so may a tight packing of several floating panels.
+- A round scale gives much the same map. Of 6,000 generated drawings, half with panels, 5% had a group put back. Among those whose groups were sure of their margins, 9 went down by more than a step, 6 lost an inset and 24 left the center. The search may miss a tight fit, or put back more groups than it had to.
 - With no mainland, no number of insets breaks up a scatter. That's tried with the default options.
 - Which side gets the main view, which features make a group or a patch, and that the choices are good. The margin is proved of an inset's features together, so that none of them rides along for nothing is a matter of grouping. The search is a heuristic, and may miss the best layout.
 
-bench/main.stet times large drawings. With four insets, 10,000 features took 60 ms, and a million took 8 s and under 700 MB. Dozens of insets add a second or two, but the time grows steeply past that: 160 small ones took 30 s. So pass the `max_insets` that you really want. Panels added at most a tenth of a second to four insets on 10,000 features, and 16 of them added a few seconds to dozens of insets.
+bench/main.stet times large drawings. With four insets, 10,000 features took 60 ms, and a million took 8 s and under 700 MB. Dozens of insets add a second or two, but the time grows steeply past that: 160 small ones took 30 s. So pass the `max_insets` that you really want. Panels added at most a tenth of a second to four insets on 10,000 features, and 16 of them added a few seconds to dozens of insets. A round scale added at most a few tenths of a second.
