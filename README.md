@@ -62,7 +62,7 @@ With `Options { round_scale: true }`, the main view goes down from the scale tha
 You get much the same map, a little smaller, with the same groups and patches in its insets, and a centered main view stays centered. The insets' own scales needn't be round, but an outlying one has the main view's where there's room. All that's returned describes the map as it's drawn. Enlargement and gains divide the round scale by the same unrounded ones as ever. The option causes no refusals.
 
 **It costs up to a third of the scale,** which is the widest step, from just under 1 to 1/1.5. No other step costs more than a quarter. That may take the main view below its 40% floor. It can cost more in two cases, since the rules come first:
-- **A group that misses the margin at the round scale is put back,** and the main view is fitted around it and rounded again. Others may then miss it too, so at worst you get the whole drawing, at a round scale. That's likeliest with many islands at all distances, or a large margin. A group is safe if its gain without the option is at least 1.5 times `1 + margin`, and no other is put back. Lower `margin` to keep more.
+- **A group that misses the margin at the round scale is put back,** and the main view is fitted around it and rounded again. Others may then miss it too, so at worst you get the whole drawing, at a round scale. That's likeliest with many islands at all distances, or a large margin. A group is safe if its gain without the option is at least 1.5 times `1 + margin`, no other is put back, and the case below doesn't arise. Lower `margin` to keep more.
 - **A bay or a hole shrinks with the map,** and may become too small for its inset or panel. Insets and floating panels then move. If that won't do, the main view slides, even off center, then a patch or an optional group loses its inset, and last the scale goes down by as many steps as it must.
 
 ## Panels
@@ -114,40 +114,44 @@ More than nine pieces at similar gaps are a scatter, like suburbs, and stay toge
 The main view may shrink, to make room or to bring a large territory's inset up to a quarter of its scale. The margin is measured after that. NOTES.md has the finer rules.
 
 ## What's proved, checked and tested
-A planner proposes a layout, and a check tries it against your own shapes. If it failed, you'd get the whole drawing in the main view instead, with every panel and clear of them, and at a round scale if you asked for one. That's proved to pass. It's also proved that `is_fallback` is true exactly when that happened. The tests fail if it happens to any plan of theirs.
+A planner proposes a layout, and **these rules are checked on every call,** against your own shapes. It's proved that every layout that `arrange` returns keeps them. model/promises.stet has their exact words.
 
-**Proved** of every layout that `arrange` returns, in the words of model/promises.stet:
+1. Every required feature is whole in the main view or in an outlying inset.
+2. Insets don't overlap, are inside the main view's box and the frame, and are no more than you allowed.
+3. Each outlying inset earns the margin, measured on features that lie whole in its box and in the main view's.
+4. A locator is its inset's window, as the main view draws it.
+5. If any feature but a backdrop doesn't lie whole in the main view's box, that view is larger by the margin than one of the whole drawing.
+6. No inset touches a required feature in the main view.
+7. No inset hides a crowded patch's locator.
+8. Every panel has a box inside the frame. A fixed one has its rectangle, and a floating one has its size and overlaps no other.
+9. No panel overlaps an inset or a crowded patch's locator, or touches what the main view draws of a required feature.
+10. With `round_scale`, the main view's scale is one from a list of round ones, or at most 1e-15 under it.
 
-| Rule | Why it holds |
-|-|-|
-| Every required feature is whole in the main view or in an outlying inset | The planner is proved to keep it |
-| Insets don't overlap, are inside the main view's box and the frame, and are no more than you allowed | The planner is proved to keep it |
-| Each outlying inset earns the margin, measured on features that it and the main view really show | The planner is proved to keep it |
-| If any feature but a backdrop isn't whole in the main view, that view is larger by the margin than one of the whole drawing | It's checked on every call |
-| No inset touches a required feature in the main view | It's checked on every call |
-| A locator is its inset's window, as the main view draws it | The planner is proved to keep it |
-| No inset hides a crowded patch's locator | It's checked on every call |
-| Every panel has a box inside the frame. A fixed one has its rectangle, and a floating one has its size and overlaps no other | It's checked on every call |
-| No panel overlaps an inset or a crowded patch's locator, or touches what the main view draws of a required feature | It's checked on every call |
-| With `round_scale`, the main view's scale is one from a list of round ones, or at most 1e-15 under it | It's checked on every call |
+If a plan failed the check, you'd get the fallback: the whole drawing in the main view, with every panel and clear of them, and at a round scale if you asked for one. The tests fail if that happens to any plan of theirs.
 
-The check covers all ten. It's also proved that `arrange` fails just when an argument is outside the limits given here and in NOTES.md, or its search finds no room for the panels, and that the planner only leaves a group out if that earns the margin too.
+It's also proved that:
+- The fallback keeps the rules, and `is_fallback` is true exactly when you get it.
+- The planner never proposes a layout that breaks one of the first four rules.
+- `arrange` fails just when an argument is outside the limits given here and in NOTES.md, or its search finds no room for the panels.
 
-**Where the proofs stop.** They're about floats as `transform.apply` computes them, so your renderer may round otherwise.
-- "Touches" is proved to find every point of every path that's in a box, every edge that passes through it, and any area that has an odd number of edges to the left of the box's middle. That this amounts to overlapping, with holes and several parts, is tested against a plain version.
+**Where the proofs stop.**
+- They cover the calls that return. Each view, even the fallback's, is checked to fit its box as it's placed, and the call would panic if it didn't. That no valid request panics is only tested, with extreme numbers too.
+- No rule keeps an inset or a panel off an optional feature, even a mainland. Look at `layout.omitted`, or make the feature required.
+- Optional groups that are left out are proved to earn the margin together. That each earns it alone is proved of one step of the planner, and only tested of the layout that you get.
+- A layout with no insets would keep every rule. That you get insets where they help is only tested.
+- They're about floats as `transform.apply` computes them, so your renderer may round otherwise.
+- A box is proved to count as touching a feature if any of the feature's points or edges is in the box, or its area holds the box's middle. That nothing is missed with holes and several parts is tested against a plain version. Where two parts of one area overlap, that counts as a hole, and a box may go there. So merge such parts, or make each a feature.
 - The scale that a margin is measured against is proved to be the largest that fits, for sides from 1e-20 to 1e20. A window comes from `inverse()`, which is proved to undo its transform for scales from 1e-6 to 1e6 and coordinates within ±1e6. Both allow for rounding.
 - The main view's box is proved to be inside the frame, and to be all of it if there are no panels. That it's just what the strips leave is only tested. So is that the search for room agrees with the test under Panels.
 - A floating panel's size is exact to 1e-13 of its coordinates. A panel may share an edge with an inset or another panel, and a strip with a feature.
 - That the list holds the round scales is only tested, entry by entry. So is that you get the next one down, and the nearest float to it.
-- A layout with no insets would keep every rule. That you get insets where they help is only tested.
-- They cover the calls that return. That no valid request panics is only tested, with extreme numbers too.
 
 **Only tested,** by examples and by generated drawings with every option varied:
 - The planner always passes the check.
 - Padding, the limits on an inset's sides, `min_zoom`, `min_spacing`, and the floors on the main view's and an inset's scale.
 - Gains, relative scales, `enlargement`, `shown` and `omitted` are right.
 - The main view gives up little for the panels. Of 4,500 random countries of a few rectangles, with up to six panels, a plain search found a scale over 4% larger for 6, and at worst 16% larger. A place that fits to within about 1% of the frame may be missed, and so may a tight packing of several floating panels.
-- A round scale gives much the same map. Of 6,000 generated drawings, half with panels, 5% had a group put back. Among those whose groups were sure of their margins, 9 went down by more than a step, 6 lost an inset and 24 left the center. The search may miss a tight fit, or put back more groups than it had to.
+- A round scale gives much the same map. Of 6,000 generated drawings, half with panels, 5% had a group put back. Among those whose groups were sure of their margins, 9 went down by more than a step, 6 lost an inset and 24 left the center. The search may miss a tight fit, or put back more groups than it had to. Those figures don't count optional features that rounding newly covers, which REVIEWS.md reports as bugs.
 - With no mainland, no number of insets breaks up a scatter. That's tried with the default options.
 - Which side gets the main view, which features make a group or a patch, and that the choices are good. The margin is proved of an inset's features together, so that none of them rides along for nothing is a matter of grouping. The search is a heuristic, and may miss the best layout.
 
