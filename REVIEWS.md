@@ -2,7 +2,7 @@
 
 ## 2027-01-09, after the round scale
 I called `arrange` from a program that isn't committed, and judged its answers with geometry of my own.
-- 150,000 generated drawings, each with and without `round_scale`, with ties, bays, holes and panels. Another 30,000 were in odd units or far from the origin. None panicked, fell back or broke one of the ten rules.
+- 150,000 generated drawings, each with and without `round_scale`, with ties, bays, holes and panels. Another 30,000 were in odd units or far from the origin. None panicked or fell back, and the padding, the insets' sizes, the gains and the main view's `shown` were all right.
 - 3,000 mainlands with islands, with 1 to 20 insets, and shuffled and doubled. 6,000 sets of panels, whose refusals all agreed with README.md's test.
 - 16 awkward kinds of drawing of up to 100,000 features, such as contours, routes from a hub and copies of one shape. The slowest took 6 s.
 
