@@ -29,3 +29,31 @@ These look deliberate, but could hurt a user.
 
 ### README.md said too much
 - It called a group safe at a round scale if its gain was 1.5 times `1 + margin`. Take a rectangle (0, 0, 100, 100) with a hole (20, 20, 60, 60) and an importance of 100, a rectangle (300, 0, 10, 10), one inset, and a fixed panel from (300, 150) to (600, 450). The gain is 2.04, yet the group is put back, since the hole becomes too small. NOTES.md allows that, so I corrected the sentence.
+
+## 2027-01-09, a second look
+The first review checked that layouts keep the rules, so this one asked whether they're the ones that the documents describe. I called `arrange` from a program that isn't committed, and changed one thing at a time.
+- 12,000 mainlands with islands, each also mirrored, transposed and doubled, and with more insets, a lower margin, other inset sizes, a tiny panel or one more optional point. In another 20,000, half at a round scale, I looked for unused room beside a reduced inset or an omitted group.
+- 6,000 drawings with panels. With `round_scale` off, each had just the answer that it had before that option was added, and the total time was the same. Reordering, mirroring, shrinking or dropping panels never cost as much as a quarter of the scale, unless fewer features were omitted.
+- 2,500 drawings with planted downtowns, of which 98% got an inset. Mirroring, a backdrop and the frame's units changed no patch. Other units and another origin for the drawing changed which features made a patch in 3%.
+- Times for up to 400,000 features, which took at most 12 s. Many insets cost more: 70 remote islands with an inset allowed for each took 8 s, or 19 s with two panels, and 29 s with 16 and an optional mainland. Other runs shared the machine.
+- README.md's example, from a new project, prints what it says.
+
+The inputs are written as in the first review, and "the square" is the rectangle (0, 0, 100, 100) with an importance of 100. I didn't check what README.md calls proved.
+
+### Bugs
+**3. A trifling optional point beyond an island costs the island its inset.** The map is then a tenth of the size, or the island is omitted.
+- Input: the square, a rectangle (900, 0, 10, 10), and an optional point at (1600, 0) with an importance of 0.000001. One inset.
+- Right: a scale of 5.76, the island in the inset, and `omitted == [2]`. That's what you get with the point at (1800, 0). README.md says that an optional feature may be left out where that pays, and here it pays tenfold. With two insets, the package itself treats the island and the point as two groups.
+- Got: no inset, and a scale of 0.5475, so the mainland is 55 wide in a frame of 900. With no insets allowed, the point isn't left out either, though that would gain 76%.
+- Make the island optional, with an importance of 20, and you get no inset and `omitted == [1, 2]`, with both sides of the frame empty. Without the point, the island has its inset. NOTES.md says that an optional group gets an inset if one is spare and the room is worth its cost.
+- One such point, put at random, cost over a fifth of the scale in 136 of the 12,000 drawings, and at worst made the map 29 times smaller.
+
+**4. An island's inset is reduced to under half the main view's scale, with half the frame empty beside it.**
+- Input: a rectangle (0, 0, 60, 100) with an importance of 100, and a rectangle (20, 190, 30, 30). One inset.
+- Right: a relative scale of 1, in a box 196.8 wide. NOTES.md says that an outlying inset has the main view's scale where there's room. With the island at y = 300, or the mainland's importance at 30, it gets that box in a bottom corner, and the mainland stays centered.
+- Got: a relative scale of 0.475, in a box from (416.2, 481.9) to (522.3, 588). The mainland is pushed to the right edge and starts at x = 542.4, and there's nothing else to its left. So the full box would fit in that very place, on the island's own side.
+
+### For the owner to decide
+- **Should a minor optional feature be able to tie an island to the mainland?** Take the square, a rectangle (900, 0, 10, 10), and an optional ferry line from (100, 5) to (900, 5) with an importance of 0.000001. The line is never left out, so there's no inset, and the scale falls from 5.76 to 0.96. Optional buoys every 20 along it do the same. That follows from grouping by gaps, but README.md doesn't warn of it. Making the line a backdrop avoids it.
+- **Should the farther of two islands move alone, if they can't share an inset?** Make bug 3's point required. Moving it would gain 76%, but the one inset goes unused. With the point at (1800, 0), it does move.
+- **Should points that differ only by a float's last digit count as one?** Points at x = 0.3, 0.1 + 0.2 and 100 on y = 0, with one inset, give the first two the main view at a scale of 1.6e19. Likewise, take a rectangle (0, 0, 150, 100), four points at (50.3, 50) and one at (50.1 + 0.2, 50). The main view shrinks by a tenth, for a crowded inset at 1.6e15 times its scale. Exact copies cause neither.
