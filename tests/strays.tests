@@ -1,7 +1,9 @@
 // An optional point of almost no importance shouldn't cost the rest of the map anything.
 
 import insets { Feature, Options }
-import ./drawings { arrange, land, page, town }
+import math { tau }
+import random
+import ./drawings { arrange, block, land, page, positions, town }
 
 // Alone, it fits the page at a scale of 5.76.
 const mainland = Feature { ..land(0.0, 0.0, 100.0, 100.0), importance: 100.0 }
@@ -31,4 +33,71 @@ test "a stray gets an inset that's spare" {
   layout = arrange([mainland, island, stray(1600.0)], page, 2)
   expect layout.main.scale() == 5.76
   expect layout.insets.map(inset => inset.view.subjects) == [[1], [2]]
+}
+
+// A mainland with some remote places, each of which fits one inset. A place is one island or two,
+// and the second may be a long way on.
+fn country_from(edit rng: random.Rng, place_count: Int) -> List<Feature> {
+  var features: List<Feature> = [mainland]
+  for (x, y) in [(1.0, 0.0), (0.0, 1.0), (-1.0, 0.0)].first_items(place_count) {
+    distance = 700.0 + rng.float() * 500.0
+    for farther in [0.0, 20.0 + rng.float() * 140.0].first_items(1 + rng.below(2)) {
+      features.push(land(x * (distance + farther), y * (distance + farther), 10.0, 10.0))
+    }
+  }
+
+  features
+}
+
+// It's beyond an island, beside it or on the way to it, and well away from the mainland.
+fn stray_from(edit rng: random.Rng, islands: [Feature]) -> Feature {
+  corner = islands[rng.below(islands.size)].shape.paths[0][0]
+  loop {
+    (distance, angle) = (50.0 + rng.float() * 900.0, rng.float() * tau)
+    (x, y) = (corner.x + distance * angle.cos(), corner.y + distance * angle.sin())
+    if max(x.abs(), y.abs()) > 350.0 { return stray(x, y) }
+  }
+}
+
+test "wherever strays lie, the map keeps its scale and its islands" (seed: u32) {
+  set_time_limit(120s)
+  var rng = random.new(seed)
+  place_count = 1 + rng.below(3)
+  var country = country_from(edit rng, place_count)
+  if rng.below(3) == 0 {
+    for edit place in country[1..] {
+      place = Feature { ..place, importance: 20.0, role: :optional }
+    }
+  }
+
+  strays = List.filled_by(1 + rng.below(2), _ => stray_from(edit rng, country[1..]))
+  before = arrange(country, page, place_count)
+  layout = arrange(country + strays, page, place_count)
+  expect before.omitted.is_empty() and layout.omitted.all(at => at >= country.size)
+  expect layout.main.scale() >= before.main.scale()
+}
+
+test "wherever a stray lies, it costs a map with no insets less than the margin" (seed: u32) {
+  set_time_limit(120s)
+  var rng = random.new(seed)
+  country = country_from(edit rng, 1 + rng.below(3))
+  layout = arrange(country + [stray_from(edit rng, country[1..])], page, 0)
+  expect layout.main.scale() * 1.2 > arrange(country, page, 0).main.scale()
+}
+
+test "the optional part of a remote scatter isn't a stray" {
+  var scatter = block(900.0, 0.0, 4, 100.0)
+  for edit point in scatter[1..] {
+    point = Feature { ..point, importance: 1e-6, role: :optional }
+  }
+
+  layout = arrange([mainland] + scatter + [stray(2200.0)], page, each(0, 1))
+  views = [layout.main] + layout.insets.map(inset => inset.view)
+  expect views.any(view => positions(1, 17).all(at => view.subjects.has(at)))
+}
+
+test "an optional neighbor that matters keeps its place in the inset" {
+  neighbor = Feature { ..land(940.0, 0.0, 10.0, 10.0, :optional), importance: 5.0 }
+  layout = arrange([mainland, island, neighbor, stray(1600.0)], page, 1)
+  expect layout.insets.map(inset => inset.view.subjects) == [[1, 2]] and layout.omitted == [3]
 }
