@@ -30,6 +30,7 @@ Rules 1 to 8 hold with panels too, and rules 1 to 9 at a round scale.
 - An outlying group's locator lies where the group really is. If the group starts near the mainland, part of its locator may be in the frame, and under an inset or a panel. No panel goes over the bounding box of a required group there.
 - An outlying inset has the main view's scale where there's room. A speck is enlarged to fill the smallest box, and a crowded group is enlarged to spread it out. A large group may be reduced, but never below both a quarter of the main view's scale and the scale that it would have with no insets.
 - A group with no required feature gets an inset if one is spare and the room is worth its cost, and may otherwise be left out. Leaving it out has to earn the margin too.
+- An outlying optional piece, or stray, may also be parted from its group, however few insets are allowed. The rest are then grouped as if it weren't there. It has to be a quarter of the mainland's longer side from the rest of its group, and not part of a scatter. The least important and farthest go first.
 - A crowded patch has at least five features and 1% of the importance, and is denser than its surroundings. Features with the same center aren't a crowd, but a chance clump is.
 - A drawing that's evenly crowded gets no inset. A crowd is even while its gaps are at most 1.5 times a patch's spacing, and no patch is picked from one that's half as long as the main view's contents. A smaller one may have just a part shown.
 - A crowded patch stays in the main view too. One in an outlying group gets no inset of its own. A patch's locator may reach past the frame's edge.

@@ -11,6 +11,9 @@ import ./outliers { Group }
 // The bounds that the main view is fitted to, the scale that they allow, and the groups outside.
 pub data Framing { bounds: Rect, scale: F64, departed: List<Group> }
 
+// How many insets it can't do without.
+pub fn Framing.required_count(self) -> Int { @departed.count(group => group.is_required) }
+
 // The same framing with its bounds taken straight from the features, and the features that stay.
 // The search should have had those bounds already. This way, no rule depends on that.
 pub fn Framing.measured(self, request: Request) -> (Framing, List<Int>) {
@@ -80,9 +83,7 @@ pub fn framings_of(request: Request, core: Rect, groups: [Group]) -> List<Framin
       continue
     }
 
-    if framing.departed.count(group => group.is_required) <= request.max_insets {
-      framings.push(framing)
-    }
+    if framing.required_count() <= request.max_insets { framings.push(framing) }
   }
 
   framings

@@ -4,6 +4,7 @@ import ../geometry/linkage { Hierarchy }
 import ../geometry/plane { Rect }
 import ../model/request { Request }
 import ./mainlands { mainland_presences }
+import ./strays { regroupings }
 
 // A group lies apart if its gap to the rest is at least this share of the rest's longer side.
 const min_remoteness = 1.0 / 32.0
@@ -19,6 +20,9 @@ const scatter_grain = 1.0 / 32.0
 
 // A group may be split at a gap of at least this share of the core's longer side.
 const min_split_gap = 0.25
+
+// In the search for strays, the groups are split this many more times than there are insets.
+const spare_splits = 32
 
 // A group is required if any of its features is.
 pub data Group { members: Frozen<List<Int>>, bounds: Rect, share: F64, is_required: Bool }
@@ -40,6 +44,8 @@ pub type Outliers {
   pub readonly core: Rect,
   // Ways to group all that's outside the core, from the coarsest to the finest.
   pub readonly groupings: List<List<Group>>,
+  // More ways, in which strays stand alone, and have no say in how the rest is grouped.
+  pub readonly regroupings: List<List<Group>>,
 }
 
 pub fn Outliers.new(request: Request) -> Outliers {
@@ -49,19 +55,25 @@ pub fn Outliers.new(request: Request) -> Outliers {
   (core_cluster, branches) = peel(hierarchy, weights, request.max_insets)
   core = hierarchy.clusters[core_cluster].bounds
 
-  required_counts = hierarchy.totals(
-    request.subjects.map(at => if request.features[at].role is :required { 1.0 } else { 0.0 })
-  )
+  // A scatter has no gap to be split at, unless it lies around a mainland.
+  groupings = splittings_of(hierarchy, branches, core, request.max_insets, branch => {
+    branch.is_around_mainland or not is_scatter(hierarchy, weights, branch, request.max_insets)
+  }).map(clusters => clusters.map(cluster => group_of(request, hierarchy, shares, cluster)))
 
-  splittings = splittings_of(hierarchy, weights, branches, core, request.max_insets)
-  groupings = splittings.map(clusters => clusters.map(cluster => Group {
-    members: Frozen.of(hierarchy.members(cluster).map(at => request.subjects[at])),
-    bounds: hierarchy.clusters[cluster].bounds,
-    share: shares[cluster],
-    is_required: required_counts[cluster] > 0.0,
-  }))
+  // Even there, no stray is picked from more pieces than a mainland may have.
+  finer = splittings_of(hierarchy, branches, core, request.max_insets + spare_splits, branch => {
+    not is_scatter(hierarchy, weights, branch, request.max_insets)
+  })
 
-  Outliers { core, groupings }
+  pieces = finer[finer.size - 1].map(cluster => group_of(request, hierarchy, shares, cluster))
+  Outliers { core, groupings, regroupings: regroupings(core, pieces, request.max_insets) }
+}
+
+fn group_of(request: Request, hierarchy: Hierarchy, shares: [F64], cluster: Int) -> Group {
+  members = hierarchy.members(cluster).map(at => request.subjects[at])
+  is_required = members.any(at => request.features[at].role is :required)
+  bounds = hierarchy.clusters[cluster].bounds
+  Group { members: Frozen.of(members), bounds, share: shares[cluster], is_required }
 }
 
 // For each cluster, its two claims to the main view, and the presence of its chief mainland.
@@ -132,7 +144,7 @@ fn has_many_pieces(hierarchy: Hierarchy, cluster: Int) -> Bool {
 }
 
 // A cluster that lies apart from the core.
-data Branch { cluster: Int, is_around_mainland: Bool }
+pub data Branch { cluster: Int, is_around_mainland: Bool = false }
 
 // Walks down from the whole drawing, and sheds the lesser half for as long as that lies apart.
 // Returns the cluster that's left, and those that were shed.
@@ -155,7 +167,7 @@ fn peel(hierarchy: Hierarchy, weights: Weights, max_insets: Int) -> (Int, List<B
 
     gap = hierarchy.clusters[core].gap
     if gap < side * min_remoteness { break }
-    if is_scatter(hierarchy, weights, core, max_insets) { break }
+    if is_scatter(hierarchy, weights, Branch { cluster: core }, max_insets) { break }
 
     // What's much farther off than it is long is a place of its own.
     is_around_mainland = weights.has_mainland_of(greater, greater)
@@ -168,9 +180,10 @@ fn peel(hierarchy: Hierarchy, weights: Weights, max_insets: Int) -> (Int, List<B
 }
 
 // Whether a cluster falls into more than a few pieces, at the gaps that are a third of its widest.
-fn is_scatter(hierarchy: Hierarchy, weights: Weights, cluster: Int, max_insets: Int) -> Bool {
+fn is_scatter(hierarchy: Hierarchy, weights: Weights, branch: Branch, max_insets: Int) -> Bool {
+  cluster = branch.cluster
   wide = hierarchy.clusters[cluster].gap / 3.0
-  var pending: List<Int> = [cluster], gap_count = 0, has_mainland = false
+  var pending: List<Int> = [cluster], gap_count = 0, has_mainland = branch.is_around_mainland
   while pending.pop() is some(next) {
     if hierarchy.clusters[next].gap > wide and hierarchy.clusters[next].halves is some((a, b)) {
       gap_count += 1
@@ -187,16 +200,19 @@ fn is_scatter(hierarchy: Hierarchy, weights: Weights, cluster: Int, max_insets: 
 // Far-flung islands may do better in an inset each than in one together, so this splits the
 // branches at their widest gaps, one at a time. It returns the clusters at each of the first few
 // stages, and then at fewer.
-fn splittings_of(
+pub fn splittings_of(
   hierarchy: Hierarchy,
-  weights: Weights,
   take branches: List<Branch>,
   core: Rect,
   max_insets: Int,
+  may_split: fn(Branch) -> Bool,
 ) -> List<List<Int>> {
   var stages: List<List<Branch>> = [branches]
   for splits in 1..max_insets {
-    gaps = branches.map(branch => gap_to_split(hierarchy, weights, branch, max_insets))
+    gaps = branches.map(branch => {
+      if may_split(branch) { hierarchy.clusters[branch.cluster].gap } else { -F64.infinity() }
+    })
+
     widest = gaps.find_max_by(gap => gap) else break
     if gaps[widest] < core.longer_side() * min_split_gap { break }
     branch = branches[widest]
@@ -208,13 +224,4 @@ fn splittings_of(
 
   if stages.last() != branches { stages.push(branches) }
   stages.map(stage => stage.map(branch => branch.cluster))
-}
-
-// A scatter has no gap to be split at, unless it lies around a mainland.
-fn gap_to_split(hierarchy: Hierarchy, weights: Weights, branch: Branch, max_insets: Int) -> F64 {
-  if not branch.is_around_mainland and is_scatter(hierarchy, weights, branch.cluster, max_insets) {
-    return -F64.infinity()
-  }
-
-  hierarchy.clusters[branch.cluster].gap
 }

@@ -11,7 +11,7 @@ import ./footprints { Footprint }
 import ./framings { Framing, earns_margin, framings_of }
 import ./furnishing { Scene, Trial, covering_cost, off_center_cost }
 import ./ground { Ground }
-import ./outliers { Outliers }
+import ./outliers { Group, Outliers }
 import ./plan { Plan, plain_scale }
 import ./rounding { rounded }
 import ./wishes { Scales, Wish, are_for }
@@ -69,20 +69,15 @@ fn size_limits(request: Request) -> List<F64> {
 // there may be no room for those that need the most. The last is the whole drawing.
 fn Planner.shortlist(self) -> List<Framing> {
   outliers = Outliers(@request)
-  var ranked = List<(F64, Framing)>()
-  for groups in outliers.groupings {
-    for framing in take framings_of(@request, outliers.core, groups) {
-      if @best_promise(framing) is some(promise) { ranked.push((promise, framing)) }
-    }
-  }
+  usual = @most_promising(outliers.core, outliers.groupings, framings_per_count)
 
-  ranked.sort_by(each => -each.0)
-  var shortlist = List<Framing>(), kept_by_count = Map<Int, Int>()
-  for (_, framing) in take ranked {
-    edit kept = kept_by_count.get_or_insert(framing.departed.count(group => group.is_required), 0)
-    kept += 1
-    if kept <= framings_per_count { shortlist.push(framing) }
-  }
+  // Setting strays apart has to promise more than any usual framing that needs as many insets.
+  regrouped = @most_promising(outliers.core, outliers.regroupings, 1)
+    .filter(((promise, framing)) => {
+      usual.all(each => each.0 < promise or each.1.required_count() != framing.required_count())
+    })
+
+  var shortlist = (usual + regrouped).sorted_by(each => -each.0).map(each => each.1)
 
   // Moving nothing leaves all the insets for crowds.
   shortlist.push(Framing {
@@ -92,6 +87,31 @@ fn Planner.shortlist(self) -> List<Framing> {
   })
 
   shortlist
+}
+
+// The best few framings for each number of required insets, with what they promise.
+fn Planner.most_promising(
+  self,
+  core: Rect,
+  groupings: [List<Group>],
+  per_count: Int,
+) -> List<(F64, Framing)> {
+  var ranked = List<(F64, Framing)>()
+  for groups in groupings {
+    for framing in take framings_of(@request, core, groups) {
+      if @best_promise(framing) is some(promise) { ranked.push((promise, framing)) }
+    }
+  }
+
+  ranked.sort_by(each => -each.0)
+  var found = List<(F64, Framing)>(), kept_by_count = Map<Int, Int>()
+  for (promise, framing) in take ranked {
+    edit kept = kept_by_count.get_or_insert(framing.required_count(), 0)
+    kept += 1
+    if kept <= per_count { found.push((promise, framing)) }
+  }
+
+  found
 }
 
 // The wishes for insets with sides of up to `limit`, in the order to grant them. The required ones
