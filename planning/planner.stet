@@ -28,6 +28,9 @@ pub const first_limits = [0, size_count / 2, size_count - 1]
 // How many of the most promising framings are tried for each number of required insets.
 const framings_per_count = 3
 
+// How many more are tried in all, with strays set apart.
+const regrouped_framings = 4
+
 pub fn best_plan(request: Request) -> Plan {
   claim result.is_sound(request)
 
@@ -77,7 +80,9 @@ fn Planner.shortlist(self) -> List<Framing> {
       usual.all(each => each.0 < promise or each.1.required_count() != framing.required_count())
     })
 
-  var shortlist = (usual + regrouped).sorted_by(each => -each.0).map(each => each.1)
+  var shortlist = (usual + regrouped.first_items(regrouped_framings))
+    .sorted_by(each => -each.0)
+    .map(each => each.1)
 
   // Moving nothing leaves all the insets for crowds.
   shortlist.push(Framing {

@@ -53,20 +53,16 @@ pub fn find_spot(
 
   var best: Spot? = none, lowest_cost = F64.infinity()
   for y in ys {
+    // Rounding mustn't take a box past the edge that it's flush with.
+    row = Rect { ..room, min_y: y, max_y: min(y + need.height, room.max_y) }
+    in_row = obstacles.filter(each => not is_clear_of(row, each, padding))
     for x in xs {
-      // Rounding mustn't take a box past the edge that it's flush with.
-      box = Rect {
-        min_x: x,
-        min_y: y,
-        max_x: min(x + need.width, room.max_x),
-        max_y: min(y + need.height, room.max_y),
-      }
-
-      padded = box.grown(padding)
-      covered = ground.covered_share(padded, main) else continue
+      box = Rect { ..row, min_x: x, max_x: min(x + need.width, room.max_x) }
+      if not in_row.all(each => is_clear_of(box, each, padding)) { continue }
+      if from_corners(box, room) >= lowest_cost { continue }
+      covered = ground.covered_share(box.grown(padding), main) else continue
       cost = awkwardness(box, room, need) + covering(covered)
-      if cost < lowest_cost
-          and obstacles.all(each => box.is_apart_from(each) and padded.is_apart_from(each)) {
+      if cost < lowest_cost {
         best = Spot { box, covered }
         lowest_cost = cost
       }
@@ -74,6 +70,10 @@ pub fn find_spot(
   }
 
   best
+}
+
+fn is_clear_of(box: Rect, obstacle: Rect, padding: F64) -> Bool {
+  box.is_apart_from(obstacle) and box.grown(padding).is_apart_from(obstacle)
 }
 
 // Where a box of some length might start along one axis, between two walls and among some spans.
