@@ -15,8 +15,9 @@
 8. With no mainland, allowing more insets never breaks up a scatter.
 9. Every panel gets its box, inside the frame. None overlaps an inset, covers any part of a required feature in the main view, or hides a crowded patch's locator, and a floating one overlaps no other panel.
 10. With `round_scale`, the main view's scale is round, as nearly as a float can hold it. Without it, I get the same answers as if there were no such option, and as fast.
+11. An outlying inset is never reduced where its full-size box is allowed and would fit there in empty room.
 
-Rules 1 to 8 hold with panels too, and rules 1 to 9 at a round scale.
+Rules 1 to 8 hold with panels too, and all of them at a round scale.
 
 ## Other rules that a user would notice
 - The main view goes to the side with the most importance times size squared, added up over its features, so a few islets don't outvote a mainland. Enough importance overrules that. It's never fitted to a single point while there's anything else, so a remote point may go in an inset however important it is.
@@ -28,7 +29,8 @@ Rules 1 to 8 hold with panels too, and rules 1 to 9 at a round scale.
 - Islets count toward a mainland while they at most double its length, and their sizes squared add up to at most half of its own.
 - Each group earns the margin alone: the main view is that much larger than it could be with just that group put back.
 - An outlying group's locator lies where the group really is. If the group starts near the mainland, part of its locator may be in the frame, and under an inset or a panel. No panel goes over the bounding box of a required group there.
-- An outlying inset has the main view's scale where there's room. A speck is enlarged to fill the smallest box, and a crowded group is enlarged to spread it out. A large group may be reduced, but never below both a quarter of the main view's scale and the scale that it would have with no insets.
+- An outlying inset has the main view's scale where there's room, even if that's away from its own side. Room is empty if it's the padding from every feature, inset, panel and patch's locator. The main view needn't slide, nor another inset move, to make it.
+- A speck is enlarged to fill the smallest box, and a crowded group is enlarged to spread it out. A large group may be reduced, but never below both a quarter of the main view's scale and the scale that it would have with no insets.
 - A group with no required feature gets an inset if one is spare and the room is worth its cost, and may otherwise be left out. Leaving it out has to earn the margin too.
 - An outlying optional piece, or stray, may also be parted from its group, however few insets are allowed. The rest are then grouped as if it weren't there. It has to be a quarter of the mainland's longer side from the rest of its group, and not part of a scatter. The least important and farthest go first.
 - A crowded patch has at least five features and 1% of the importance, and is denser than its surroundings. Features with the same center aren't a crowd, but a chance clump is.

@@ -333,6 +333,12 @@ pub proof fn drawn_with_bounds(
   drawn_within(transform, bounds, box)
 }
 
+// Whether a transform draws any of a feature in a box.
+pub fn Request.is_under(self, at: Int, box: Rect, transform: Transform) -> Bool {
+  not box.is_apart_from(transform.apply_to_rect(@bounds[at]))
+    and @features[at].shape.touches(box, transform)
+}
+
 pub fn Request.share_of(self, members: [Int]) -> F64 {
   var share = 0.0
   for member in members { share += @shares[member] }

@@ -5,7 +5,7 @@ import ../model/request { Request, drawn_with_bounds }
 import ./framings { Framing, earns_margin }
 import ./ground { Ground }
 import ./plan { Plan, PlannedInset, locator_of, margin_from_bounds }
-import ./spots { Need, distance, find_spot, toward }
+import ./spots { Need, Spot, distance, find_spot, toward }
 import ./wishes { Scales, Sizing, Wish, are_for }
 
 // What it costs to cover all of the importance, and to push the main view a whole frame off center.
@@ -16,7 +16,10 @@ pub const off_center_cost = 0.02
 const wrong_side_cost = 0.15
 
 // Showing the whole drawing with no insets is worth 0.
-pub data Trial { plan: Plan, worth: F64 }
+pub data Trial { plan: Plan, worth: F64, grants: List<Grant> = [] }
+
+// For each of a trial's insets, its wish, and what it adds to the trial's worth.
+pub data Grant { wish: Wish, worth: F64 }
 
 pub data Scene {
   request: read Request,
@@ -58,7 +61,7 @@ pub fn Scene.furnish(self, scales: Scales, alignment: Alignment, panels: [Rect])
 
   keep_clear.append(panels.filter(box => box.overlaps(@request.main_box)))
 
-  var plan = Plan(main, @subjects, panels)
+  var plan = Plan(main, @subjects, panels), grants = List<Grant>()
   var worth = (scales.main / scales.plain).ln()
   worth -= off_center_cost * distance(main.apply_to_rect(kept), room.center(), room)
   prove every group in @framing.departed { plan.gains_margin_by(@request, group.members[..]) } by {
@@ -84,6 +87,7 @@ pub fn Scene.furnish(self, scales: Scales, alignment: Alignment, panels: [Rect])
       }
 
       worth += offer.worth
+      grants.push(Grant { wish, worth: offer.worth })
       plan.add(offer.inset)
     } else if wish.is_required {
       return none
@@ -92,7 +96,7 @@ pub fn Scene.furnish(self, scales: Scales, alignment: Alignment, panels: [Rect])
     }
   }
 
-  Trial { plan, worth }
+  Trial { plan, worth, grants }
 }
 
 // The inset is the wish's own, and holds all that's within the wish's bounds.
@@ -144,24 +148,12 @@ fn Scene.offer(self, plan: Plan, keep_clear: [Rect], wish: Wish, sizing: Sizing)
   if wish.reason is :crowded {
     // The locator will be the same wherever the box goes, apart from rounding.
     trial_box = Rect.sized(0.0, 0.0, sizing.width, sizing.height)
-    obstacles.push(locator_of(trial_box, try @fill(trial_box, wish, sizing), plan.main))
+    obstacles.push(locator_of(trial_box, try fill(@request, trial_box, wish, sizing), plan.main))
   }
 
-  target = if wish.place is some(alignment) {
-    alignment.center_in(@request.room(), sizing.width, sizing.height)
-  } else {
-    toward(plan.main.apply(wish.bounds.center()), @request.main_box)
-  }
-
-  need = Need {
-    width: sizing.width,
-    height: sizing.height,
-    target,
-    had_place: wish.place is not none,
-  }
-
+  need = need_of(@request, wish, sizing, plan.main)
   spot = try find_spot(@request, @ground, plan.main, obstacles, need)
-  transform = try @fill(spot.box, wish, sizing)
+  transform = try fill(@request, spot.box, wish, sizing)
   proof if @request.has_bounds(wish.members[..], wish.bounds) {
     drawn_with_bounds(@request, wish.members[..], wish.bounds, spot.box, transform)
   }
@@ -173,28 +165,43 @@ fn Scene.offer(self, plan: Plan, keep_clear: [Rect], wish: Wish, sizing: Sizing)
     if not is_clear or not spot.box.is_apart_from(locator) { return none }
   }
 
+  Offer {
+    inset: PlannedInset { box: spot.box, transform, subjects: wish.members, reason: wish.reason },
+    worth: worth_in(@request, wish, sizing, spot, need),
+  }
+}
+
+pub fn need_of(request: Request, wish: Wish, sizing: Sizing, main: Transform) -> Need {
+  target = if wish.place is some(alignment) {
+    alignment.center_in(request.room(), sizing.width, sizing.height)
+  } else {
+    toward(main.apply(wish.bounds.center()), request.main_box)
+  }
+
+  Need { width: sizing.width, height: sizing.height, target, had_place: wish.place is not none }
+}
+
+// What it's worth to grant a wish in a spot.
+pub fn worth_in(request: Request, wish: Wish, sizing: Sizing, spot: Spot, need: Need) -> F64 {
   // The first third is free, since even the nearest corner may be that far from the target.
   astray = if wish.is_required {
-    max(0.0, distance(spot.box, target, @request.room()) - 0.33)
+    max(0.0, distance(spot.box, need.target, request.room()) - 0.33)
   } else {
     0.0
   }
 
-  Offer {
-    inset: PlannedInset { box: spot.box, transform, subjects: wish.members, reason: wish.reason },
-    worth: wish.worth(sizing.scale) - covering_cost * spot.covered - wrong_side_cost * astray,
-  }
+  wish.worth(sizing.scale) - covering_cost * spot.covered - wrong_side_cost * astray
 }
 
 // Centers a wish's features in a box. Its sides were rounded, so the scale is fitted to them again.
 // Far along a very long frame, rounding can leave too little of the box, and then this returns
 // none.
-fn Scene.fill(self, box: Rect, wish: Wish, sizing: Sizing) -> Transform? {
+pub fn fill(request: Request, box: Rect, wish: Wish, sizing: Sizing) -> Transform? {
   claim if result is some(transform) {
     transform.scale > 0.0 and box.contains(transform.apply_to_rect(wish.bounds))
   }
 
-  inside = box.grown(-@request.padding())
+  inside = box.grown(-request.padding())
   if inside.width() <= 0.0 or inside.height() <= 0.0 { return none }
   if wish.bounds.longer_side() == 0.0 { return place(wish.bounds, inside, sizing.scale) }
 

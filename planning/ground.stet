@@ -45,12 +45,26 @@ pub fn Ground.new(request: Request, members: [Int], bounds: Rect, scale: F64) ->
 // The share of importance that a box would cover, or none if it would cover something required.
 // The main view's transform has to start from the low corner of the ground's bounds.
 pub fn Ground.covered_share(self, box: Rect, main: Transform) -> F64? {
-  across = @grid.columns_per_unit / main.scale
-  along = @grid.rows_per_unit / main.scale
-  columns = cells_between((box.min_x - main.to.x) * across, (box.max_x - main.to.x) * across)
-  rows = cells_between((box.min_y - main.to.y) * along, (box.max_y - main.to.y) * along)
+  (columns, rows) = @cells_under(box, main, 0.0)
   if @required.over(columns, rows) > 0 { return none }
   F64(@optional.over(columns, rows)) / units_per_share
+}
+
+// Whether a box is empty, apart from the cells on its edges, whose features may lie outside it.
+pub fn Ground.may_be_empty(self, box: Rect, main: Transform) -> Bool {
+  (columns, rows) = @cells_under(box, main, 1.0 + 4.0 * graze)
+  columns.end <= columns.start
+    or rows.end <= rows.start
+    or @required.over(columns, rows) + @optional.over(columns, rows) == 0
+}
+
+// The columns and the rows of a box, less a border that's measured in cells.
+fn Ground.cells_under(self, box: Rect, main: Transform, border: F64) -> (Span, Span) {
+  across = @grid.columns_per_unit / main.scale
+  along = @grid.rows_per_unit / main.scale
+  (left, right) = ((box.min_x - main.to.x) * across, (box.max_x - main.to.x) * across)
+  (low, high) = ((box.min_y - main.to.y) * along, (box.max_y - main.to.y) * along)
+  (cells_between(left + border, right - border), cells_between(low + border, high - border))
 }
 
 // There's one more cell each way, for what lies on the far edge.

@@ -86,11 +86,23 @@ pub fn Plan.add(edit self, take inset: PlannedInset) {
   @insets.push(inset)
 }
 
+// Gives an inset another box.
+pub fn Plan.move_inset(edit self, request: Request, at: Int, box: Rect, transform: Transform) {
+  proved require 0 <= at < @insets.size and request.main_box.encloses(box)
+  proved require request.draws(@insets[at].subjects[..], box, transform)
+  proved require every i in 0..@insets.size { i == at or box.is_apart_from(@insets[i].box) }
+  claim if (old self).is_sound(request) { @is_sound(request) }
+  claim @insets.size == old @insets.size
+
+  @insets[at] = PlannedInset { ..@insets[at], box, transform }
+}
+
 // The insets' boxes and the patches' locators, which a panel has to keep off.
-pub fn Plan.taken(self) -> List<Rect> {
+pub fn Plan.taken(self) -> List<Rect> { @insets.map(inset => inset.box) + @patch_locators() }
+
+pub fn Plan.patch_locators(self) -> List<Rect> {
   patches = @insets.filter(inset => inset.reason is :crowded)
-  @insets.map(inset => inset.box)
-    + patches.map(inset => locator_of(inset.box, inset.transform, @main))
+  patches.map(inset => locator_of(inset.box, inset.transform, @main))
 }
 
 // What's proved of every plan that the planner keeps, with no help from the final check.
@@ -198,10 +210,8 @@ pub spec fn is_made_from(inset: Inset, planned: PlannedInset, main: Transform) -
 
 fn shown_in(request: Request, box: Rect, transform: Transform, covers: [Rect]) -> List<Int> {
   request.subjects.filter(at => {
-    drawn = transform.apply_to_rect(request.bounds[at])
-    box.contains(drawn) and covers.all(cover => {
-      cover.is_apart_from(drawn) or not request.features[at].shape.touches(cover, transform)
-    })
+    box.contains(transform.apply_to_rect(request.bounds[at]))
+      and covers.all(cover => not request.is_under(at, cover, transform))
   })
 }
 

@@ -11,6 +11,7 @@ import ./footprints { Footprint }
 import ./framings { Framing, earns_margin, framings_of }
 import ./furnishing { Scene, Trial, covering_cost, off_center_cost }
 import ./ground { Ground }
+import ./growing { Growth }
 import ./outliers { Group, Outliers }
 import ./plan { Plan, plain_scale }
 import ./rounding { rounded }
@@ -195,6 +196,7 @@ fn Planner.try_framing(self, edit best: Trial, proposed: Framing) {
   for scale in @scales(framing, ground) {
     footprint = Footprint(@request, framing, ground, scale)
     stances = stances_of(footprint)
+    var rivals = List<Trial>(), bar = best.worth
 
     for first_limit in first_limits {
       limits = @limits[first_limit..]
@@ -209,46 +211,59 @@ fn Planner.try_framing(self, edit best: Trial, proposed: Framing) {
       }
 
       for stance in stances {
-        if promise - covering_cost * stance.slide.covered <= best.worth { continue }
-        @try_stance(edit best, scene, footprint, stance)
+        if promise - covering_cost * stance.slide.covered <= bar { continue }
+        for trial in take @trials(scene, footprint, stance, bar) {
+          bar = max(bar, trial.worth)
+          rivals.push(trial)
+        }
       }
+    }
+
+    // Growing may take an inset far from its own side, but that mustn't cost the main view its
+    // scale.
+    if bar > best.worth {
+      growth = Growth { request: @request, framing, ground, limit: @limits[0] }
+      best = Trial { plan: growth.best_of(rivals), worth: bar }
     }
   }
 }
 
 // A floating panel may take the only spot that suits an inset, or the reverse. So each gets a turn
-// at choosing first.
-pub fn Planner.try_stance(
+// at choosing first. A trial that's worth no more than `bar` may be passed over.
+pub fn Planner.trials(
   self,
-  edit best: Trial,
   scene: Scene,
   footprint: Footprint,
   stance: Stance,
-) {
+  bar: F64,
+) -> List<Trial> {
   proved require scene.framing.is_measured(scene.request, scene.subjects[..])
     and are_for(scene.wishes, scene.framing.departed)
-  claim if (old best).plan.is_sound(scene.request) { best.plan.is_sound(scene.request) }
+  claim every trial in result { trial.plan.is_sound(scene.request) }
 
   scales = Scales { main: footprint.scale, plain: @plain }
   slide = stance.slide
   fixed = fixed_boxes(@request.panels)
+  var found = List<Trial>()
   if fixed.size < @request.panels.size
       and scene.furnish(scales, slide.alignment, fixed) is some(trial)
-      and trial.worth - covering_cost * slide.covered > best.worth
+      and trial.worth - covering_cost * slide.covered > bar
       and place_floating(footprint, trial.plan.main, trial.plan.taken()) is some(floating) {
-    keep_better(edit best, trial, floating.boxes, slide.covered + floating.covered)
+    found.push(with_panels(trial, floating.boxes, slide.covered + floating.covered))
   }
 
   if scene.furnish(scales, slide.alignment, stance.floating.boxes) is some(trial) {
-    keep_better(edit best, trial, stance.floating.boxes, stance.covered())
+    found.push(with_panels(trial, stance.floating.boxes, stance.covered()))
   }
+
+  found
 }
 
 // `covered` is the share of importance that's under the panels.
-pub fn keep_better(edit best: Trial, take trial: Trial, panels: [Rect], covered: F64) {
+pub fn with_panels(take trial: Trial, panels: [Rect], covered: F64) -> Trial {
   trial.plan.panels = panels
   trial.worth -= covering_cost * covered
-  if trial.worth > best.worth { best = trial }
+  trial
 }
 
 // The scales to try for a framing's main view, from the largest down.

@@ -11,8 +11,9 @@ import ./footprints { Footprint }
 import ./framings { Framing, settle }
 import ./furnishing { Scene, Trial }
 import ./ground { Ground }
+import ./growing { Growth, leeway }
 import ./plan { Plan, PlannedInset }
-import ./planner { Planner, first_limits, keep_better }
+import ./planner { Planner, first_limits, with_panels }
 import ./wishes { Scales, Wish, are_for }
 
 // What it's worth to keep an inset, and to leave the main view where it was. The first outweighs
@@ -22,9 +23,6 @@ const same_place_worth = 1e3
 
 // This takes a round scale less than one step down.
 const just_under = 0.99
-
-// More than `place` ever takes off a scale.
-const leeway = 1e-8
 
 // The framing is the one that the plan was made from.
 pub fn rounded(planner: Planner, plan: Plan, proposed: Framing) -> Plan {
@@ -107,7 +105,8 @@ fn refurnished(planner: Planner, former: Plan, proposed: Framing, scale: F64) ->
     try_stances(planner, edit best, scenes, footprint, stances_of(footprint))
   }
 
-  if best.worth.is_finite() { best.plan } else { none }
+  if not best.worth.is_finite() { return none }
+  Growth { request, framing, ground, limit: planner.limits[0] }.grown(best).plan
 }
 
 spec fn are_ready(scenes: [Scene], request: Request) -> Bool {
@@ -133,7 +132,7 @@ fn try_former_panels(
   slide = slide_to(footprint, alignment, in_view(footprint.request, panels)) else return
   for scene in scenes {
     if scene.furnish(scales, alignment, panels) is some(trial) {
-      keep_better(edit best, trial, panels, slide.covered)
+      keep_better(edit best, with_panels(trial, panels, slide.covered))
     }
   }
 }
@@ -149,8 +148,16 @@ fn try_stances(
   claim best.plan.is_sound(planner.request)
 
   for stance in stances {
-    for scene in scenes { planner.try_stance(edit best, scene, footprint, stance) }
+    for scene in scenes {
+      for trial in take planner.trials(scene, footprint, stance, best.worth) {
+        keep_better(edit best, trial)
+      }
+    }
   }
+}
+
+fn keep_better(edit best: Trial, take trial: Trial) {
+  if trial.worth > best.worth { best = trial }
 }
 
 fn in_view(request: Request, panels: [Rect]) -> List<Rect> {

@@ -2,6 +2,7 @@
 
 import ../geometry/plane { Point, Rect, Transform }
 import ../model/request { Request }
+import ./footprints { with_padding }
 import ./ground { Ground }
 
 // Spots are tried at this many steps across the frame each way, and beside each obstacle. A box
@@ -30,12 +31,63 @@ pub fn find_spot(
 
   claim if result is some(spot) { request.room().encloses(spot.box) }
 
+  step_count = if need.had_place { close_steps } else { steps }
+  best_spot(request, obstacles, need, step_count, box => {
+    ground.covered_share(box.grown(request.padding()), main)
+  })
+}
+
+// A spot that's the padding away from optional features too. Where the ground shows none, the
+// shapes themselves decide on the boxes that it's too coarse for.
+pub fn find_empty_spot(
+  request: Request,
+  ground: Ground,
+  main: Transform,
+  obstacles: [Rect],
+  need: Need,
+) -> Spot? {
+  claim if result is some(spot) {
+    every obstacle in obstacles { spot.box.is_apart_from(obstacle) }
+  }
+
+  claim if result is some(spot) { request.room().encloses(spot.box) }
+
+  var is_any_close = false
+  plain = best_spot(request, obstacles, need, close_steps, box => {
+    surround = with_padding(request, box)
+    if not ground.may_be_empty(surround, main) { return none }
+    is_any_close = true
+    if ground.covered_share(surround, main) == 0.0 { some(0.0) } else { none }
+  })
+
+  if plain is not none or not is_any_close { return plain }
+  best_spot(request, obstacles, need, close_steps, box => {
+    surround = with_padding(request, box)
+    is_empty = ground.may_be_empty(surround, main)
+      and request.subjects.all(at => not request.is_under(at, surround, main))
+    if is_empty { some(0.0) } else { none }
+  })
+}
+
+// `covered_by` gives the share of importance under a box, or none if the box may not go there.
+fn best_spot(
+  request: Request,
+  obstacles: [Rect],
+  need: Need,
+  step_count: Int,
+  covered_by: fn(Rect) -> F64?,
+) -> Spot? {
+  claim if result is some(spot) {
+    every obstacle in obstacles { spot.box.is_apart_from(obstacle) }
+  }
+
+  claim if result is some(spot) { request.room().encloses(spot.box) }
+
   room = request.room()
   padding = request.padding()
 
   // Rectangles that touch aren't apart, so a box stands a hair farther off than the padding.
   standoff = padding + request.main_box.longer_side() * 1e-12
-  step_count = if need.had_place { close_steps } else { steps }
   xs = starts(
     room.min_x,
     room.max_x,
@@ -60,7 +112,7 @@ pub fn find_spot(
       box = Rect { ..row, min_x: x, max_x: min(x + need.width, room.max_x) }
       if not in_row.all(each => is_clear_of(box, each, padding)) { continue }
       if from_corners(box, room) >= lowest_cost { continue }
-      covered = ground.covered_share(box.grown(padding), main) else continue
+      covered = covered_by(box) else continue
       cost = awkwardness(box, room, need) + covering(covered)
       if cost < lowest_cost {
         best = Spot { box, covered }
