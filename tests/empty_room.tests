@@ -1,4 +1,5 @@
-// An outlying inset takes the main view's scale wherever there's empty room for that.
+// An outlying inset takes the main view's scale wherever there's empty room for that. It never
+// grows over anything.
 
 import insets { Feature, Layout, Options, Panel, Point, Rect, Role }
 import math { tau }
@@ -23,6 +24,15 @@ test "an island to the north or the south has the main view's scale, beside a ce
 
 test "so does a larger island that's farther off" {
   expect_full_size(arrange([mainland(56.0), land(34.0, 532.0, 36.0, 36.0)], page, 1), 56.0, 231.36)
+}
+
+test "at a round scale, a reduced inset grows up to an optional mainland, and no farther" {
+  large = Feature { ..land(0.0, 0.0, 100.0, 80.0, :optional), importance: 3.0 }
+  drawing = [large, land(500.0, 0.0, 30.0, 30.0), land(0.0, -600.0, 10.0, 10.0)]
+  layout = arrange(drawing, page, 2, Options { round_scale: true })
+  expect layout.main.scale() == 20.0 / 3.0 and layout.omitted.is_empty()
+  expect layout.insets.map(inset => inset.view.subjects) == [[1], [2]]
+  expect layout.insets[0].view.box.width() > arrange(drawing, page, 2).insets[0].view.box.width()
 }
 
 // The rest draw countries of rectangles, where a plain search can find all the empty room.
