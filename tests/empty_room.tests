@@ -113,3 +113,20 @@ test "the full-size box is found where it only just fits" {
   layout = arrange([mainland(width), land(900.0, 0.0, 30.0, 30.0)], page, 1)
   expect layout.main.scale() == 5.76 and layout.insets[0].relative_scale.is_near(1.0, 1e-9)
 }
+
+test "an inset that a round scale grows is clear of every feature" (seed: u32) {
+  set_time_limit(120s)
+  var country = country_from(seed)
+  country.features[0].role = :optional
+  before = country.laid_out(round_scale: false)
+  layout = country.laid_out(round_scale: true)
+  for inset in layout.insets {
+    former = before.insets.first_where(each => each.view.subjects == inset.view.subjects)
+      else panic("rounding gives nothing a new inset")
+    if inset.view.box.longer_side() > former.view.box.longer_side() + 1e-6 {
+      for at in 0..country.features.size {
+        expect country.drawn(at, layout).is_apart_from(inset.view.box.grown(11.999))
+      }
+    }
+  }
+}
