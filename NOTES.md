@@ -16,6 +16,7 @@
 9. Every panel gets its box, inside the frame. None overlaps an inset, covers any part of a required feature in the main view, or hides a crowded patch's locator, and a floating one overlaps no other panel.
 10. With `round_scale`, the main view's scale is round, as nearly as a float can hold it. Without it, I get the same answers as if there were no such option, and as fast.
 11. An outlying inset is never reduced where its full-size box is allowed and would fit there in empty room.
+12. Rounding never grows an inset over a feature that was shown.
 
 Rules 1 to 8 hold with panels too, and all of them at a round scale.
 
@@ -40,7 +41,7 @@ Rules 1 to 8 hold with panels too, and all of them at a round scale.
 - Where even 40% won't clear the panels, the main view shrinks as far as it has to, and that isn't the fallback. It may also go below 40% to uncover optional features where that pays, or, once it's below, to make room for an outlying group's inset.
 - Rounding comes last, and may take the main view below 40%. What's crowded, what's a speck and which optional groups get insets are judged before it.
 - Where several groups miss the margin at a round scale, the nearest go back first. The main view is then centered if there's room, and a spare inset isn't used for anything new.
-- A main view that was off center keeps to the same side at a round scale, and a reduced inset may grow into the new room.
+- A main view that was off center keeps to the same side at a round scale, and a reduced inset may grow into any empty room, even if it stays reduced.
 - A scale that's under a round one by at most 1e-11 of it counts as round, and the difference comes out of the padding. With no padding to take it from, the scale may be up to 1e-15 under the nearest float, and otherwise goes down a step.
 - Insets prefer edges and corners, on the side where their features are. They may sit in a bay or a hole.
 - With no padding, a panel may share an edge with another or with an inset, and a strip with a feature.

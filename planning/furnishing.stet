@@ -32,6 +32,8 @@ pub data Scene {
   limits: [F64],
   // Whether the main view's scale is a round one, which has to be kept to the last digit.
   is_exact: Bool = false,
+  // Whether an inset may cover an optional feature where that pays.
+  may_cover: Bool = true,
 }
 
 // Grants what wishes it can, around the panels. Returns none if a group wouldn't earn its margin at
@@ -56,7 +58,8 @@ pub fn Scene.furnish(self, scales: Scales, alignment: Alignment, panels: [Rect])
 
   // A group that has moved may still reach into the frame, and mustn't be covered there either.
   var keep_clear = @wishes.filter_map(wish => {
-    if wish.is_required { main.apply_to_rect(wish.bounds) } else { none }
+    is_kept_clear = wish.is_required or not @may_cover and wish.reason is :outlying(_)
+    if is_kept_clear { main.apply_to_rect(wish.bounds) } else { none }
   })
 
   keep_clear.append(panels.filter(box => box.overlaps(@request.main_box)))
@@ -153,6 +156,7 @@ fn Scene.offer(self, plan: Plan, keep_clear: [Rect], wish: Wish, sizing: Sizing)
 
   need = need_of(@request, wish, sizing, plan.main)
   spot = try find_spot(@request, @ground, plan.main, obstacles, need)
+  if spot.covered > 0.0 and not @may_cover { return none }
   transform = try fill(@request, spot.box, wish, sizing)
   proof if @request.has_bounds(wish.members[..], wish.bounds) {
     drawn_with_bounds(@request, wish.members[..], wish.bounds, spot.box, transform)

@@ -248,7 +248,8 @@ pub fn Planner.trials(
   if fixed.size < @request.panels.size
       and scene.furnish(scales, slide.alignment, fixed) is some(trial)
       and trial.worth - covering_cost * slide.covered > bar
-      and place_floating(footprint, trial.plan.main, trial.plan.taken()) is some(floating) {
+      and place_floating(footprint, trial.plan.main, trial.plan.taken()) is some(floating)
+      and (scene.may_cover or floating.covered <= stance.floating.covered) {
     found.push(with_panels(trial, floating.boxes, slide.covered + floating.covered))
   }
 

@@ -64,6 +64,7 @@ fn refurnished(planner: Planner, former: Plan, proposed: Framing, scale: F64) ->
   footprint = Footprint { ..Footprint(request, framing, ground, scale), is_exact: true }
   scales = Scales { main: scale, plain: planner.plain }
 
+  // Where insets may grow, none may cover anything, or one could push another over a feature.
   var scenes = List<Scene>()
   for may_grow in [false, true] {
     invariant are_ready(scenes, request)
@@ -79,6 +80,7 @@ fn refurnished(planner: Planner, former: Plan, proposed: Framing, scale: F64) ->
         wishes: copy wishes,
         limits,
         is_exact: true,
+        may_cover: not may_grow,
       })
     }
   }
@@ -201,7 +203,7 @@ fn patch_wish(request: Request, inset: PlannedInset, scales: Scales) -> Wish {
 
 // A group that was left out stays out. An inset would like the place and the scale that it had, but
 // one that wasn't enlarged follows the main view down. With `may_grow`, one that was reduced may
-// use any new room, so long as that takes nothing from another.
+// use any empty room, so long as that takes nothing from another.
 fn as_before(request: Request, wish: Wish, former: Plan, may_grow: Bool) -> Wish {
   at = position_in(former, wish) else return Wish { ..wish, denied_worth: same_inset_worth }
   inset = former.insets[at]
