@@ -1,7 +1,8 @@
 // At a round scale too, an optional feature is only covered where that pays.
 
-import insets { Feature, Options, Shape }
-import ./drawings { arrange, fixed, land, page, path, town }
+import insets { Feature, Options, Panel, Point, Rect, Shape }
+import random
+import ./drawings { arrange, block, fixed, land, page, path, town }
 
 const on = Options { round_scale: true }
 
@@ -23,4 +24,59 @@ test "it slides for an optional area too" {
   ell = Feature { shape: Shape.polygon(path(corners)), role: :optional }
   layout = arrange([ell], page, 0, on, [fixed(300.0, 150.0, 900.0, 600.0)])
   expect layout.main.scale() == 5.0 and layout.omitted.is_empty()
+}
+
+test "a trifle isn't worth a slide" {
+  drawing = arms + [sight(100.0, 100.0, 1e-6)]
+  layout = arrange(drawing, page, 0, on, [fixed(500.0, 400.0, 720.0, 570.0)])
+  expect layout.omitted == [2]
+  expect layout.main.transform.apply(Point { x: 50.0, y: 50.0 }) == Point { x: 450.0, y: 300.0 }
+}
+
+// Optional points all around a lake of 60 by 60, inside a required border.
+fn shores(importance: F64) -> List<Feature> {
+  var points = List<Feature>()
+  for at in 0..4 {
+    along = 20.0 + 15.0 * F64(at)
+    for (x, y) in [(along, 20.0), (80.0, along), (100.0 - along, 80.0), (20.0, 100.0 - along)] {
+      points.push(sight(x, y, importance))
+    }
+  }
+
+  border = path([(0.0, 0.0), (100.0, 0.0), (100.0, 100.0), (0.0, 100.0), (0.0, 0.0)])
+  [Feature { shape: Shape.line(border) }] + points
+}
+
+test "where no slide would show them, the scale goes down by more steps if that pays" {
+  panels: List<Panel> = [fixed(300.0, 150.0, 600.0, 450.0)]
+  expect arrange(shores(1.0), page, 0, Options {}, panels).omitted.is_empty()
+
+  // There's 276 beside the panel.
+  weighty = arrange(shores(1.0), page, 0, on, panels)
+  expect weighty.main.scale() == 2.5 and weighty.omitted.is_empty()
+
+  slight = arrange(shores(0.001), page, 0, on, panels)
+  expect slight.main.scale() == 5.0 and not slight.omitted.is_empty()
+}
+
+// The bay holds some sights, and may also have to hold panels, an island and a downtown's inset.
+test "rounding never hides a feature that has most of the importance" (seed: u32) {
+  set_time_limit(120s)
+  var rng = random.new(seed), features = copy arms, panels = List<Panel>()
+  (x, y) = (60.0 + rng.float() * 40.0, 60.0 + rng.float() * 40.0)
+  features.push(sight(x, y, 1000.0))
+  if rng.below(2) == 0 { features.push(town(1500.0, 1500.0)) }
+  if rng.below(2) == 0 {
+    features.append(block(2.0, 2.0, 3, 0.3).map(each => Feature { ..each, importance: 3.0 }))
+  }
+
+  // This ends just short of where the sight would be drawn with nothing in its way.
+  (width, height) = (30.0 + rng.float() * 150.0, 30.0 + rng.float() * 150.0)
+  if rng.below(4) > 0 {
+    panels.push(:fixed(Rect.sized(142.0 + x * 5.76 - width, y * 5.76 - height, width, height)))
+  }
+
+  if rng.below(4) == 0 { panels.push(:floating(width + 100.0, height + 100.0)) }
+  expect arrange(features, page, 2, Options {}, panels).omitted.is_empty()
+  expect arrange(features, page, 2, on, panels).omitted.is_empty()
 }
