@@ -1,8 +1,7 @@
 # Notes
 
 ## Open questions about the spec
-- **Should a group keep its inset where rounding costs it the margin?** The ticket expects the same groups, but rule 4 outranks that, and a gain is the round scale over an unrounded one. So a group that falls from a gain of 1.32 to 1.14 is put back, and the main view goes from 5.76 to 4, not 5. Measuring the margin before rounding would keep the group, but would return gains under the margin.
-- **What should give way where the smaller map would put something under an inset or a panel?** Rules 3, 6 and 9 outrank the ticket. Insets and floating panels move first. Then the main view slides, even off center. Then a patch or an optional group loses its inset, and only then does the scale go down by more steps.
+None.
 
 ## Rules that must always hold
 1. Every required feature is shown whole in at least one view.
@@ -40,7 +39,9 @@ Rules 1 to 8 hold with panels too, and all of them at a round scale.
 - The main view may slide off center, and shrink to as little as 40% of the scale that would fit, to make room, or to bring a large group's inset up to a quarter of its scale. The margin is measured after that.
 - Where even 40% won't clear the panels, the main view shrinks as far as it has to, and that isn't the fallback. It may also go below 40% to uncover optional features where that pays, or, once it's below, to make room for an outlying group's inset.
 - Rounding comes last, and may take the main view below 40%. What's crowded, what's a speck and which optional groups get insets are judged before it.
-- Where several groups miss the margin at a round scale, the nearest go back first. The main view is then centered if there's room, and a spare inset isn't used for anything new.
+- A group that misses the margin at a round scale is put back, since a gain is the round scale over an unrounded one. Where several do, the nearest go back first. The main view is then centered if there's room, and a spare inset isn't used for anything new.
+- Where the smaller map would put something under an inset or a panel, insets and floating panels move first. Then the main view slides, even off center. Then a patch or an optional group loses its inset, and only then does the scale go down by more steps.
+- Those also give way for an optional feature, if that shows it and pays at the usual price. They don't just to clip it less.
 - A main view that was off center keeps to the same side at a round scale, and a reduced inset may grow into any empty room, even if it stays reduced.
 - A scale that's under a round one by at most 1e-11 of it counts as round, and the difference comes out of the padding. With no padding to take it from, the scale may be up to 1e-15 under the nearest float, and otherwise goes down a step.
 - Insets prefer edges and corners, on the side where their features are. They may sit in a bay or a hole.

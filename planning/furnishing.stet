@@ -15,8 +15,9 @@ pub const off_center_cost = 0.02
 // What it costs to put a required group a whole frame away from the side where it really is.
 const wrong_side_cost = 0.15
 
-// Showing the whole drawing with no insets is worth 0.
-pub data Trial { plan: Plan, worth: F64, grants: List<Grant> = [] }
+// Showing the whole drawing with no insets is worth 0. `covered` is the share of importance that's
+// under its insets and panels.
+pub data Trial { plan: Plan, worth: F64, covered: F64 = 0.0, grants: List<Grant> = [] }
 
 // For each of a trial's insets, its wish, and what it adds to the trial's worth.
 pub data Grant { wish: Wish, worth: F64 }
@@ -64,7 +65,7 @@ pub fn Scene.furnish(self, scales: Scales, alignment: Alignment, panels: [Rect])
 
   keep_clear.append(panels.filter(box => box.overlaps(@request.main_box)))
 
-  var plan = Plan(main, @subjects, panels), grants = List<Grant>()
+  var plan = Plan(main, @subjects, panels), grants = List<Grant>(), covered = 0.0
   var worth = (scales.main / scales.plain).ln()
   worth -= off_center_cost * distance(main.apply_to_rect(kept), room.center(), room)
   prove every group in @framing.departed { plan.gains_margin_by(@request, group.members[..]) } by {
@@ -84,12 +85,14 @@ pub fn Scene.furnish(self, scales: Scales, alignment: Alignment, panels: [Rect])
     }
 
     if plan.insets.size < @request.max_insets
+        and not wish.stays_out
         and @best_offer(plan, keep_clear, wish) is some(offer) {
       if wish.reason is :crowded {
         keep_clear.push(locator_of(offer.inset.box, offer.inset.transform, main))
       }
 
       worth += offer.worth
+      covered += offer.covered
       grants.push(Grant { wish, worth: offer.worth })
       plan.add(offer.inset)
     } else if wish.is_required {
@@ -99,7 +102,7 @@ pub fn Scene.furnish(self, scales: Scales, alignment: Alignment, panels: [Rect])
     }
   }
 
-  Trial { plan, worth, grants }
+  Trial { plan, worth, covered, grants }
 }
 
 // The inset is the wish's own, and holds all that's within the wish's bounds.
@@ -114,7 +117,7 @@ spec fn Scene.grants(self, inset: PlannedInset, wish: Wish) -> Bool {
     }
 }
 
-data Offer { inset: PlannedInset, worth: F64 }
+data Offer { inset: PlannedInset, worth: F64, covered: F64 }
 
 // The inset for a wish that's worth most, if there's room for one that's worth having.
 fn Scene.best_offer(self, plan: Plan, keep_clear: [Rect], wish: Wish) -> Offer? {
@@ -172,6 +175,7 @@ fn Scene.offer(self, plan: Plan, keep_clear: [Rect], wish: Wish, sizing: Sizing)
   Offer {
     inset: PlannedInset { box: spot.box, transform, subjects: wish.members, reason: wish.reason },
     worth: worth_in(@request, wish, sizing, spot, need),
+    covered: spot.covered,
   }
 }
 

@@ -264,6 +264,7 @@ pub fn Planner.trials(
 pub fn with_panels(take trial: Trial, panels: [Rect], covered: F64) -> Trial {
   trial.plan.panels = panels
   trial.worth -= covering_cost * covered
+  trial.covered += covered
   trial
 }
 

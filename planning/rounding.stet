@@ -1,7 +1,7 @@
 // Takes a finished plan down to a round scale. A smaller main view may bring a coast, a group or a
 // locator under an inset or a panel. So the plan is furnished again, with the choices that it made.
 
-import ../geometry/plane { Alignment, Rect, alignment_of, centered, fitting_scale }
+import ../geometry/plane { Alignment, Rect, Transform, alignment_of, centered, fitting_scale }
 import ../geometry/round_scales { round_fitting_scale }
 import ../model/panels { fixed_boxes }
 import ../model/request { Request }
@@ -9,17 +9,12 @@ import ./clearing { Stance, slide_to, stances_of }
 import ./floating { place_floating }
 import ./footprints { Footprint }
 import ./framings { Framing, settle }
-import ./furnishing { Scene, Trial }
+import ./furnishing { Scene, Trial, covering_cost }
 import ./ground { Ground }
 import ./growing { Growth, leeway }
 import ./plan { Plan, PlannedInset }
 import ./planner { Planner, first_limits, with_panels }
 import ./wishes { Scales, Wish, are_for }
-
-// What it's worth to keep an inset, and to leave the main view where it was. The first outweighs
-// the second, which outweighs all else.
-const same_inset_worth = 1e5
-const same_place_worth = 1e3
 
 // This takes a round scale less than one step down.
 const just_under = 0.99
@@ -29,7 +24,7 @@ pub fn rounded(planner: Planner, plan: Plan, proposed: Framing) -> Plan {
   claim if plan.is_sound(planner.request) { result.is_sound(planner.request) }
 
   request = planner.request
-  var framing = proposed, most = plan.main.scale
+  var framing = proposed, most = plan.main.scale, best: Trial? = none
   loop {
     // The margin outranks keeping the same groups. Those that cost least go back first, since the
     // rest may then earn it.
@@ -39,23 +34,59 @@ pub fn rounded(planner: Planner, plan: Plan, proposed: Framing) -> Plan {
     framing = settle(request, framing.bounds, groups, bounds => round_scale(request, bounds, most))
     scale = round_scale(request, framing.bounds, most)
     if scale == plan.main.scale { return plan }
-    if refurnished(planner, plan, framing, scale) is some(found) { return found }
 
-    // A hole may have become too small for its panel, or for a required group's inset.
-    whole = Plan.round_whole(request, scale)
-    if whole.main.scale >= scale * just_under { return whole }
+    // Once there's a plan, a smaller one has to pay for itself by uncovering something.
+    if best is some(kept) and (kept.plan.main.scale / scale).ln() >= covering_cost * kept.covered {
+      return kept.plan
+    }
+
+    // There may be none, if a hole has become too small for its panel or a required group's inset.
+    if (refurnished(planner, plan, framing, scale) else whole_at(planner, scale)) is some(trial) {
+      is_better = if best is some(kept) { uncovers(request, trial, kept) } else { true }
+      if is_better and not hides_any(request, trial) { return trial.plan }
+      if is_better { best = trial }
+    }
+
     most = scale * just_under
   }
+}
+
+// A feature that's only within the padding of an inset or a panel is charged for, but still shown.
+fn hides_any(request: Request, trial: Trial) -> Bool {
+  if trial.covered == 0.0 { return false }
+  plan = trial.plan
+  covers = plan.insets.map(inset => inset.box) + in_view(request, plan.panels)
+  plan.subjects.any(at => covers.any(cover => request.is_under(at, cover, plan.main)))
+}
+
+// Whether one trial shows something that the other covers, and that pays at the usual price.
+fn uncovers(request: Request, trial: Trial, other: Trial) -> Bool {
+  trial.covered < other.covered
+    and trial.worth > other.worth
+    and omitted_share(request, trial.plan) < omitted_share(request, other.plan)
+}
+
+fn omitted_share(request: Request, plan: Plan) -> F64 {
+  request.share_of(plan.to_layout(request).omitted)
+}
+
+// The whole drawing, if it fits the room that the panels are sure to leave at this scale.
+fn whole_at(planner: Planner, scale: F64) -> Trial? {
+  claim if result is some(trial) { trial.plan.is_sound(planner.request) }
+
+  plan = Plan.round_whole(planner.request, scale)
+  if plan.main.scale < scale * just_under { return none }
+  Trial { plan, worth: (scale / planner.plain).ln() }
 }
 
 fn round_scale(request: Request, bounds: Rect, most: F64) -> F64 {
   round_fitting_scale(bounds, request.room(), request.main_box, most)
 }
 
-// The plan at this scale that's most like the former one, or none if a panel or a required group
+// The trial at this scale that's most like the former plan, or none if a panel or a required group
 // finds no room.
-fn refurnished(planner: Planner, former: Plan, proposed: Framing, scale: F64) -> Plan? {
-  claim if result is some(plan) { plan.is_sound(planner.request) }
+fn refurnished(planner: Planner, former: Plan, proposed: Framing, scale: F64) -> Trial? {
+  claim if result is some(trial) { trial.plan.is_sound(planner.request) }
 
   request = planner.request
   (framing, kept) = proposed.measured(request)
@@ -93,22 +124,40 @@ fn refurnished(planner: Planner, former: Plan, proposed: Framing, scale: F64) ->
     centered
   }
 
-  var best = Trial { plan: Plan.whole(request), worth: -F64.infinity() }
-  try_former_panels(edit best, scenes, footprint, alignment, scales, former.panels)
+  main = footprint.main(alignment)
+  wanted = scenes[0].wishes.count(wish => not wish.stays_out)
+  var trials = with_former_panels(scenes, footprint, alignment, scales, former.panels)
   if slide_to(footprint, alignment, in_view(request, fixed_boxes(request.panels))) is some(slide)
-      and place_floating(footprint, footprint.main(alignment)) is some(floating) {
-    try_stances(planner, edit best, scenes, footprint, [Stance { slide, floating }])
+      and place_floating(footprint, main) is some(floating) {
+    try_stances(planner, edit trials, scenes, footprint, [Stance { slide, floating }], wanted)
   }
 
-  // The main view only slides where that saves an inset or makes room for a panel.
-  wanted = scenes[0].wishes.count(wish => wish.place is not none)
-  if not best.worth.is_finite() or best.plan.insets.size < wanted {
-    best.worth += same_place_worth
-    try_stances(planner, edit best, scenes, footprint, stances_of(footprint))
+  // The main view only slides where that saves an inset, makes room for a panel or uncovers
+  // something.
+  is_settled = likest(request, trials, main) is some(in_place)
+    and in_place.plan.insets.size == wanted
+    and not hides_any(request, in_place)
+  if not is_settled {
+    try_stances(planner, edit trials, scenes, footprint, stances_of(footprint), wanted)
   }
 
-  if not best.worth.is_finite() { return none }
-  Growth { request, framing, ground, limit: planner.limits[0] }.grown(best).plan
+  growth = Growth { request, framing, ground, limit: planner.limits[0] }
+  growth.grown(try likest(request, trials, main))
+}
+
+// The trial that keeps the most insets, and after that, leaves the main view in its place. One
+// that's less alike only wins by uncovering something.
+fn likest(request: Request, trials: [Trial], main: Transform) -> Trial? {
+  claim if are_sound(trials, request) and result is some(trial) { trial.plan.is_sound(request) }
+
+  ranked =
+    trials.sorted_by(trial => (-trial.plan.insets.size, trial.plan.main != main, -trial.worth))
+  var best = try ranked.first()
+  for trial in ranked {
+    if uncovers(request, trial, best) { best = trial }
+  }
+
+  best
 }
 
 spec fn are_ready(scenes: [Scene], request: Request) -> Bool {
@@ -119,47 +168,49 @@ spec fn are_ready(scenes: [Scene], request: Request) -> Bool {
   }
 }
 
-// This is tried first, so that the floating panels only move if that pays.
-fn try_former_panels(
-  edit best: Trial,
+spec fn are_sound(trials: [Trial], request: Request) -> Bool {
+  every trial in trials { trial.plan.is_sound(request) }
+}
+
+// These come first, so that the floating panels only move if that pays.
+fn with_former_panels(
   scenes: [Scene],
   footprint: Footprint,
   alignment: Alignment,
   scales: Scales,
   panels: [Rect],
-) {
-  proved require are_ready(scenes, footprint.request) and best.plan.is_sound(footprint.request)
-  claim best.plan.is_sound(footprint.request)
+) -> List<Trial> {
+  proved require are_ready(scenes, footprint.request)
+  claim are_sound(result, footprint.request)
 
-  slide = slide_to(footprint, alignment, in_view(footprint.request, panels)) else return
-  for scene in scenes {
-    if scene.furnish(scales, alignment, panels) is some(trial) {
-      keep_better(edit best, with_panels(trial, panels, slide.covered))
-    }
-  }
+  slide = slide_to(footprint, alignment, in_view(footprint.request, panels)) else return []
+  scenes.filter_map(scene => {
+    with_panels(try scene.furnish(scales, alignment, panels), panels, slide.covered)
+  })
 }
 
+// Once a trial has all the `wanted` insets, another is no use unless it's worth more.
 fn try_stances(
   planner: Planner,
-  edit best: Trial,
+  edit trials: List<Trial>,
   scenes: [Scene],
   footprint: Footprint,
   stances: [Stance],
+  wanted: Int,
 ) {
-  proved require are_ready(scenes, planner.request) and best.plan.is_sound(planner.request)
-  claim best.plan.is_sound(planner.request)
+  proved require are_ready(scenes, planner.request) and are_sound(trials, planner.request)
+  claim are_sound(trials, planner.request)
 
   for stance in stances {
     for scene in scenes {
-      for trial in take planner.trials(scene, footprint, stance, best.worth) {
-        keep_better(edit best, trial)
+      var bar = -F64.infinity()
+      for trial in trials {
+        if trial.plan.insets.size == wanted { bar = max(bar, trial.worth) }
       }
+
+      trials.append(planner.trials(scene, footprint, stance, bar))
     }
   }
-}
-
-fn keep_better(edit best: Trial, take trial: Trial) {
-  if trial.worth > best.worth { best = trial }
 }
 
 fn in_view(request: Request, panels: [Rect]) -> List<Rect> {
@@ -205,7 +256,7 @@ fn patch_wish(request: Request, inset: PlannedInset, scales: Scales) -> Wish {
 // one that wasn't enlarged follows the main view down. With `may_grow`, one that was reduced may
 // use any empty room, so long as that takes nothing from another.
 fn as_before(request: Request, wish: Wish, former: Plan, may_grow: Bool) -> Wish {
-  at = position_in(former, wish) else return Wish { ..wish, denied_worth: same_inset_worth }
+  at = position_in(former, wish) else return Wish { ..wish, stays_out: true }
   inset = former.insets[at]
   was_enlarged = inset.transform.scale > former.main.scale * (1.0 + leeway)
   scale = if was_enlarged {
@@ -215,7 +266,7 @@ fn as_before(request: Request, wish: Wish, former: Plan, may_grow: Bool) -> Wish
   }
 
   place = alignment_of(inset.box, request.room())
-  held = Wish { ..wish, wanted_scale: scale, denied_worth: -same_inset_worth, place }
+  held = Wish { ..wish, wanted_scale: scale, place }
   if not may_grow { return held }
 
   least_scale = max(wish.least_scale, scale * (1.0 - leeway))

@@ -46,6 +46,8 @@ pub data Wish {
   denied_worth: F64,
   // Where its inset sat in the room, if a plan is being furnished again.
   place: Alignment? = none,
+  // Whether it had no inset then, and so doesn't get one now.
+  stays_out: Bool = false,
 }
 
 pub spec fn Wish.is_for(self, group: Group) -> Bool {
