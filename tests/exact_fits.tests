@@ -1,6 +1,7 @@
 // A sheet that just fits beside a panel at a round scale gets that scale.
 
 import insets { Options, Panel }
+import random
 import ./drawings { arrange, fixed, land, page, rect }
 
 const on = Options { round_scale: true }
@@ -20,4 +21,59 @@ test "an exact fit keeps its scale beside either kind of panel" {
 test "a sheet that doesn't quite fit goes down a step" {
   layout = arrange([land(0.0, 0.0, 500.0, 500.0)], page, 0, on, [fixed(0.0, 0.0, 376.1, 100.0)])
   expect layout.main.scale() == 1.0 / 1.5
+}
+
+// Panels that leave a gap across the frame, for a sheet that's too tall to pass above or below
+// them.
+fn panels_around(edit rng: random.Rng, gap: F64, padding: F64) -> List<Panel> {
+  rest = 900.0 - gap
+  height = 200.0 + rng.float() * 150.0
+  left = rest * (0.2 + 0.6 * rng.float())
+  match rng.below(5) {
+    0 => [fixed(0.0, 0.0, rest, height)]
+    1 => [fixed(gap, 600.0 - height, 900.0, 600.0)]
+    2 => [:floating(rest - padding, height)]
+    3 => [fixed(0.0, 0.0, left, height), fixed(left + gap, 0.0, 900.0, height)]
+    else => [fixed(0.0, 100.0, left, 500.0), :floating(rest - left - padding, height)]
+  }
+}
+
+test "a sheet gets a round scale just when it fits between the panels, with its padding" (
+  seed: u32,
+) {
+  set_time_limit(120s)
+  var rng = random.new(seed)
+  units = [1.0, 1.5, 2.0, 2.5, 3.0, 4.0, 5.0, 6.0, 8.0][rng.below(9)] * [1.0, 1e4][rng.below(2)]
+  options = Options { ..on, padding: [0.005, 0.02][rng.below(2)] }
+  padding = options.padding * 600.0
+  (width, height) = (F64(400 + rng.below(300)), F64(450 + rng.below(100)))
+  spare = [0.0, 0.0, 0.01, -0.01][rng.below(4)]
+  panels = panels_around(edit rng, width + 2.0 * padding + spare, padding)
+
+  sheet = land(0.0, 0.0, width * units, height * units)
+  scale = arrange([sheet], page, 0, options, panels).main.scale() * units
+  expect if spare >= 0.0 { scale.is_near(1.0, 1e-12) } else { scale < 0.9 }
+}
+
+test "an exact fit keeps its inset, at the main view's scale" {
+  drawing = [land(0.0, 0.0, 500.0, 500.0), land(-9000.0, 400.0, each(100.0, 40.0), 40.0)]
+  layout = arrange(drawing, page, 1, on, [fixed(0.0, 0.0, 376.0, 100.0)])
+  expect layout.main.scale() == 1.0 and layout.insets[0].relative_scale.is_near(1.0, 1e-12)
+}
+
+// The ground's cells are too coarse to tell, and may cost the unrounded scale about 1%.
+test "so does an L that just fits around a legend, if the unrounded scale is within 0.1%" {
+  set_time_limit(120s)
+  var close_count = 0
+  for step in 0..12 {
+    arm = 400.0 + F64(step) * 0.5
+    ell = [land(0.0, 0.0, 700.0, 100.0), land(0.0, 0.0, arm, 500.0)]
+    panels: List<Panel> = [fixed(arm + 24.0, 200.0, 900.0, 600.0)]
+    if arrange(ell, page, 0, Options {}, panels).main.scale() >= 0.999 {
+      close_count += 1
+      expect arrange(ell, page, 0, on, panels).main.scale() == 1.0
+    }
+  }
+
+  expect close_count > 0
 }
