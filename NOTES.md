@@ -43,6 +43,7 @@ Rules 1 to 8 hold with panels too, and all of them at a round scale.
 - Where the smaller map would put something under an inset or a panel, insets and floating panels move first. Then the main view slides, even off center. Then a patch or an optional group loses its inset, and only then does the scale go down by more steps.
 - Those also give way for an optional feature, if that shows it and pays at the usual price. They don't just to clip it less.
 - A main view that was off center keeps to the same side at a round scale, and a reduced inset may grow into any empty room, even if it stays reduced.
+- A map whose scale is up to 0.1% under a round one goes up to that, if it fits there with its padding, keeps every inset and omits nothing more. With no padding, one that would touch a panel goes down a step.
 - A scale that's under a round one by at most 1e-11 of it counts as round, and the difference comes out of the padding. With no padding to take it from, the scale may be up to 1e-15 under the nearest float, and otherwise goes down a step.
 - Insets prefer edges and corners, on the side where their features are. They may sit in a bay or a hole.
 - With no padding, a panel may share an edge with another or with an inset, and a strip with a feature.

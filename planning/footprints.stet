@@ -13,6 +13,8 @@ pub data Footprint {
   is_full_size: Bool,
   // Whether the scale is a round one, which has to be kept to the last digit.
   is_exact: Bool = false,
+  // Whether it may only just fit, which the ground is too coarse to tell.
+  is_tight: Bool = false,
   // The bounds of the required groups that have moved, but might still reach into the main view.
   groups: List<Rect>,
 }
@@ -47,7 +49,9 @@ pub fn Footprint.covered_by(self, panel: Rect, main: Transform) -> F64? {
 
   // The ground's cells reach a little past the bounds, and would spoil an exact fit.
   if surround.is_apart_from(main.apply_to_rect(@bounds)) { return 0.0 }
-  @ground.covered_share(surround, main)
+  covered = @ground.covered_share(surround, main)
+  if @is_tight and covered != 0.0 and @ground.is_empty(@request, surround, main) { return 0.0 }
+  covered
 }
 
 // This stops just short of the padding, so that rounding doesn't rule out what's exactly that far.

@@ -58,6 +58,11 @@ pub fn Ground.may_be_empty(self, box: Rect, main: Transform) -> Bool {
     or @required.over(columns, rows) + @optional.over(columns, rows) == 0
 }
 
+// The same, but the shapes themselves settle it, which is slow.
+pub fn Ground.is_empty(self, request: Request, box: Rect, main: Transform) -> Bool {
+  @may_be_empty(box, main) and request.subjects.all(at => not request.is_under(at, box, main))
+}
+
 // The columns and the rows of a box, less a border that's measured in cells.
 fn Ground.cells_under(self, box: Rect, main: Transform, border: F64) -> (Span, Span) {
   across = @grid.columns_per_unit / main.scale

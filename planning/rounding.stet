@@ -19,11 +19,17 @@ import ./wishes { Scales, Wish, are_for }
 // This takes a round scale less than one step down.
 const just_under = 0.99
 
+// The search for a scale stops a little short of an exact fit. So a plan that has this share of a
+// round scale may fit at that.
+const nearly = 0.999
+
 // The framing is the one that the plan was made from.
 pub fn rounded(planner: Planner, plan: Plan, proposed: Framing) -> Plan {
   claim if plan.is_sound(planner.request) { result.is_sound(planner.request) }
 
   request = planner.request
+  if rounded_up(planner, plan, proposed) is some(found) { return found }
+
   var framing = proposed, most = plan.main.scale, best: Trial? = none
   loop {
     // The margin outranks keeping the same groups. Those that cost least go back first, since the
@@ -49,6 +55,20 @@ pub fn rounded(planner: Planner, plan: Plan, proposed: Framing) -> Plan {
 
     most = scale * just_under
   }
+}
+
+// The plan at a round scale that it's just short of, if it fits there and loses nothing.
+fn rounded_up(planner: Planner, plan: Plan, framing: Framing) -> Plan? {
+  claim if result is some(found) { found.is_sound(planner.request) }
+
+  request = planner.request
+  scale = round_scale(request, framing.bounds, plan.main.scale / nearly)
+  if scale <= plan.main.scale { return none }
+  found = (try refurnished(planner, plan, framing, scale)).plan
+  omitted = Set.of(plan.to_layout(request).omitted)
+  loses_nothing = found.insets.size == plan.insets.size
+    and found.to_layout(request).omitted.all(at => omitted.has(at))
+  if loses_nothing { found } else { none }
 }
 
 // A feature that's only within the padding of an inset or a panel is charged for, but still shown.
@@ -92,7 +112,12 @@ fn refurnished(planner: Planner, former: Plan, proposed: Framing, scale: F64) ->
   (framing, kept) = proposed.measured(request)
   subjects = Frozen.of(kept)
   ground = Ground(request, subjects[..], framing.bounds, framing.scale)
-  footprint = Footprint { ..Footprint(request, framing, ground, scale), is_exact: true }
+  footprint = Footprint {
+    ..Footprint(request, framing, ground, scale),
+    is_exact: true,
+    is_tight: scale > former.main.scale,
+  }
+
   scales = Scales { main: scale, plain: planner.plain }
 
   // Where insets may grow, none may cover anything, or one could push another over a feature.

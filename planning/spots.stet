@@ -62,10 +62,7 @@ pub fn find_empty_spot(
 
   if plain is not none or not is_any_close { return plain }
   best_spot(request, obstacles, need, close_steps, box => {
-    surround = with_padding(request, box)
-    is_empty = ground.may_be_empty(surround, main)
-      and request.subjects.all(at => not request.is_under(at, surround, main))
-    if is_empty { some(0.0) } else { none }
+    if ground.is_empty(request, with_padding(request, box), main) { some(0.0) } else { none }
   })
 }
 

@@ -508,7 +508,7 @@ fn Case.keeps_margins_at(self, scale: F64) -> Bool {
   )
 }
 
-test "a round scale keeps the rules, never enlarges the map, and gives nothing a new inset" (
+test "a round scale keeps the rules, enlarges the map by 0.1% at most, and gives nothing a new inset" (
   seed: u32,
   has_panels: Bool,
 ) {
@@ -516,7 +516,7 @@ test "a round scale keeps the rules, never enlarges the map, and gives nothing a
   before = case_from(seed, has_panels)
   case = before.rounded()
   case.check()
-  expect is_at_least(next_round(before.layout.main.scale()), case.layout.main.scale())
+  expect is_at_least(next_round(before.layout.main.scale() / 0.999), case.layout.main.scale())
   expect case.contents().all(subjects => before.contents().has(subjects))
   expect before.layout.main.subjects.all(at => case.layout.main.subjects.has(at))
 }
