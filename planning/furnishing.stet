@@ -22,6 +22,10 @@ pub data Trial { plan: Plan, worth: F64, covered: F64 = 0.0, grants: List<Grant>
 // For each of a trial's insets, its wish, and what it adds to the trial's worth.
 pub data Grant { wish: Wish, worth: F64 }
 
+pub spec fn are_sound(trials: [Trial], request: Request) -> Bool {
+  every trial in trials { trial.plan.is_sound(request) }
+}
+
 pub data Scene {
   request: read Request,
   framing: read Framing,

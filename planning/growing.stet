@@ -5,7 +5,7 @@
 import ../geometry/plane { Rect, Transform }
 import ../model/request { Request, drawn_with_bounds }
 import ./framings { Framing }
-import ./furnishing { Trial, fill, need_of, worth_in }
+import ./furnishing { Trial, are_sound, fill, need_of, worth_in }
 import ./ground { Ground }
 import ./plan { Plan }
 import ./spots { find_empty_spot }
@@ -21,7 +21,7 @@ pub data Growth { request: read Request, framing: read Framing, ground: read Gro
 // a reduced inset, so another trial may then be better, if it has no more of those.
 pub fn Growth.best_of(self, trials: [Trial]) -> Plan {
   require trials.size > 0
-  claim if every trial in trials { trial.plan.is_sound(@request) } { result.is_sound(@request) }
+  claim if are_sound(trials, @request) { result.is_sound(@request) }
 
   ranked = trials.sorted_by(trial => -trial.worth)
   var best = @grown(ranked[0])
@@ -89,7 +89,9 @@ fn Growth.grow(self, edit trial: Trial, at: Int) -> Bool {
 // All that an inset has to keep off, apart from the ground.
 fn Growth.obstacles_to(self, at: Int, plan: Plan) -> List<Rect> {
   require 0 <= at < plan.insets.size
-  claim every i in 0..plan.insets.size { i == at or result.has(plan.insets[i].box) }
+  claim every i in 0..plan.insets.size {
+    i == at or any box in result { identical(box, plan.insets[i].box) }
+  }
 
   (plan.insets[..at] + plan.insets[at + 1..]).map(inset => inset.box)
     + plan.patch_locators()

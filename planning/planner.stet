@@ -9,7 +9,7 @@ import ./crowds { Patch, crowded_patches }
 import ./floating { place_floating }
 import ./footprints { Footprint }
 import ./framings { Framing, earns_margin, framings_of }
-import ./furnishing { Scene, Trial, covering_cost, off_center_cost }
+import ./furnishing { Scene, Trial, are_sound, covering_cost, off_center_cost }
 import ./ground { Ground }
 import ./growing { Growth }
 import ./outliers { Group, Outliers }
@@ -199,6 +199,8 @@ fn Planner.try_framing(self, edit best: Trial, proposed: Framing) {
     var rivals = List<Trial>(), bar = best.worth
 
     for first_limit in first_limits {
+      invariant are_sound(rivals, @request)
+
       limits = @limits[first_limit..]
       promise = @promise(framing, scale, limits[0]) else continue
       scene = Scene {
@@ -211,11 +213,12 @@ fn Planner.try_framing(self, edit best: Trial, proposed: Framing) {
       }
 
       for stance in stances {
+        invariant are_sound(rivals, @request)
+
         if promise - covering_cost * stance.slide.covered <= bar { continue }
-        for trial in take @trials(scene, footprint, stance, bar) {
-          bar = max(bar, trial.worth)
-          rivals.push(trial)
-        }
+        found = @trials(scene, footprint, stance, bar)
+        for trial in found { bar = max(bar, trial.worth) }
+        rivals.append(found)
       }
     }
 
@@ -239,7 +242,7 @@ pub fn Planner.trials(
 ) -> List<Trial> {
   proved require scene.framing.is_measured(scene.request, scene.subjects[..])
     and are_for(scene.wishes, scene.framing.departed)
-  claim every trial in result { trial.plan.is_sound(scene.request) }
+  claim are_sound(result, scene.request)
 
   scales = Scales { main: footprint.scale, plain: @plain }
   slide = stance.slide

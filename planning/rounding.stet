@@ -9,7 +9,7 @@ import ./clearing { Stance, slide_to, stances_of }
 import ./floating { place_floating }
 import ./footprints { Footprint }
 import ./framings { Framing, settle }
-import ./furnishing { Scene, Trial, covering_cost }
+import ./furnishing { Scene, Trial, are_sound, covering_cost }
 import ./ground { Ground }
 import ./growing { Growth, leeway }
 import ./plan { Plan, PlannedInset }
@@ -191,10 +191,6 @@ spec fn are_ready(scenes: [Scene], request: Request) -> Bool {
       and scene.framing.is_measured(scene.request, scene.subjects[..])
       and are_for(scene.wishes, scene.framing.departed)
   }
-}
-
-spec fn are_sound(trials: [Trial], request: Request) -> Bool {
-  every trial in trials { trial.plan.is_sound(request) }
 }
 
 // These come first, so that the floating panels only move if that pays.
