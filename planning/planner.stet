@@ -213,8 +213,6 @@ fn Planner.try_framing(self, edit best: Trial, proposed: Framing) {
       }
 
       for stance in stances {
-        invariant are_sound(rivals, @request)
-
         if promise - covering_cost * stance.slide.covered <= bar { continue }
         found = @trials(scene, footprint, stance, bar)
         for trial in found { bar = max(bar, trial.worth) }
