@@ -10,6 +10,9 @@ import ./ground { Ground }
 const steps = 40
 const close_steps = 160
 
+// The search for empty room mustn't miss the far edge, and with a power of two, rounding can't.
+const finest_steps = 256
+
 // What a box is looking for: its size, and a point of the frame that it would like to be near.
 // That's where it was, if it had a place.
 pub data Need { width: F64, height: F64, target: Point, had_place: Bool = false }
@@ -53,7 +56,7 @@ pub fn find_empty_spot(
   claim if result is some(spot) { request.room().encloses(spot.box) }
 
   var is_any_close = false
-  plain = best_spot(request, obstacles, need, close_steps, box => {
+  plain = best_spot(request, obstacles, need, finest_steps, box => {
     surround = with_padding(request, box)
     if not ground.may_be_empty(surround, main) { return none }
     is_any_close = true
@@ -61,7 +64,7 @@ pub fn find_empty_spot(
   })
 
   if plain is not none or not is_any_close { return plain }
-  best_spot(request, obstacles, need, close_steps, box => {
+  best_spot(request, obstacles, need, finest_steps, box => {
     if ground.is_empty(request, with_padding(request, box), main) { some(0.0) } else { none }
   })
 }

@@ -68,8 +68,8 @@ fn Country.drawn(self, at: Int, layout: Layout) -> Rect {
   rect(corners[0].x, corners[0].y, corners[2].x, corners[2].y)
 }
 
-// Whether a box fits anywhere, with the padding around it. The planner tries places 5 apart, so
-// away from the corners it needs that much to spare.
+// Whether a box fits anywhere, with the padding around it. The planner tries places a few apart,
+// so away from the corners it needs that much to spare.
 fn has_room(width: F64, height: F64, taken: [Rect]) -> Bool {
   fits_at([12.0, 888.0 - width], [12.0, 588.0 - height], width, height, taken)
     or fits_at(
