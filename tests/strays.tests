@@ -101,3 +101,11 @@ test "an optional neighbor that matters keeps its place in the inset" {
   layout = arrange([mainland, island, neighbor, stray(1600.0)], page, 1)
   expect layout.insets.map(inset => inset.view.subjects) == [[1, 2]] and layout.omitted == [3]
 }
+
+test "a stray doesn't give a remote capital the main view" {
+  capital = Feature { ..town(900.0, 0.0), importance: each(3000.0, 1e6) }
+  strays = [stray(each(1000.0, 1600.0)), stray(900.0, 300.0)]
+  layout = arrange([mainland, capital] + strays.first_items(each(1, 2)), page, 1)
+  expect layout.main.subjects == [0] and layout.main.scale() == 5.76
+  expect layout.insets is [inset] and inset.view.subjects.has(1)
+}
