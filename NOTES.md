@@ -20,7 +20,7 @@ None.
 Rules 1 to 8 hold with panels too, and all of them at a round scale.
 
 ## Other rules that a user would notice
-- The main view goes to the side with the most importance times size squared, added up over its features, so a few islets don't outvote a mainland. Enough importance overrules that. It's never fitted to a single point while there's anything else, so a remote point may go in an inset however important it is.
+- The main view goes to the side with the most importance times size squared, added up over its features, so a few islets don't outvote a mainland. Enough importance overrules that. It's never fitted to a single point while there's anything else, so a remote point may go in an inset however important it is. It's still a single point with up to eight optional features that are farther off than they're long, and together have at most 1% of its importance.
 - Where more than nine pieces touch or lie at similar gaps, each of their features counts as at least 1/32 as large as they are together. So a country of points keeps the main view from an islet. That doesn't hold if the two sides' bounding boxes overlap, as with islands all around a mainland.
 - Groups are formed by the gaps between features' bounding boxes. A group is outlying if its gap is at least 1/32 of the rest's longer side.
 - More than nine pieces at similar gaps are a scatter, like suburbs, which stays in the main view or moves as one group. Gaps are similar down to a third of the widest. Only around a mainland may there be one more piece for each inset allowed.

@@ -24,6 +24,9 @@ const min_split_gap = 0.25
 // In the search for strays, the groups are split this many more times than there are insets.
 const spare_splits = 32
 
+// Strays don't make a place of a single point while they have at most this share of its importance.
+const trifling = 0.01
+
 // A group is required if any of its features is.
 pub data Group { members: Frozen<List<Int>>, bounds: Rect, share: F64, is_required: Bool }
 
@@ -52,7 +55,7 @@ pub fn Outliers.new(request: Request) -> Outliers {
   hierarchy = Hierarchy(request.subjects.map(at => request.bounds[at]))
   shares = hierarchy.totals(request.subjects.map(at => request.shares[at]))
   weights = weights_of(request, hierarchy, shares)
-  (core_cluster, branches) = peel(hierarchy, weights, request.max_insets)
+  (core_cluster, branches) = peel(request, hierarchy, weights, shares)
   core = hierarchy.clusters[core_cluster].bounds
 
   // A scatter has no gap to be split at, unless it lies around a mainland.
@@ -148,14 +151,20 @@ pub data Branch { cluster: Int, is_around_mainland: Bool = false }
 
 // Walks down from the whole drawing, and sheds the lesser half for as long as that lies apart.
 // Returns the cluster that's left, and those that were shed.
-fn peel(hierarchy: Hierarchy, weights: Weights, max_insets: Int) -> (Int, List<Branch>) {
+fn peel(
+  request: Request,
+  hierarchy: Hierarchy,
+  weights: Weights,
+  shares: [F64],
+) -> (Int, List<Branch>) {
   var core = hierarchy.root(), shed = List<Branch>()
   while hierarchy.clusters[core].halves is some((a, b)) {
     // Islands that lie all around a mainland don't mark out a country of their own.
     is_beside = hierarchy.clusters[a].bounds.is_apart_from(hierarchy.clusters[b].bounds)
     claims = [a, b].map(half => {
       // A single point can't have the main view, so it mustn't keep it from the other half.
-      if hierarchy.clusters[half].bounds.longer_side() == 0.0 { return -1.0 }
+      if hierarchy.clusters[half].bounds.longer_side() == 0.0 { return -2.0 }
+      if is_point_with_strays(request, hierarchy, shares, half) { return -1.0 }
       max(weights.presences[half], if is_beside { weights.spreads[half] } else { 0.0 })
     })
 
@@ -167,7 +176,7 @@ fn peel(hierarchy: Hierarchy, weights: Weights, max_insets: Int) -> (Int, List<B
 
     gap = hierarchy.clusters[core].gap
     if gap < side * min_remoteness { break }
-    if is_scatter(hierarchy, weights, Branch { cluster: core }, max_insets) { break }
+    if is_scatter(hierarchy, weights, Branch { cluster: core }, request.max_insets) { break }
 
     // What's much farther off than it is long is a place of its own.
     is_around_mainland = weights.has_mainland_of(greater, greater)
@@ -177,6 +186,29 @@ fn peel(hierarchy: Hierarchy, weights: Weights, max_insets: Int) -> (Int, List<B
   }
 
   (core, shed)
+}
+
+// Whether a cluster would be a single point, but for a few trifling optional features that lie
+// apart from it.
+fn is_point_with_strays(
+  request: Request,
+  hierarchy: Hierarchy,
+  shares: [F64],
+  cluster: Int,
+) -> Bool {
+  var rest = cluster
+  while hierarchy.clusters[rest].bounds.longer_side() > 0.0 {
+    (a, b) = hierarchy.clusters[rest].halves else return false
+    (greater, lesser) = if shares[a] >= shares[b] { (a, b) } else { (b, a) }
+    are_strays = hierarchy.clusters[cluster].size - hierarchy.clusters[greater].size <= few_gaps
+      and hierarchy.clusters[lesser].bounds.longer_side() < hierarchy.clusters[rest].gap
+      and shares[cluster] <= (1.0 + trifling) * shares[greater]
+      and not group_of(request, hierarchy, shares, lesser).is_required
+    if not are_strays { return false }
+    rest = greater
+  }
+
+  true
 }
 
 // Whether a cluster falls into more than a few pieces, at the gaps that are a third of its widest.

@@ -109,3 +109,9 @@ test "a stray doesn't give a remote capital the main view" {
   expect layout.main.subjects == [0] and layout.main.scale() == 5.76
   expect layout.insets is [inset] and inset.view.subjects.has(1)
 }
+
+test "an optional mainland isn't a stray beside its capital" {
+  capital = Feature { ..town(each(50.0, 110.0), 50.0), importance: 1e6 }
+  layout = arrange([Feature { ..mainland, role: :optional }, capital, island], page, 1)
+  expect layout.main.subjects.has(0)
+}
