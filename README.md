@@ -57,13 +57,14 @@ To draw a view, apply its transform to the features and clip them to its box. Dr
 Padding, sizes and spacing are shares of the frame's shorter side. Pass options as `insets.Options { margin: 0.5 }`.
 
 ## A round scale
-With `Options { round_scale: true }`, the main view goes down from the scale that it would have had to the next round one, so 1:24,306 becomes 1:25,000. A scale is round when one unit of the frame stands for 1, 1.5, 2, 2.5, 3, 4, 5, 6 or 8 units of the drawing, times any power of ten. One that's already round stays. It's the nearest float, unless there's no padding and that would cut off a drawing that fits exactly. Then it's up to 1e-15 less.
+With `Options { round_scale: true }`, the main view goes down from the scale that it would have had to the next round one, so 1:24,306 becomes 1:25,000. A scale is round when one unit of the frame stands for 1, 1.5, 2, 2.5, 3, 4, 5, 6 or 8 units of the drawing, times any power of ten. One that's already round stays. A map that's up to 0.1% under a round scale goes up to it, if it fits there with its padding and loses no inset or feature. So you can size a legend for an exact fit, though with no padding, a map that would touch the panel goes down a step. The scale is the nearest float, unless there's no padding and that would cut off a drawing that fits exactly. Then it's up to 1e-15 less.
 
-You get much the same map, a little smaller, with the same groups and patches in its insets, and a centered main view stays centered. The insets' own scales needn't be round, but an outlying one has the main view's where there's room. All that's returned describes the map as it's drawn. Enlargement and gains divide the round scale by the same unrounded ones as ever. The option causes no refusals.
+You get much the same map, a little smaller, with the same groups and patches in its insets, and a centered main view stays centered unless something has to give way. The insets' own scales needn't be round, but an outlying one has the main view's where there's room, and a reduced one only grows into empty room. All that's returned describes the map as it's drawn. Enlargement and gains divide the round scale by the same unrounded ones as ever. The option causes no refusals.
 
-**It costs up to a third of the scale,** which is the widest step, from just under 1 to 1/1.5. No other step costs more than a quarter. That may take the main view below its 40% floor. It can cost more in two cases, since the rules come first:
-- **A group that misses the margin at the round scale is put back,** and the main view is fitted around it and rounded again. Others may then miss it too, so at worst you get the whole drawing, at a round scale. That's likeliest with many islands at all distances, or a large margin. A group is safe if its gain without the option is at least 1.5 times `1 + margin`, no other is put back, and the case below doesn't arise. Lower `margin` to keep more.
+**It costs up to a third of the scale,** which is the widest step, from just under 1 to 1/1.5. No other step costs more than a quarter. That may take the main view below its 40% floor. It can cost more in three cases:
+- **A group that misses the margin at the round scale is put back,** and the main view is fitted around it and rounded again. Others may then miss it too, so at worst you get the whole drawing, at a round scale. That's likeliest with many islands at all distances, or a large margin. A group is safe if its gain without the option is at least 1.5 times `1 + margin`, no other is put back, and the cases below don't arise. Lower `margin` to keep more.
 - **A bay or a hole shrinks with the map,** and may become too small for its inset or panel. Insets and floating panels then move. If that won't do, the main view slides, even off center, then a patch or an optional group loses its inset, and last the scale goes down by as many steps as it must.
+- **The smaller map may bring an optional feature under a panel or an inset.** Things give way in the same order, if that shows the feature and pays at the usual price. So an important one is worth a slide or even a step, and a trifle is covered.
 
 ## Panels
 A panel is room for you to draw in, such as a title, a legend or a scale bar. Pass up to 16, in the frame's units, and `layout.panels` has a box for each, in your order.
@@ -109,9 +110,18 @@ More than nine pieces at similar gaps are a scatter, like suburbs, and stay toge
 - **Nine pieces or fewer may still be parted,** so a downtown's eight suburbs may go into insets. To keep them, allow fewer insets or raise `margin`.
 - **A country of points with many islands needs its outline,** or it's all one scatter. Add the outline as a line or an area that isn't a backdrop.
 - **A minor optional group may be left out, even with insets to spare,** if the main view would have to shrink to make room. Raise its importance, or make it `:required` to be sure of it.
+- **A stray is left out where that pays.** That's an optional feature that lies well apart from an island. It doesn't cost the island its inset, or the map its scale, so long as leaving it out earns the margin and it isn't part of a scatter.
 - **A chance clump is a crowd,** so towns at random may get insets of a few towns each. Lower `min_spacing` until only a real downtown is crowded, or set it to 0 for no crowded insets at all.
 
-The main view may shrink, to make room or to bring a large territory's inset up to a quarter of its scale. The margin is measured after that. NOTES.md has the finer rules.
+An outlying inset is never reduced where its full-size box is allowed and would fit in empty room. The main view may shrink, to make room or to bring a large territory's inset up to a quarter of its scale. The margin is measured after that. NOTES.md has the finer rules.
+
+## Limits
+- **A large optional area may be clipped, and so omitted, to save a little scale,** since covering is priced by how much is covered. Make it required to keep it whole.
+- **An optional ferry line or row of buoys ties an island to the mainland,** so the island gets no inset. Make the line or the buoys a backdrop.
+- **One islet, even an optional one, may take the main view from a few points.** Add an outline around the points, or make the islet a backdrop.
+- **Where an area's parts overlap, that's a hole,** and an inset or a panel may go there. Merge such parts, or make each a feature.
+- **Points that differ only in a float's last digit are different points,** and may get a view at a vast scale. Round your coordinates, so that they're the same.
+- **Two required islands that can't share the one inset may both stay,** though moving the farther would pay. Allow another inset, or make one of them optional.
 
 ## What's proved, checked and tested
 A planner proposes a layout, and **these rules are checked on every call,** against your own shapes. It's proved that every layout that `arrange` returns keeps them. model/promises.stet has their exact words.
@@ -140,7 +150,7 @@ It's also proved that:
 - Optional groups that are left out are proved to earn the margin together. That each earns it alone is proved of one step of the planner, and only tested of the layout that you get.
 - A layout with no insets would keep every rule. That you get insets where they help is only tested.
 - They're about floats as `transform.apply` computes them, so your renderer may round otherwise.
-- A box is proved to count as touching a feature if any of the feature's points or edges is in the box, or its area holds the box's middle. That nothing is missed with holes and several parts is tested against a plain version. Where two parts of one area overlap, that counts as a hole, and a box may go there. So merge such parts, or make each a feature.
+- A box is proved to count as touching a feature if any of the feature's points or edges is in the box, or its area holds the box's middle. That nothing is missed with holes and several parts is tested against a plain version.
 - The scale that a margin is measured against is proved to be the largest that fits, for sides from 1e-20 to 1e20. A window comes from `inverse()`, which is proved to undo its transform for scales from 1e-6 to 1e6 and coordinates within ±1e6. Both allow for rounding.
 - The main view's box is proved to be inside the frame, and to be all of it if there are no panels. That it's just what the strips leave is only tested. So is that the search for room agrees with the test under Panels.
 - A floating panel's size is exact to 1e-13 of its coordinates. A panel may share an edge with an inset or another panel, and a strip with a feature.
@@ -151,8 +161,11 @@ It's also proved that:
 - Padding, the limits on an inset's sides, `min_zoom`, `min_spacing`, and the floors on the main view's and an inset's scale.
 - Gains, relative scales, `enlargement`, `shown` and `omitted` are right.
 - The main view gives up little for the panels. Of 4,500 random countries of a few rectangles, with up to six panels, a plain search found a scale over 4% larger for 6, and at worst 16% larger. A place that fits to within about 1% of the frame may be missed, and so may a tight packing of several floating panels.
-- A round scale gives much the same map. Of 6,000 generated drawings, half with panels, 5% had a group put back. Among those whose groups were sure of their margins, 9 went down by more than a step, 6 lost an inset and 24 left the center. The search may miss a tight fit, or put back more groups than it had to. Those figures don't count optional features that rounding newly covers, which REVIEWS.md reports as bugs.
+- A round scale gives much the same map. Of 6,000 generated drawings, half with panels, 5% had a group put back. Among those whose groups were sure of their margins, 17 went down by more than a step, 5 lost an inset, 32 left the center and 3 omitted something more. The search may miss a tight fit, or put back more groups than it had to.
+- Strays cost the map nothing but the margin, on countries with up to three remote places. A far one still lowers the whole drawing's scale, against which leaving out the other optional features is priced.
+- No inset is reduced where its full-size box has empty room, and one that rounding grows is clear of every feature. That's tried on countries of rectangles, against a plain search. Away from the corners, room with under 0.5% of the frame to spare may be missed.
+- Rounding doesn't hide a feature that has most of the importance, and an exact fit between panels keeps its round scale.
 - With no mainland, no number of insets breaks up a scatter. That's tried with the default options.
 - Which side gets the main view, which features make a group or a patch, and that the choices are good. The margin is proved of an inset's features together, so that none of them rides along for nothing is a matter of grouping. The search is a heuristic, and may miss the best layout.
 
-bench/main.stet times large drawings. With four insets, 10,000 features took 60 ms, and a million took 8 s and under 700 MB. Dozens of insets add a second or two, but the time grows steeply past that: 160 small ones took 30 s. So pass the `max_insets` that you really want. Panels added at most a tenth of a second to four insets on 10,000 features, and 16 of them added a few seconds to dozens of insets. A round scale added at most a few tenths of a second.
+bench/main.stet times large drawings. With four insets, 10,000 features took 60 ms, and a million took 8 s and under 700 MB. Dozens of insets add a second or two, or up to twice that if many of the islands are optional, but the time grows steeply past that: 160 small ones took 30 s. So pass the `max_insets` that you really want. Panels added at most a tenth of a second to four insets on 10,000 features, and 16 of them added a few seconds to dozens of insets. A round scale added at most a few tenths of a second.

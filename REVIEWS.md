@@ -1,4 +1,5 @@
 # Reviews
+The four bugs below are fixed, and so is the exact fit beside a panel. The owner kept the other open points as they are, and README.md lists them under Limits.
 
 ## 2027-01-09, after the round scale
 I called `arrange` from a program that isn't committed, and judged its answers with geometry of my own.
