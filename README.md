@@ -164,7 +164,7 @@ It's also proved that:
 - A round scale gives much the same map. Of 6,000 generated drawings, half with panels, 5% had a group put back. Among those whose groups were sure of their margins, 17 went down by more than a step, 5 lost an inset, 32 left the center and 3 omitted something more. The search may miss a tight fit, or put back more groups than it had to.
 - Strays cost the map nothing but the margin, on countries with up to three remote places. A far one still lowers the whole drawing's scale, against which leaving out the other optional features is priced.
 - No inset is reduced where its full-size box has empty room, and one that rounding grows is clear of every feature. That's tried on countries of rectangles, against a plain search. Away from the corners, room with under 0.5% of the frame to spare may be missed.
-- Rounding doesn't hide a feature that has most of the importance, and an exact fit between panels keeps its round scale.
+- Rounding doesn't hide a feature that has most of the importance, and a required sheet that fits exactly between panels keeps its round scale. About 1 in 200 optional ones go down a step, since the unrounded search stops over 0.1% short.
 - With no mainland, no number of insets breaks up a scatter. That's tried with the default options.
 - Which side gets the main view, which features make a group or a patch, and that the choices are good. The margin is proved of an inset's features together, so that none of them rides along for nothing is a matter of grouping. The search is a heuristic, and may miss the best layout.
 
