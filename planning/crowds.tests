@@ -1,13 +1,7 @@
 import random
 import ../geometry/shapes { Shape }
 import ../model/request { Feature, Frame, Options }
-
-// A square of points.
-fn block(corner: F64, count: Int, spacing: F64) -> List<Feature> {
-  List.filled_by(count * count, at => Feature {
-    shape: Shape.point(corner + F64(at % count) * spacing, corner + F64(at / count) * spacing),
-  })
-}
+import ../tests/support/drawings { block }
 
 // Features are crowded if they're less than 10 apart in this frame.
 fn patches(features: [Feature], scale: F64 = 1.0) -> List<Patch> {
@@ -15,10 +9,10 @@ fn patches(features: [Feature], scale: F64 = 1.0) -> List<Patch> {
   crowded_patches(request, scale)
 }
 
-const suburbs = block(0.0, 5, 100.0)
+const suburbs = block(0.0, 0.0, 5, 100.0)
 
 test "a tight block is a patch until the scale spreads it out" {
-  drawing = block(240.0, 4, 2.0) + suburbs
+  drawing = block(240.0, 240.0, 4, 2.0) + suburbs
 
   // The block with its nearest suburb is still crowded on average, and is offered too.
   found = patches(drawing).sorted_by(patch => patch.spacing)
@@ -29,8 +23,8 @@ test "a tight block is a patch until the scale spreads it out" {
   expect patches(drawing, 4.9).size == 1 and patches(drawing, 5.0).is_empty()
 }
 
-expect patches(block(240.0, 2, 2.0) + suburbs).is_empty()
-expect patches(block(240.0, 4, 0.0) + suburbs[..1]).is_empty()
+expect patches(block(240.0, 240.0, 2, 2.0) + suburbs).is_empty()
+expect patches(block(240.0, 240.0, 4, 0.0) + suburbs[..1]).is_empty()
 
 test "large shapes that share a center aren't a crowd" {
   rings = List.filled_by(9, at => Feature {
@@ -46,12 +40,12 @@ test "large shapes that share a center aren't a crowd" {
 }
 
 test "a slightly tighter part of an even crowd isn't a patch" {
-  drawing = block(0.0, 20, 2.0) + block(19.0, 2, 2.0)
+  drawing = block(0.0, 0.0, 20, 2.0) + block(19.0, 19.0, 2, 2.0)
   expect patches(drawing).all(patch => patch.members.size == drawing.size)
 }
 
 test "nor is any other part of it, whatever order the features come in" (seed: u16) {
-  var drawing = block(0.0, 20, 2.0) + block(19.0, 2, 2.0), rng = random.new(seed)
+  var drawing = block(0.0, 0.0, 20, 2.0) + block(19.0, 19.0, 2, 2.0), rng = random.new(seed)
   rng.shuffle(edit drawing)
   expect patches(drawing).all(patch => patch.members.size == drawing.size)
 }

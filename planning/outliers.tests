@@ -1,9 +1,5 @@
-import ../geometry/shapes { Shape }
 import ../model/request { Feature, Frame, Options }
-
-fn land(x: F64, y: F64, side: F64, importance: F64 = 1.0) -> Feature {
-  Feature { shape: Shape.rectangle(x, y, side, side), importance }
-}
+import ../tests/support/drawings { land, plain_mainland }
 
 // The members of each group of each grouping.
 fn groupings_of(features: [Feature], max_insets: Int = 1) -> List<List<List<Int>>> {
@@ -12,35 +8,40 @@ fn groupings_of(features: [Feature], max_insets: Int = 1) -> List<List<List<Int>
   outliers.groupings.map(groups => groups.map(group => copy group.members[..]).sorted())
 }
 
-const mainland = land(0.0, 0.0, 100.0)
-
 test "islands that are near each other make one group" {
-  islands = [land(500.0, 0.0, 5.0), land(510.0, 0.0, 5.0), land(520.0, 0.0, 5.0)]
-  expect groupings_of([mainland, islands[0], islands[1], islands[2], land(0.0, -300.0, 5.0)], 4)
-    == [[[1, 2, 3], [4]]]
+  islands = [land(500.0, 0.0, 5.0, 5.0), land(510.0, 0.0, 5.0, 5.0), land(520.0, 0.0, 5.0, 5.0)]
+  expect groupings_of(
+    [plain_mainland, islands[0], islands[1], islands[2], land(0.0, -300.0, 5.0, 5.0)],
+    4,
+  ) == [[[1, 2, 3], [4]]]
 }
 
 test "an island just off the coast isn't an outlier" {
-  expect groupings_of([mainland, land(102.0, 0.0, 50.0)]).all(groups => groups.is_empty())
+  expect groupings_of([plain_mainland, land(102.0, 0.0, 50.0, 50.0)])
+    .all(groups => groups.is_empty())
 }
 
 test "an island is an outlier from a gap of 1/32 of the mainland" {
-  expect groupings_of([mainland, land(103.12, 0.0, 5.0)]).all(groups => groups.is_empty())
-  expect groupings_of([mainland, land(103.13, 0.0, 5.0)]) == [[[1]]]
+  expect groupings_of([plain_mainland, land(103.12, 0.0, 5.0, 5.0)])
+    .all(groups => groups.is_empty())
+  expect groupings_of([plain_mainland, land(103.13, 0.0, 5.0, 5.0)]) == [[[1]]]
 }
 
 test "a far-flung group is also tried in parts, if there are insets for them" {
-  drawing = [mainland, land(900.0, 0.0, 5.0), land(900.0, 300.0, 5.0)]
+  drawing = [plain_mainland, land(900.0, 0.0, 5.0, 5.0), land(900.0, 300.0, 5.0, 5.0)]
   expect groupings_of(drawing, 1) == [[[1, 2]]]
   expect groupings_of(drawing, 2) == [[[1, 2]], [[1], [2]]]
 }
 
 test "enough importance makes a smaller place the core" {
-  expect groupings_of([mainland, land(900.0, 0.0, 50.0)]) == [[[1]]]
-  expect groupings_of([mainland, land(900.0, 0.0, 50.0, importance: 10.0)]) == [[[0]]]
+  expect groupings_of([plain_mainland, land(900.0, 0.0, 50.0, 50.0)]) == [[[1]]]
+  expect groupings_of([
+    plain_mainland,
+    Feature { ..land(900.0, 0.0, 50.0, 50.0), importance: 10.0 },
+  ]) == [[[0]]]
 }
 
 test "a cloud of points outweighs a small island" {
-  cloud = List.filled_by(100, at => land(F64(at % 10) * 10.0, F64(at / 10) * 10.0, 0.0))
-  expect groupings_of([land(900.0, 0.0, 5.0)] + cloud)[0].has([0])
+  cloud = List.filled_by(100, at => land(F64(at % 10) * 10.0, F64(at / 10) * 10.0, 0.0, 0.0))
+  expect groupings_of([land(900.0, 0.0, 5.0, 5.0)] + cloud)[0].has([0])
 }

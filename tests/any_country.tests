@@ -4,7 +4,7 @@
 import insets { Feature, Options, Point, Shape }
 import math { tau }
 import random
-import ./drawings { arrange, block, land, town, wide }
+import ./support/drawings { arrange, block, land, town, wide }
 
 type Makeup = one_shape | parcels | towns | city | buildings | dotted_coast | coast_segments
 

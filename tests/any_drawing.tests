@@ -5,7 +5,7 @@ import insets { Feature, Frame, Layout, Options, Panel, Point, Rect, Role, Shape
 import math { tau }
 import random
 import ../model/request { Request }
-import ./drawings { arrange, block, land, square, town, wide }
+import ./support/drawings { arrange, block, land, square_frame, tall, town, wide }
 
 type Budget = Int where 0 <= it <= 5
 
@@ -386,8 +386,6 @@ fn Case.check(self) {
   @check_sizes()
 }
 
-const tall = Frame { width: 21.0, height: 29.7 }
-
 test "any drawing keeps the rules" (seed: u32, budget: Budget, is_wide: Bool, margin_percent: u8) {
   set_time_limit(120s)
   options = Options { margin: F64(margin_percent) / 100.0 }
@@ -407,7 +405,7 @@ fn case_from(seed: Int, has_panels: Bool = false) -> Case {
     min_zoom: [1.001, 2.0, 1.001 + rng.float() * 20.0][rng.below(3)],
   }
 
-  frame = [wide, square, tall][rng.below(3)]
+  frame = [wide, square_frame, tall][rng.below(3)]
   budget = rng.below(6)
   var features = drawing_with_parts(seed), panels = List<Panel>()
   if has_panels {
@@ -631,7 +629,10 @@ test "each optional island that's left out earns the margin by itself" (seed: u3
     features.push(Feature { ..town(x * distance, y * distance), importance: 0.01, role })
   }
 
-  case = Case(features, [wide, square][rng.below(2)], rng.below(3), Options { margin: rng.float() })
+  case = Case(features, [wide, square_frame][rng.below(2)], rng.below(3), Options {
+    margin: rng.float(),
+  })
+
   case.check()
   main = case.layout.main
   for at in case.layout.omitted {

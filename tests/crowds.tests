@@ -1,12 +1,14 @@
+// The mainland is drawn at a scale of 4.8 here, so towns are crowded if they're under about 2
+// apart.
+
 import insets { Feature, Options, Rect }
 import random
-import ./drawings { arrange, block, land, page, positions, square, town, wide }
-
-// It fits either frame at a scale of 4.8, so towns are crowded if they're under about 2 apart.
-const county: List<Feature> = [land(0.0, 0.0, 100.0, 100.0)]
+import ./support/drawings {
+  arrange, block, land, page, plain_mainland, positions, square_frame, town, wide,
+}
 
 test "a downtown gets an inset that spreads it out, and a locator" {
-  layout = arrange(county + block(70.0, 20.0, 6, 0.5), wide, 3)
+  layout = arrange([plain_mainland] + block(70.0, 20.0, 6, 0.5), wide, 3)
   [inset] = layout.insets else panic("expected one inset")
   expect inset.reason is :crowded and inset.view.subjects.size == 36
   expect inset.view.scale() * 0.5 >= 10.0 and inset.relative_scale == inset.view.scale() / 4.8
@@ -17,14 +19,15 @@ test "a downtown gets an inset that spreads it out, and a locator" {
 }
 
 test "no inset is made for towns that are readable, or where it's turned off" {
-  expect arrange(county + block(70.0, 20.0, 6, 2.5), wide, 3).insets.is_empty()
-  drawing = county + block(70.0, 20.0, 6, 0.5)
+  expect arrange([plain_mainland] + block(70.0, 20.0, 6, 2.5), wide, 3).insets.is_empty()
+  drawing = [plain_mainland] + block(70.0, 20.0, 6, 0.5)
   expect arrange(drawing, wide, 0).insets.is_empty()
   expect arrange(drawing, wide, 3, Options { min_spacing: 0.0 }).insets.is_empty()
 }
 
 test "an inset has to give the zoom that was asked for" {
-  drawing = county + block(40.0, 40.0, 11, 1.0)  // The largest inset is 4.27 times the main view.
+  // The largest inset is 4.27 times the main view.
+  drawing = [plain_mainland] + block(40.0, 40.0, 11, 1.0)
   expect arrange(drawing, wide, 1, Options { min_zoom: 4.2 }).insets[0].view.subjects.size == 121
 
   // Only a part of the downtown can be shown larger than that, and no part very much larger.
@@ -69,14 +72,14 @@ test "a downtown and a row whose gaps are up to 1.5 times its own are one even c
 test "with one inset, the more important of two downtowns gets it" {
   importance = each(0.5, 2.0)
   east = block(80.0, 80.0, 5, 0.3).map(feature => Feature { ..feature, importance })
-  drawing = county + block(10.0, 10.0, 5, 0.3) + east
+  drawing = [plain_mainland] + block(10.0, 10.0, 5, 0.3) + east
   expect arrange(drawing, wide, 1).insets[0].view.subjects[0]
     == if importance < 1.0 { 1 } else { 26 }
   expect arrange(drawing, wide, 2).insets.size == 2
 }
 
 test "an island and a downtown compete for one inset" {
-  city = county + block(50.0, 50.0, 6, 0.1)
+  city = [plain_mainland] + block(50.0, 50.0, 6, 0.1)
   expect arrange(city + [town(3000.0, 0.0)], wide, 1).insets[0].reason is :outlying(_)
   expect arrange(city + [town(260.0, 0.0)], wide, 1).insets[0].reason is :crowded
   expect arrange(city + [town(3000.0, 0.0)], wide, 2).insets.size == 2
@@ -88,48 +91,48 @@ test "a downtown doesn't push its suburbs out of the main view" {
 }
 
 test "a full frame makes room for a dense downtown" {
-  layout = arrange(county + block(50.0, 50.0, 6, 0.05), square, 1)
+  layout = arrange([plain_mainland] + block(50.0, 50.0, 6, 0.05), square_frame, 1)
   expect layout.insets.size == 1 and 0.7 <= layout.enlargement < 1.0
 }
 
 test "a crowded island is drawn large enough to read" {
-  island = block(900.0, 0.0, 4, 0.5) + [land(898.0, -2.0, 6.0, 6.0)]
-  layout = arrange(county + island, wide, 1)
+  crowded = block(900.0, 0.0, 4, 0.5) + [land(898.0, -2.0, 6.0, 6.0)]
+  layout = arrange([plain_mainland] + crowded, wide, 1)
   expect layout.insets[0].reason is :outlying(_) and layout.insets[0].view.scale() * 0.5 >= 10.0
 }
 
-// The county's center is beside the towns, so together they're a tight cluster of centers.
+// The mainland's center is beside the towns, so together they're a tight cluster of centers.
 test "towns in one spot aren't a crowd, even beside the center of something large" {
-  drawing = county + block(50.1, 50.0, 3, 0.0)
+  drawing = [plain_mainland] + block(50.1, 50.0, 3, 0.0)
   expect arrange(drawing, wide, 1, Options { min_zoom: each(2.0, 1e308) }).insets.is_empty()
 }
 
 test "nor are shapes of different sizes that share a center" {
   rings =
     [0.25, 0.5, 0.75, 1.0, 1.25].map(side => land(51.0 - side / 2.0, 50.0 - side / 2.0, side, side))
-  expect arrange(county + rings, wide, 1).insets.is_empty()
+  expect arrange([plain_mainland] + rings, wide, 1).insets.is_empty()
 }
 
 // The town is in the crook of the mainland, at the near end of a long causeway.
 test "a patch in an outlying group gets no inset of its own, even within the mainland's bounds" {
-  mainland = [land(0.0, 0.0, 20.0, 100.0), land(0.0, 0.0, 100.0, 20.0)]
+  arms = [land(0.0, 0.0, 20.0, 100.0), land(0.0, 0.0, 100.0, 20.0)]
   causeway = Feature { ..land(80.0, 80.0, 600.0, 0.0, :optional), importance: 0.001 }
   towns =
     block(78.0, 78.0, 4, 0.2).map(each => Feature { ..each, importance: 0.02, role: :optional })
-  layout = arrange(mainland + [causeway] + towns, wide, 3)
+  layout = arrange(arms + [causeway] + towns, wide, 3)
   expect layout.main.subjects == [0, 1] and layout.insets.is_empty()
 }
 
 // The towns are drawn 9.6 apart, which is 0.0192 of the frame's shorter side.
 test "towns are only crowded if they're closer than min_spacing" {
-  drawing = county + block(70.0, 20.0, 3, 2.0)
+  drawing = [plain_mainland] + block(70.0, 20.0, 3, 2.0)
   expect arrange(drawing, wide, 1, Options { min_spacing: 0.0193 }).insets.size == 1
   expect arrange(drawing, wide, 1, Options { min_spacing: 0.0191 }).insets.is_empty()
 }
 
 test "a patch needs 1% of the importance" {
   importance = each(890.0, 892.0)
-  drawing = [Feature { ..county[0], importance }] + block(70.0, 20.0, 3, 0.5)
+  drawing = [Feature { ..plain_mainland, importance }] + block(70.0, 20.0, 3, 0.5)
   expect arrange(drawing, wide, 1).insets.size == if importance < 891.0 { 1 } else { 0 }
 }
 

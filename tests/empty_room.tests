@@ -4,11 +4,7 @@
 import insets { Feature, Layout, Options, Panel, Point, Rect, Role }
 import math { tau }
 import random
-import ./drawings { arrange, land, page, rect }
-
-fn mainland(width: F64) -> Feature {
-  Feature { ..land(0.0, 0.0, width, 100.0), importance: 100.0 }
-}
+import ./support/drawings { arrange, land, mainland_sized, page, rect, rounded }
 
 fn expect_full_size(layout: Layout, width: F64, side: F64) {
   [inset] = layout.insets else panic("expected one inset")
@@ -18,18 +14,22 @@ fn expect_full_size(layout: Layout, width: F64, side: F64) {
 }
 
 test "an island to the north or the south has the main view's scale, beside a centered mainland" {
-  island = land(20.0, each(-120.0, 120.0, 190.0, 200.0, 240.0, 300.0), 30.0, 30.0)
-  expect_full_size(arrange([mainland(60.0), island], page, 1), 60.0, 196.8)
+  remote = land(20.0, each(-120.0, 120.0, 190.0, 200.0, 240.0, 300.0), 30.0, 30.0)
+  expect_full_size(arrange([mainland_sized(60.0, 100.0), remote], page, 1), 60.0, 196.8)
 }
 
 test "so does a larger island that's farther off" {
-  expect_full_size(arrange([mainland(56.0), land(34.0, 532.0, 36.0, 36.0)], page, 1), 56.0, 231.36)
+  expect_full_size(
+    arrange([mainland_sized(56.0, 100.0), land(34.0, 532.0, 36.0, 36.0)], page, 1),
+    56.0,
+    231.36,
+  )
 }
 
 test "at a round scale, a reduced inset grows up to an optional mainland, and no farther" {
   large = Feature { ..land(0.0, 0.0, 100.0, 80.0, :optional), importance: 3.0 }
   drawing = [large, land(500.0, 0.0, 30.0, 30.0), land(0.0, -600.0, 10.0, 10.0)]
-  layout = arrange(drawing, page, 2, Options { round_scale: true })
+  layout = rounded(drawing, 2)
   expect layout.main.scale() == 20.0 / 3.0 and layout.omitted.is_empty()
   expect layout.insets.map(inset => inset.view.subjects) == [[1], [2]]
   expect layout.insets[0].view.box.width() > arrange(drawing, page, 2).insets[0].view.box.width()
@@ -59,7 +59,7 @@ fn country_from(seed: Int) -> Country {
   Country { features, budget, panels }
 }
 
-fn Country.laid_out(self, round_scale: Bool) -> Layout {
+fn Country.layout(self, round_scale: Bool) -> Layout {
   arrange(@features, page, @budget, Options { round_scale }, @panels)
 }
 
@@ -94,7 +94,7 @@ test "no inset is reduced where its full-size box is allowed, and there's empty 
 ) {
   set_time_limit(120s)
   country = country_from(seed)
-  layout = country.laid_out(round_scale)
+  layout = country.layout(round_scale)
   features = List.filled_by(country.features.size, at => country.drawn(at, layout))
   for inset in layout.insets {
     var bounds = features[inset.view.subjects[0]]
@@ -110,7 +110,7 @@ test "no inset is reduced where its full-size box is allowed, and there's empty 
 // The mainland leaves just the box and its padding, which is less than the ground's cells can tell.
 test "the full-size box is found where it only just fits" {
   width = (876.0 - 196.8 - 12.0) / 5.76 - each(1e-6, 0.3)
-  layout = arrange([mainland(width), land(900.0, 0.0, 30.0, 30.0)], page, 1)
+  layout = arrange([mainland_sized(width, 100.0), land(900.0, 0.0, 30.0, 30.0)], page, 1)
   expect layout.main.scale() == 5.76 and layout.insets[0].relative_scale.is_near(1.0, 1e-9)
 }
 
@@ -118,8 +118,8 @@ test "an inset that a round scale grows is clear of every feature" (seed: u32) {
   set_time_limit(120s)
   var country = country_from(seed)
   country.features[0].role = :optional
-  before = country.laid_out(round_scale: false)
-  layout = country.laid_out(round_scale: true)
+  before = country.layout(round_scale: false)
+  layout = country.layout(round_scale: true)
   for inset in layout.insets {
     former = before.insets.first_where(each => each.view.subjects == inset.view.subjects)
       else panic("rounding gives nothing a new inset")

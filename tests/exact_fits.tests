@@ -2,12 +2,10 @@
 
 import insets { Options, Panel }
 import random
-import ./drawings { arrange, fixed, land, page, rect }
-
-const on = Options { round_scale: true }
+import ./support/drawings { arrange, fixed, laid_out, land, page, rect, rounded }
 
 test "a sheet that just fits beside a legend is drawn at 1:25,000" {
-  layout = arrange([land(0.0, 0.0, 15e6, 12.5e6)], page, 0, on, [fixed(0.0, 0.0, 276.0, 120.0)])
+  layout = rounded([land(0.0, 0.0, 15e6, 12.5e6)], 0, [fixed(0.0, 0.0, 276.0, 120.0)])
   drawn = layout.main.transform.apply_to_rect(rect(0.0, 0.0, 15e6, 12.5e6))
   expect layout.main.scale() == 1.0 / 25_000.0
   expect drawn.min_x.is_near(288.0, 1e-9) and drawn.max_x.is_near(888.0, 1e-9)
@@ -15,11 +13,11 @@ test "a sheet that just fits beside a legend is drawn at 1:25,000" {
 
 test "an exact fit keeps its scale beside either kind of panel" {
   panel = each(fixed(0.0, 0.0, 376.0, 100.0), Panel.floating(364.0, 200.0))
-  expect arrange([land(0.0, 0.0, 500.0, 500.0)], page, 0, on, [panel]).main.scale() == 1.0
+  expect rounded([land(0.0, 0.0, 500.0, 500.0)], 0, [panel]).main.scale() == 1.0
 }
 
 test "a sheet that doesn't quite fit goes down a step" {
-  layout = arrange([land(0.0, 0.0, 500.0, 500.0)], page, 0, on, [fixed(0.0, 0.0, 376.1, 100.0)])
+  layout = rounded([land(0.0, 0.0, 500.0, 500.0)], 0, [fixed(0.0, 0.0, 376.1, 100.0)])
   expect layout.main.scale() == 1.0 / 1.5
 }
 
@@ -44,7 +42,7 @@ test "a sheet gets a round scale just when it fits between the panels, with its 
   set_time_limit(120s)
   var rng = random.new(seed)
   units = [1.0, 1.5, 2.0, 2.5, 3.0, 4.0, 5.0, 6.0, 8.0][rng.below(9)] * [1.0, 1e4][rng.below(2)]
-  options = Options { ..on, padding: [0.005, 0.02][rng.below(2)] }
+  options = Options { round_scale: true, padding: [0.005, 0.02][rng.below(2)] }
   padding = options.padding * 600.0
   (width, height) = (F64(400 + rng.below(300)), F64(450 + rng.below(100)))
   spare = [0.0, 0.0, 0.01, -0.01][rng.below(4)]
@@ -57,7 +55,7 @@ test "a sheet gets a round scale just when it fits between the panels, with its 
 
 test "an exact fit keeps its inset, at the main view's scale" {
   drawing = [land(0.0, 0.0, 500.0, 500.0), land(-9000.0, 400.0, each(100.0, 40.0), 40.0)]
-  layout = arrange(drawing, page, 1, on, [fixed(0.0, 0.0, 376.0, 100.0)])
+  layout = rounded(drawing, 1, [fixed(0.0, 0.0, 376.0, 100.0)])
   expect layout.main.scale() == 1.0 and layout.insets[0].relative_scale.is_near(1.0, 1e-12)
 }
 
@@ -69,9 +67,9 @@ test "so does an L that just fits around a legend, if the unrounded scale is wit
     arm = 400.0 + F64(step) * 0.5
     ell = [land(0.0, 0.0, 700.0, 100.0), land(0.0, 0.0, arm, 500.0)]
     panels: List<Panel> = [fixed(arm + 24.0, 200.0, 900.0, 600.0)]
-    if arrange(ell, page, 0, Options {}, panels).main.scale() >= 0.999 {
+    if laid_out(ell, 0, panels).main.scale() >= 0.999 {
       close_count += 1
-      expect arrange(ell, page, 0, on, panels).main.scale() == 1.0
+      expect rounded(ell, 0, panels).main.scale() == 1.0
     }
   }
 

@@ -1,5 +1,5 @@
 import insets { Feature, Frame, Options, Point, Rect, Shape }
-import ./drawings { arrange, land, town, wide }
+import ./support/drawings { arrange, land, town, wide }
 
 test "a compact drawing is centered at the largest scale that fits" {
   layout = arrange([land(100.0, 100.0, 48.0, 48.0), town(110.0, 110.0)], wide, 3)

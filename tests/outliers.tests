@@ -1,12 +1,12 @@
 import insets { Feature, Options, Shape }
-import ./drawings { arrange, block, land, path, square, town, wide }
-
-// Alone, it fits either frame at a scale of 4.8.
-const mainland = land(0.0, 0.0, 100.0, 100.0)
+import ./support/drawings {
+  arrange, block, land, mainland, path, plain_mainland, square_frame, town, wide,
+}
 
 test "remote islands move to an inset on their own side" {
   x = each(-900.0, 900.0)
-  layout = arrange([mainland, land(x, 0.0, 10.0, 10.0), land(x + 20.0, 0.0, 5.0, 5.0)], wide, 3)
+  layout =
+    arrange([plain_mainland, land(x, 0.0, 10.0, 10.0), land(x + 20.0, 0.0, 5.0, 5.0)], wide, 3)
   [inset] = layout.insets else panic("expected one inset")
   expect layout.main.scale() == 4.8 and layout.main.subjects == [0] and layout.enlargement > 4.0
   expect inset.view.subjects == [1, 2] and inset.view.shown == [1, 2] and layout.omitted.is_empty()
@@ -18,24 +18,24 @@ test "remote islands move to an inset on their own side" {
 
 // With the island, the drawing is 245 wide and fits at a scale of 4, so the gain is 20%.
 test "an island only moves if the gain reaches the margin" {
-  drawing = [mainland, land(240.0, 0.0, 5.0, 5.0)]
+  drawing = [plain_mainland, land(240.0, 0.0, 5.0, 5.0)]
   expect arrange(drawing, wide, 1, Options { margin: 0.19 }).insets.size == 1
   expect arrange(drawing, wide, 1, Options { margin: 0.21 }).insets.is_empty()
 }
 
 test "an optional island is only left out if the gain reaches the margin" {
-  drawing = [mainland, Feature { ..land(240.0, 0.0, 5.0, 5.0, :optional), importance: 0.01 }]
+  drawing = [plain_mainland, Feature { ..land(240.0, 0.0, 5.0, 5.0, :optional), importance: 0.01 }]
   expect arrange(drawing, wide, 0, Options { margin: 0.19 }).omitted == [1]
   expect arrange(drawing, wide, 0, Options { margin: 0.21 }).omitted.is_empty()
 }
 
 test "an island that costs nothing stays, even with no margin" {
-  layout = arrange([mainland, land(180.0, 0.0, 5.0, 5.0)], wide, 1, Options { margin: 0.0 })
+  layout = arrange([plain_mainland, land(180.0, 0.0, 5.0, 5.0)], wide, 1, Options { margin: 0.0 })
   expect layout.insets.is_empty()
 }
 
 test "with one inset, the island that costs most gets it" {
-  drawing = [mainland, land(-200.0, 0.0, 5.0, 5.0), land(900.0, 0.0, 5.0, 5.0)]
+  drawing = [plain_mainland, land(-200.0, 0.0, 5.0, 5.0), land(900.0, 0.0, 5.0, 5.0)]
   expect arrange(drawing, wide, 0).insets.is_empty()
   expect arrange(drawing, wide, 1).insets.map(inset => inset.view.subjects) == [[2]]
   expect arrange(drawing, wide, Int.max_value()).insets.size == 2
@@ -43,46 +43,48 @@ test "with one inset, the island that costs most gets it" {
 
 test "an inset goes in a bay, within the mainland's bounds" {
   corners = [(0.0, 0.0), (100.0, 0.0), (100.0, 100.0), (50.0, 100.0), (50.0, 50.0), (0.0, 50.0)]
-  layout = arrange([Feature { shape: Shape.polygon(path(corners)) }, town(900.0, 0.0)], square, 1)
+  layout =
+    arrange([Feature { shape: Shape.polygon(path(corners)) }, town(900.0, 0.0)], square_frame, 1)
   expect layout.main.scale() == 4.8
   expect layout.insets[0].view.box.max_x < 250.0 and layout.insets[0].view.box.min_y > 250.0
 }
 
 test "a main view that fills the frame gives up a little, and the margin counts that" {
-  far = arrange([mainland, town(900.0, 0.0)], square, 1)
+  far = arrange([plain_mainland, town(900.0, 0.0)], square_frame, 1)
   expect far.insets.size == 1 and 3.6 < far.main.scale() < 4.0
 
   // This would gain 30% if the inset took no room.
-  expect arrange([mainland, town(130.0, 0.0)], square, 1).insets.is_empty()
+  expect arrange([plain_mainland, town(130.0, 0.0)], square_frame, 1).insets.is_empty()
 }
 
 test "a large territory is drawn smaller, and a speck larger" {
-  layout = arrange([mainland, land(-900.0, 0.0, 80.0, 80.0), land(900.0, 0.0, 0.1, 0.1)], wide, 2)
+  layout =
+    arrange([plain_mainland, land(-900.0, 0.0, 80.0, 80.0), land(900.0, 0.0, 0.1, 0.1)], wide, 2)
   expect 0.25 <= layout.insets[0].relative_scale < 1.0 and layout.insets[1].relative_scale > 50.0
 }
 
 test "far-flung islands share an inset only if they have to" {
-  drawing = [mainland, land(5000.0, 0.0, 5.0, 5.0), land(5000.0, 600.0, 5.0, 5.0)]
+  drawing = [plain_mainland, land(5000.0, 0.0, 5.0, 5.0), land(5000.0, 600.0, 5.0, 5.0)]
   expect arrange(drawing, wide, 1).insets.map(inset => inset.view.subjects) == [[1, 2]]
   expect arrange(drawing, wide, 2).insets.size == 2
 }
 
 test "an optional island gets an inset if there's one to spare, and is otherwise left out" {
-  drawing = [mainland, land(900.0, 0.0, 5.0, 5.0, :optional)]
+  drawing = [plain_mainland, land(900.0, 0.0, 5.0, 5.0, :optional)]
   expect arrange(drawing, wide, 1).omitted.is_empty()
   without = arrange(drawing, wide, 0)
   expect without.omitted == [1] and without.main.scale() == 4.8
 }
 
 test "an important optional island isn't left out for a small gain" {
-  island = Feature { ..land(300.0, 0.0, 5.0, 5.0, :optional), importance: 5.0 }
-  expect arrange([mainland, island], wide, 0).omitted.is_empty()
+  remote = Feature { ..land(300.0, 0.0, 5.0, 5.0, :optional), importance: 5.0 }
+  expect arrange([plain_mainland, remote], wide, 0).omitted.is_empty()
 }
 
 test "an inset covers the less important of two optional features" {
   importance = each(0.1, 10.0)
   drawing = [
-    Feature { ..mainland, importance: 1000.0 },
+    Feature { ..plain_mainland, importance: 1000.0 },
     Feature { ..land(-52.0, 0.0, 52.0, 100.0, :optional), importance },
     land(100.0, 0.0, 52.0, 100.0, :optional),
     town(5000.0, 0.0),
@@ -92,7 +94,7 @@ test "an inset covers the less important of two optional features" {
 
 test "the main view slides over to keep an inset on its own side" {
   x = each(-900.0, 900.0)
-  layout = arrange([land(0.0, 0.0, 80.0, 100.0), town(x, 50.0)], square, 1)
+  layout = arrange([land(0.0, 0.0, 80.0, 100.0), town(x, 50.0)], square_frame, 1)
   expect layout.main.scale() == 4.8 and (layout.insets[0].view.box.center().x > 250.0) == (x > 0.0)
 }
 
@@ -103,13 +105,13 @@ test "an even scatter isn't broken up, however many insets are allowed" {
 test "a mainland may have as many islands as there are insets" {
   islands =
     List.filled_by(12, at => town(5000.0 * (F64(at) / 2.0).cos(), 5000.0 * (F64(at) / 2.0).sin()))
-  layout = arrange([Feature { ..mainland, importance: 5.0 }] + islands, wide, 12)
+  layout = arrange([Feature { ..plain_mainland, importance: 5.0 }] + islands, wide, 12)
   expect layout.main.subjects == [0] and layout.main.scale() == 4.8
 }
 
 test "the main view isn't fitted to a single point, however important" {
   capital = Feature { ..town(9000.0, 0.0), importance: 1e9 }
-  expect arrange([capital, mainland], wide, 1).main.subjects != [0]
+  expect arrange([capital, plain_mainland], wide, 1).main.subjects != [0]
   expect arrange([capital, town(0.0, 0.0)], wide, 1).main.subjects == [0, 1]
 }
 
@@ -121,32 +123,37 @@ test "an islet doesn't take the main view from a city of points" {
 }
 
 test "a hundred islets don't take the main view from a mainland, though they spread wider" {
-  layout = arrange([mainland] + block(1500.0, 0.0, 10, 22.0), wide, 1)
+  layout = arrange([plain_mainland] + block(1500.0, 0.0, 10, 22.0), wide, 1)
   expect layout.main.subjects == [0] and layout.insets[0].view.subjects.size == 100
 }
 
 test "a remote point gets an inset, however many features share it" {
-  layout = arrange([mainland] + List.filled(each(1, 20), town(9000.0, 0.0)), wide, 3)
+  layout = arrange([plain_mainland] + List.filled(each(1, 20), town(9000.0, 0.0)), wide, 3)
   expect layout.main.subjects == [0] and layout.main.scale() == 4.8 and layout.insets.size == 1
 }
 
 // The wedge is nowhere near the frame, but its edges are so long that rounding loses their ends.
 test "a vast outlying area doesn't cost the drawing its insets" {
   wedge = Shape.polygon(path([(1e20, -1e20), (300.0, 99.0), (2e20, -1e20)]))
-  drawing = [Feature { ..mainland, importance: 1e50 }, Feature { shape: wedge }, town(-1e24, 0.0)]
+  drawing = [
+    Feature { ..plain_mainland, importance: 1e50 },
+    Feature { shape: wedge },
+    town(-1e24, 0.0),
+  ]
   layout = arrange(drawing, wide, 3)
   expect layout.main.scale() == 4.8 and layout.insets.size == 2
 }
 
 test "a minor optional island is left out, with insets to spare, if room would cost too much" {
   importance = each(0.01, 1.0)
-  island = Feature { ..land(900.0, 0.0, 5.0, 5.0, :optional), importance }
-  expect arrange([mainland, island], square, 3).omitted.size == if importance < 1.0 { 1 } else { 0 }
+  remote = Feature { ..land(900.0, 0.0, 5.0, 5.0, :optional), importance }
+  expect arrange([plain_mainland, remote], square_frame, 3).omitted.size
+    == if importance < 1.0 { 1 } else { 0 }
 }
 
 test "a chain of islands that starts near the mainland has a locator that's partly in the frame" {
   chain = List.filled_by(8, at => land(140.0 + F64(at) * 20.0, 0.0, 3.0, 3.0))
-  layout = arrange([Feature { ..mainland, importance: 100.0 }] + chain, wide, 3)
+  layout = arrange([mainland] + chain, wide, 3)
   [inset] = layout.insets else panic("expected one inset")
   expect inset.locator.min_x < 1000.0 < inset.locator.max_x
 }

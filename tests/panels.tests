@@ -1,9 +1,7 @@
-// The page is 900 by 600, so the padding is 12.
-
-import insets { Feature, Frame, Layout, Options, Panel, Point, Role, Shape }
-import ./drawings { arrange, block, fixed, land, page, path, positions, rect, town }
-
-const square = Feature { ..land(0.0, 0.0, 100.0, 100.0), importance: 100.0 }
+import insets { Feature, Frame, Layout, Options, Panel, Shape }
+import ./support/drawings {
+  arrange, block, fixed, island, laid_out, land, mainland, page, path, positions, rect, town,
+}
 
 const ell = Feature {
   shape: Shape.polygon(path([
@@ -17,32 +15,26 @@ const ell = Feature {
   importance: 100.0,
 }
 
-fn island(x: F64) -> Feature { land(x, 0.0, 10.0, 10.0) }
-
-const with_island_and_downtown = [square, island(900.0)] + block(90.0, 90.0, 5, 0.5)
-
-fn laid_out(features: [Feature], max_insets: Int, panels: [Panel]) -> Layout {
-  arrange(features, page, max_insets, Options {}, panels)
-}
+const with_island_and_downtown = [mainland, island(900.0)] + block(90.0, 90.0, 5, 0.5)
 
 fn has_one_gain(layout: Layout, expected: F64) -> Bool {
   layout.insets is [inset] and inset.reason is :outlying(gain) and (gain - expected).abs() < 5e-4
 }
 
 test "the main view stays, slides or shrinks for a fixed panel, as it must" {
-  alone = laid_out([square], 0, []).main
-  expect laid_out([square], 0, [fixed(0.0, 0.0, 120.0, 100.0)]).main == alone
+  alone = laid_out([mainland], 0, []).main
+  expect laid_out([mainland], 0, [fixed(0.0, 0.0, 120.0, 100.0)]).main == alone
 
-  slid = laid_out([square], 0, [fixed(0.0, 0.0, 250.0, 100.0)]).main
+  slid = laid_out([mainland], 0, [fixed(0.0, 0.0, 250.0, 100.0)]).main
   expect slid.scale().is_near(5.76, 1e-9) and 262.0 <= slid.transform.offset().x < 262.001
 
-  shrunk = laid_out([square], 0, [fixed(100.0, 100.0, 900.0, 600.0)])
+  shrunk = laid_out([mainland], 0, [fixed(100.0, 100.0, 900.0, 600.0)])
   expect 0.759 <= shrunk.main.scale() <= 0.76 + 1e-9 and shrunk.main.box == page.rect()
 }
 
 test "the main view slides to an exact fit between two panels" {
   panels: List<Panel> = [fixed(0.0, 0.0, 201.0, 100.0), fixed(801.0, 500.0, 900.0, 600.0)]
-  main = laid_out([square], 0, panels).main
+  main = laid_out([mainland], 0, panels).main
   expect main.scale().is_near(5.76, 1e-9) and main.transform.offset().x.is_near(213.0, 1e-9)
 }
 
@@ -52,7 +44,7 @@ test "a lone point slides out from under a panel, at a scale of 1" {
 }
 
 test "the margin is measured after the main view has shrunk for a panel" {
-  drawing = [square, island(190.0)]
+  drawing = [mainland, island(190.0)]
   expect has_one_gain(laid_out(drawing, 1, []), 1.315)
 
   layout = laid_out(drawing, 1, [fixed(0.0, 0.0, 400.0, 100.0)])
@@ -61,7 +53,7 @@ test "the margin is measured after the main view has shrunk for a panel" {
 }
 
 test "a group still moves where the floor has given way" {
-  layout = laid_out([square, island(9000.0)], 1, [fixed(150.0, 150.0, 900.0, 600.0)])
+  layout = laid_out([mainland, island(9000.0)], 1, [fixed(150.0, 150.0, 900.0, 600.0)])
   expect layout.insets.size == 1 and 1.25 <= layout.main.scale() <= 1.26 + 1e-9
 }
 
@@ -97,7 +89,7 @@ test "a floating panel sits in a hole that's only a little larger" {
 }
 
 test "floating panels take the corners first" {
-  corners = laid_out([square], 0, List.filled(4, Panel.floating(100.0, 50.0))).panels
+  corners = laid_out([mainland], 0, List.filled(4, Panel.floating(100.0, 50.0))).panels
   expect corners.map(box => (box.min_x, box.min_y)).sorted_by(corner => corner)
     == [(12.0, 12.0), (12.0, 538.0), (788.0, 12.0), (788.0, 538.0)]
 }
@@ -108,7 +100,7 @@ test "floating panels as wide as the room stack up from its ends" {
 }
 
 test "a floating panel takes a place that it was sized to fit exactly" {
-  layout = laid_out([square], 0, [fixed(0.0, 0.0, 300.0, 200.0), :floating(288.0, 376.0)])
+  layout = laid_out([mainland], 0, [fixed(0.0, 0.0, 300.0, 200.0), :floating(288.0, 376.0)])
   expect layout.main.scale().is_near(5.76, 1e-9)
     and layout.panels[1] == rect(12.0, 212.0, 300.0, 588.0)
 }
@@ -129,7 +121,7 @@ test "panels come back in order, and leave room for both kinds of inset" {
 }
 
 test "a strip leaves the views of a smaller frame" {
-  drawing = [square, island(170.0)]
+  drawing = [mainland, island(170.0)]
   expect laid_out(drawing, 1, []).insets.is_empty()
 
   layout = laid_out(drawing, 1, [fixed(600.0, 0.0, 900.0, 600.0)])
@@ -141,17 +133,17 @@ test "a strip leaves the views of a smaller frame" {
 test "a panel may be a strip of what another leaves, in either order" {
   var panels: List<Panel> = [fixed(700.0, 60.0, 900.0, 600.0), fixed(12.0, 12.0, 888.0, 60.0)]
   if each(true, false) { panels.reverse() }
-  expect laid_out([square, island(170.0)], 1, panels).main.box == rect(0.0, 60.0, 700.0, 600.0)
+  expect laid_out([mainland, island(170.0)], 1, panels).main.box == rect(0.0, 60.0, 700.0, 600.0)
 }
 
 test "under a strip, padding and inset sizes are still shares of the whole frame" {
-  layout = laid_out([square, island(900.0)], 1, [fixed(0.0, 0.0, 900.0, 300.0)])
+  layout = laid_out([mainland, island(900.0)], 1, [fixed(0.0, 0.0, 900.0, 300.0)])
   expect layout.main.scale().is_near(2.76, 1e-9) and layout.insets[0].view.box.min_y >= 312.0
   expect layout.insets[0].view.box.height().is_near(84.0, 1e-9)
 }
 
 test "with no padding, a feature reaches a strip's edge and is still shown" {
-  layout = arrange([square], page, 0, Options { padding: 0.0 }, [fixed(0.0, 0.0, 900.0, 100.0)])
+  layout = arrange([mainland], page, 0, Options { padding: 0.0 }, [fixed(0.0, 0.0, 900.0, 100.0)])
   expect layout.main.scale() == 5.0 and layout.main.shown == [0]
 }
 
@@ -169,13 +161,13 @@ test "a bad panel is named" {
     fixed(0.0, 100.0, 50.0, 0.0),
     fixed(0.0, 0.0, F64.nan(), 100.0),
   )
-  expect laid_out([square], 0, [:floating(10.0, 10.0), bad]) fails :bad_panel(1)
+  expect laid_out([mainland], 0, [:floating(10.0, 10.0), bad]) fails :bad_panel(1)
 }
 
 test "sixteen panels are placed, and seventeen are refused" {
   panels = List.filled(17, Panel.floating(10.0, 10.0))
-  expect laid_out([square], 0, panels) fails :too_many_panels
-  expect laid_out([square], 0, panels[..16]).panels.size == 16
+  expect laid_out([mainland], 0, panels) fails :too_many_panels
+  expect laid_out([mainland], 0, panels[..16]).panels.size == 16
 }
 
 test "panels that leave no room are refused, whatever the drawing" {

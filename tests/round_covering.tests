@@ -1,34 +1,28 @@
 // At a round scale too, an optional feature is only covered where that pays.
 
-import insets { Feature, Options, Panel, Point, Rect, Shape }
+import insets { Feature, Panel, Point, Rect, Shape }
 import random
-import ./drawings { arrange, block, fixed, land, page, path, town }
-
-const on = Options { round_scale: true }
+import ./support/drawings { block, fixed, laid_out, land, path, rounded, sight, town }
 
 // An L, which leaves a bay. Alone, it fits the page at a scale of 5.76.
 const arms: List<Feature> = [land(0.0, 0.0, 100.0, 10.0), land(0.0, 0.0, 10.0, 100.0)]
 
-fn sight(x: F64, y: F64, importance: F64) -> Feature {
-  Feature { ..town(x, y), importance, role: :optional }
-}
-
 test "the main view slides to keep an optional point from under a panel" {
   drawing = arms + [sight(100.0, 100.0, each(1000.0, 1.0))]
-  layout = arrange(drawing, page, 0, on, [fixed(500.0, 400.0, 720.0, 570.0)])
+  layout = rounded(drawing, 0, [fixed(500.0, 400.0, 720.0, 570.0)])
   expect layout.main.scale() == 5.0 and layout.omitted.is_empty()
 }
 
 test "it slides for an optional area too" {
   corners = [(0.0, 0.0), (100.0, 0.0), (100.0, 20.0), (20.0, 20.0), (20.0, 100.0), (0.0, 100.0)]
   ell = Feature { shape: Shape.polygon(path(corners)), role: :optional }
-  layout = arrange([ell], page, 0, on, [fixed(300.0, 150.0, 900.0, 600.0)])
+  layout = rounded([ell], 0, [fixed(300.0, 150.0, 900.0, 600.0)])
   expect layout.main.scale() == 5.0 and layout.omitted.is_empty()
 }
 
 test "a trifle isn't worth a slide" {
   drawing = arms + [sight(100.0, 100.0, 1e-6)]
-  layout = arrange(drawing, page, 0, on, [fixed(500.0, 400.0, 720.0, 570.0)])
+  layout = rounded(drawing, 0, [fixed(500.0, 400.0, 720.0, 570.0)])
   expect layout.omitted == [2]
   expect layout.main.transform.apply(Point { x: 50.0, y: 50.0 }) == Point { x: 450.0, y: 300.0 }
 }
@@ -49,13 +43,13 @@ fn shores(importance: F64) -> List<Feature> {
 
 test "where no slide would show them, the scale goes down by more steps if that pays" {
   panels: List<Panel> = [fixed(300.0, 150.0, 600.0, 450.0)]
-  expect arrange(shores(1.0), page, 0, Options {}, panels).omitted.is_empty()
+  expect laid_out(shores(1.0), 0, panels).omitted.is_empty()
 
   // There's 276 beside the panel.
-  weighty = arrange(shores(1.0), page, 0, on, panels)
+  weighty = rounded(shores(1.0), 0, panels)
   expect weighty.main.scale() == 2.5 and weighty.omitted.is_empty()
 
-  slight = arrange(shores(0.001), page, 0, on, panels)
+  slight = rounded(shores(0.001), 0, panels)
   expect slight.main.scale() == 5.0 and not slight.omitted.is_empty()
 }
 
@@ -77,6 +71,6 @@ test "rounding never hides a feature that has most of the importance" (seed: u32
   }
 
   if rng.below(4) == 0 { panels.push(:floating(width + 100.0, height + 100.0)) }
-  expect arrange(features, page, 2, Options {}, panels).omitted.is_empty()
-  expect arrange(features, page, 2, on, panels).omitted.is_empty()
+  expect laid_out(features, 2, panels).omitted.is_empty()
+  expect rounded(features, 2, panels).omitted.is_empty()
 }

@@ -1,69 +1,61 @@
-// The page is 900 by 600, so the padding is 12.
-
 import insets { Feature, Frame, Layout, Options, Panel, Point, Rect, Shape }
-import ./drawings { arrange, block, fixed, land, page, path, positions, rect, town }
-
-const on = Options { round_scale: true }
-
-fn square(side: F64) -> Feature { Feature { ..land(0.0, 0.0, side, side), importance: 100.0 } }
-fn island(x: F64) -> Feature { land(x, 0.0, 10.0, 10.0) }
-
-fn laid_out(features: [Feature], max_insets: Int = 0, panels: [Panel] = []) -> Layout {
-  arrange(features, page, max_insets, on, panels)
+import ./support/drawings {
+  arrange, block, fixed, island, laid_out, land, mainland, mainland_sized, page, path, positions,
+  rect, rounded, town,
 }
 
-fn drawn_square(layout: Layout) -> Rect {
+fn drawn_mainland(layout: Layout) -> Rect {
   layout.main.transform.apply_to_rect(rect(0.0, 0.0, 100.0, 100.0))
 }
 
 test "the main view goes down to the next round scale, and stays centered" {
-  layout = laid_out([square(100.0)])
-  expect layout.main.scale() == 5.0 and drawn_square(layout) == rect(200.0, 50.0, 700.0, 550.0)
+  layout = rounded([mainland])
+  expect layout.main.scale() == 5.0 and drawn_mainland(layout) == rect(200.0, 50.0, 700.0, 550.0)
   expect layout.enlargement.is_near(0.868, 5e-4)
-  expect arrange([square(100.0)], page, 0).main.scale() == 5.76
+  expect arrange([mainland], page, 0).main.scale() == 5.76
 }
 
 test "a scale that's already round stays" {
   (side, units) = each((576.0, 1.0), (864.0, 1.5), (1728.0, 3.0))
-  layout = laid_out([square(side)])
+  layout = rounded([mainland_sized(side, side)])
   expect layout.main.scale() == 1.0 / units and layout.enlargement == 1.0
 }
 
-expect laid_out([square(577.0)]).main.scale() == 1.0 / 1.5
-expect laid_out([square(4700.0)]).main.scale() == 1.0 / 10.0
-expect laid_out([square(14_000_000.0)]).main.scale() == 1.0 / 25_000.0
-expect laid_out([square(0.001)]).main.scale() == 500_000.0
+expect rounded([mainland_sized(577.0, 577.0)]).main.scale() == 1.0 / 1.5
+expect rounded([mainland_sized(4700.0, 4700.0)]).main.scale() == 1.0 / 10.0
+expect rounded([mainland_sized(14_000_000.0, 14_000_000.0)]).main.scale() == 1.0 / 25_000.0
+expect rounded([mainland_sized(0.001, 0.001)]).main.scale() == 500_000.0
 
 test "a lone point is centered at a scale of 1" {
-  main = laid_out([town(7.0, 7.0)]).main
+  main = rounded([town(7.0, 7.0)]).main
   expect main.scale() == 1.0
   expect main.transform.apply(Point { x: 7.0, y: 7.0 }) == Point { x: 450.0, y: 300.0 }
 }
 
 test "an outlying inset and its gain take the round scale" {
-  layout = laid_out([square(100.0), island(900.0)], 1)
+  layout = rounded([mainland, island(900.0)], 1)
   expect layout.main.scale() == 5.0 and layout.enlargement.is_near(5.194, 5e-4)
   expect layout.insets is [inset] and inset.view.subjects == [1] and inset.relative_scale == 1.0
   expect layout.insets[0].reason == :outlying(layout.enlargement)
 }
 
 test "the same group and patch get insets" {
-  layout = laid_out([square(100.0), island(900.0)] + block(90.0, 90.0, 5, 0.5), 2)
+  layout = rounded([mainland, island(900.0)] + block(90.0, 90.0, 5, 0.5), 2)
   expect layout.main.scale() == 5.0 and layout.insets.size == 2
   expect layout.insets[0].reason is :outlying(_) and layout.insets[0].view.subjects == [1]
   expect layout.insets[1].reason is :crowded and layout.insets[1].view.subjects == positions(2, 27)
 }
 
 test "beside a strip, the main view is centered in what's left" {
-  thin = laid_out([square(100.0)], 0, [fixed(0.0, 0.0, 900.0, 50.0)])
-  expect thin.main.scale() == 5.0 and drawn_square(thin) == rect(200.0, 75.0, 700.0, 575.0)
+  thin = rounded([mainland], 0, [fixed(0.0, 0.0, 900.0, 50.0)])
+  expect thin.main.scale() == 5.0 and drawn_mainland(thin) == rect(200.0, 75.0, 700.0, 575.0)
 
-  thick = laid_out([square(100.0)], 0, [fixed(0.0, 0.0, 900.0, 100.0)])
-  expect thick.main.scale() == 4.0 and drawn_square(thick) == rect(250.0, 150.0, 650.0, 550.0)
+  thick = rounded([mainland], 0, [fixed(0.0, 0.0, 900.0, 100.0)])
+  expect thick.main.scale() == 4.0 and drawn_mainland(thick) == rect(250.0, 150.0, 650.0, 550.0)
 }
 
 test "a main view that shrank for a panel goes down from there" {
-  layout = laid_out([square(100.0)], 0, [fixed(100.0, 100.0, 900.0, 600.0)])
+  layout = rounded([mainland], 0, [fixed(100.0, 100.0, 900.0, 600.0)])
   expect layout.main.scale() == 1.0 / 1.5
 }
 
@@ -72,63 +64,69 @@ test "a drawing that fills the frame at a round scale keeps it, with any padding
   height = each(210.0, 297.0, 420.0, 594.0, 841.0)
   side = height * (1.0 - 2.0 * padding) * units
   frame = Frame { width: 1000.0, height }
-  scale = arrange([square(side)], frame, 0, Options { ..on, padding }).main.scale()
+  scale = arrange([mainland_sized(side, side)], frame, 0, Options {
+    round_scale: true,
+    padding,
+  }).main.scale()
+
   expect scale == 1.0 / units or padding == 0.0 and (scale * units).is_near(1.0, 1e-15)
 }
 
 test "a main view that slid to an edge stays there, at exactly its scale" {
-  drawing = [square(100.0), land(-900.0, 0.0, 48.0, 48.0)]
+  drawing = [mainland, land(-900.0, 0.0, 48.0, 48.0)]
   before = arrange(drawing, page, 1)
-  expect drawn_square(before).max_x.is_near(888.0, 1e-9) and before.insets[0].relative_scale < 0.9
+  expect drawn_mainland(before).max_x.is_near(888.0, 1e-9) and before.insets[0].relative_scale < 0.9
 
   // The smaller main view also leaves the inset room for its scale.
-  layout = laid_out(drawing, 1)
-  expect drawn_square(layout) == rect(388.0, 50.0, 888.0, 550.0) and layout.main.scale() == 5.0
+  layout = rounded(drawing, 1)
+  expect drawn_mainland(layout) == rect(388.0, 50.0, 888.0, 550.0) and layout.main.scale() == 5.0
   expect layout.insets[0].relative_scale.is_near(1.0, 1e-12)
 }
 
 test "an island that had the main view's scale doesn't become a speck" {
-  drawing = [square(100.0), land(900.0, 0.0, 5.4, 5.4)]
+  drawing = [mainland, land(900.0, 0.0, 5.4, 5.4)]
   expect arrange(drawing, page, 1).insets[0].relative_scale == 1.0
-  expect laid_out(drawing, 1).insets[0].relative_scale == 1.0
+  expect rounded(drawing, 1).insets[0].relative_scale == 1.0
 }
 
 test "a group goes back if it misses the margin at the round scale" {
   near = Feature { ..island(190.0), role: each(:required, :optional) }
-  expect arrange([square(100.0), near], page, 1).main.subjects == [0]
+  expect arrange([mainland, near], page, 1).main.subjects == [0]
 
   // Its gain would be 5 / 4.38.
-  layout = laid_out([square(100.0), near], 1)
+  layout = rounded([mainland, near], 1)
   expect layout.insets.is_empty() and layout.main.shown == [0, 1] and layout.main.scale() == 4.0
-  expect drawn_square(layout) == rect(50.0, 100.0, 450.0, 500.0)
+  expect drawn_mainland(layout) == rect(50.0, 100.0, 450.0, 500.0)
 
-  kept = arrange([square(100.0), near], page, 1, Options { ..on, margin: 0.14 }).main
+  kept = arrange([mainland, near], page, 1, Options { round_scale: true, margin: 0.14 }).main
   expect kept.subjects == [0] and kept.scale() == 5.0
 }
 
 test "the other groups and patches then keep their insets" {
-  drawing =
-    [square(100.0), island(190.0), land(0.0, 9000.0, 10.0, 10.0)] + block(90.0, 90.0, 5, 0.5)
+  drawing = [mainland, island(190.0), land(0.0, 9000.0, 10.0, 10.0)] + block(90.0, 90.0, 5, 0.5)
   expect arrange(drawing, page, 3).insets.size == 3
 
-  layout = laid_out(drawing, 3)
+  layout = rounded(drawing, 3)
   expect layout.main.scale() == 4.0
   expect layout.insets.map(inset => inset.view.subjects) == [[2], positions(3, 28)]
 }
 
 test "where two groups miss the margin, the nearer goes back, and the other may then earn it" {
-  drawing = [square(100.0), island(215.0), island(-100.0)]
+  drawing = [mainland, island(215.0), island(-100.0)]
   expect arrange(drawing, page, 2, Options { margin: 0.3 }).insets.size == 2
 
-  layout = arrange(drawing, page, 2, Options { ..on, margin: 0.3 })
+  layout = arrange(drawing, page, 2, Options { round_scale: true, margin: 0.3 })
   expect layout.main.subjects == [0, 2] and layout.main.scale() == 4.0
 }
 
 test "an inset moves off a group that the smaller map brings into the frame" {
   reef = rect(-150.0, 0.0, -35.0, 2.0)
-  drawing = [square(120.0), Feature { ..land(-150.0, 0.0, 115.0, 2.0), importance: 0.01 }]
+  drawing = [
+    mainland_sized(120.0, 120.0),
+    Feature { ..land(-150.0, 0.0, 115.0, 2.0), importance: 0.01 },
+  ]
   before = arrange(drawing, page, 1)
-  layout = laid_out(drawing, 1)
+  layout = rounded(drawing, 1)
   drawn = layout.main.transform.apply_to_rect(reef)
   expect layout.main.scale() == 4.0 and drawn.overlaps(before.insets[0].view.box)
   expect layout.insets is [inset] and drawn.is_apart_from(inset.view.box)
@@ -143,7 +141,7 @@ test "an inset moves off a group that the smaller map brings into the frame" {
 const ring = Feature {
   shape: Shape {
     kind: :area,
-    paths: square(100.0).shape.paths + Shape.rectangle(20.0, 20.0, 60.0, 60.0).paths,
+    paths: mainland.shape.paths + Shape.rectangle(20.0, 20.0, 60.0, 60.0).paths,
   },
 }
 
@@ -160,31 +158,31 @@ test "the main view leaves the center only where a panel would cover it there" {
   }
 
   roomy: List<Panel> = [fixed(400.0, 250.0, 900.0, 600.0)]
-  expect drawn_square(laid_out([ell], 0, roomy)) == rect(200.0, 50.0, 700.0, 550.0)
+  expect drawn_mainland(rounded([ell], 0, roomy)) == rect(200.0, 50.0, 700.0, 550.0)
 
   snug: List<Panel> = [fixed(300.0, 150.0, 900.0, 600.0)]
-  expect drawn_square(arrange([ell], page, 0, Options {}, snug)) == rect(162.0, 12.0, 738.0, 588.0)
-  layout = laid_out([ell], 0, snug)
-  expect layout.main.scale() == 5.0 and drawn_square(layout).min_y <= 38.0
+  expect drawn_mainland(laid_out([ell], 0, snug)) == rect(162.0, 12.0, 738.0, 588.0)
+  layout = rounded([ell], 0, snug)
+  expect layout.main.scale() == 5.0 and drawn_mainland(layout).min_y <= 38.0
 }
 
 test "a floating panel stays where it was, or leaves a hole that has become too small" {
   frame = Frame { width: 700.0, height: 600.0 }
   small: List<Panel> = [:floating(30.0, 200.0)]
-  expect arrange([ring], frame, 0, on, small).panels
+  expect arrange([ring], frame, 0, Options { round_scale: true }, small).panels
     == arrange([ring], frame, 0, Options {}, small).panels
 
   flat: List<Panel> = [:floating(300.0, 60.0)]
   before = arrange([ring], frame, 0, Options {}, flat)
-  expect before.main.scale() == 5.76 and drawn_square(before).contains(before.panels[0])
-  layout = arrange([ring], frame, 0, on, flat)
-  expect layout.main.scale() == 5.0 and drawn_square(layout).is_apart_from(layout.panels[0])
+  expect before.main.scale() == 5.76 and drawn_mainland(before).contains(before.panels[0])
+  layout = arrange([ring], frame, 0, Options { round_scale: true }, flat)
+  expect layout.main.scale() == 5.0 and drawn_mainland(layout).is_apart_from(layout.panels[0])
 }
 
 test "the scale goes down by more steps where a fixed panel no longer fits its hole" {
   panels: List<Panel> = [fixed(300.0, 150.0, 600.0, 450.0)]
-  expect arrange([ring], page, 0, Options {}, panels).main.scale() == 5.76
+  expect laid_out([ring], 0, panels).main.scale() == 5.76
 
   // There's 276 beside the panel.
-  expect laid_out([ring], 0, panels).main.scale() == 2.5
+  expect rounded([ring], 0, panels).main.scale() == 2.5
 }

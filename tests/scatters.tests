@@ -3,7 +3,7 @@
 import insets { Feature, Layout, Shape }
 import math { tau }
 import random
-import ./drawings { arrange, block, land, page, path, positions, town }
+import ./support/drawings { arrange, block, land, mainland, page, path, positions, town }
 
 // A downtown of 49 points, and then 14 suburbs.
 fn city() -> List<Feature> {
@@ -62,8 +62,8 @@ test "a country of points needs its outline to have a dozen islands" {
 }
 
 test "a close ring of islands may be parted around a mainland" {
-  mainland = Feature { ..land(0.0, 0.0, 100.0, 100.0), importance: 10.0 }
-  expect arrange([mainland] + ring_of(24, 5000.0), page, 24).main.subjects == [0]
+  home = Feature { ..mainland, importance: 10.0 }
+  expect arrange([home] + ring_of(24, 5000.0), page, 24).main.subjects == [0]
 }
 
 // Even the least gap would be wide enough to split at, beside a core so small.
@@ -160,8 +160,8 @@ test "a ring of suburbs isn't parted either" {
 }
 
 test "nor is a scatter that's far off to one side of a mainland" {
-  mainland = Feature { ..land(0.0, 0.0, 60.0, 60.0), importance: 10.0 }
-  layout = arrange([mainland] + block(2000.0, 0.0, 4, 30.0), page, each(1, 6, 20))
+  home = Feature { ..land(0.0, 0.0, 60.0, 60.0), importance: 10.0 }
+  layout = arrange([home] + block(2000.0, 0.0, 4, 30.0), page, each(1, 6, 20))
   expect layout.insets.map(inset => inset.view.subjects) == [positions(1, 17)]
 }
 

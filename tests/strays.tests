@@ -3,18 +3,10 @@
 import insets { Feature, Options }
 import math { tau }
 import random
-import ./drawings { arrange, block, land, page, positions, town }
-
-// Alone, it fits the page at a scale of 5.76.
-const mainland = Feature { ..land(0.0, 0.0, 100.0, 100.0), importance: 100.0 }
-const island = land(900.0, 0.0, 10.0, 10.0)
-
-fn stray(x: F64, y: F64 = 0.0) -> Feature {
-  Feature { ..town(x, y), importance: 1e-6, role: :optional }
-}
+import ./support/drawings { arrange, block, island, land, mainland, page, positions, stray, town }
 
 test "an island keeps its inset, and the stray beyond it is left out" {
-  near = each(island, Feature { ..island, importance: 20.0, role: :optional })
+  near = each(island(900.0), Feature { ..island(900.0), importance: 20.0, role: :optional })
   (round_scale, scale) = each((false, 5.76), (true, 5.0))
   layout = arrange([mainland, near, stray(each(1400.0, 1600.0))], page, 1, Options { round_scale })
   expect layout.main.scale() == scale and layout.omitted == [2]
@@ -22,15 +14,15 @@ test "an island keeps its inset, and the stray beyond it is left out" {
 }
 
 test "with no insets, a stray is left out if that earns the margin" {
-  far = arrange([mainland, island, stray(1600.0)], page, 0)
+  far = arrange([mainland, island(900.0), stray(1600.0)], page, 0)
   expect far.main.scale().is_near(0.9626, 5e-5) and far.omitted == [2]
 
-  near = arrange([mainland, island, stray(1000.0)], page, 0)
+  near = arrange([mainland, island(900.0), stray(1000.0)], page, 0)
   expect near.main.scale() == 0.876 and near.omitted.is_empty()
 }
 
 test "a stray gets an inset that's spare" {
-  layout = arrange([mainland, island, stray(1600.0)], page, 2)
+  layout = arrange([mainland, island(900.0), stray(1600.0)], page, 2)
   expect layout.main.scale() == 5.76
   expect layout.insets.map(inset => inset.view.subjects) == [[1], [2]]
 }
@@ -98,7 +90,7 @@ test "the optional part of a remote scatter isn't a stray" {
 
 test "an optional neighbor that matters keeps its place in the inset" {
   neighbor = Feature { ..land(940.0, 0.0, 10.0, 10.0, :optional), importance: 5.0 }
-  layout = arrange([mainland, island, neighbor, stray(1600.0)], page, 1)
+  layout = arrange([mainland, island(900.0), neighbor, stray(1600.0)], page, 1)
   expect layout.insets.map(inset => inset.view.subjects) == [[1, 2]] and layout.omitted == [3]
 }
 
@@ -112,6 +104,6 @@ test "a stray doesn't give a remote capital the main view" {
 
 test "an optional mainland isn't a stray beside its capital" {
   capital = Feature { ..town(each(50.0, 110.0), 50.0), importance: 1e6 }
-  layout = arrange([Feature { ..mainland, role: :optional }, capital, island], page, 1)
+  layout = arrange([Feature { ..mainland, role: :optional }, capital, island(900.0)], page, 1)
   expect layout.main.subjects.has(0)
 }

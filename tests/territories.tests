@@ -2,10 +2,7 @@
 
 import insets { Feature, Options, Role }
 import random
-import ./drawings { arrange, land, page, town }
-
-// Alone, it fits the page at a scale of 5.76.
-const mainland = Feature { ..land(0.0, 0.0, 100.0, 100.0), importance: 100.0 }
+import ./support/drawings { arrange, land, mainland, page, town }
 
 test "the main view shrinks a little to give a large territory an inset" {
   side = each(170.0, 180.0, 200.0)

@@ -3,7 +3,7 @@
 
 import insets { Options, Panel, Rect }
 import random
-import ./drawings { arrange, land, page, rect }
+import ./support/drawings { arrange, land, page, rect }
 
 const room = rect(12.0, 12.0, 888.0, 588.0)
 
