@@ -1,8 +1,9 @@
 // The mainland is drawn at a scale of 4.8 here, so towns are crowded if they're under about 2
 // apart.
 
-import insets { Feature, Options, Rect }
+import insets { Feature, Options, Rect, Role }
 import random
+import ./support/cases { Case }
 import ./support/drawings {
   arrange, block, land, page, plain_mainland, positions, square_frame, town, wide,
 }
@@ -145,4 +146,26 @@ test "a lower min_spacing tells a downtown from chance clumps" {
   [inset] = arrange(drawing, page, 4, Options { min_spacing: 0.005 }).insets
     else panic("expected one inset")
   expect inset.view.subjects.first_items(25) == positions(0, 25)
+}
+
+// A locator reaches past its towns, over ground that would otherwise be vacant.
+test "many downtowns never hide each other's locators" {
+  set_time_limit(120s)
+
+  // No downtown can earn this margin, so they all stay in the main view.
+  options = Options { margin: 1e6, min_inset_size: 0.4, min_spacing: 0.06, min_zoom: 1.1 }
+  var most = 0
+  for seed in 0..30 {
+    var rng = random.new(seed), towns = List<Feature>()
+    for _ in 0..4 {
+      towns.append(block(rng.float() * 200.0, rng.float() * 100.0, 3, 3.0))
+    }
+
+    role: Role = if seed % 2 == 0 { :optional } else { :required }
+    case = Case(towns.map(each => Feature { ..each, role }), wide, 4, options)
+    case.check()
+    most = max(most, case.layout.insets.count(inset => inset.reason is :crowded))
+  }
+
+  expect most >= 3
 }

@@ -1,7 +1,10 @@
-import insets { Feature, Options, Shape }
+import insets { Feature, Options, Role, Shape }
+import random
+import ./support/cases { Case }
 import ./support/drawings {
   arrange, block, land, mainland, path, plain_mainland, square_frame, town, wide,
 }
+import ./support/measures { is_at_least }
 
 test "remote islands move to an inset on their own side" {
   x = each(-900.0, 900.0)
@@ -156,4 +159,28 @@ test "a chain of islands that starts near the mainland has a locator that's part
   layout = arrange([mainland] + chain, wide, 3)
   [inset] = layout.insets else panic("expected one inset")
   expect inset.locator.min_x < 1000.0 < inset.locator.max_x
+}
+
+// Each island is on its own side, nearer to the mainland than to another, so it's a group by
+// itself.
+test "each optional island that's left out earns the margin by itself" (seed: u32) {
+  set_time_limit(120s)
+  var rng = random.new(seed), features: List<Feature> = [land(-50.0, -50.0, 100.0, 100.0)]
+  for (x, y) in [(1.0, 0.0), (-1.0, 0.0), (0.0, 1.0), (0.0, -1.0)] {
+    distance = 55.0 + [30.0, 100.0, 1000.0][rng.below(3)] * rng.float()
+    role = [Role.optional, :optional, :required, :backdrop][rng.below(4)]
+    features.push(Feature { ..town(x * distance, y * distance), importance: 0.01, role })
+  }
+
+  case = Case(features, [wide, square_frame][rng.below(2)], rng.below(3), Options {
+    margin: rng.float(),
+  })
+
+  case.check()
+  main = case.layout.main
+  for at in case.layout.omitted {
+    if not main.subjects.has(at) {
+      expect is_at_least(main.scale() / case.fit(main.subjects + [at]), 1.0 + case.options.margin)
+    }
+  }
 }

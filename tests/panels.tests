@@ -1,7 +1,8 @@
-import insets { Feature, Frame, Layout, Options, Panel, Shape }
+import insets { Feature, Frame, Layout, Options, Panel, Rect, Shape }
 import ./support/drawings {
-  arrange, block, fixed, island, laid_out, land, mainland, page, path, positions, rect, town,
+  arrange, block, fixed, island, laid_out, land, mainland, page, path, positions, rect, town, wide,
 }
+import ./support/generators { Budget, drawing_with_parts }
 
 const ell = Feature {
   shape: Shape.polygon(path([
@@ -206,4 +207,15 @@ test "a floating panel leaves a patch's locator in sight" {
     :floating(200.0, 200.0),
   ])
   expect layout.insets.size == 1 and layout.main.scale().is_near(6.0, 1e-9)
+}
+
+// A patch's locator may reach past a frame's edge but not under a strip, so those are turned off.
+test "beside a strip, any drawing has the views of a smaller frame" (seed: u32, budget: Budget) {
+  set_time_limit(120s)
+  options = Options { min_spacing: 0.0 }
+  strip = Rect.sized(700.0, 0.0, 300.0, 500.0)
+  smaller =
+    arrange(drawing_with_parts(seed), Frame { width: 700.0, height: 500.0 }, budget, options)
+  expect arrange(drawing_with_parts(seed), wide, budget, options, [:fixed(strip)])
+    == Layout { ..smaller, panels: [strip] }
 }
