@@ -29,7 +29,7 @@ test "a stray gets an inset that's spare" {
 
 // A mainland with some remote places, each of which fits one inset. A place is one island or two,
 // and the second may be a long way on.
-fn country_from(edit rng: random.Rng, place_count: Int) -> List<Feature> {
+fn country_with_places(edit rng: random.Rng, place_count: Int) -> List<Feature> {
   var features: List<Feature> = [mainland]
   for (x, y) in [(1.0, 0.0), (0.0, 1.0), (-1.0, 0.0)].first_items(place_count) {
     distance = 700.0 + rng.float() * 500.0
@@ -55,7 +55,7 @@ test "wherever strays lie, the map keeps its scale and its islands" (seed: u32) 
   set_time_limit(120s)
   var rng = random.new(seed)
   place_count = 1 + rng.below(3)
-  var country = country_from(edit rng, place_count)
+  var country = country_with_places(edit rng, place_count)
   if rng.below(3) == 0 {
     for edit place in country[1..] {
       place = Feature { ..place, importance: 20.0, role: :optional }
@@ -72,7 +72,7 @@ test "wherever strays lie, the map keeps its scale and its islands" (seed: u32) 
 test "wherever a stray lies, it costs a map with no insets less than the margin" (seed: u32) {
   set_time_limit(120s)
   var rng = random.new(seed)
-  country = country_from(edit rng, 1 + rng.below(3))
+  country = country_with_places(edit rng, 1 + rng.below(3))
   layout = arrange(country + [stray_from(edit rng, country[1..])], page, 0)
   expect layout.main.scale() * 1.2 > arrange(country, page, 0).main.scale()
 }

@@ -53,7 +53,12 @@ pub fn mainland_sized(width: F64, height: F64) -> Feature {
   Feature { ..land(0.0, 0.0, width, height), importance: 100.0 }
 }
 
-// The same land, but no more important than any other feature.
+// Where the main view draws `mainland`.
+pub fn drawn_mainland(layout: Layout) -> Rect {
+  layout.main.transform.apply_to_rect(rect(0.0, 0.0, 100.0, 100.0))
+}
+
+// It's the size of `mainland`, but no more important than any other feature.
 pub const plain_mainland = land(0.0, 0.0, 100.0, 100.0)
 
 pub fn island(x: F64) -> Feature { land(x, 0.0, 10.0, 10.0) }

@@ -1,9 +1,10 @@
-// Makes drawings and panels from a seed.
+// Makes drawings, panels and countries from a seed.
 
-import insets { Feature, Frame, Options, Panel, Point, Rect, Role, Shape, ShapeKind }
+import insets { Feature, Frame, Layout, Options, Panel, Point, Rect, Role, Shape, ShapeKind }
+import math { tau }
 import random
 import ../../model/request { Request }
-import ./drawings { town }
+import ./drawings { arrange, land, page, rect, town }
 
 pub type Budget = Int where 0 <= it <= 5
 
@@ -90,4 +91,37 @@ fn span_from(edit rng: random.Rng, whole: F64) -> (F64, F64) {
     (whole - length, whole),
     (start, start + length),
   ][rng.below(5)]
+}
+
+// A country of rectangles, where a plain search can find all the empty room.
+pub data Country { features: List<Feature>, budget: Int, panels: List<Panel> }
+
+pub fn country_from(seed: Int) -> Country {
+  var rng = random.new(seed), features = List<Feature>(), panels = List<Panel>()
+  for _ in 0..=rng.below(2) {
+    role = [Role.required, :optional][rng.below(2)]
+    part = land(0.0, 0.0, 20.0 + rng.float() * 100.0, 40.0 + rng.float() * 60.0, role)
+    features.push(Feature { ..part, importance: [3.0, 100.0][rng.below(2)] })
+  }
+
+  budget = 1 + rng.below(3)
+  for _ in 0..budget {
+    (distance, angle) = (200.0 + rng.float() * 600.0, rng.float() * tau)
+    (width, height) = (10.0 + rng.float() * 30.0, 10.0 + rng.float() * 30.0)
+    role = [Role.required, :required, :optional][rng.below(3)]
+    features.push(land(distance * angle.cos(), distance * angle.sin(), width, height, role))
+  }
+
+  if rng.below(6) == 0 { panels.push(:floating(150.0, 100.0)) }
+  if rng.below(6) == 0 { panels.push(:fixed(rect(0.0, 0.0, 200.0, 60.0))) }
+  Country { features, budget, panels }
+}
+
+pub fn Country.layout(self, round_scale: Bool) -> Layout {
+  arrange(@features, page, @budget, Options { round_scale }, @panels)
+}
+
+pub fn Country.drawn(self, at: Int, layout: Layout) -> Rect {
+  corners = @features[at].shape.paths[0].map(point => layout.main.transform.apply(point))
+  rect(corners[0].x, corners[0].y, corners[2].x, corners[2].y)
 }

@@ -2,7 +2,7 @@
 
 import insets { Options, Panel }
 import random
-import ./support/drawings { arrange, fixed, laid_out, land, page, rect, rounded }
+import ../support/drawings { arrange, fixed, laid_out, land, page, rect, rounded }
 
 test "a sheet that just fits beside a legend is drawn at 1:25,000" {
   layout = rounded([land(0.0, 0.0, 15e6, 12.5e6)], 0, [fixed(0.0, 0.0, 276.0, 120.0)])

@@ -1,8 +1,61 @@
-// At a round scale too, an optional feature is only covered where that pays.
+// The smaller map may bring something under a panel or an inset. Things then give way for a
+// required feature, and for an optional one where that pays.
 
-import insets { Feature, Panel, Point, Rect, Shape }
+import insets { Feature, Frame, Options, Panel, Point, Rect, Shape }
 import random
-import ./support/drawings { block, fixed, laid_out, land, path, rounded, sight, town }
+import ../support/drawings {
+  arrange, block, drawn_mainland, fixed, laid_out, land, mainland, path, rect, rounded, sight, town,
+}
+
+test "the main view leaves the center only where a panel would cover it there" {
+  ell = Feature {
+    shape: Shape.polygon(path([
+      (0.0, 0.0),
+      (100.0, 0.0),
+      (100.0, 20.0),
+      (20.0, 20.0),
+      (20.0, 100.0),
+      (0.0, 100.0),
+    ])),
+  }
+
+  roomy: List<Panel> = [fixed(400.0, 250.0, 900.0, 600.0)]
+  expect drawn_mainland(rounded([ell], 0, roomy)) == rect(200.0, 50.0, 700.0, 550.0)
+
+  snug: List<Panel> = [fixed(300.0, 150.0, 900.0, 600.0)]
+  expect drawn_mainland(laid_out([ell], 0, snug)) == rect(162.0, 12.0, 738.0, 588.0)
+  layout = rounded([ell], 0, snug)
+  expect layout.main.scale() == 5.0 and drawn_mainland(layout).min_y <= 38.0
+}
+
+// A square with a hole of 60 by 60 in its middle.
+const ring = Feature {
+  shape: Shape {
+    kind: :area,
+    paths: mainland.shape.paths + Shape.rectangle(20.0, 20.0, 60.0, 60.0).paths,
+  },
+}
+
+test "a floating panel stays where it was, or leaves a hole that has become too small" {
+  frame = Frame { width: 700.0, height: 600.0 }
+  small: List<Panel> = [:floating(30.0, 200.0)]
+  expect arrange([ring], frame, 0, Options { round_scale: true }, small).panels
+    == arrange([ring], frame, 0, Options {}, small).panels
+
+  flat: List<Panel> = [:floating(300.0, 60.0)]
+  before = arrange([ring], frame, 0, Options {}, flat)
+  expect before.main.scale() == 5.76 and drawn_mainland(before).contains(before.panels[0])
+  layout = arrange([ring], frame, 0, Options { round_scale: true }, flat)
+  expect layout.main.scale() == 5.0 and drawn_mainland(layout).is_apart_from(layout.panels[0])
+}
+
+test "the scale goes down by more steps where a fixed panel no longer fits its hole" {
+  panels: List<Panel> = [fixed(300.0, 150.0, 600.0, 450.0)]
+  expect laid_out([ring], 0, panels).main.scale() == 5.76
+
+  // There's 276 beside the panel.
+  expect rounded([ring], 0, panels).main.scale() == 2.5
+}
 
 // An L, which leaves a bay. Alone, it fits the page at a scale of 5.76.
 const arms: List<Feature> = [land(0.0, 0.0, 100.0, 10.0), land(0.0, 0.0, 10.0, 100.0)]
