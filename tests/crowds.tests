@@ -1,7 +1,8 @@
 // The mainland is drawn at a scale of 4.8 here, so towns are crowded if they're under about 2
 // apart.
 
-import insets { Feature, Options, Rect, Role }
+import insets { Feature, Options, Point, Rect, Role }
+import math { tau }
 import random
 import ./support/cases { Case }
 import ./support/drawings {
@@ -168,4 +169,41 @@ test "many downtowns never hide each other's locators" {
   }
 
   expect most >= 3
+}
+
+// Towns that are all about 1 from their neighbors, in a ring or else in a band at any angle.
+fn even_crowd(edit rng: random.Rng) -> List<Point> {
+  length = 150 + rng.below(150)
+  if rng.below(4) == 0 {
+    radius = F64(length) / tau
+    return List.filled_by(length, at => {
+      angle = F64(at) / radius
+      Point { x: radius * angle.cos(), y: radius * angle.sin() }
+    })
+  }
+
+  rows = [1, 2, 5, 12][rng.below(4)]
+  angle = [0.0, 0.25, 0.125, rng.float()][rng.below(4)] * tau
+  jitter = [0.0, 0.1][rng.below(2)]
+  List.filled_by(length * rows, at => {
+    along = F64(at / rows) + jitter * rng.float()
+    across = F64(at % rows) + jitter * rng.float()
+    Point {
+      x: along * angle.cos() - across * angle.sin(),
+      y: along * angle.sin() + across * angle.cos(),
+    }
+  })
+}
+
+test "an even crowd of any outline gets no inset, until it has a downtown" (seed: u32) {
+  set_time_limit(120s)
+  var rng = random.new(seed)
+  points = even_crowd(edit rng)
+  towns = points.map(point => town(point.x, point.y))
+  options = Options { min_spacing: 0.05 }
+  expect arrange(towns, wide, 3, options).insets.is_empty()
+
+  site = points[rng.below(points.size)]
+  layout = arrange(towns + block(site.x + 0.2, site.y + 0.2, 7, 0.05), wide, 3, options)
+  expect layout.insets.any(inset => inset.view.subjects.count(at => at >= towns.size) == 49)
 }

@@ -2,7 +2,7 @@ import insets { Feature, Options, Role, Shape }
 import random
 import ./support/cases { Case }
 import ./support/drawings {
-  arrange, block, land, mainland, path, plain_mainland, square_frame, town, wide,
+  arrange, land, mainland, path, plain_mainland, square_frame, town, wide,
 }
 import ./support/measures { is_at_least }
 
@@ -99,40 +99,6 @@ test "the main view slides over to keep an inset on its own side" {
   x = each(-900.0, 900.0)
   layout = arrange([land(0.0, 0.0, 80.0, 100.0), town(x, 50.0)], square_frame, 1)
   expect layout.main.scale() == 4.8 and (layout.insets[0].view.box.center().x > 250.0) == (x > 0.0)
-}
-
-test "an even scatter isn't broken up, however many insets are allowed" {
-  expect arrange(block(0.0, 0.0, 5, 10.0), wide, Int.max_value()).insets.is_empty()
-}
-
-test "a mainland may have as many islands as there are insets" {
-  islands =
-    List.filled_by(12, at => town(5000.0 * (F64(at) / 2.0).cos(), 5000.0 * (F64(at) / 2.0).sin()))
-  layout = arrange([Feature { ..plain_mainland, importance: 5.0 }] + islands, wide, 12)
-  expect layout.main.subjects == [0] and layout.main.scale() == 4.8
-}
-
-test "the main view isn't fitted to a single point, however important" {
-  capital = Feature { ..town(9000.0, 0.0), importance: 1e9 }
-  expect arrange([capital, plain_mainland], wide, 1).main.subjects != [0]
-  expect arrange([capital, town(0.0, 0.0)], wide, 1).main.subjects == [0, 1]
-}
-
-test "an islet doesn't take the main view from a city of points" {
-  city = block(0.0, 0.0, 5, 25.0) + block(60.0, 60.0, 20, 0.1)
-  layout = arrange(city + [land(900.0, 0.0, 2.0, 2.0)], wide, 3)
-  expect layout.main.subjects.size == 425 and layout.main.scale() == 4.8
-  expect layout.insets.map(inset => inset.view.subjects.size) == [1, 400]
-}
-
-test "a hundred islets don't take the main view from a mainland, though they spread wider" {
-  layout = arrange([plain_mainland] + block(1500.0, 0.0, 10, 22.0), wide, 1)
-  expect layout.main.subjects == [0] and layout.insets[0].view.subjects.size == 100
-}
-
-test "a remote point gets an inset, however many features share it" {
-  layout = arrange([plain_mainland] + List.filled(each(1, 20), town(9000.0, 0.0)), wide, 3)
-  expect layout.main.subjects == [0] and layout.main.scale() == 4.8 and layout.insets.size == 1
 }
 
 // The wedge is nowhere near the frame, but its edges are so long that rounding loses their ends.

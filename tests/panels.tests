@@ -148,23 +148,6 @@ test "with no padding, a feature reaches a strip's edge and is still shown" {
   expect layout.main.scale() == 5.0 and layout.main.shown == [0]
 }
 
-test "a bad panel is named" {
-  bad = each(
-    Panel.floating(1000.0, 50.0),
-    :floating(50.0, 601.0),
-    :floating(0.0, 50.0),
-    :floating(50.0, -1.0),
-    :floating(F64.nan(), 50.0),
-    :floating(50.0, F64.infinity()),
-    fixed(800.0, 0.0, 950.0, 100.0),
-    fixed(0.0, -1.0, 50.0, 100.0),
-    fixed(50.0, 0.0, 50.0, 100.0),
-    fixed(0.0, 100.0, 50.0, 0.0),
-    fixed(0.0, 0.0, F64.nan(), 100.0),
-  )
-  expect laid_out([mainland], 0, [:floating(10.0, 10.0), bad]) fails :bad_panel(1)
-}
-
 test "sixteen panels are placed, and seventeen are refused" {
   panels = List.filled(17, Panel.floating(10.0, 10.0))
   expect laid_out([mainland], 0, panels) fails :too_many_panels

@@ -3,7 +3,9 @@
 import insets { Feature, Layout, Shape }
 import math { tau }
 import random
-import ./support/drawings { arrange, block, land, mainland, page, path, positions, town }
+import ./support/drawings {
+  arrange, block, land, mainland, page, path, plain_mainland, positions, town, wide,
+}
 
 // A downtown of 49 points, and then 14 suburbs.
 fn city() -> List<Feature> {
@@ -44,6 +46,10 @@ test "a remote scatter shares one inset, however many are allowed" {
   expect layout.insets.map(inset => inset.view.subjects) == [positions(49, 65)]
 }
 
+test "an even scatter isn't broken up, however many insets are allowed" {
+  expect arrange(block(0.0, 0.0, 5, 10.0), wide, Int.max_value()).insets.is_empty()
+}
+
 fn row_of_squares(count: Int) -> List<Feature> {
   List.filled_by(count, at => land(30.0 * F64(at), 0.0, 10.0, 10.0))
 }
@@ -59,6 +65,13 @@ test "a country of points needs its outline to have a dozen islands" {
 
   outlined = arrange(drawing + [land(0.0, 0.0, 100.0, 100.0)], page, 12)
   expect outlined.main.subjects == positions(0, 121) + [133]
+}
+
+test "a mainland may have as many islands as there are insets" {
+  islands =
+    List.filled_by(12, at => town(5000.0 * (F64(at) / 2.0).cos(), 5000.0 * (F64(at) / 2.0).sin()))
+  layout = arrange([Feature { ..plain_mainland, importance: 5.0 }] + islands, wide, 12)
+  expect layout.main.subjects == [0] and layout.main.scale() == 4.8
 }
 
 test "a close ring of islands may be parted around a mainland" {

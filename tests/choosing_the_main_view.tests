@@ -1,10 +1,33 @@
-// The rules allow a layout with no insets, or with the wrong side in the main view. So these try
-// drawings where it's plain what a user wants, and expect just that.
+// The rules allow a layout with the wrong side in the main view. So these try drawings where it's
+// plain which side a user wants there.
 
-import insets { Feature, Options, Point, Shape }
+import insets { Feature, Point, Shape }
 import math { tau }
 import random
-import ./support/drawings { arrange, block, land, town, wide }
+import ./support/drawings { arrange, block, land, plain_mainland, town, wide }
+
+test "the main view isn't fitted to a single point, however important" {
+  capital = Feature { ..town(9000.0, 0.0), importance: 1e9 }
+  expect arrange([capital, plain_mainland], wide, 1).main.subjects != [0]
+  expect arrange([capital, town(0.0, 0.0)], wide, 1).main.subjects == [0, 1]
+}
+
+test "an islet doesn't take the main view from a city of points" {
+  city = block(0.0, 0.0, 5, 25.0) + block(60.0, 60.0, 20, 0.1)
+  layout = arrange(city + [land(900.0, 0.0, 2.0, 2.0)], wide, 3)
+  expect layout.main.subjects.size == 425 and layout.main.scale() == 4.8
+  expect layout.insets.map(inset => inset.view.subjects.size) == [1, 400]
+}
+
+test "a hundred islets don't take the main view from a mainland, though they spread wider" {
+  layout = arrange([plain_mainland] + block(1500.0, 0.0, 10, 22.0), wide, 1)
+  expect layout.main.subjects == [0] and layout.insets[0].view.subjects.size == 100
+}
+
+test "a remote point gets an inset, however many features share it" {
+  layout = arrange([plain_mainland] + List.filled(each(1, 20), town(9000.0, 0.0)), wide, 3)
+  expect layout.main.subjects == [0] and layout.main.scale() == 4.8 and layout.insets.size == 1
+}
 
 type Makeup = one_shape | parcels | towns | city | buildings | dotted_coast | coast_segments
 
@@ -53,41 +76,4 @@ test "a country keeps the main view, whatever it's made of, and remote islets ge
   main = arrange(features, wide, 3).main
   expect main.subjects.all(at => at < country.size) and main.subjects.size >= country.size * 9 / 10
   expect main.scale() >= 3.0
-}
-
-// Towns that are all about 1 from their neighbors, in a ring or else in a band at any angle.
-fn even_crowd(edit rng: random.Rng) -> List<Point> {
-  length = 150 + rng.below(150)
-  if rng.below(4) == 0 {
-    radius = F64(length) / tau
-    return List.filled_by(length, at => {
-      angle = F64(at) / radius
-      Point { x: radius * angle.cos(), y: radius * angle.sin() }
-    })
-  }
-
-  rows = [1, 2, 5, 12][rng.below(4)]
-  angle = [0.0, 0.25, 0.125, rng.float()][rng.below(4)] * tau
-  jitter = [0.0, 0.1][rng.below(2)]
-  List.filled_by(length * rows, at => {
-    along = F64(at / rows) + jitter * rng.float()
-    across = F64(at % rows) + jitter * rng.float()
-    Point {
-      x: along * angle.cos() - across * angle.sin(),
-      y: along * angle.sin() + across * angle.cos(),
-    }
-  })
-}
-
-test "an even crowd of any outline gets no inset, until it has a downtown" (seed: u32) {
-  set_time_limit(120s)
-  var rng = random.new(seed)
-  points = even_crowd(edit rng)
-  towns = points.map(point => town(point.x, point.y))
-  options = Options { min_spacing: 0.05 }
-  expect arrange(towns, wide, 3, options).insets.is_empty()
-
-  site = points[rng.below(points.size)]
-  layout = arrange(towns + block(site.x + 0.2, site.y + 0.2, 7, 0.05), wide, 3, options)
-  expect layout.insets.any(inset => inset.view.subjects.count(at => at >= towns.size) == 49)
 }
