@@ -44,7 +44,7 @@ test "a slightly tighter part of an even crowd isn't a patch" {
   expect patches(drawing).all(patch => patch.members.size == drawing.size)
 }
 
-test "nor is any other part of it, whatever order the features come in" (seed: u16) {
+test "no part of an even crowd is a patch, whatever order the features come in" (seed: u16) {
   var drawing = block(0.0, 0.0, 20, 2.0) + block(19.0, 19.0, 2, 2.0), rng = random.new(seed)
   rng.shuffle(edit drawing)
   expect patches(drawing).all(patch => patch.members.size == drawing.size)

@@ -78,7 +78,10 @@ fn plain_best_scale(spots: [(F64, F64)], max_insets: Int) -> F64? {
   scales.max_by(scale => scale)
 }
 
-test "the search finds the best set" (cells: [(Coordinate, Coordinate); 6], budget: Budget) {
+test "the search finds the best set of groups to move" (
+  cells: [(Coordinate, Coordinate); 6],
+  budget: Budget,
+) {
   spots = cells.map(((x, y)) => (lattice(x), lattice(y)))
   best = framings(spots, budget).max_by(framing => framing.scale)
   expect best?.scale == plain_best_scale(spots, budget)

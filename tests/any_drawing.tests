@@ -6,7 +6,12 @@ import ./support/drawings { arrange, land, tall, wide }
 import ./support/generators { Budget, drawing_from, drawing_with_parts }
 import ./support/measures { rings_around, under_middle }
 
-test "any drawing keeps the rules" (seed: u32, budget: Budget, is_wide: Bool, margin_percent: u8) {
+test "any drawing keeps the rules, with any margin" (
+  seed: u32,
+  budget: Budget,
+  is_wide: Bool,
+  margin_percent: u8,
+) {
   set_time_limit(120s)
   options = Options { margin: F64(margin_percent) / 100.0 }
   Case(drawing_from(seed), if is_wide { wide } else { tall }, budget, options).check()
@@ -25,7 +30,7 @@ test "any shapes keep the rules, with any options" (seed: u32) {
   case_from(seed).check()
 }
 
-test "those cases do get insets of both kinds, insets in lakes, and features left out" {
+test "the generated cases do get insets of both kinds, insets in lakes, and features left out" {
   set_time_limit(120s)
   var crowded = 0, outlying = 0, in_lakes = 0, left_out = 0
   for seed in 0..200 {
@@ -47,7 +52,7 @@ test "any panels keep the rules, with any shapes and options" (seed: u32) {
   case_from(seed, has_panels: true).check()
 }
 
-test "those cases do get strips, insets of both kinds, covered features and a floor that gives way" {
+test "the cases with panels do get strips, insets, covered features and a floor that gives way" {
   set_time_limit(120s)
   var strips = 0, crowded = 0, outlying = 0, covered = 0, below_floor = 0
   for seed in 0..150 {

@@ -42,13 +42,13 @@ test "an even crowd has no patch to pick" {
   expect arrange(block(0.0, 0.0, 60, 1.0), wide, 3).insets.is_empty()
 }
 
-test "nor has an evenly crowded line, even at its ends" {
+test "an evenly crowded line has no patch to pick, even at its ends" {
   stations = List.filled_by(200, at => town(F64(at), 0.0))
   expect arrange(stations, wide, 3).insets.is_empty()
 }
 
 // The line is short beside the whole drawing, so only the main view's contents can rule it out.
-test "nor has one that only fills the main view once a far point has gone" {
+test "an evenly crowded line has no patch if it fills the main view once a far point has gone" {
   stations = List.filled_by(200, at => town(F64(at), 0.0))
   [inset] = arrange(stations + [town(5000.0, 0.0)], page, 3).insets else panic("expected one inset")
   expect inset.reason is :outlying(_) and inset.view.subjects == [200]
@@ -109,7 +109,7 @@ test "towns in one spot aren't a crowd, even beside the center of something larg
   expect arrange(drawing, wide, 1, Options { min_zoom: each(2.0, 1e308) }).insets.is_empty()
 }
 
-test "nor are shapes of different sizes that share a center" {
+test "shapes of different sizes that share a center aren't a crowd" {
   rings =
     [0.25, 0.5, 0.75, 1.0, 1.25].map(side => land(51.0 - side / 2.0, 50.0 - side / 2.0, side, side))
   expect arrange([plain_mainland] + rings, wide, 1).insets.is_empty()

@@ -43,12 +43,17 @@ test "extreme numbers give a layout, and not a panic" (seed: u32, budget: Budget
   check_extremes(seed, budget, pick, has_panels: false)
 }
 
-test "so do extreme numbers with panels" (seed: u32, budget: Budget, pick: Extremes) {
+test "extreme numbers with panels give a layout" (seed: u32, budget: Budget, pick: Extremes) {
   set_time_limit(120s)
   check_extremes(seed, budget, pick, has_panels: true)
 }
 
-test "and at a round scale" (seed: u32, budget: Budget, pick: Extremes, has_panels: Bool) {
+test "extreme numbers at a round scale give a layout" (
+  seed: u32,
+  budget: Budget,
+  pick: Extremes,
+  has_panels: Bool,
+) {
   set_time_limit(120s)
   check_extremes(seed, budget, pick, has_panels, round_scale: true)
 }

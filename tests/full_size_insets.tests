@@ -16,7 +16,7 @@ test "an island to the north or the south has the main view's scale, beside a ce
   expect_full_size(arrange([mainland_sized(60.0, 100.0), remote], page, 1), 60.0, 196.8)
 }
 
-test "so does a larger island that's farther off" {
+test "a larger island that's farther off has the main view's scale" {
   expect_full_size(
     arrange([mainland_sized(56.0, 100.0), land(34.0, 532.0, 36.0, 36.0)], page, 1),
     56.0,

@@ -165,14 +165,14 @@ fn ring_of(count: Int, radius: F64) -> List<Feature> {
   })
 }
 
-test "a ring of suburbs isn't parted either" {
+test "with no mainland, a ring of suburbs isn't parted" {
   set_time_limit(120s)
   downtown = downtown_of(each(Downtown.all), each(2, 7))
   features = downtown.map(each => Feature { ..each, importance: 1000.0 }) + ring_of(24, 20.0)
   expect are_together(arrange(features, page, 24), positions(downtown.size, features.size))
 }
 
-test "nor is a scatter that's far off to one side of a mainland" {
+test "a scatter that's far off to one side of a mainland isn't parted" {
   home = Feature { ..land(0.0, 0.0, 60.0, 60.0), importance: 10.0 }
   layout = arrange([home] + block(2000.0, 0.0, 4, 30.0), page, each(1, 6, 20))
   expect layout.insets.map(inset => inset.view.subjects) == [positions(1, 17)]

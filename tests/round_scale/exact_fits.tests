@@ -11,12 +11,12 @@ test "a sheet that just fits beside a legend is drawn at 1:25,000" {
   expect drawn.min_x.is_near(288.0, 1e-9) and drawn.max_x.is_near(888.0, 1e-9)
 }
 
-test "an exact fit keeps its scale beside either kind of panel" {
+test "an exact fit keeps its round scale beside either kind of panel" {
   panel = each(fixed(0.0, 0.0, 376.0, 100.0), Panel.floating(364.0, 200.0))
   expect rounded([land(0.0, 0.0, 500.0, 500.0)], 0, [panel]).main.scale() == 1.0
 }
 
-test "a sheet that doesn't quite fit goes down a step" {
+test "a sheet that doesn't quite fit at a round scale goes down a step" {
   layout = rounded([land(0.0, 0.0, 500.0, 500.0)], 0, [fixed(0.0, 0.0, 376.1, 100.0)])
   expect layout.main.scale() == 1.0 / 1.5
 }
@@ -53,14 +53,14 @@ test "a sheet gets a round scale just when it fits between the panels, with its 
   expect if spare >= 0.0 { scale.is_near(1.0, 1e-12) } else { scale < 0.9 }
 }
 
-test "an exact fit keeps its inset, at the main view's scale" {
+test "an exact fit keeps its inset, at the main view's round scale" {
   drawing = [land(0.0, 0.0, 500.0, 500.0), land(-9000.0, 400.0, each(100.0, 40.0), 40.0)]
   layout = rounded(drawing, 1, [fixed(0.0, 0.0, 376.0, 100.0)])
   expect layout.main.scale() == 1.0 and layout.insets[0].relative_scale.is_near(1.0, 1e-12)
 }
 
 // The ground's cells are too coarse to tell, and may cost the unrounded scale about 1%.
-test "so does an L that just fits around a legend, if the unrounded scale is within 0.1%" {
+test "an L that just fits around a legend gets its round scale, if it was within 0.1%" {
   set_time_limit(120s)
   var close_count = 0
   for step in 0..12 {

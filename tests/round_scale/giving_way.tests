@@ -7,7 +7,7 @@ import ../support/drawings {
   arrange, block, drawn_mainland, fixed, laid_out, land, mainland, path, rect, rounded, sight, town,
 }
 
-test "the main view leaves the center only where a panel would cover it there" {
+test "a rounded main view leaves the center only where a panel would cover it there" {
   ell = Feature {
     shape: Shape.polygon(path([
       (0.0, 0.0),
@@ -36,7 +36,7 @@ const ring = Feature {
   },
 }
 
-test "a floating panel stays where it was, or leaves a hole that has become too small" {
+test "rounding leaves a floating panel where it was, unless its hole has become too small" {
   frame = Frame { width: 700.0, height: 600.0 }
   small: List<Panel> = [:floating(30.0, 200.0)]
   expect arrange([ring], frame, 0, Options { round_scale: true }, small).panels
@@ -49,7 +49,7 @@ test "a floating panel stays where it was, or leaves a hole that has become too 
   expect layout.main.scale() == 5.0 and drawn_mainland(layout).is_apart_from(layout.panels[0])
 }
 
-test "the scale goes down by more steps where a fixed panel no longer fits its hole" {
+test "a round scale goes down by more steps where a fixed panel no longer fits its hole" {
   panels: List<Panel> = [fixed(300.0, 150.0, 600.0, 450.0)]
   expect laid_out([ring], 0, panels).main.scale() == 5.76
 
@@ -60,20 +60,20 @@ test "the scale goes down by more steps where a fixed panel no longer fits its h
 // An L, which leaves a bay. Alone, it fits the page at a scale of 5.76.
 const arms: List<Feature> = [land(0.0, 0.0, 100.0, 10.0), land(0.0, 0.0, 10.0, 100.0)]
 
-test "the main view slides to keep an optional point from under a panel" {
+test "a rounded main view slides to keep an optional point from under a panel" {
   drawing = arms + [sight(100.0, 100.0, each(1000.0, 1.0))]
   layout = rounded(drawing, 0, [fixed(500.0, 400.0, 720.0, 570.0)])
   expect layout.main.scale() == 5.0 and layout.omitted.is_empty()
 }
 
-test "it slides for an optional area too" {
+test "a rounded main view slides to keep an optional area from under a panel" {
   corners = [(0.0, 0.0), (100.0, 0.0), (100.0, 20.0), (20.0, 20.0), (20.0, 100.0), (0.0, 100.0)]
   ell = Feature { shape: Shape.polygon(path(corners)), role: :optional }
   layout = rounded([ell], 0, [fixed(300.0, 150.0, 900.0, 600.0)])
   expect layout.main.scale() == 5.0 and layout.omitted.is_empty()
 }
 
-test "a trifle isn't worth a slide" {
+test "a rounded main view doesn't slide to show a trifle" {
   drawing = arms + [sight(100.0, 100.0, 1e-6)]
   layout = rounded(drawing, 0, [fixed(500.0, 400.0, 720.0, 570.0)])
   expect layout.omitted == [2]
@@ -94,7 +94,7 @@ fn shores(importance: F64) -> List<Feature> {
   [Feature { shape: Shape.line(border) }] + points
 }
 
-test "where no slide would show them, the scale goes down by more steps if that pays" {
+test "where no slide would show optional points, a round scale goes lower if that pays" {
   panels: List<Panel> = [fixed(300.0, 150.0, 600.0, 450.0)]
   expect laid_out(shores(1.0), 0, panels).omitted.is_empty()
 

@@ -14,14 +14,14 @@ test "an outlying inset and its gain take the round scale" {
   expect layout.insets[0].reason == :outlying(layout.enlargement)
 }
 
-test "the same group and patch get insets" {
+test "at a round scale, the same group and patch get insets" {
   layout = rounded([mainland, island(900.0)] + block(90.0, 90.0, 5, 0.5), 2)
   expect layout.main.scale() == 5.0 and layout.insets.size == 2
   expect layout.insets[0].reason is :outlying(_) and layout.insets[0].view.subjects == [1]
   expect layout.insets[1].reason is :crowded and layout.insets[1].view.subjects == positions(2, 27)
 }
 
-test "a main view that slid to an edge stays there, at exactly its scale" {
+test "a main view that slid to an edge stays there, at exactly its round scale" {
   drawing = [mainland, land(-900.0, 0.0, 48.0, 48.0)]
   before = arrange(drawing, page, 1)
   expect drawn_mainland(before).max_x.is_near(888.0, 1e-9) and before.insets[0].relative_scale < 0.9
@@ -32,7 +32,7 @@ test "a main view that slid to an edge stays there, at exactly its scale" {
   expect layout.insets[0].relative_scale.is_near(1.0, 1e-12)
 }
 
-test "an island that had the main view's scale doesn't become a speck" {
+test "rounding doesn't make a speck of an island that had the main view's scale" {
   drawing = [mainland, land(900.0, 0.0, 5.4, 5.4)]
   expect arrange(drawing, page, 1).insets[0].relative_scale == 1.0
   expect rounded(drawing, 1).insets[0].relative_scale == 1.0
@@ -51,7 +51,7 @@ test "a group goes back if it misses the margin at the round scale" {
   expect kept.subjects == [0] and kept.scale() == 5.0
 }
 
-test "the other groups and patches then keep their insets" {
+test "when rounding puts a group back, the other groups and patches keep their insets" {
   drawing = [mainland, island(190.0), land(0.0, 9000.0, 10.0, 10.0)] + block(90.0, 90.0, 5, 0.5)
   expect arrange(drawing, page, 3).insets.size == 3
 
@@ -60,7 +60,7 @@ test "the other groups and patches then keep their insets" {
   expect layout.insets.map(inset => inset.view.subjects) == [[2], positions(3, 28)]
 }
 
-test "where two groups miss the margin, the nearer goes back, and the other may then earn it" {
+test "if rounding costs two groups the margin, the nearer goes back and the other may earn it" {
   drawing = [mainland, island(215.0), island(-100.0)]
   expect arrange(drawing, page, 2, Options { margin: 0.3 }).insets.size == 2
 
@@ -68,7 +68,7 @@ test "where two groups miss the margin, the nearer goes back, and the other may 
   expect layout.main.subjects == [0, 2] and layout.main.scale() == 4.0
 }
 
-test "an inset moves off a group that the smaller map brings into the frame" {
+test "an inset moves off a group that rounding brings into the frame" {
   reef = rect(-150.0, 0.0, -35.0, 2.0)
   drawing = [
     mainland_sized(120.0, 120.0),

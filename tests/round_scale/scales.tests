@@ -23,13 +23,13 @@ expect rounded([mainland_sized(4700.0, 4700.0)]).main.scale() == 1.0 / 10.0
 expect rounded([mainland_sized(14_000_000.0, 14_000_000.0)]).main.scale() == 1.0 / 25_000.0
 expect rounded([mainland_sized(0.001, 0.001)]).main.scale() == 500_000.0
 
-test "a lone point is centered at a scale of 1" {
+test "with round_scale, a lone point is still centered at a scale of 1" {
   main = rounded([town(7.0, 7.0)]).main
   expect main.scale() == 1.0
   expect main.transform.apply(Point { x: 7.0, y: 7.0 }) == Point { x: 450.0, y: 300.0 }
 }
 
-test "beside a strip, the main view is centered in what's left" {
+test "beside a strip, a rounded main view is centered in what's left" {
   thin = rounded([mainland], 0, [fixed(0.0, 0.0, 900.0, 50.0)])
   expect thin.main.scale() == 5.0 and drawn_mainland(thin) == rect(200.0, 75.0, 700.0, 575.0)
 
@@ -37,7 +37,7 @@ test "beside a strip, the main view is centered in what's left" {
   expect thick.main.scale() == 4.0 and drawn_mainland(thick) == rect(250.0, 150.0, 650.0, 550.0)
 }
 
-test "a main view that shrank for a panel goes down from there" {
+test "a main view that shrank for a panel is rounded down from there" {
   layout = rounded([mainland], 0, [fixed(100.0, 100.0, 900.0, 600.0)])
   expect layout.main.scale() == 1.0 / 1.5
 }
