@@ -1,8 +1,9 @@
 // An outlying inset takes the main view's scale wherever there's empty room for that.
 
 import insets { Layout, Point, Rect }
-import ./support/drawings { arrange, land, mainland_sized, page }
+import ./support/drawings { arrange, block, laid_out, land, mainland_sized, page, positions }
 import ./support/generators { country_from }
+import ./support/measures { gap }
 
 fn expect_full_size(layout: Layout, width: F64, side: F64) {
   [inset] = layout.insets else panic("expected one inset")
@@ -68,4 +69,15 @@ test "the full-size box is found where it only just fits" {
   width = (876.0 - 196.8 - 12.0) / 5.76 - each(1e-6, 0.3)
   layout = arrange([mainland_sized(width, 100.0), land(900.0, 0.0, 30.0, 30.0)], page, 1)
   expect layout.main.scale() == 5.76 and layout.insets[0].relative_scale.is_near(1.0, 1e-9)
+}
+
+test "an inset that grows to full size keeps the padding from a patch's locator" {
+  drawing =
+    [mainland_sized(80.0, 100.0), land(-620.0, 580.0, 40.0, 40.0)] + block(130.0, 99.0, 3, 0.5)
+  layout = laid_out(drawing, 2)
+  [remote, patch] = layout.insets else panic("expected two insets")
+  expect layout.main.scale() == 5.76
+  expect patch.reason is :crowded and patch.view.subjects == positions(2, 11)
+  expect remote.view.subjects == [1] and remote.relative_scale.is_near(1.0, 1e-9)
+  expect gap(remote.view.box, patch.locator) >= 12.0 - 1e-9
 }

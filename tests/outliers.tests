@@ -2,7 +2,7 @@ import insets { Feature, Options, Role, Shape }
 import random
 import ./support/cases { Case }
 import ./support/drawings {
-  arrange, land, mainland, path, plain_mainland, square_frame, town, wide,
+  arrange, island, laid_out, land, mainland, path, plain_mainland, square_frame, town, wide,
 }
 import ./support/measures { is_at_least }
 
@@ -149,4 +149,14 @@ test "each optional island that's left out earns the margin by itself" (seed: u3
       expect is_at_least(main.scale() / case.fit(main.subjects + [at]), 1.0 + case.options.margin)
     }
   }
+}
+
+test "an optional ferry line ties an island to the mainland, unless it's a backdrop" {
+  line = Shape.line(path([(100.0, 5.0), (900.0, 5.0)]))
+  ferry = Feature { shape: line, importance: 1e-6, role: :optional }
+  tied = laid_out([mainland, island(900.0), ferry], 1)
+  expect tied.insets.is_empty() and tied.main.scale().is_near(0.9626, 5e-5)
+
+  free = laid_out([mainland, island(900.0), Feature { ..ferry, role: :backdrop }], 1)
+  expect free.insets.map(inset => inset.view.subjects) == [[1]] and free.main.scale() == 5.76
 }

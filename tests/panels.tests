@@ -89,6 +89,17 @@ test "a floating panel sits in a hole that's only a little larger" {
   expect layout.main.scale().is_near(6.0, 1e-9)
 }
 
+test "a floating panel may sit where an area's rings overlap, but not where two features do" {
+  halves = [land(0.0, 0.0, 100.0, 96.0), land(46.0, 0.0, 100.0, 96.0)]
+  rings = Shape { kind: :area, paths: halves[0].shape.paths + halves[1].shape.paths }
+  legend: List<Panel> = [:floating(200.0, 150.0)]
+  layout = laid_out([Feature { shape: rings }], 0, legend)
+  expect layout.main.scale().is_near(6.0, 1e-9)
+  expect 288.0 <= layout.panels[0].min_x and layout.panels[0].max_x <= 612.0
+
+  expect 4.5 <= laid_out(halves, 0, legend).main.scale() <= 4.55
+}
+
 test "floating panels take the corners first" {
   corners = laid_out([mainland], 0, List.filled(4, Panel.floating(100.0, 50.0))).panels
   expect corners.map(box => (box.min_x, box.min_y)).sorted_by(corner => corner)

@@ -1,9 +1,11 @@
 // An optional point of almost no importance shouldn't cost the rest of the map anything.
 
-import insets { Feature, Options }
+import insets { Feature, Layout, Options }
 import math { tau }
 import random
-import ./support/drawings { arrange, block, island, land, mainland, page, positions, stray, town }
+import ./support/drawings {
+  arrange, block, island, laid_out, land, mainland, page, positions, sight, stray, town,
+}
 
 test "an island keeps its inset, and the stray beyond it is left out" {
   near = each(island(900.0), Feature { ..island(900.0), importance: 20.0, role: :optional })
@@ -106,4 +108,44 @@ test "an optional mainland isn't a stray beside its capital" {
   capital = Feature { ..town(each(50.0, 110.0), 50.0), importance: 1e6 }
   layout = arrange([Feature { ..mainland, role: :optional }, capital, island(900.0)], page, 1)
   expect layout.main.subjects.has(0)
+}
+
+const great_capital = Feature { ..town(900.0, 0.0), importance: 1e6 }
+
+fn expect_mainland_in_main_view(layout: Layout, omitted: [Int]) {
+  expect layout.main.subjects == [0] and layout.main.scale() == 5.76 and layout.omitted == omitted
+  expect layout.insets.map(inset => inset.view.subjects) == [[1]]
+}
+
+fn expect_points_in_main_view(layout: Layout, points: [Int]) {
+  expect layout.main.subjects == points and layout.main.scale().is_near(8.76, 1e-9)
+  expect layout.insets.map(inset => inset.view.subjects) == [[0]] and layout.omitted.is_empty()
+}
+
+test "a capital is still a single point while its stray has at most 1% of its importance" {
+  trifling = laid_out([mainland, great_capital, sight(1000.0, 0.0, 9999.0)], 1)
+  expect_mainland_in_main_view(trifling, omitted: [2])
+
+  weighty = laid_out([mainland, great_capital, sight(1000.0, 0.0, 10_001.0)], 1)
+  expect_points_in_main_view(weighty, [1, 2])
+}
+
+test "a capital is still a single point with eight strays, and not with nine" {
+  eight = laid_out([mainland, great_capital] + List.filled(8, stray(1000.0)), 1)
+  expect_mainland_in_main_view(eight, omitted: positions(2, 10))
+
+  nine = laid_out([mainland, great_capital] + List.filled(9, stray(1000.0)), 1)
+  expect_points_in_main_view(nine, positions(1, 11))
+}
+
+test "a stray is only parted from its island at a quarter of the mainland's side" {
+  territory = Feature { ..land(900.0, 0.0, 40.0, 40.0), importance: 20.0 }
+  near = laid_out([mainland, territory, stray(964.0)], 1)
+  expect near.main.scale() == 5.76 and near.omitted.is_empty()
+  expect near.insets is [shared] and shared.view.subjects == [1, 2]
+  expect near.insets[0].relative_scale.is_near(0.667, 5e-4)
+
+  far = laid_out([mainland, territory, stray(966.0)], 1)
+  expect_mainland_in_main_view(far, omitted: [2])
+  expect far.insets[0].relative_scale.is_near(1.0, 1e-9)
 }

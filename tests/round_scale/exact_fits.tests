@@ -21,6 +21,16 @@ test "a sheet that doesn't quite fit at a round scale goes down a step" {
   expect layout.main.scale() == 1.0 / 1.5
 }
 
+test "with no padding, a sheet may touch a strip at a round scale, but no other panel" {
+  (panel, scale) = each(
+    (fixed(0.0, 0.0, 300.0, 100.0), 1.0 / 1.5),
+    (fixed(0.0, 0.0, 299.9, 100.0), 1.0),
+    (fixed(0.0, 0.0, 300.0, 600.0), 1.0),
+  )
+  options = Options { round_scale: true, padding: 0.0 }
+  expect arrange([land(0.0, 0.0, 600.0, 600.0)], page, 0, options, [panel]).main.scale() == scale
+}
+
 // Panels that leave a gap across the frame, for a sheet that's too tall to pass above or below
 // them.
 fn panels_around(edit rng: random.Rng, gap: F64, padding: F64) -> List<Panel> {

@@ -6,6 +6,7 @@ import random
 import ../support/drawings {
   arrange, block, drawn_mainland, fixed, laid_out, land, mainland, path, rect, rounded, sight, town,
 }
+import ../support/measures { is_about_at }
 
 test "a rounded main view leaves the center only where a panel would cover it there" {
   ell = Feature {
@@ -78,6 +79,18 @@ test "a rounded main view doesn't slide to show a trifle" {
   layout = rounded(drawing, 0, [fixed(500.0, 400.0, 720.0, 570.0)])
   expect layout.omitted == [2]
   expect layout.main.transform.apply(Point { x: 50.0, y: 50.0 }) == Point { x: 450.0, y: 300.0 }
+}
+
+test "a rounded main view doesn't slide just to clip an optional area less" {
+  drawing = [land(0.0, 0.0, 100.0, 100.0, :optional)]
+  panels: List<Panel> = [fixed(0.0, 0.0, 400.0, 100.0)]
+  before = laid_out(drawing, 0, panels)
+  expect is_about_at(drawn_mainland(before), rect(312.0, 12.0, 888.0, 588.0))
+  expect before.omitted == [0]
+
+  layout = rounded(drawing, 0, panels)
+  expect is_about_at(drawn_mainland(layout), rect(388.0, 50.0, 888.0, 550.0))
+  expect layout.omitted == [0]
 }
 
 // Optional points all around a lake of 60 by 60, inside a required border.

@@ -103,6 +103,10 @@ pub fn is_about(value: F64, exact: F64) -> Bool {
   is_at_least(value, exact) and is_at_least(exact, value)
 }
 
+pub fn is_about_at(box: Rect, exact: Rect) -> Bool {
+  depth(box, exact) >= -1e-6 and depth(exact, box) >= -1e-6
+}
+
 pub fn is_about_exactly(value: F64, exact: F64) -> Bool { (value / exact).is_near(1.0, 1.5e-15) }
 
 // The largest round scale that's no more than this one, apart from the errors of floats.
