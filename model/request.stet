@@ -3,7 +3,7 @@
 import ../geometry/plane { Alignment, Rect, Transform, drawn_within, place }
 import ../geometry/round_scales { place_exactly }
 import ../geometry/shapes { Shape }
-import ./panels { Panel, main_box }
+import ./panels { Panel, fixed_boxes, main_box }
 import ./reserve { Reserve, reserve_for }
 
 pub type Role =
@@ -259,6 +259,10 @@ pub fn Request.length(self, share: F64) -> F64 { share * @frame.shorter_side() }
 
 pub fn Request.padding(self) -> F64 { @length(@options.padding) }
 
+// A box with all but a hair of the padding around it, so that rounding doesn't rule out what's
+// exactly the padding away.
+pub fn Request.almost_padded(self, box: Rect) -> Rect { box.grown(@padding() * (1.0 - 1e-11)) }
+
 // The part of the main view's box that its features may fill, where no panel is in the way.
 pub fn Request.room(self) -> Rect {
   claim @main_box.encloses(result)
@@ -282,6 +286,13 @@ pub fn Request.place_main(
     place(bounds, @room(), scale, alignment)
   }
 }
+
+// The panels' boxes that reach into the main view's, which leaves out the strips.
+pub fn Request.in_view(self, panels: [Rect]) -> List<Rect> {
+  panels.filter(box => box.overlaps(@main_box))
+}
+
+pub fn Request.fixed_in_view(self) -> List<Rect> { @in_view(fixed_boxes(@panels)) }
 
 // Whether there's any panel that the strips haven't cut off.
 pub fn Request.has_panels_in_view(self) -> Bool {

@@ -1,11 +1,11 @@
 // Slides and shrinks the main view until it's clear of the panels.
 
 import ../geometry/plane { Alignment, Rect, centered, fitting_scale }
-import ../model/panels { fixed_boxes, hair }
+import ../model/panels { hair }
 import ../model/request { Request }
 import ./floating { Placing, place_floating }
 import ./footprints { Footprint }
-import ./framings { Framing }
+import ./framings { Framing, put_back_scale }
 import ./furnishing { covering_cost, off_center_cost }
 import ./ground { Ground }
 
@@ -61,7 +61,7 @@ pub fn clearing_scale(request: Request, framing: Framing, ground: Ground) -> F64
 fn least_useful_scale(request: Request, framing: Framing) -> F64 {
   var least = fitting_scale(framing.bounds, request.reserve.room)
   for group in framing.departed {
-    put_back = fitting_scale(framing.bounds.union(group.bounds), request.room())
+    put_back = put_back_scale(request, framing.bounds, group.bounds)
     least = max(least, (1.0 + request.options.margin) * put_back * (1.0 + 1e-8))
   }
 
@@ -83,7 +83,7 @@ pub fn stances_of(footprint: Footprint) -> List<Stance> {
 fn slides_of(footprint: Footprint) -> List<Slide> {
   request = footprint.request
   wanted = alignments(request, footprint.bounds, footprint.scale)
-  fixed = fixed_boxes(request.panels).filter(box => box.overlaps(request.main_box))
+  fixed = request.fixed_in_view()
   if fixed.is_empty() {
     return wanted.map(alignment => Slide { alignment, covered: 0.0 })
   }

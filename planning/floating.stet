@@ -2,7 +2,7 @@
 
 import ../geometry/plane { Rect, Transform }
 import ../model/panels { hair }
-import ./footprints { Footprint, with_padding }
+import ./footprints { Footprint }
 import ./spots { Spot, covering, from_corners }
 
 // Spots are tried at this many steps across the room each way, and beside each obstacle. A bay or a
@@ -23,12 +23,10 @@ data Floater { at: Int, width: F64, height: F64 }
 // one that finds no room goes first in the next attempt.
 pub fn place_floating(footprint: Footprint, main: Transform, taken: [Rect] = []) -> Placing? {
   request = footprint.request
-  var order = List<Floater>(), obstacles = copy taken
+  obstacles = taken + request.fixed_in_view()
+  var order = List<Floater>()
   for at, panel in request.panels {
-    match panel {
-      :fixed(box) => if box.overlaps(request.main_box) { obstacles.push(box) }
-      :floating(width, height) => order.push(Floater { at, width, height })
-    }
+    if panel is :floating(width, height) { order.push(Floater { at, width, height }) }
   }
 
   order.sort_by(floater => -floater.width * floater.height)
@@ -110,7 +108,7 @@ fn best_spot(
       cost = from_corners(box, room)
       if cost >= lowest_cost { continue }
       covered = footprint.covered_by(box, main) else continue
-      surround = with_padding(request, box)
+      surround = request.almost_padded(box)
       if obstacles.any(each => surround.overlaps(each)) { continue }
       if cost + covering(covered) < lowest_cost {
         best = Spot { box, covered }

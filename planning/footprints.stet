@@ -42,7 +42,7 @@ pub fn Footprint.main(self, alignment: Alignment) -> Transform {
 // The share of importance that a panel would cover, or none if it would come within the padding of
 // something required.
 pub fn Footprint.covered_by(self, panel: Rect, main: Transform) -> F64? {
-  surround = with_padding(@request, panel).clipped_to(@request.main_box)
+  surround = @request.almost_padded(panel).clipped_to(@request.main_box)
   for group in @groups {
     if not surround.is_apart_from(main.apply_to_rect(group)) { return none }
   }
@@ -52,9 +52,4 @@ pub fn Footprint.covered_by(self, panel: Rect, main: Transform) -> F64? {
   covered = @ground.covered_share(surround, main)
   if @is_tight and covered != 0.0 and @ground.is_empty(@request, surround, main) { return 0.0 }
   covered
-}
-
-// This stops just short of the padding, so that rounding doesn't rule out what's exactly that far.
-pub fn with_padding(request: Request, panel: Rect) -> Rect {
-  panel.grown(request.padding() * (1.0 - 1e-11))
 }

@@ -55,11 +55,15 @@ const framings_per_depth = 4
 // An optional group needs no inset, so the search goes this much deeper than there are insets.
 const optional_depth = 8
 
+// The largest scale that a main view of `kept` could have with a group put back.
+pub fn put_back_scale(request: Request, kept: Rect, group: Rect) -> F64 {
+  fitting_scale(kept.union(group), request.room())
+}
+
 // Whether a main view of `kept` at this scale is larger, by the margin, than any with `group` too.
 pub fn earns_margin(request: Request, kept: Rect, scale: F64, group: Rect) -> Bool {
-  both = kept.union(group)
-  put_back = fitting_scale(both, request.room())
-  both.longer_side() > 0.0
+  put_back = put_back_scale(request, kept, group)
+  kept.union(group).longer_side() > 0.0
     and scale > put_back
     and scale >= (1.0 + request.options.margin) * put_back
 }

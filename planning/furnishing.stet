@@ -67,7 +67,7 @@ pub fn Scene.furnish(self, scales: Scales, alignment: Alignment, panels: [Rect])
     if is_kept_clear { main.apply_to_rect(wish.bounds) } else { none }
   })
 
-  keep_clear.append(panels.filter(box => box.overlaps(@request.main_box)))
+  keep_clear.append(@request.in_view(panels))
 
   var plan = Plan(main, @subjects, panels), grants = List<Grant>(), covered = 0.0
   var worth = (scales.main / scales.plain).ln()

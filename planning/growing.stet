@@ -95,7 +95,7 @@ fn Growth.obstacles_to(self, at: Int, plan: Plan) -> List<Rect> {
 
   (plan.insets[..at] + plan.insets[at + 1..]).map(inset => inset.box)
     + plan.patch_locators()
-    + plan.panels.filter(box => box.overlaps(@request.main_box))
+    + @request.in_view(plan.panels)
     + @departed_in_view(plan.main)
 }
 

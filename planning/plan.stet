@@ -169,7 +169,7 @@ pub fn Plan.to_layout(self, request: Request) -> Layout {
   claim every i in 0..@insets.size { is_made_from(result.insets[i], @insets[i], @main) }
   claim if @shows_required(request) { promises.shows_required(result, request.features) }
 
-  covers = @insets.map(inset => inset.box) + @panels.filter(box => box.overlaps(request.main_box))
+  covers = @insets.map(inset => inset.box) + request.in_view(@panels)
   main = View {
     box: request.main_box,
     transform: @main,

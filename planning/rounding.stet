@@ -1,14 +1,13 @@
 // Takes a finished plan down to a round scale. A smaller main view may bring a coast, a group or a
 // locator under an inset or a panel. So the plan is furnished again, with the choices that it made.
 
-import ../geometry/plane { Alignment, Rect, Transform, alignment_of, centered, fitting_scale }
+import ../geometry/plane { Alignment, Rect, Transform, alignment_of, centered }
 import ../geometry/round_scales { round_fitting_scale }
-import ../model/panels { fixed_boxes }
 import ../model/request { Request }
 import ./clearing { Stance, slide_to, stances_of }
 import ./floating { place_floating }
 import ./footprints { Footprint }
-import ./framings { Framing, settle }
+import ./framings { Framing, put_back_scale, settle }
 import ./furnishing { Scene, Trial, are_sound, covering_cost }
 import ./ground { Ground }
 import ./growing { Growth, leeway }
@@ -34,9 +33,8 @@ pub fn rounded(planner: Planner, plan: Plan, proposed: Framing) -> Plan {
   loop {
     // The margin outranks keeping the same groups. Those that cost least go back first, since the
     // rest may then earn it.
-    groups = framing.departed.sorted_by(
-      group => -fitting_scale(framing.bounds.union(group.bounds), request.room())
-    )
+    groups =
+      framing.departed.sorted_by(group => -put_back_scale(request, framing.bounds, group.bounds))
     framing = settle(request, framing.bounds, groups, bounds => round_scale(request, bounds, most))
     scale = round_scale(request, framing.bounds, most)
     if scale == plan.main.scale { return plan }
@@ -75,7 +73,7 @@ fn rounded_up(planner: Planner, plan: Plan, framing: Framing) -> Plan? {
 fn hides_any(request: Request, trial: Trial) -> Bool {
   if trial.covered == 0.0 { return false }
   plan = trial.plan
-  covers = plan.insets.map(inset => inset.box) + in_view(request, plan.panels)
+  covers = plan.insets.map(inset => inset.box) + request.in_view(plan.panels)
   plan.subjects.any(at => covers.any(cover => request.is_under(at, cover, plan.main)))
 }
 
@@ -152,7 +150,7 @@ fn refurnished(planner: Planner, former: Plan, proposed: Framing, scale: F64) ->
   main = footprint.main(alignment)
   wanted = scenes[0].wishes.count(wish => not wish.stays_out)
   var trials = with_former_panels(scenes, footprint, alignment, scales, former.panels)
-  if slide_to(footprint, alignment, in_view(request, fixed_boxes(request.panels))) is some(slide)
+  if slide_to(footprint, alignment, request.fixed_in_view()) is some(slide)
       and place_floating(footprint, main) is some(floating) {
     try_stances(planner, edit trials, scenes, footprint, [Stance { slide, floating }], wanted)
   }
@@ -204,7 +202,7 @@ fn with_former_panels(
   proved require are_ready(scenes, footprint.request)
   claim are_sound(result, footprint.request)
 
-  slide = slide_to(footprint, alignment, in_view(footprint.request, panels)) else return []
+  slide = slide_to(footprint, alignment, footprint.request.in_view(panels)) else return []
   scenes.filter_map(scene => {
     with_panels(try scene.furnish(scales, alignment, panels), panels, slide.covered)
   })
@@ -232,10 +230,6 @@ fn try_stances(
       trials.append(planner.trials(scene, footprint, stance, bar))
     }
   }
-}
-
-fn in_view(request: Request, panels: [Rect]) -> List<Rect> {
-  panels.filter(box => box.overlaps(request.main_box))
 }
 
 // Wishes for just the insets that a plan has, in its order.

@@ -2,7 +2,6 @@
 
 import ../geometry/plane { Point, Rect, Transform }
 import ../model/request { Request }
-import ./footprints { with_padding }
 import ./ground { Ground }
 
 // Spots are tried at this many steps across the frame each way, and beside each obstacle. A box
@@ -57,7 +56,7 @@ pub fn find_empty_spot(
 
   var is_any_close = false
   plain = best_spot(request, obstacles, need, finest_steps, box => {
-    surround = with_padding(request, box)
+    surround = request.almost_padded(box)
     if not ground.may_be_empty(surround, main) { return none }
     is_any_close = true
     if ground.covered_share(surround, main) == 0.0 { some(0.0) } else { none }
@@ -65,7 +64,7 @@ pub fn find_empty_spot(
 
   if plain is not none or not is_any_close { return plain }
   best_spot(request, obstacles, need, finest_steps, box => {
-    if ground.is_empty(request, with_padding(request, box), main) { some(0.0) } else { none }
+    if ground.is_empty(request, request.almost_padded(box), main) { some(0.0) } else { none }
   })
 }
 

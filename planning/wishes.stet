@@ -8,7 +8,7 @@ import ../geometry/plane { Alignment, Rect, fitting_scale }
 import ../model/layout { Reason }
 import ../model/request { Request }
 import ./crowds { Patch, readable_scale }
-import ./framings { Framing }
+import ./framings { Framing, put_back_scale }
 import ./outliers { Group }
 
 // An inset's features count half as much as the main view's, or a crowd of islets would shrink the
@@ -76,7 +76,7 @@ pub fn Wish.for_group(
     }
   }
 
-  put_back = fitting_scale(framing.bounds.union(group.bounds), request.room())
+  put_back = put_back_scale(request, framing.bounds, group.bounds)
   Wish {
     members: group.members,
     bounds: group.bounds,
