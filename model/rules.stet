@@ -67,7 +67,8 @@ pub fn broken_rule(
   if layout.panels.any(panel => hides_anything(panel, layout, features)) { return :panels_clear }
   if options.round_scale and not is_round(layout.main.scale()) { return :round_scale }
 
-  room = layout.main.box.grown(-options.padding * frame.shorter_side())
+  room = layout.main.box.grown(-padding)
+  prove identical(-padding, -options.padding * frame.shorter_side())
   if not earns_margins(layout, features, room, options.margin) { return :margin_earned }
   if not accounts_for_the_rest(layout, features, room, options.margin) { return :margin_earned }
   none
