@@ -4,7 +4,7 @@ import ../geometry/plane { Rect, Transform, centered, drawn_within, fitting_scal
 import ../geometry/round_scales { is_round, place_exactly, round_fitting_scale }
 import ../model/layout { Inset, Layout, Reason, View }
 import ../model/promises
-import ../model/request { Request }
+import ../model/request { Request, drawn_with_bounds }
 import ../model/reserve { Reserve }
 import ../model/rules { extent_of }
 
@@ -33,47 +33,41 @@ pub fn Plan.new(
   Plan { main, subjects, insets: [], panels }
 }
 
-// The whole drawing in the main view, as large as it fits the room that the panels are sure to
-// leave.
-pub fn Plan.whole(request: Request) -> Plan {
+// The whole drawing is drawn as large as it fits, or else at the largest round scale up to `most`.
+pub type WholeScale = largest | round(most: F64)
+
+// The whole drawing in the main view, in the room that the panels are sure to leave.
+pub fn Plan.whole(request: Request, wanted: WholeScale) -> Plan {
   claim result.is_sound(request)
   claim result.insets.is_empty() and result.subjects[..] == request.subjects[..]
   claim result.main.scale > 0.0 and result.main.scale.is_finite()
+  claim if wanted is :round(_) { is_round(result.main.scale) }
   claim identical(result.panels, request.reserve.boxes)
   claim every at in request.subjects {
-    request.features[at].shape.is_within(request.reserve.room, result.main)
+    request.features[at].shape.is_within(reserve_at(request, wanted).room, result.main)
   }
 
   bounds = request.bounds_of(request.subjects)
   room = request.reserve.room
-  main = place(bounds, room, fitting_scale(bounds, room))
-  proof drawn_within(main, bounds, room)
-  Plan(main, Frozen.of(request.subjects), request.reserve.boxes)
-}
-
-// The same at the largest round scale, up to `most`.
-pub fn Plan.round_whole(request: Request, most: F64) -> Plan {
-  claim result.is_sound(request)
-  claim result.insets.is_empty() and result.subjects[..] == request.subjects[..]
-  claim result.main.scale > 0.0 and result.main.scale.is_finite() and is_round(result.main.scale)
-  claim identical(result.panels, request.reserve.boxes)
-  claim every at in request.subjects {
-    request.features[at].shape.is_within(wider_reserve(request).room, result.main)
+  box = reserve_at(request, wanted).room
+  main = match wanted {
+    :largest => place(bounds, room, fitting_scale(bounds, room))
+    :round(most) =>
+      place_exactly(bounds, room, box, round_fitting_scale(bounds, room, box, most), centered)
   }
 
-  bounds = request.bounds_of(request.subjects)
-  room = request.reserve.room
-  box = wider_reserve(request).room
-  main = place_exactly(bounds, room, box, round_fitting_scale(bounds, room, box, most), centered)
   proof drawn_within(main, bounds, box)
+  proof drawn_with_bounds(request, request.subjects, bounds, request.main_box, main)
   Plan(main, Frozen.of(request.subjects), request.reserve.boxes)
 }
 
-// An exact fit may need a hair of the padding, so this takes in half of it.
-pub fn wider_reserve(request: Request) -> Reserve {
+// An exact fit at a round scale may need a hair of the padding, so its room takes in half of that.
+pub fn reserve_at(request: Request, wanted: WholeScale) -> Reserve {
   claim result.is_sound(request.frame.rect(), request.main_box, request.panels)
   claim identical(result.boxes, request.reserve.boxes)
+  claim if wanted is :largest { identical(result, request.reserve) }
 
+  if wanted is :largest { return request.reserve }
   wider = Reserve { ..request.reserve, room: request.reserve.room.grown(request.padding() / 2.0) }
   is_sound = wider.is_sound(request.frame.rect(), request.main_box, request.panels)
   if is_sound { wider } else { request.reserve }

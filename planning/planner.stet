@@ -36,7 +36,7 @@ pub fn best_plan(request: Request) -> Plan {
   claim result.is_sound(request)
 
   plain = plain_scale(request)
-  var best = Trial { plan: Plan.whole(request), worth: 0.0 }
+  var best = Trial { plan: Plan.whole(request, :largest), worth: 0.0 }
 
   // That plan takes no care where the main view and the panels go, so it shouldn't win a tie.
   if request.has_panels_in_view() {

@@ -92,7 +92,7 @@ fn omitted_share(request: Request, plan: Plan) -> F64 {
 fn whole_at(planner: Planner, scale: F64) -> Trial? {
   claim if result is some(trial) { trial.plan.is_sound(planner.request) }
 
-  plan = Plan.round_whole(planner.request, scale)
+  plan = Plan.whole(planner.request, :round(scale))
   if plan.main.scale < scale * just_under { return none }
   Trial { plan, worth: (scale / planner.plain).ln() }
 }

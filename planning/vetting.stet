@@ -5,7 +5,7 @@
 import ../model/layout { Layout }
 import ../model/request { Request }
 import ../model/rules
-import ./plan { Plan, wider_reserve }
+import ./plan { Plan, WholeScale, reserve_at }
 
 pub fn vetted(take proposal: Layout, request: Request) -> Layout {
   proved require not proposal.is_fallback
@@ -30,16 +30,9 @@ fn fallback(request: Request) -> Layout {
   claim result.is_fallback
     and rules.is_whole(result, request.features, request.frame, request.options, request.panels)
 
-  if request.options.round_scale { return round_fallback(request) }
-  Layout { ..Plan.whole(request).to_layout(request), is_fallback: true }
-}
-
-fn round_fallback(request: Request) -> Layout {
-  claim result.is_fallback
-    and rules.is_whole(result, request.features, request.frame, request.options, request.panels)
-
-  layout = Plan.round_whole(request, F64.infinity()).to_layout(request)
-  spec room = wider_reserve(request).room
+  wanted: WholeScale = if request.options.round_scale { :round(F64.infinity()) } else { :largest }
+  layout = Plan.whole(request, wanted).to_layout(request)
+  spec room = reserve_at(request, wanted).room
   prove every feature in request.features {
     feature.role is :backdrop or feature.shape.is_within(room, layout.main.transform)
   }
