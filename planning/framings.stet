@@ -6,7 +6,7 @@
 
 import ../geometry/plane { Rect, fitting_scale }
 import ../model/request { Request }
-import ./outliers { Group }
+import ./groups { Group }
 
 // The bounds that the main view is fitted to, the scale that they allow, and the groups outside.
 pub data Framing { bounds: Rect, scale: F64, departed: List<Group> }

@@ -12,7 +12,8 @@ import ./framings { Framing, earns_margin, framings_of }
 import ./furnishing { Scene, Trial, are_sound, covering_cost, off_center_cost }
 import ./ground { Ground }
 import ./growing { Growth }
-import ./outliers { Group, Outliers }
+import ./groups { Group }
+import ./outliers { Outliers }
 import ./plan { Plan, plain_scale }
 import ./rounding { rounded }
 import ./wishes { Scales, Wish, are_for }

@@ -4,14 +4,27 @@
 
 import ../geometry/linkage { Hierarchy }
 import ../geometry/plane { Rect }
-import ./outliers { Branch, Group, splittings_of }
+import ./branches { Branch, splits_for, splittings_of }
+import ./groups { Group, merged }
+import ./scatters { is_scatter }
+import ./survey { Survey }
 
 // How many sets of strays are tried.
 const set_count = 4
 
-// Ways to group the pieces that lie outside the core. In each, the strays are groups by themselves.
-pub fn regroupings(core: Rect, pieces: [Group], max_insets: Int) -> List<List<Group>> {
-  ranked = pieces.sorted_by(piece => (piece.is_required, merit(piece, core)))
+// In the search for strays, the branches are split this many more times than the insets call for.
+const spare_splits = 32
+
+// Strays don't make a place of a single point while there are at most this many, and together they
+// have at most this share of its importance.
+const max_strays = 8
+const trifling = 0.01
+
+// Ways to group what lies outside the core. In each, the strays are groups by themselves.
+pub fn regroupings(survey: Survey, core: Rect, branches: [Branch]) -> List<List<Group>> {
+  max_insets = survey.request.max_insets
+  ranked = finest_pieces(survey, core, branches)
+    .sorted_by(piece => (piece.is_required, merit(piece, core)))
   optional = ranked[..ranked.count(piece => not piece.is_required)]
 
   // A set takes the pieces of least merit, and ends where the next has far more.
@@ -23,6 +36,16 @@ pub fn regroupings(core: Rect, pieces: [Group], max_insets: Int) -> List<List<Gr
   counts.first_items(set_count).sorted().flat_map(count => {
     groupings_of(core, ranked[count..], max_insets).map(groups => groups + optional[..count])
   })
+}
+
+// No stray is picked from a scatter. Even around a mainland, that limits how many pieces there are.
+fn finest_pieces(survey: Survey, core: Rect, branches: [Branch]) -> List<Group> {
+  max_splits = splits_for(survey.request.max_insets) + spare_splits
+  stages = splittings_of(survey.hierarchy, branches, core, max_splits, branch => {
+    not is_scatter(survey, branch)
+  })
+
+  stages[stages.size - 1].map(cluster => survey.group(cluster))
 }
 
 // A piece has more if it's important, and less if it's far off. This is the logarithm of the ratio.
@@ -42,18 +65,26 @@ fn groupings_of(core: Rect, pieces: [Group], max_insets: Int) -> List<List<Group
     }
   }
 
-  splittings_of(hierarchy, branches, core, max_insets, _ => true).map(clusters => {
+  splittings_of(hierarchy, branches, core, splits_for(max_insets), _ => true).map(clusters => {
     clusters.map(cluster => merged(hierarchy.members(cluster).map(at => pieces[at])))
   })
 }
 
-fn merged(pieces: [Group]) -> Group {
-  var bounds = pieces[0].bounds
-  for piece in pieces { bounds = bounds.union(piece.bounds) }
-  Group {
-    members: Frozen.of(pieces.flat_map(piece => copy piece.members[..]).sorted()),
-    bounds,
-    share: pieces.sum(piece => piece.share),
-    is_required: pieces.any(piece => piece.is_required),
+// Whether a cluster would be a single point, but for a few trifling optional features that lie
+// apart from it.
+pub fn is_point_with_strays(survey: Survey, cluster: Int) -> Bool {
+  clusters = survey.hierarchy.clusters
+  var rest = cluster
+  while clusters[rest].bounds.longer_side() > 0.0 {
+    (a, b) = clusters[rest].halves else return false
+    (greater, lesser) = if survey.shares[a] >= survey.shares[b] { (a, b) } else { (b, a) }
+    are_strays = clusters[cluster].size - clusters[greater].size <= max_strays
+      and clusters[lesser].bounds.longer_side() < clusters[rest].gap
+      and survey.shares[cluster] <= (1.0 + trifling) * survey.shares[greater]
+      and not survey.group(lesser).is_required
+    if not are_strays { return false }
+    rest = greater
   }
+
+  true
 }

@@ -9,7 +9,7 @@ import ../model/layout { Reason }
 import ../model/request { Request }
 import ./crowds { Patch, readable_scale }
 import ./framings { Framing, put_back_scale }
-import ./outliers { Group }
+import ./groups { Group }
 
 // An inset's features count half as much as the main view's, or a crowd of islets would shrink the
 // main view for its own sake.
