@@ -1,16 +1,13 @@
 // Slides and shrinks the main view until it's clear of the panels.
 
 import ../geometry/plane { Alignment, Rect, centered, fitting_scale }
-import ../model/panels { hair }
 import ../model/request { Request }
 import ./floating { Placing, place_floating }
 import ./footprints { Footprint }
 import ./framings { Framing, put_back_scale }
 import ./furnishing { covering_cost, off_center_cost }
 import ./ground { Ground }
-
-// The main view is tried at this many steps across its slack each way, and beside each panel.
-const slide_steps = 64
+import ./places { Opening }
 
 // The search for a scale goes down by about this share at a time, but by more if that would take
 // too many steps. It then halves the last step this many times.
@@ -91,15 +88,9 @@ fn slides_of(footprint: Footprint) -> List<Slide> {
   room = request.room()
   (width, height) =
     (footprint.bounds.width() * footprint.scale, footprint.bounds.height() * footprint.scale)
-  padded = fixed.map(box => box.grown(request.padding()))
-  xs = shares(room.min_x, room.max_x, width, padded.map(box => (box.min_x, box.max_x)))
-  ys = shares(room.min_y, room.max_y, height, padded.map(box => (box.min_y, box.max_y)))
-  var clear = List<Slide>()
-  for y in ys {
-    for x in xs {
-      if slide_to(footprint, Alignment { x, y }, fixed) is some(slide) { clear.push(slide) }
-    }
-  }
+  obstacles = fixed.map(box => box.grown(request.padding()))
+  places = Opening { room, width, height, obstacles }.main_view_places()
+  clear = places.filter_map(alignment => slide_to(footprint, alignment, fixed))
 
   (slack_x, slack_y) = (1.0 - width / room.width(), 1.0 - height / room.height())
   var found = List<Slide>()
@@ -121,20 +112,6 @@ pub fn slide_to(footprint: Footprint, alignment: Alignment, fixed: [Rect]) -> Sl
   var covered = 0.0
   for box in fixed { covered += try footprint.covered_by(box, main) }
   Slide { alignment, covered }
-}
-
-// Where content of some length might sit along one axis, between two walls and among some spans.
-// Each is a share of its slack.
-fn shares(low: F64, high: F64, length: F64, spans: [(F64, F64)]) -> List<F64> {
-  slack = high - low - length
-  if slack <= hair(high) { return [0.5] }
-
-  var found = List.filled_by(slide_steps + 1, step => F64(step) / F64(slide_steps))
-  for (start, end) in spans {
-    found.extend([(start - hair(start) - length - low) / slack, (end + hair(end) - low) / slack])
-  }
-
-  found.filter(share => 0.0 <= share <= 1.0)
 }
 
 // The center, and each edge that the content has room to slide to.

@@ -5,7 +5,7 @@ import ../model/request { Request, drawn_with_bounds }
 import ./framings { Framing, earns_margin }
 import ./ground { Ground }
 import ./plan { Plan, PlannedInset, locator_of, margin_from_bounds }
-import ./spots { Need, Spot, distance, find_spot, toward }
+import ./spots { Need, Spot, Target, distance, find_spot, toward }
 import ./wishes { Scales, Sizing, Wish, are_for }
 
 // What it costs to cover all of the importance, and to push the main view a whole frame off center.
@@ -185,19 +185,22 @@ fn Scene.offer(self, plan: Plan, keep_clear: [Rect], wish: Wish, sizing: Sizing)
 
 pub fn need_of(request: Request, wish: Wish, sizing: Sizing, main: Transform) -> Need {
   target = if wish.place is some(alignment) {
-    alignment.center_in(request.room(), sizing.width, sizing.height)
+    Target {
+      point: alignment.center_in(request.room(), sizing.width, sizing.height),
+      aim: :former_place,
+    }
   } else {
-    toward(main.apply(wish.bounds.center()), request.main_box)
+    Target { point: toward(main.apply(wish.bounds.center()), request.main_box), aim: :own_side }
   }
 
-  Need { width: sizing.width, height: sizing.height, target, had_place: wish.place is not none }
+  Need { width: sizing.width, height: sizing.height, target }
 }
 
 // What it's worth to grant a wish in a spot.
 pub fn worth_in(request: Request, wish: Wish, sizing: Sizing, spot: Spot, need: Need) -> F64 {
   // The first third is free, since even the nearest corner may be that far from the target.
   astray = if wish.is_required {
-    max(0.0, distance(spot.box, need.target, request.room()) - 0.33)
+    max(0.0, distance(spot.box, need.target.point, request.room()) - 0.33)
   } else {
     0.0
   }

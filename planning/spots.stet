@@ -1,25 +1,28 @@
-// Finds the best vacant spot for a box of a given size.
+// Finds the best vacant spot for an inset or a floating panel.
 
 import ../geometry/plane { Point, Rect, Transform }
 import ../model/request { Request }
 import ./ground { Ground }
+import ./places { Opening, Places, close_steps, finest_steps, usual_steps }
 
-// Spots are tried at this many steps across the frame each way, and beside each obstacle. A box
-// that had a place gets a closer look, since its bay or hole may now be a tight fit.
-const steps = 40
-const close_steps = 160
+// What an inset would like to be near, how closely it looks, and how much that counts. At a round
+// scale it would like to stay where it was, and its bay or hole may now be a tight fit.
+pub table Aim  | steps: Int  | pull: F64 {
+  own_side     | usual_steps | 1.0
+  former_place | close_steps | 4.0
+}
 
-// The search for empty room mustn't miss the far edge, and with a power of two, rounding can't.
-const finest_steps = 256
+// A point of the frame that an inset would like to be near.
+pub data Target { point: Point, aim: Aim }
 
-// What a box is looking for: its size, and a point of the frame that it would like to be near.
-// That's where it was, if it had a place.
-pub data Need { width: F64, height: F64, target: Point, had_place: Bool = false }
+// What an inset is looking for.
+pub data Need { width: F64, height: F64, target: Target }
 
 // `covered` is the share of importance in the optional features that the box hides.
 pub data Spot { box: Rect, covered: F64 }
 
-// The spot is the padding away from the frame's edges, required features and obstacles.
+// An inset's spot, which is the padding away from the frame's edges, required features and
+// obstacles.
 pub fn find_spot(
   request: Request,
   ground: Ground,
@@ -33,8 +36,8 @@ pub fn find_spot(
 
   claim if result is some(spot) { request.room().encloses(spot.box) }
 
-  step_count = if need.had_place { close_steps } else { steps }
-  best_spot(request, obstacles, need, step_count, box => {
+  places = places_for(request, obstacles, need, need.target.aim.steps)
+  best_spot(request, places, obstacles, :inset(need.target), box => {
     ground.covered_share(box.grown(request.padding()), main)
   })
 }
@@ -54,8 +57,9 @@ pub fn find_empty_spot(
 
   claim if result is some(spot) { request.room().encloses(spot.box) }
 
+  places = places_for(request, obstacles, need, finest_steps)
   var is_any_close = false
-  plain = best_spot(request, obstacles, need, finest_steps, box => {
+  plain = best_spot(request, places, obstacles, :inset(need.target), box => {
     surround = request.almost_padded(box)
     if not ground.may_be_empty(surround, main) { return none }
     is_any_close = true
@@ -63,56 +67,55 @@ pub fn find_empty_spot(
   })
 
   if plain is not none or not is_any_close { return plain }
-  best_spot(request, obstacles, need, finest_steps, box => {
+  best_spot(request, places, obstacles, :inset(need.target), box => {
     if ground.is_empty(request, request.almost_padded(box), main) { some(0.0) } else { none }
   })
 }
 
-// `covered_by` gives the share of importance under a box, or none if the box may not go there.
-fn best_spot(
+fn places_for(request: Request, obstacles: [Rect], need: Need, steps: Int) -> Places {
+  claim identical(result.room, request.room())
+
+  // Rectangles that touch aren't apart, so an inset stands a hair farther off than the padding.
+  standoff = request.padding() + request.main_box.longer_side() * 1e-12
+  opening = Opening {
+    room: request.room(),
+    width: need.width,
+    height: need.height,
+    obstacles: obstacles.map(box => box.grown(standoff)),
+  }
+
+  opening.inset_places(steps)
+}
+
+// What a spot is for. A panel has no side of its own, so any corner suits it as well as another.
+pub type Tenant = inset(Target) | panel
+
+// The place that covers least, and after that, looks best. `covered_by` gives the share of
+// importance under a box, or none if the box may not go there.
+pub fn best_spot(
   request: Request,
+  places: Places,
   obstacles: [Rect],
-  need: Need,
-  step_count: Int,
+  tenant: Tenant,
   covered_by: fn(Rect) -> F64?,
 ) -> Spot? {
-  claim if result is some(spot) {
+  claim if result is some(spot) and tenant is :inset(_) {
     every obstacle in obstacles { spot.box.is_apart_from(obstacle) }
   }
 
-  claim if result is some(spot) { request.room().encloses(spot.box) }
+  claim if result is some(spot) { places.room.encloses(spot.box) }
 
-  room = request.room()
-  padding = request.padding()
-
-  // Rectangles that touch aren't apart, so a box stands a hair farther off than the padding.
-  standoff = padding + request.main_box.longer_side() * 1e-12
-  xs = starts(
-    room.min_x,
-    room.max_x,
-    need.width,
-    step_count,
-    obstacles.map(each => (each.min_x - standoff, each.max_x + standoff)),
-  )
-  ys = starts(
-    room.min_y,
-    room.max_y,
-    need.height,
-    step_count,
-    obstacles.map(each => (each.min_y - standoff, each.max_y + standoff)),
-  )
-
+  room = places.room
   var best: Spot? = none, lowest_cost = F64.infinity()
-  for y in ys {
-    // Rounding mustn't take a box past the edge that it's flush with.
-    row = Rect { ..room, min_y: y, max_y: min(y + need.height, room.max_y) }
-    in_row = obstacles.filter(each => not is_clear_of(row, each, padding))
-    for x in xs {
-      box = Rect { ..row, min_x: x, max_x: min(x + need.width, room.max_x) }
-      if not in_row.all(each => is_clear_of(box, each, padding)) { continue }
+  for (min_y, max_y) in places.rows {
+    row = Rect { ..room, min_y, max_y }
+    in_row = obstacles.filter(each => not tenant.clears(request, row, each))
+    for (min_x, max_x) in places.columns {
+      box = Rect { ..row, min_x, max_x }
+      if not in_row.all(each => tenant.clears(request, box, each)) { continue }
       if from_corners(box, room) >= lowest_cost { continue }
       covered = covered_by(box) else continue
-      cost = awkwardness(box, room, need) + covering(covered)
+      cost = tenant.awkwardness(box, room) + covering(covered)
       if cost < lowest_cost {
         best = Spot { box, covered }
         lowest_cost = cost
@@ -123,45 +126,31 @@ fn best_spot(
   best
 }
 
-fn is_clear_of(box: Rect, obstacle: Rect, padding: F64) -> Bool {
-  box.is_apart_from(obstacle) and box.grown(padding).is_apart_from(obstacle)
-}
-
-// Where a box of some length might start along one axis, between two walls and among some spans.
-fn starts(low: F64, high: F64, length: F64, step_count: Int, spans: [(F64, F64)]) -> List<F64> {
-  claim every start in result { low <= start and min(start + length, high) <= high }
-
-  slack = high - low - length
-  if slack < 0.0 { return [] }
-
-  var found = List.filled_by(step_count + 1, step => low + slack * F64(step) / F64(step_count))
-  for (start, end) in spans { found.extend([start - length, end]) }
-  found.sort_by(start => start)
-  found.dedup()
-  found.retain(start => low <= start <= low + slack and keeps_length(start, length, high))
-  found
-}
-
-// Far along a very long frame, floats are so coarse that a box would come out another size.
-fn keeps_length(start: F64, length: F64, high: F64) -> Bool {
-  claim if result { min(start + length, high) <= high }
-
-  (min(start + length, high) - start - length).abs() <= length * 1e-9
-}
-
-// This goes by ratios, so that the lesser of two minor features is still the one to be covered.
-pub fn covering(share: F64) -> F64 {
-  if share > 0.0 { 10.0 + 2.0 * (share * 1e12).log1p() } else { 0.0 }
+// An inset may never touch an obstacle, even with no padding. A panel may be exactly the padding
+// from one, since a caller may have sized it to fit.
+fn Tenant.clears(self, request: Request, box: Rect, obstacle: Rect) -> Bool {
+  match self {
+    :inset(_) =>
+      box.is_apart_from(obstacle) and box.grown(request.padding()).is_apart_from(obstacle)
+    :panel => not request.almost_padded(box).overlaps(obstacle)
+  }
 }
 
 // A box looks best against an edge, better still in a corner, and near what it stands for. This is
 // always under 10, so any of it is better than covering a feature.
-fn awkwardness(box: Rect, room: Rect, need: Need) -> F64 {
-  pull = if need.had_place { 4.0 } else { 1.0 }
-  from_corners(box, room) + pull * distance(box, need.target, room)
+fn Tenant.awkwardness(self, box: Rect, room: Rect) -> F64 {
+  from_corners(box, room) + match self {
+    :inset(target) => target.aim.pull * distance(box, target.point, room)
+    :panel => 0.0
+  }
 }
 
-pub fn from_corners(box: Rect, room: Rect) -> F64 {
+// This goes by ratios, so that the lesser of two minor features is still the one to be covered.
+fn covering(share: F64) -> F64 {
+  if share > 0.0 { 10.0 + 2.0 * (share * 1e12).log1p() } else { 0.0 }
+}
+
+fn from_corners(box: Rect, room: Rect) -> F64 {
   from_side = min(box.min_x - room.min_x, room.max_x - box.max_x) / room.width()
   from_end = min(box.min_y - room.min_y, room.max_y - box.max_y) / room.height()
   4.0 * min(from_side, from_end) + from_side + from_end

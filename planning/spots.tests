@@ -11,7 +11,7 @@ fn spot_for(side: F64, target: Point, obstacles: [Rect] = [], role: Role = :requ
   request = Request(features, frame, 1, Options {})
   bounds = request.bounds[0]
   main = place(bounds, request.room(), 1.0)
-  need = Need { width: side, height: side, target }
+  need = Need { width: side, height: side, target: Target { point: target, aim: :own_side } }
   find_spot(request, Ground(request, [0], bounds, 1.0), main, obstacles, need)
 }
 
@@ -34,7 +34,7 @@ test "empty room is found where a box only fits against the far edge" {
   request = Request(features, Frame { width: 900.0, height: 600.0 }, 1, Options {})
   bounds = request.bounds[0]
   main = place(bounds, request.room(), 1.0, Alignment { x: 0.5, y: 0.0 })
-  need = Need { width: side, height: side, target: top_right }
+  need = Need { width: side, height: side, target: Target { point: top_right, aim: :own_side } }
   spot = find_empty_spot(request, Ground(request, [0], bounds, 1.0), main, [], need)
   expect spot is some(found) and found.box.max_y.is_near(588.0, 1e-9)
 }
