@@ -5,9 +5,9 @@ import ../model/request { Request }
 import ./floating { Placing, place_floating }
 import ./footprints { Footprint }
 import ./framings { Framing, put_back_scale }
-import ./furnishing { covering_cost, off_center_cost }
-import ./ground { Ground }
 import ./places { Opening }
+import ./sites { Site }
+import ./trials { covering_cost, off_center_cost }
 
 // The search for a scale goes down by about this share at a time, but by more if that would take
 // too many steps. It then halves the last step this many times.
@@ -25,8 +25,8 @@ pub fn Stance.covered(self) -> F64 { @slide.covered + @floating.covered }
 
 // The scale that's worth most once the panels are clear, or none if no scale that's of any use
 // clears them. A panel may fit a hole only at a large scale, so this can't just bisect.
-pub fn clearing_scale(request: Request, framing: Framing, ground: Ground) -> F64? {
-  depth = max(0.0, (framing.scale / least_useful_scale(request, framing)).ln())
+pub fn clearing_scale(site: Site) -> F64? {
+  depth = max(0.0, (site.framing.scale / least_useful_scale(site.request, site.framing)).ln())
   steps = (depth / scale_step).ceil().to_int_clamped(1, max_scale_steps)
 
   // A shrink here is the logarithm of what the scale is divided by, which is also what that costs.
@@ -34,7 +34,7 @@ pub fn clearing_scale(request: Request, framing: Framing, ground: Ground) -> F64
   for count in 0..=steps {
     shrink = F64(count) * step
     if shrink >= lowest_cost { break }
-    if cost_of(request, framing, ground, shrink) is some(cost) and cost < lowest_cost {
+    if cost_of(site, shrink) is some(cost) and cost < lowest_cost {
       best = shrink
       lowest_cost = cost
     }
@@ -43,15 +43,13 @@ pub fn clearing_scale(request: Request, framing: Framing, ground: Ground) -> F64
   var shrink = try best
   for _ in 0..halvings {
     step /= 2.0
-    if step < shrink
-        and cost_of(request, framing, ground, shrink - step) is some(cost)
-        and cost < lowest_cost {
+    if step < shrink and cost_of(site, shrink - step) is some(cost) and cost < lowest_cost {
       shrink -= step
       lowest_cost = cost
     }
   }
 
-  framing.scale / shrink.exp()
+  site.framing.scale / shrink.exp()
 }
 
 // Below this, a group would miss its margin, or the room that's sure to be left would do better.
@@ -65,8 +63,8 @@ fn least_useful_scale(request: Request, framing: Framing) -> F64 {
   least
 }
 
-fn cost_of(request: Request, framing: Framing, ground: Ground, shrink: F64) -> F64? {
-  stances = stances_of(Footprint(request, framing, ground, framing.scale / shrink.exp()))
+fn cost_of(site: Site, shrink: F64) -> F64? {
+  stances = stances_of(Footprint(site, site.framing.scale / shrink.exp()))
   shrink + covering_cost * (try stances.min_by(stance => stance.covered())).covered()
 }
 
@@ -78,16 +76,16 @@ pub fn stances_of(footprint: Footprint) -> List<Stance> {
 }
 
 fn slides_of(footprint: Footprint) -> List<Slide> {
-  request = footprint.request
-  wanted = alignments(request, footprint.bounds, footprint.scale)
+  request = footprint.site.request
+  bounds = footprint.site.framing.bounds
+  wanted = alignments(request, bounds, footprint.scale)
   fixed = request.fixed_in_view()
   if fixed.is_empty() {
     return wanted.map(alignment => Slide { alignment, covered: 0.0 })
   }
 
   room = request.room()
-  (width, height) =
-    (footprint.bounds.width() * footprint.scale, footprint.bounds.height() * footprint.scale)
+  (width, height) = (bounds.width() * footprint.scale, bounds.height() * footprint.scale)
   obstacles = fixed.map(box => box.grown(request.padding()))
   places = Opening { room, width, height, obstacles }.main_view_places()
   clear = places.filter_map(alignment => slide_to(footprint, alignment, fixed))

@@ -16,7 +16,7 @@ data Floater { at: Int, width: F64, height: F64 }
 // Keeps clear of the fixed panels, and of whatever else is taken. The largest is placed first, but
 // one that finds no room goes first in the next attempt.
 pub fn place_floating(footprint: Footprint, main: Transform, taken: [Rect] = []) -> Placing? {
-  request = footprint.request
+  request = footprint.site.request
   obstacles = taken + request.fixed_in_view()
   var order = List<Floater>()
   for at, panel in request.panels {
@@ -62,10 +62,10 @@ fn spots_in_order(
 }
 
 fn spot_for(footprint: Footprint, main: Transform, obstacles: [Rect], floater: Floater) -> Spot? {
-  request = footprint.request
+  request = footprint.site.request
 
   // The main view's bounds aren't in the way, but a place beside them is worth a try.
-  beside = obstacles + [main.apply_to_rect(footprint.bounds)]
+  beside = obstacles + [main.apply_to_rect(footprint.site.framing.bounds)]
   opening = Opening {
     room: request.room(),
     width: floater.width,
@@ -75,7 +75,7 @@ fn spot_for(footprint: Footprint, main: Transform, obstacles: [Rect], floater: F
 
   // A bay or a hole is largest before the main view shrinks, so there a closer look may save it
   // from that. The same goes for a round scale, where shrinking would cost a whole step.
-  may_look_closer = footprint.is_full_size or footprint.is_exact
+  may_look_closer = footprint.is_full_size() or footprint.is_exact
   var found: Spot? = none
   for steps in [usual_steps, close_steps] {
     found = best_spot(request, opening.panel_places(steps), obstacles, :panel, box => {

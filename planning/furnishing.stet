@@ -1,64 +1,87 @@
 // Makes one trial plan: places the main view, and tucks insets into the room that it leaves.
 
 import ../geometry/plane { Alignment, Rect, Transform, fitting_scale, place }
+import ../model/panels { fixed_boxes }
 import ../model/request { Request, drawn_with_bounds }
-import ./framings { Framing, earns_margin }
-import ./ground { Ground }
+import ./clearing { Stance }
+import ./floating { place_floating }
+import ./footprints { Footprint }
+import ./framings { earns_margin }
 import ./plan { Plan, PlannedInset, locator_of, margin_from_bounds }
 import ./spots { Need, Spot, Target, distance, find_spot, toward }
-import ./wishes { Scales, Sizing, Wish, are_for }
-
-// What it costs to cover all of the importance, and to push the main view a whole frame off center.
-pub const covering_cost = 3.0
-pub const off_center_cost = 0.02
+import ./trials { Grant, Trial, are_sound, covering_cost, off_center_cost }
+import ./wishes { Sizing, Wish, are_for }
 
 // What it costs to put a required group a whole frame away from the side where it really is.
 const wrong_side_cost = 0.15
 
-// Showing the whole drawing with no insets is worth 0. `covered` is the share of importance that's
-// under its insets and panels.
-pub data Trial { plan: Plan, worth: F64, covered: F64 = 0.0, grants: List<Grant> = [] }
-
-// For each of a trial's insets, its wish, and what it adds to the trial's worth.
-pub data Grant { wish: Wish, worth: F64 }
-
-pub spec fn are_sound(trials: [Trial], request: Request) -> Bool {
-  every trial in trials { trial.plan.is_sound(request) }
-}
-
-pub data Scene {
-  request: read Request,
-  framing: read Framing,
-  // The main view's features, and the ground that they take up.
-  subjects: Frozen<List<Int>>,
-  ground: read Ground,
-  wishes: List<Wish>,
+// A main view at one scale, and the insets that are wanted in it.
+pub type Scene {
+  pub readonly footprint: Footprint,
+  pub readonly wishes: List<Wish>,
   // The sizes to try for an inset's longest side, from the largest down.
   limits: [F64],
-  // Whether the main view's scale is a round one, which has to be kept to the last digit.
-  is_exact: Bool = false,
   // Whether an inset may cover an optional feature where that pays.
+  may_cover: Bool,
+}
+  claim are_for(@wishes, @footprint.site.framing.departed)
+
+pub fn Scene.new(
+  take footprint: Footprint,
+  take wishes: List<Wish>,
+  limits: [F64],
   may_cover: Bool = true,
+) -> Scene {
+  proved require are_for(wishes, footprint.site.framing.departed)
+
+  Scene { footprint, wishes, limits, may_cover }
+}
+
+pub fn Scene.request(self) -> read Request { @footprint.site.request }
+
+// A floating panel may take the only spot that suits an inset, or the reverse. So each gets a turn
+// at choosing first. A trial that's worth no more than `bar` may be passed over.
+pub fn Scene.trials(self, stance: Stance, bar: F64) -> List<Trial> {
+  claim are_sound(result, @request())
+
+  slide = stance.slide
+  fixed = fixed_boxes(@request().panels)
+  var found = List<Trial>()
+  if fixed.size < @request().panels.size
+      and @furnish(slide.alignment, fixed) is some(trial)
+      and trial.worth - covering_cost * slide.covered > bar
+      and place_floating(@footprint, trial.plan.main, trial.plan.taken()) is some(floating)
+      and (@may_cover or floating.covered <= stance.floating.covered) {
+    found.push(trial.with_panels(floating.boxes, slide.covered + floating.covered))
+  }
+
+  if @furnish(slide.alignment, stance.floating.boxes) is some(trial) {
+    found.push(trial.with_panels(stance.floating.boxes, stance.covered()))
+  }
+
+  found
 }
 
 // Grants what wishes it can, around the panels. Returns none if a group wouldn't earn its margin at
 // this scale, or if a required one finds no room.
-pub fn Scene.furnish(self, scales: Scales, alignment: Alignment, panels: [Rect]) -> Trial? {
-  proved require @framing.is_measured(@request, @subjects[..])
-    and are_for(@wishes, @framing.departed)
-  claim if result is some(trial) { trial.plan.is_sound(@request) }
+pub fn Scene.furnish(self, alignment: Alignment, panels: [Rect]) -> Trial? {
+  claim if result is some(trial) { trial.plan.is_sound(@request()) }
 
   // A group that is left out earns the margin too.
   claim if result is some(trial) {
-    every group in @framing.departed { trial.plan.gains_margin_by(@request, group.members[..]) }
+    every group in @footprint.site.framing.departed {
+      trial.plan.gains_margin_by(@request(), group.members[..])
+    }
   }
 
-  room = @request.room()
-  kept = @framing.bounds
-  main = @request.place_main(kept, scales.main, alignment, @is_exact)
-  proof drawn_with_bounds(@request, @subjects[..], kept, @request.main_box, main)
-  for group in @framing.departed {
-    if not earns_margin(@request, kept, main.scale, group.bounds) { return none }
+  site = @footprint.site
+  request = site.request
+  room = request.room()
+  kept = site.framing.bounds
+  main = @footprint.main(alignment)
+  proof drawn_with_bounds(request, site.subjects[..], kept, request.main_box, main)
+  for group in site.framing.departed {
+    if not earns_margin(request, kept, main.scale, group.bounds) { return none }
   }
 
   // A group that has moved may still reach into the frame, and mustn't be covered there either.
@@ -67,19 +90,21 @@ pub fn Scene.furnish(self, scales: Scales, alignment: Alignment, panels: [Rect])
     if is_kept_clear { main.apply_to_rect(wish.bounds) } else { none }
   })
 
-  keep_clear.append(@request.in_view(panels))
+  keep_clear.append(request.in_view(panels))
 
-  var plan = Plan(main, @subjects, panels), grants = List<Grant>(), covered = 0.0
-  var worth = (scales.main / scales.plain).ln()
+  var plan = Plan(main, site.subjects, panels), grants = List<Grant>(), covered = 0.0
+  var worth = (@footprint.scale / site.plain).ln()
   worth -= off_center_cost * distance(main.apply_to_rect(kept), room.center(), room)
-  prove every group in @framing.departed { plan.gains_margin_by(@request, group.members[..]) } by {
-    margin_from_bounds(plan, @request, kept, group.members[..], group.bounds)
+  prove every group in site.framing.departed {
+    plan.gains_margin_by(request, group.members[..])
+  } by {
+    margin_from_bounds(plan, request, kept, group.members[..], group.bounds)
   }
 
   for done, wish in @wishes {
-    invariant plan.earns_margins(@request)
+    invariant plan.earns_margins(request)
     invariant every inset in plan.insets {
-      inset.reason is :crowded or @request.draws(inset.subjects[..], inset.box, inset.transform)
+      inset.reason is :crowded or request.draws(inset.subjects[..], inset.box, inset.transform)
     }
 
     invariant every earlier in @wishes[..done] {
@@ -88,7 +113,7 @@ pub fn Scene.furnish(self, scales: Scales, alignment: Alignment, panels: [Rect])
       }
     }
 
-    if plan.insets.size < @request.max_insets
+    if plan.insets.size < request.max_insets
         and not wish.stays_out
         and @best_offer(plan, keep_clear, wish) is some(offer) {
       if wish.reason is :crowded {
@@ -111,11 +136,12 @@ pub fn Scene.furnish(self, scales: Scales, alignment: Alignment, panels: [Rect])
 
 // The inset is the wish's own, and holds all that's within the wish's bounds.
 spec fn Scene.grants(self, inset: PlannedInset, wish: Wish) -> Bool {
+  request = @request()
   identical(inset.subjects, wish.members)
     and identical(inset.reason, wish.reason)
-    and @request.main_box.encloses(inset.box)
-    and if @request.has_bounds(wish.members[..], wish.bounds) {
-      @request.draws(wish.members[..], inset.box, inset.transform)
+    and request.main_box.encloses(inset.box)
+    and if request.has_bounds(wish.members[..], wish.bounds) {
+      request.draws(wish.members[..], inset.box, inset.transform)
     } else {
       true
     }
@@ -134,7 +160,7 @@ fn Scene.best_offer(self, plan: Plan, keep_clear: [Rect], wish: Wish) -> Offer? 
   var best: Offer? = none, tried: Sizing? = none
   var worth_to_beat = if wish.is_required { -F64.infinity() } else { wish.denied_worth }
   for limit in @limits {
-    sizing = wish.sizing(@request, limit) else break
+    sizing = wish.sizing(@request(), limit) else break
     if wish.worth(sizing.scale) <= worth_to_beat { break }
     if tried == sizing { continue }
     tried = sizing
@@ -154,19 +180,20 @@ fn Scene.offer(self, plan: Plan, keep_clear: [Rect], wish: Wish, sizing: Sizing)
 
   claim if result is some(offer) { @grants(offer.inset, wish) }
 
+  request = @request()
   var obstacles = plan.insets.map(inset => inset.box) + keep_clear
   if wish.reason is :crowded {
     // The locator will be the same wherever the box goes, apart from rounding.
     trial_box = Rect.sized(0.0, 0.0, sizing.width, sizing.height)
-    obstacles.push(locator_of(trial_box, try fill(@request, trial_box, wish, sizing), plan.main))
+    obstacles.push(locator_of(trial_box, try fill(request, trial_box, wish, sizing), plan.main))
   }
 
-  need = need_of(@request, wish, sizing, plan.main)
-  spot = try find_spot(@request, @ground, plan.main, obstacles, need)
+  need = need_of(request, wish, sizing, plan.main)
+  spot = try find_spot(request, @footprint.site.ground, plan.main, obstacles, need)
   if spot.covered > 0.0 and not @may_cover { return none }
-  transform = try fill(@request, spot.box, wish, sizing)
-  proof if @request.has_bounds(wish.members[..], wish.bounds) {
-    drawn_with_bounds(@request, wish.members[..], wish.bounds, spot.box, transform)
+  transform = try fill(request, spot.box, wish, sizing)
+  proof if request.has_bounds(wish.members[..], wish.bounds) {
+    drawn_with_bounds(request, wish.members[..], wish.bounds, spot.box, transform)
   }
 
   if wish.reason is :crowded {
@@ -178,7 +205,7 @@ fn Scene.offer(self, plan: Plan, keep_clear: [Rect], wish: Wish, sizing: Sizing)
 
   Offer {
     inset: PlannedInset { box: spot.box, transform, subjects: wish.members, reason: wish.reason },
-    worth: worth_in(@request, wish, sizing, spot, need),
+    worth: worth_in(request, wish, sizing, spot, need),
     covered: spot.covered,
   }
 }

@@ -2,30 +2,23 @@
 // alignments, tucks the insets into the room that's left, and adds up what that's worth.
 
 import ../geometry/plane { Rect }
-import ../model/panels { fixed_boxes }
 import ../model/request { Request }
-import ./clearing { Stance, clearing_scale, stances_of }
+import ./clearing { clearing_scale, stances_of }
 import ./crowds { Patch, crowded_patches }
-import ./floating { place_floating }
 import ./footprints { Footprint }
 import ./framings { Framing, earns_margin, framings_of }
-import ./furnishing { Scene, Trial, are_sound, covering_cost, off_center_cost }
-import ./ground { Ground }
-import ./growing { Growth }
+import ./furnishing { Scene }
 import ./groups { Group }
+import ./growing { best_once_grown }
 import ./outliers { Outliers }
 import ./plan { Plan, plain_scale }
 import ./rounding { rounded }
-import ./wishes { Scales, Wish, are_for }
+import ./sites { Site }
+import ./trials { Trial, are_sound, covering_cost, off_center_cost }
+import ./wishes { Scales, Wish, are_for, largest_side }
 
 // The main view may give up some of its scale to make room, or to let a large group have an inset.
 const shrinks = [1.0, 0.95, 0.9, 0.84, 0.77, 0.7, 0.6, 0.5, 0.4]
-
-// The longest side of an inset is tried at this many sizes.
-const size_count = 6
-
-// Large insets may leave no room for the last, so they're also all held to smaller sizes.
-pub const first_limits = [0, size_count / 2, size_count - 1]
 
 // How many of the most promising framings are tried for each number of required insets.
 const framings_per_count = 3
@@ -45,7 +38,7 @@ pub fn best_plan(request: Request) -> Plan {
   }
 
   patches = crowded_patches(request, plain)
-  planner = Planner { request, plain, patches, limits: size_limits(request) }
+  planner = Planner { request, plain, patches }
   framings = planner.shortlist()
   var chosen = framings.size - 1
   for at, framing in framings {
@@ -55,20 +48,13 @@ pub fn best_plan(request: Request) -> Plan {
   }
 
   if request.options.round_scale {
-    rounded(planner, best.plan, framings[chosen])
+    rounded(request, plain, best.plan, framings[chosen])
   } else {
     best.plan
   }
 }
 
-// `limits` are the sizes to try for an inset's longest side, from the largest down.
-pub data Planner { request: read Request, plain: F64, patches: List<Patch>, limits: List<F64> }
-
-fn size_limits(request: Request) -> List<F64> {
-  least = request.length(request.options.min_inset_size)
-  most = request.length(request.options.max_inset_size)
-  List.filled_by(size_count, step => most * (least / most).pow(F64(step) / F64(size_count - 1)))
-}
+data Planner { request: read Request, plain: F64, patches: List<Patch> }
 
 // The framings to try, from the most promising down. Some are kept for each number of insets, since
 // there may be no room for those that need the most. The last is the whole drawing.
@@ -149,9 +135,9 @@ fn Planner.wishes(self, framing: Framing, scale: F64, limit: F64) -> List<Wish> 
 }
 
 // What a plan would be worth if there were room for everything, or none if there can't be one.
-fn Planner.promise(self, framing: Framing, scale: F64, limit: F64) -> F64? {
+fn Planner.promise(self, wishes: [Wish], scale: F64, limit: F64) -> F64? {
   var promise = (scale / @plain).ln()
-  for at, wish in @wishes(framing, scale, limit) {
+  for at, wish in wishes {
     if wish.is_required and wish.sizing(@request, limit) is none { return none }
     promise += wish.denied_worth
     if at < @request.max_insets { promise += wish.gain(@request, limit) }
@@ -163,13 +149,14 @@ fn Planner.promise(self, framing: Framing, scale: F64, limit: F64) -> F64? {
 // The most that a framing promises at any scale that earns its margins. A group may be too large
 // for an inset until the main view has shrunk. Once none is, shrinking only promises less.
 fn Planner.best_promise(self, framing: Framing) -> F64? {
+  limit = largest_side(@request)
   var best: F64? = none
   for shrink in shrinks {
     scale = framing.scale * shrink
     earns_margins =
       framing.departed.all(group => earns_margin(@request, framing.bounds, scale, group.bounds))
     if not earns_margins { break }
-    promise = @promise(framing, scale, @limits[0]) else continue
+    promise = @promise(@wishes(framing, scale, limit), scale, limit) else continue
     best = max(best else promise, promise)
     if @could_inset_every_group(framing, scale) { break }
   }
@@ -181,7 +168,7 @@ fn Planner.could_inset_every_group(self, framing: Framing, scale: F64) -> Bool {
   scales = Scales { main: scale, plain: @plain }
   framing.departed.all(group => {
     wish = Wish.for_group(@request, group, @patches, framing, scales)
-    wish.sizing(@request, @limits[0]) is not none
+    wish.sizing(@request, largest_side(@request)) is not none
   })
 }
 
@@ -190,32 +177,21 @@ fn Planner.try_framing(self, edit best: Trial, proposed: Framing) {
 
   // Mapping the ground is the slow part, so it's only done for a framing that might win.
   if @best_promise(proposed) is some(most) and most <= best.worth { return }
-  (framing, kept) = proposed.measured(@request)
-  subjects = Frozen.of(kept)
-  ground = Ground(@request, subjects[..], framing.bounds, framing.scale)
+  site = Site(@request, @plain, proposed)
 
-  for scale in @scales(framing, ground) {
-    footprint = Footprint(@request, framing, ground, scale)
+  for scale in scales_for(site) {
+    footprint = Footprint(site, scale)
     stances = stances_of(footprint)
     var rivals = List<Trial>(), bar = best.worth
 
-    for first_limit in first_limits {
+    for limits in site.ladders {
       invariant are_sound(rivals, @request)
 
-      limits = @limits[first_limit..]
-      promise = @promise(framing, scale, limits[0]) else continue
-      scene = Scene {
-        request: @request,
-        framing,
-        subjects,
-        ground,
-        wishes: @wishes(framing, scale, limits[0]),
-        limits,
-      }
-
+      scene = Scene(footprint, @wishes(site.framing, scale, limits[0]), limits)
+      promise = @promise(scene.wishes, scale, limits[0]) else continue
       for stance in stances {
         if promise - covering_cost * stance.slide.covered <= bar { continue }
-        found = @trials(scene, footprint, stance, bar)
+        found = scene.trials(stance, bar)
         for trial in found { bar = max(bar, trial.worth) }
         rivals.append(found)
       }
@@ -224,57 +200,17 @@ fn Planner.try_framing(self, edit best: Trial, proposed: Framing) {
     // Growing may take an inset far from its own side, but that mustn't cost the main view its
     // scale.
     if bar > best.worth {
-      growth = Growth { request: @request, framing, ground, limit: @limits[0] }
-      best = Trial { plan: growth.best_of(rivals), worth: bar }
+      best = Trial { plan: best_once_grown(site, rivals), worth: bar }
     }
   }
 }
 
-// A floating panel may take the only spot that suits an inset, or the reverse. So each gets a turn
-// at choosing first. A trial that's worth no more than `bar` may be passed over.
-pub fn Planner.trials(
-  self,
-  scene: Scene,
-  footprint: Footprint,
-  stance: Stance,
-  bar: F64,
-) -> List<Trial> {
-  proved require scene.framing.is_measured(scene.request, scene.subjects[..])
-    and are_for(scene.wishes, scene.framing.departed)
-  claim are_sound(result, scene.request)
-
-  scales = Scales { main: footprint.scale, plain: @plain }
-  slide = stance.slide
-  fixed = fixed_boxes(@request.panels)
-  var found = List<Trial>()
-  if fixed.size < @request.panels.size
-      and scene.furnish(scales, slide.alignment, fixed) is some(trial)
-      and trial.worth - covering_cost * slide.covered > bar
-      and place_floating(footprint, trial.plan.main, trial.plan.taken()) is some(floating)
-      and (scene.may_cover or floating.covered <= stance.floating.covered) {
-    found.push(with_panels(trial, floating.boxes, slide.covered + floating.covered))
-  }
-
-  if scene.furnish(scales, slide.alignment, stance.floating.boxes) is some(trial) {
-    found.push(with_panels(trial, stance.floating.boxes, stance.covered()))
-  }
-
-  found
-}
-
-// `covered` is the share of importance that's under the panels.
-pub fn with_panels(take trial: Trial, panels: [Rect], covered: F64) -> Trial {
-  trial.plan.panels = panels
-  trial.worth -= covering_cost * covered
-  trial.covered += covered
-  trial
-}
-
-// The scales to try for a framing's main view, from the largest down.
-fn Planner.scales(self, framing: Framing, ground: Ground) -> List<F64> {
+// The scales to try for a site's main view, from the largest down.
+fn scales_for(site: Site) -> List<F64> {
+  framing = site.framing
   var scales = List.filled_by(shrinks.size, at => framing.scale * shrinks[at])
-  if not @request.has_panels_in_view() { return scales }
-  clearing = clearing_scale(@request, framing, ground) else return scales
+  if not site.request.has_panels_in_view() { return scales }
+  clearing = clearing_scale(site) else return scales
 
   // If the floor has given way, the groups still need room, or they'd shrink the view even more.
   if clearing < scales[scales.size - 1] and not framing.departed.is_empty() {

@@ -8,11 +8,11 @@ import ./clearing { Stance, slide_to, stances_of }
 import ./floating { place_floating }
 import ./footprints { Footprint }
 import ./framings { Framing, put_back_scale, settle }
-import ./furnishing { Scene, Trial, are_sound, covering_cost }
-import ./ground { Ground }
-import ./growing { Growth, leeway }
+import ./furnishing { Scene }
+import ./growing { grown, leeway }
 import ./plan { Plan, PlannedInset }
-import ./planner { Planner, first_limits, with_panels }
+import ./sites { Site }
+import ./trials { Trial, are_sound, covering_cost }
 import ./wishes { Scales, Wish, are_for }
 
 // This takes a round scale less than one step down.
@@ -23,11 +23,10 @@ const just_under = 0.99
 const nearly = 0.999
 
 // The framing is the one that the plan was made from.
-pub fn rounded(planner: Planner, plan: Plan, proposed: Framing) -> Plan {
-  claim if plan.is_sound(planner.request) { result.is_sound(planner.request) }
+pub fn rounded(request: Request, plain: F64, plan: Plan, proposed: Framing) -> Plan {
+  claim if plan.is_sound(request) { result.is_sound(request) }
 
-  request = planner.request
-  if rounded_up(planner, plan, proposed) is some(found) { return found }
+  if rounded_up(request, plain, plan, proposed) is some(found) { return found }
 
   var framing = proposed, most = plan.main.scale, best: Trial? = none
   loop {
@@ -45,7 +44,9 @@ pub fn rounded(planner: Planner, plan: Plan, proposed: Framing) -> Plan {
     }
 
     // There may be none, if a hole has become too small for its panel or a required group's inset.
-    if (refurnished(planner, plan, framing, scale) else whole_at(planner, scale)) is some(trial) {
+    if (refurnished(Site(request, plain, framing), plan, scale)
+          else whole_at(request, plain, scale))
+        is some(trial) {
       is_better = if best is some(kept) { uncovers(request, trial, kept) } else { true }
       if is_better and not hides_any(request, trial) { return trial.plan }
       if is_better { best = trial }
@@ -56,13 +57,12 @@ pub fn rounded(planner: Planner, plan: Plan, proposed: Framing) -> Plan {
 }
 
 // The plan at a round scale that it's just short of, if it fits there and loses nothing.
-fn rounded_up(planner: Planner, plan: Plan, framing: Framing) -> Plan? {
-  claim if result is some(found) { found.is_sound(planner.request) }
+fn rounded_up(request: Request, plain: F64, plan: Plan, framing: Framing) -> Plan? {
+  claim if result is some(found) { found.is_sound(request) }
 
-  request = planner.request
   scale = round_scale(request, framing.bounds, plan.main.scale / nearly)
   if scale <= plan.main.scale { return none }
-  found = (try refurnished(planner, plan, framing, scale)).plan
+  found = (try refurnished(Site(request, plain, framing), plan, scale)).plan
   omitted = Set.of(plan.to_layout(request).omitted)
   loses_nothing = found.insets.size == plan.insets.size
     and found.to_layout(request).omitted.all(at => omitted.has(at))
@@ -89,12 +89,12 @@ fn omitted_share(request: Request, plan: Plan) -> F64 {
 }
 
 // The whole drawing, if it fits the room that the panels are sure to leave at this scale.
-fn whole_at(planner: Planner, scale: F64) -> Trial? {
-  claim if result is some(trial) { trial.plan.is_sound(planner.request) }
+fn whole_at(request: Request, plain: F64, scale: F64) -> Trial? {
+  claim if result is some(trial) { trial.plan.is_sound(request) }
 
-  plan = Plan.whole(planner.request, :round(scale))
+  plan = Plan.whole(request, :round(scale))
   if plan.main.scale < scale * just_under { return none }
-  Trial { plan, worth: (scale / planner.plain).ln() }
+  Trial { plan, worth: (scale / plain).ln() }
 }
 
 fn round_scale(request: Request, bounds: Rect, most: F64) -> F64 {
@@ -103,45 +103,28 @@ fn round_scale(request: Request, bounds: Rect, most: F64) -> F64 {
 
 // The trial at this scale that's most like the former plan, or none if a panel or a required group
 // finds no room.
-fn refurnished(planner: Planner, former: Plan, proposed: Framing, scale: F64) -> Trial? {
-  claim if result is some(trial) { trial.plan.is_sound(planner.request) }
+fn refurnished(site: Site, former: Plan, scale: F64) -> Trial? {
+  claim if result is some(trial) { trial.plan.is_sound(site.request) }
 
-  request = planner.request
-  (framing, kept) = proposed.measured(request)
-  subjects = Frozen.of(kept)
-  ground = Ground(request, subjects[..], framing.bounds, framing.scale)
+  request = site.request
   footprint = Footprint {
-    ..Footprint(request, framing, ground, scale),
+    ..Footprint(site, scale),
     is_exact: true,
     is_tight: scale > former.main.scale,
   }
-
-  scales = Scales { main: scale, plain: planner.plain }
 
   // Where insets may grow, none may cover anything, or one could push another over a feature.
   var scenes = List<Scene>()
   for may_grow in [false, true] {
     invariant are_ready(scenes, request)
 
-    wishes = former_wishes(request, former, framing, scales, may_grow)
-    for first_limit in first_limits {
-      limits = planner.limits[first_limit..]
-      scenes.push(Scene {
-        request,
-        framing,
-        subjects,
-        ground,
-        wishes: copy wishes,
-        limits,
-        is_exact: true,
-        may_cover: not may_grow,
-      })
-    }
+    wishes = former_wishes(request, former, site.framing, footprint.scales(), may_grow)
+    for limits in site.ladders { scenes.push(Scene(footprint, wishes, limits, not may_grow)) }
   }
 
   // Once a group has been put back, the old place is no guide.
-  drawn = former.main.apply_to_rect(framing.bounds)
-  alignment = if subjects == former.subjects {
+  drawn = former.main.apply_to_rect(site.framing.bounds)
+  alignment = if site.subjects == former.subjects {
     alignment_of(drawn, request.room())
   } else {
     centered
@@ -149,10 +132,10 @@ fn refurnished(planner: Planner, former: Plan, proposed: Framing, scale: F64) ->
 
   main = footprint.main(alignment)
   wanted = scenes[0].wishes.count(wish => not wish.stays_out)
-  var trials = with_former_panels(scenes, footprint, alignment, scales, former.panels)
+  var trials = with_former_panels(scenes, footprint, alignment, former.panels)
   if slide_to(footprint, alignment, request.fixed_in_view()) is some(slide)
       and place_floating(footprint, main) is some(floating) {
-    try_stances(planner, edit trials, scenes, footprint, [Stance { slide, floating }], wanted)
+    try_stances(edit trials, scenes, footprint, [Stance { slide, floating }], wanted)
   }
 
   // The main view only slides where that saves an inset, makes room for a panel or uncovers
@@ -161,11 +144,10 @@ fn refurnished(planner: Planner, former: Plan, proposed: Framing, scale: F64) ->
     and in_place.plan.insets.size == wanted
     and not hides_any(request, in_place)
   if not is_settled {
-    try_stances(planner, edit trials, scenes, footprint, stances_of(footprint), wanted)
+    try_stances(edit trials, scenes, footprint, stances_of(footprint), wanted)
   }
 
-  growth = Growth { request, framing, ground, limit: planner.limits[0] }
-  growth.grown(try likest(request, trials, main))
+  grown(site, try likest(request, trials, main))
 }
 
 // The trial that keeps the most insets, and after that, leaves the main view in its place. One
@@ -184,11 +166,7 @@ fn likest(request: Request, trials: [Trial], main: Transform) -> Trial? {
 }
 
 spec fn are_ready(scenes: [Scene], request: Request) -> Bool {
-  every scene in scenes {
-    identical(scene.request, request)
-      and scene.framing.is_measured(scene.request, scene.subjects[..])
-      and are_for(scene.wishes, scene.framing.departed)
-  }
+  every scene in scenes { identical(scene.request(), request) }
 }
 
 // These come first, so that the floating panels only move if that pays.
@@ -196,29 +174,28 @@ fn with_former_panels(
   scenes: [Scene],
   footprint: Footprint,
   alignment: Alignment,
-  scales: Scales,
   panels: [Rect],
 ) -> List<Trial> {
-  proved require are_ready(scenes, footprint.request)
-  claim are_sound(result, footprint.request)
+  proved require are_ready(scenes, footprint.site.request)
+  claim are_sound(result, footprint.site.request)
 
-  slide = slide_to(footprint, alignment, footprint.request.in_view(panels)) else return []
+  slide = slide_to(footprint, alignment, footprint.site.request.in_view(panels)) else return []
   scenes.filter_map(scene => {
-    with_panels(try scene.furnish(scales, alignment, panels), panels, slide.covered)
+    (try scene.furnish(alignment, panels)).with_panels(panels, slide.covered)
   })
 }
 
 // Once a trial has all the `wanted` insets, another is no use unless it's worth more.
 fn try_stances(
-  planner: Planner,
   edit trials: List<Trial>,
   scenes: [Scene],
   footprint: Footprint,
   stances: [Stance],
   wanted: Int,
 ) {
-  proved require are_ready(scenes, planner.request) and are_sound(trials, planner.request)
-  claim are_sound(trials, planner.request)
+  proved require are_ready(scenes, footprint.site.request)
+    and are_sound(trials, footprint.site.request)
+  claim are_sound(trials, footprint.site.request)
 
   for stance in stances {
     for scene in scenes {
@@ -227,7 +204,7 @@ fn try_stances(
         if trial.plan.insets.size == wanted { bar = max(bar, trial.worth) }
       }
 
-      trials.append(planner.trials(scene, footprint, stance, bar))
+      trials.append(scene.trials(stance, bar))
     }
   }
 }

@@ -28,6 +28,9 @@ const breathing_room = 1.5
 // What an inset costs, so that a group isn't split over two for nothing.
 const clutter = 0.005
 
+// The longest side of an inset is tried at this many sizes.
+const size_count = 6
+
 // The main view's scale, and the one at which the whole drawing fits.
 pub data Scales { main: F64, plain: F64 }
 
@@ -160,6 +163,17 @@ pub fn Wish.sizing(self, request: Request, limit: F64) -> Sizing? {
     height: max(least_side, @bounds.height() * scale + borders),
     scale,
   }
+}
+
+pub fn largest_side(request: Request) -> F64 { request.length(request.options.max_inset_size) }
+
+// Lists of the sizes to try for an inset's longest side, each from the largest down. Large insets
+// may leave no room for the last, so the later lists hold them all to smaller sizes.
+pub fn size_ladders(request: Request) -> List<List<F64>> {
+  (least, most) = (request.length(request.options.min_inset_size), largest_side(request))
+  sizes =
+    List.filled_by(size_count, step => most * (least / most).pow(F64(step) / F64(size_count - 1)))
+  [0, size_count / 2, size_count - 1].map(first => copy sizes[first..])
 }
 
 fn scale_in_square(request: Request, content: Rect, side: F64) -> F64 {
