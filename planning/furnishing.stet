@@ -9,7 +9,7 @@ import ./footprints { Footprint }
 import ./framings { earns_margin }
 import ./plan { Plan, PlannedInset, locator_of, margin_from_bounds }
 import ./spots { Need, Spot, Target, distance, find_spot, toward }
-import ./trials { Grant, Trial, are_sound, covering_cost, off_center_cost }
+import ./trials { Trial, are_sound, covering_cost, off_center_cost }
 import ./wishes { Sizing, Wish, are_for }
 
 // What it costs to put a required group a whole frame away from the side where it really is.
@@ -92,7 +92,7 @@ pub fn Scene.furnish(self, alignment: Alignment, panels: [Rect]) -> Trial? {
 
   keep_clear.append(request.in_view(panels))
 
-  var plan = Plan(main, site.subjects, panels), grants = List<Grant>(), covered = 0.0
+  var plan = Plan(main, site.subjects, panels), covered = 0.0
   var worth = (@footprint.scale / site.plain).ln()
   worth -= off_center_cost * distance(main.apply_to_rect(kept), room.center(), room)
   prove every group in site.framing.departed {
@@ -104,7 +104,8 @@ pub fn Scene.furnish(self, alignment: Alignment, panels: [Rect]) -> Trial? {
   for done, wish in @wishes {
     invariant plan.earns_margins(request)
     invariant every inset in plan.insets {
-      inset.reason is :crowded or request.draws(inset.subjects[..], inset.box, inset.transform)
+      inset.wish.reason is :crowded
+        or request.draws(inset.wish.members[..], inset.box, inset.transform)
     }
 
     invariant every earlier in @wishes[..done] {
@@ -120,9 +121,8 @@ pub fn Scene.furnish(self, alignment: Alignment, panels: [Rect]) -> Trial? {
         keep_clear.push(locator_of(offer.inset.box, offer.inset.transform, main))
       }
 
-      worth += offer.worth
+      worth += offer.inset.worth
       covered += offer.covered
-      grants.push(Grant { wish, worth: offer.worth })
       plan.add(offer.inset)
     } else if wish.is_required {
       return none
@@ -131,14 +131,13 @@ pub fn Scene.furnish(self, alignment: Alignment, panels: [Rect]) -> Trial? {
     }
   }
 
-  Trial { plan, worth, covered, grants }
+  Trial { plan, worth, covered }
 }
 
 // The inset is the wish's own, and holds all that's within the wish's bounds.
 spec fn Scene.grants(self, inset: PlannedInset, wish: Wish) -> Bool {
   request = @request()
-  identical(inset.subjects, wish.members)
-    and identical(inset.reason, wish.reason)
+  identical(inset.wish, wish)
     and request.main_box.encloses(inset.box)
     and if request.has_bounds(wish.members[..], wish.bounds) {
       request.draws(wish.members[..], inset.box, inset.transform)
@@ -147,7 +146,7 @@ spec fn Scene.grants(self, inset: PlannedInset, wish: Wish) -> Bool {
     }
 }
 
-data Offer { inset: PlannedInset, worth: F64, covered: F64 }
+data Offer { inset: PlannedInset, covered: F64 }
 
 // The inset for a wish that's worth most, if there's room for one that's worth having.
 fn Scene.best_offer(self, plan: Plan, keep_clear: [Rect], wish: Wish) -> Offer? {
@@ -164,8 +163,8 @@ fn Scene.best_offer(self, plan: Plan, keep_clear: [Rect], wish: Wish) -> Offer? 
     if wish.worth(sizing.scale) <= worth_to_beat { break }
     if tried == sizing { continue }
     tried = sizing
-    if @offer(plan, keep_clear, wish, sizing) is some(offer) and offer.worth > worth_to_beat {
-      worth_to_beat = offer.worth
+    if @offer(plan, keep_clear, wish, sizing) is some(offer) and offer.inset.worth > worth_to_beat {
+      worth_to_beat = offer.inset.worth
       best = offer
     }
   }
@@ -203,11 +202,8 @@ fn Scene.offer(self, plan: Plan, keep_clear: [Rect], wish: Wish, sizing: Sizing)
     if not is_clear or not spot.box.is_apart_from(locator) { return none }
   }
 
-  Offer {
-    inset: PlannedInset { box: spot.box, transform, subjects: wish.members, reason: wish.reason },
-    worth: worth_in(request, wish, sizing, spot, need),
-    covered: spot.covered,
-  }
+  worth = worth_in(request, wish, sizing, spot, need)
+  Offer { inset: PlannedInset { box: spot.box, transform, wish, worth }, covered: spot.covered }
 }
 
 pub fn need_of(request: Request, wish: Wish, sizing: Sizing, main: Transform) -> Need {

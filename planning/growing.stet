@@ -64,9 +64,8 @@ fn grow(site: Site, edit trial: Trial, at: Int) -> Bool {
   inset = trial.plan.insets[at]
   if not is_reduced(inset.transform.scale, main) { return false }
 
-  asked = trial.grants[at].wish
-  bounds = request.bounds_of(inset.subjects[..])
-  wish = Wish { ..asked, bounds, wanted_scale: asked.main_scale }
+  bounds = request.bounds_of(inset.wish.members[..])
+  wish = Wish { ..inset.wish, bounds, wanted_scale: inset.wish.main_scale }
   sizing = wish.sizing(request, largest_side(request)) else return false
   if is_reduced(sizing.scale, main) { return false }
 
@@ -75,12 +74,11 @@ fn grow(site: Site, edit trial: Trial, at: Int) -> Bool {
     else return false
   transform = fill(request, spot.box, wish, sizing) else return false
   if transform.scale <= inset.transform.scale { return false }
-  proof drawn_with_bounds(request, inset.subjects[..], bounds, spot.box, transform)
-  trial.plan.move_inset(request, at, spot.box, transform)
+  proof drawn_with_bounds(request, inset.wish.members[..], bounds, spot.box, transform)
 
   worth = worth_in(request, wish, sizing, spot, need)
-  trial.worth += worth - trial.grants[at].worth
-  trial.grants[at].worth = worth
+  trial.worth += worth - inset.worth
+  trial.plan.move_inset(request, at, spot.box, transform, worth)
   true
 }
 

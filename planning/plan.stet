@@ -2,18 +2,15 @@
 
 import ../geometry/plane { Rect, Transform, centered, drawn_within, fitting_scale, place }
 import ../geometry/round_scales { is_round, place_exactly, round_fitting_scale }
-import ../model/layout { Inset, Layout, Reason, View }
+import ../model/layout { Inset, Layout, View }
 import ../model/promises
 import ../model/request { Request, drawn_with_bounds }
 import ../model/reserve { Reserve }
 import ../model/rules { extent_of }
+import ./wishes { Wish }
 
-pub data PlannedInset {
-  box: Rect,
-  transform: Transform,
-  subjects: Frozen<List<Int>>,
-  reason: Reason,
-}
+// `worth` is what it's worth to grant the wish in this box.
+pub data PlannedInset { box: Rect, transform: Transform, wish: Wish, worth: F64 }
 
 pub type Plan {
   pub readonly main: Transform,
@@ -81,21 +78,28 @@ pub fn Plan.add(edit self, take inset: PlannedInset) {
 }
 
 // Gives an inset another box.
-pub fn Plan.move_inset(edit self, request: Request, at: Int, box: Rect, transform: Transform) {
+pub fn Plan.move_inset(
+  edit self,
+  request: Request,
+  at: Int,
+  box: Rect,
+  transform: Transform,
+  worth: F64,
+) {
   proved require 0 <= at < @insets.size and request.main_box.encloses(box)
-  proved require request.draws(@insets[at].subjects[..], box, transform)
+  proved require request.draws(@insets[at].wish.members[..], box, transform)
   proved require every i in 0..@insets.size { i == at or box.is_apart_from(@insets[i].box) }
   claim if (old self).is_sound(request) { @is_sound(request) }
   claim @insets.size == old @insets.size
 
-  @insets[at] = PlannedInset { ..@insets[at], box, transform }
+  @insets[at] = PlannedInset { ..@insets[at], box, transform, worth }
 }
 
 // The insets' boxes and the patches' locators, which a panel has to keep off.
 pub fn Plan.taken(self) -> List<Rect> { @insets.map(inset => inset.box) + @patch_locators() }
 
 pub fn Plan.patch_locators(self) -> List<Rect> {
-  patches = @insets.filter(inset => inset.reason is :crowded)
+  patches = @insets.filter(inset => inset.wish.reason is :crowded)
   patches.map(inset => locator_of(inset.box, inset.transform, @main))
 }
 
@@ -112,12 +116,14 @@ pub spec fn Plan.shows_required(self, request: Request) -> Bool {
   opaque
   request.draws(@subjects[..], request.main_box, @main)
     and (every inset in @insets {
-      inset.reason is :crowded or request.draws(inset.subjects[..], inset.box, inset.transform)
+      inset.wish.reason is :crowded
+        or request.draws(inset.wish.members[..], inset.box, inset.transform)
     })
     and every at, feature in request.features {
       if feature.role is :required {
-        @subjects.has(at)
-          or any inset in @insets { inset.reason is :outlying(_) and inset.subjects.has(at) }
+        @subjects.has(at) or any inset in @insets {
+          inset.wish.reason is :outlying(_) and inset.wish.members.has(at)
+        }
       }
     }
 }
@@ -136,7 +142,7 @@ pub spec fn Plan.gains_margin_by(self, request: Request, group: [Int]) -> Bool {
 pub spec fn Plan.earns_margins(self, request: Request) -> Bool {
   opaque
   every inset in @insets {
-    inset.reason is :crowded or @gains_margin_by(request, inset.subjects[..])
+    inset.wish.reason is :crowded or @gains_margin_by(request, inset.wish.members[..])
   }
 }
 
@@ -175,10 +181,10 @@ pub fn Plan.to_layout(self, request: Request) -> Layout {
     view: View {
       box: inset.box,
       transform: inset.transform,
-      subjects: copy inset.subjects[..],
+      subjects: copy inset.wish.members[..],
       shown: shown_in(request, inset.box, inset.transform, []),
     },
-    reason: inset.reason,
+    reason: inset.wish.reason,
     relative_scale: inset.transform.scale / @main.scale,
     locator: locator_of(inset.box, inset.transform, @main),
   })
@@ -197,8 +203,8 @@ pub fn Plan.to_layout(self, request: Request) -> Layout {
 pub spec fn is_made_from(inset: Inset, planned: PlannedInset, main: Transform) -> Bool {
   identical(inset.view.box, planned.box)
     and identical(inset.view.transform, planned.transform)
-    and inset.view.subjects[..] == planned.subjects[..]
-    and identical(inset.reason, planned.reason)
+    and inset.view.subjects[..] == planned.wish.members[..]
+    and identical(inset.reason, planned.wish.reason)
     and identical(inset.locator, main.apply_to_rect(inset.view.window()))
 }
 

@@ -30,34 +30,46 @@ pub fn best_plan(request: Request) -> Plan {
   claim result.is_sound(request)
 
   plain = plain_scale(request)
-  var best = Trial { plan: Plan.whole(request, :largest), worth: 0.0 }
+  planner = Planner { request, plain, patches: crowded_patches(request, plain) }
+  var best = planner.whole_drawing()
 
-  // That plan takes no care where the main view and the panels go, so it shouldn't win a tie.
-  if request.has_panels_in_view() {
-    best.worth = (best.plan.main.scale / plain).ln() - off_center_cost
-  }
-
-  patches = crowded_patches(request, plain)
-  planner = Planner { request, plain, patches }
-  framings = planner.shortlist()
-  var chosen = framings.size - 1
-  for at, framing in framings {
-    worth_before = best.worth
-    planner.try_framing(edit best, framing)
-    if best.worth > worth_before { chosen = at }
-  }
+  // The whole drawing is tried too, since moving nothing leaves all the insets for crowds.
+  framings = planner.shortlist() + [best.framing]
+  for framing in framings { planner.try_framing(edit best, framing) }
 
   if request.options.round_scale {
-    rounded(request, plain, best.plan, framings[chosen])
+    rounded(request, plain, best.plan, best.framing)
   } else {
     best.plan
   }
 }
 
+// The best plan so far, and the framing that it was made from. A trial has to be worth more than
+// `bar` to replace it. That's what the best trial was worth before its insets grew. Growing may
+// take an inset far from its own side, but that mustn't cost the main view its scale.
+data Choice { plan: Plan, framing: Framing, bar: F64 }
+
 data Planner { request: read Request, plain: F64, patches: List<Patch> }
 
+// The choice if no trial does better.
+fn Planner.whole_drawing(self) -> Choice {
+  claim result.plan.is_sound(@request)
+
+  plan = Plan.whole(@request, :largest)
+
+  // That plan takes no care where the main view and the panels go, so it shouldn't win a tie.
+  bar = if @request.has_panels_in_view() {
+    (plan.main.scale / @plain).ln() - off_center_cost
+  } else {
+    0.0
+  }
+
+  framing = Framing { bounds: @request.bounds_of(@request.subjects), scale: @plain, departed: [] }
+  Choice { plan, framing, bar }
+}
+
 // The framings to try, from the most promising down. Some are kept for each number of insets, since
-// there may be no room for those that need the most. The last is the whole drawing.
+// there may be no room for those that need the most.
 fn Planner.shortlist(self) -> List<Framing> {
   outliers = Outliers(@request)
   usual = @most_promising(outliers.core, outliers.groupings, framings_per_count)
@@ -68,18 +80,7 @@ fn Planner.shortlist(self) -> List<Framing> {
       usual.all(each => each.0 < promise or each.1.required_count() != framing.required_count())
     })
 
-  var shortlist = (usual + regrouped.first_items(regrouped_framings))
-    .sorted_by(each => -each.0)
-    .map(each => each.1)
-
-  // Moving nothing leaves all the insets for crowds.
-  shortlist.push(Framing {
-    bounds: @request.bounds_of(@request.subjects),
-    scale: @plain,
-    departed: [],
-  })
-
-  shortlist
+  (usual + regrouped.first_items(regrouped_framings)).sorted_by(each => -each.0).map(each => each.1)
 }
 
 // The best few framings for each number of required insets, with what they promise.
@@ -172,17 +173,17 @@ fn Planner.could_inset_every_group(self, framing: Framing, scale: F64) -> Bool {
   })
 }
 
-fn Planner.try_framing(self, edit best: Trial, proposed: Framing) {
+fn Planner.try_framing(self, edit best: Choice, proposed: Framing) {
   claim if (old best).plan.is_sound(@request) { best.plan.is_sound(@request) }
 
   // Mapping the ground is the slow part, so it's only done for a framing that might win.
-  if @best_promise(proposed) is some(most) and most <= best.worth { return }
+  if @best_promise(proposed) is some(most) and most <= best.bar { return }
   site = Site(@request, @plain, proposed)
 
   for scale in scales_for(site) {
     footprint = Footprint(site, scale)
     stances = stances_of(footprint)
-    var rivals = List<Trial>(), bar = best.worth
+    var rivals = List<Trial>(), bar = best.bar
 
     for limits in site.ladders {
       invariant are_sound(rivals, @request)
@@ -197,10 +198,8 @@ fn Planner.try_framing(self, edit best: Trial, proposed: Framing) {
       }
     }
 
-    // Growing may take an inset far from its own side, but that mustn't cost the main view its
-    // scale.
-    if bar > best.worth {
-      best = Trial { plan: best_once_grown(site, rivals), worth: bar }
+    if bar > best.bar {
+      best = Choice { plan: best_once_grown(site, rivals), framing: proposed, bar }
     }
   }
 }

@@ -94,7 +94,7 @@ fn whole_at(request: Request, plain: F64, scale: F64) -> Trial? {
 
   plan = Plan.whole(request, :round(scale))
   if plan.main.scale < scale * just_under { return none }
-  Trial { plan, worth: (scale / plain).ln() }
+  Trial { plan, worth: (scale / plain).ln(), covered: 0.0 }
 }
 
 fn round_scale(request: Request, bounds: Rect, most: F64) -> F64 {
@@ -220,27 +220,22 @@ fn former_wishes(
   claim are_for(result, framing.departed)
 
   groups = framing.departed.map(group => Wish.for_group(request, group, [], framing, scales))
-  patches = former.insets.filter(inset => inset.reason is :crowded)
+  patches = former.insets.filter(inset => inset.wish.reason is :crowded)
   (groups + patches.map(inset => patch_wish(request, inset, scales)))
     .map(wish => as_before(request, wish, former, may_grow))
     .sorted_by(wish => position_in(former, wish) else former.insets.size)
 }
 
 fn position_in(plan: Plan, wish: Wish) -> Int? {
-  plan.insets.find_where(inset => inset.subjects == wish.members)
+  plan.insets.find_where(inset => inset.wish.members == wish.members)
 }
 
 fn patch_wish(request: Request, inset: PlannedInset, scales: Scales) -> Wish {
   Wish {
-    members: inset.subjects,
-    bounds: request.bounds_of(inset.subjects[..]),
-    share: request.share_of(inset.subjects[..]),
-    reason: :crowded,
-    is_required: false,
+    ..inset.wish,
     least_scale: scales.main * request.options.min_zoom,
     wanted_scale: inset.transform.scale,
     main_scale: scales.main,
-    denied_worth: 0.0,
   }
 }
 

@@ -3,18 +3,15 @@
 import ../geometry/plane { Rect }
 import ../model/request { Request }
 import ./plan { Plan }
-import ./wishes { Wish }
 
 // What it costs to cover all of the importance, and to push the main view a whole frame off center.
 pub const covering_cost = 3.0
 pub const off_center_cost = 0.02
 
-// Showing the whole drawing with no insets is worth 0. `covered` is the share of importance that's
-// under its insets and panels.
-pub data Trial { plan: Plan, worth: F64, covered: F64 = 0.0, grants: List<Grant> = [] }
-
-// For each of a trial's insets, its wish, and what it adds to the trial's worth.
-pub data Grant { wish: Wish, worth: F64 }
+// Showing the whole drawing with no insets is worth 0. `covered` is the share of importance that
+// its insets and panels covered as they were placed. It isn't lowered if an inset later grows into
+// empty room.
+pub data Trial { plan: Plan, worth: F64, covered: F64 }
 
 pub spec fn are_sound(trials: [Trial], request: Request) -> Bool {
   every trial in trials { trial.plan.is_sound(request) }
