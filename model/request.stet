@@ -1,7 +1,6 @@
 // What a caller asks for, and the checks on it.
 
-import ../geometry/plane { Alignment, Rect, Transform, drawn_within, place }
-import ../geometry/round_scales { place_exactly }
+import ../geometry/plane { Rect, Transform, drawn_within }
 import ../geometry/shapes { Shape }
 import ./panels { Panel, fixed_boxes, main_box }
 import ./reserve { Reserve, reserve_for }
@@ -268,23 +267,6 @@ pub fn Request.room(self) -> Rect {
   claim @main_box.encloses(result)
 
   @main_box.grown(-@padding())
-}
-
-// Puts the main view's features in their room. Only an exact scale never gives way to fit it.
-pub fn Request.place_main(
-  self,
-  bounds: Rect,
-  scale: F64,
-  alignment: Alignment,
-  is_exact: Bool,
-) -> Transform {
-  claim result.scale > 0.0 and @main_box.contains(result.apply_to_rect(bounds))
-
-  if is_exact {
-    place_exactly(bounds, @room(), @main_box, scale, alignment)
-  } else {
-    place(bounds, @room(), scale, alignment)
-  }
 }
 
 // The panels' boxes that reach into the main view's, which leaves out the strips.

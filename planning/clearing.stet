@@ -64,7 +64,7 @@ fn least_useful_scale(request: Request, framing: Framing) -> F64 {
 }
 
 fn cost_of(site: Site, shrink: F64) -> F64? {
-  stances = stances_of(Footprint(site, site.framing.scale / shrink.exp()))
+  stances = stances_of(Footprint(site, site.framing.scale / shrink.exp(), :first))
   shrink + covering_cost * (try stances.min_by(stance => stance.covered())).covered()
 }
 

@@ -74,8 +74,8 @@ fn spot_for(footprint: Footprint, main: Transform, obstacles: [Rect], floater: F
   }
 
   // A bay or a hole is largest before the main view shrinks, so there a closer look may save it
-  // from that. The same goes for a round scale, where shrinking would cost a whole step.
-  may_look_closer = footprint.is_full_size() or footprint.is_exact
+  // from that.
+  may_look_closer = footprint.is_full_size() or footprint.pass.looks_closely_for_panels()
   var found: Spot? = none
   for steps in [usual_steps, close_steps] {
     found = best_spot(request, opening.panel_places(steps), obstacles, :panel, box => {

@@ -21,20 +21,13 @@ pub type Scene {
   pub readonly wishes: List<Wish>,
   // The sizes to try for an inset's longest side, from the largest down.
   limits: [F64],
-  // Whether an inset may cover an optional feature where that pays.
-  may_cover: Bool,
 }
   claim are_for(@wishes, @footprint.site.framing.departed)
 
-pub fn Scene.new(
-  take footprint: Footprint,
-  take wishes: List<Wish>,
-  limits: [F64],
-  may_cover: Bool = true,
-) -> Scene {
+pub fn Scene.new(take footprint: Footprint, take wishes: List<Wish>, limits: [F64]) -> Scene {
   proved require are_for(wishes, footprint.site.framing.departed)
 
-  Scene { footprint, wishes, limits, may_cover }
+  Scene { footprint, wishes, limits }
 }
 
 pub fn Scene.request(self) -> read Request { @footprint.site.request }
@@ -51,7 +44,7 @@ pub fn Scene.trials(self, stance: Stance, bar: F64) -> List<Trial> {
       and @furnish(slide.alignment, fixed) is some(trial)
       and trial.worth - covering_cost * slide.covered > bar
       and place_floating(@footprint, trial.plan.main, trial.plan.taken()) is some(floating)
-      and (@may_cover or floating.covered <= stance.floating.covered) {
+      and (@footprint.pass.may_cover() or floating.covered <= stance.floating.covered) {
     found.push(trial.with_panels(floating.boxes, slide.covered + floating.covered))
   }
 
@@ -86,7 +79,8 @@ pub fn Scene.furnish(self, alignment: Alignment, panels: [Rect]) -> Trial? {
 
   // A group that has moved may still reach into the frame, and mustn't be covered there either.
   var keep_clear = @wishes.filter_map(wish => {
-    is_kept_clear = wish.is_required or not @may_cover and wish.reason is :outlying(_)
+    is_kept_clear =
+      wish.is_required or not @footprint.pass.may_cover() and wish.reason is :outlying(_)
     if is_kept_clear { main.apply_to_rect(wish.bounds) } else { none }
   })
 
@@ -115,7 +109,7 @@ pub fn Scene.furnish(self, alignment: Alignment, panels: [Rect]) -> Trial? {
     }
 
     if plan.insets.size < request.max_insets
-        and not wish.stays_out
+        and wish.may_have_inset()
         and @best_offer(plan, keep_clear, wish) is some(offer) {
       if wish.reason is :crowded {
         keep_clear.push(locator_of(offer.inset.box, offer.inset.transform, main))
@@ -189,7 +183,7 @@ fn Scene.offer(self, plan: Plan, keep_clear: [Rect], wish: Wish, sizing: Sizing)
 
   need = need_of(request, wish, sizing, plan.main)
   spot = try find_spot(request, @footprint.site.ground, plan.main, obstacles, need)
-  if spot.covered > 0.0 and not @may_cover { return none }
+  if spot.covered > 0.0 and not @footprint.pass.may_cover() { return none }
   transform = try fill(request, spot.box, wish, sizing)
   proof if request.has_bounds(wish.members[..], wish.bounds) {
     drawn_with_bounds(request, wish.members[..], wish.bounds, spot.box, transform)
@@ -207,11 +201,9 @@ fn Scene.offer(self, plan: Plan, keep_clear: [Rect], wish: Wish, sizing: Sizing)
 }
 
 pub fn need_of(request: Request, wish: Wish, sizing: Sizing, main: Transform) -> Need {
-  target = if wish.place is some(alignment) {
-    Target {
-      point: alignment.center_in(request.room(), sizing.width, sizing.height),
-      aim: :former_place,
-    }
+  target = if wish.past is :inset_at(alignment) {
+    point = alignment.center_in(request.room(), sizing.width, sizing.height)
+    Target { point, aim: :former_place }
   } else {
     Target { point: toward(main.apply(wish.bounds.center()), request.main_box), aim: :own_side }
   }

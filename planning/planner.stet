@@ -181,7 +181,7 @@ fn Planner.try_framing(self, edit best: Choice, proposed: Framing) {
   site = Site(@request, @plain, proposed)
 
   for scale in scales_for(site) {
-    footprint = Footprint(site, scale)
+    footprint = Footprint(site, scale, :first)
     stances = stances_of(footprint)
     var rivals = List<Trial>(), bar = best.bar
 

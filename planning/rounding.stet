@@ -10,10 +10,11 @@ import ./footprints { Footprint }
 import ./framings { Framing, put_back_scale, settle }
 import ./furnishing { Scene }
 import ./growing { grown, leeway }
+import ./passes { Direction, InsetSizes }
 import ./plan { Plan, PlannedInset }
 import ./sites { Site }
 import ./trials { Trial, are_sound, covering_cost }
-import ./wishes { Scales, Wish, are_for }
+import ./wishes { Past, Scales, Wish, are_for }
 
 // This takes a round scale less than one step down.
 const just_under = 0.99
@@ -107,20 +108,17 @@ fn refurnished(site: Site, former: Plan, scale: F64) -> Trial? {
   claim if result is some(trial) { trial.plan.is_sound(site.request) }
 
   request = site.request
-  footprint = Footprint {
-    ..Footprint(site, scale),
-    is_exact: true,
-    is_tight: scale > former.main.scale,
-  }
-
-  // Where insets may grow, none may cover anything, or one could push another over a feature.
+  direction: Direction = if scale > former.main.scale { :up } else { :down }
   var scenes = List<Scene>()
-  for may_grow in [false, true] {
+  for sizes in InsetSizes.all {
     invariant are_ready(scenes, request)
 
-    wishes = former_wishes(request, former, site.framing, footprint.scales(), may_grow)
-    for limits in site.ladders { scenes.push(Scene(footprint, wishes, limits, not may_grow)) }
+    footprint = Footprint(site, scale, :again(direction, sizes))
+    wishes = former_wishes(request, former, site.framing, footprint.scales(), sizes)
+    for limits in site.ladders { scenes.push(Scene(footprint, wishes, limits)) }
   }
+
+  footprint = scenes[0].footprint
 
   // Once a group has been put back, the old place is no guide.
   drawn = former.main.apply_to_rect(site.framing.bounds)
@@ -131,7 +129,7 @@ fn refurnished(site: Site, former: Plan, scale: F64) -> Trial? {
   }
 
   main = footprint.main(alignment)
-  wanted = scenes[0].wishes.count(wish => not wish.stays_out)
+  wanted = scenes[0].wishes.count(wish => wish.may_have_inset())
   var trials = with_former_panels(scenes, footprint, alignment, former.panels)
   if slide_to(footprint, alignment, request.fixed_in_view()) is some(slide)
       and place_floating(footprint, main) is some(floating) {
@@ -215,14 +213,14 @@ fn former_wishes(
   former: Plan,
   framing: Framing,
   scales: Scales,
-  may_grow: Bool,
+  sizes: InsetSizes,
 ) -> List<Wish> {
   claim are_for(result, framing.departed)
 
   groups = framing.departed.map(group => Wish.for_group(request, group, [], framing, scales))
   patches = former.insets.filter(inset => inset.wish.reason is :crowded)
   (groups + patches.map(inset => patch_wish(request, inset, scales)))
-    .map(wish => as_before(request, wish, former, may_grow))
+    .map(wish => as_before(request, wish, former, sizes))
     .sorted_by(wish => position_in(former, wish) else former.insets.size)
 }
 
@@ -240,10 +238,10 @@ fn patch_wish(request: Request, inset: PlannedInset, scales: Scales) -> Wish {
 }
 
 // A group that was left out stays out. An inset would like the place and the scale that it had, but
-// one that wasn't enlarged follows the main view down. With `may_grow`, one that was reduced may
-// use any empty room, so long as that takes nothing from another.
-fn as_before(request: Request, wish: Wish, former: Plan, may_grow: Bool) -> Wish {
-  at = position_in(former, wish) else return Wish { ..wish, stays_out: true }
+// one that wasn't enlarged follows the main view down. If sizes are growing, one that was reduced
+// may use any empty room, so long as that takes nothing from another.
+fn as_before(request: Request, wish: Wish, former: Plan, sizes: InsetSizes) -> Wish {
+  at = position_in(former, wish) else return Wish { ..wish, past: :no_inset }
   inset = former.insets[at]
   was_enlarged = inset.transform.scale > former.main.scale * (1.0 + leeway)
   scale = if was_enlarged {
@@ -252,9 +250,9 @@ fn as_before(request: Request, wish: Wish, former: Plan, may_grow: Bool) -> Wish
     min(inset.transform.scale, wish.main_scale)
   }
 
-  place = alignment_of(inset.box, request.room())
-  held = Wish { ..wish, wanted_scale: scale, place }
-  if not may_grow { return held }
+  past = Past.inset_at(alignment_of(inset.box, request.room()))
+  held = Wish { ..wish, wanted_scale: scale, past }
+  if sizes is :held { return held }
 
   least_scale = max(wish.least_scale, scale * (1.0 - leeway))
   Wish { ..held, least_scale, wanted_scale: max(scale, wish.main_scale) }

@@ -47,11 +47,15 @@ pub data Wish {
   main_scale: F64,
   // The worth with no inset.
   denied_worth: F64,
-  // Where its inset sat in the room, if a plan is being furnished again.
-  place: Alignment? = none,
-  // Whether it had no inset then, and so doesn't get one now.
-  stays_out: Bool = false,
+  past: Past = :new,
 }
+
+// Every wish is new in the first pass. When a plan is furnished again, each has what it got then:
+// an inset that sat this way in the room, or none.
+pub type Past = new | inset_at(Alignment) | no_inset
+
+// Rounding gives nothing a new inset.
+pub fn Wish.may_have_inset(self) -> Bool { @past is not :no_inset }
 
 pub spec fn Wish.is_for(self, group: Group) -> Bool {
   @reason is :outlying(_)
@@ -150,10 +154,11 @@ pub fn Wish.sizing(self, request: Request, limit: F64) -> Sizing? {
     return Sizing { width: least_side, height: least_side, scale: @wanted_scale }
   }
 
-  // What would be a speck in even the smallest box is enlarged to fill it. That's only judged the
-  // first time that a plan is furnished.
+  // What would be a speck in even the smallest box is enlarged to fill it. Only a new wish is
+  // judged, or a smaller main view would make a speck of an island that had its scale.
   filling = scale_in_square(request, @bounds, least_side)
-  desired = if @place is none and @wanted_scale < filling / 2.0 { filling } else { @wanted_scale }
+  is_speck = @past is :new and @wanted_scale < filling / 2.0
+  desired = if is_speck { filling } else { @wanted_scale }
   scale = min(desired, scale_in_square(request, @bounds, limit))
   if scale < @least_scale { return none }
 
