@@ -24,3 +24,21 @@ pub fn Trial.with_panels(take self, panels: [Rect], covered: F64) -> Trial {
   @covered += covered
   self
 }
+
+// A feature that's only within the padding of an inset or a panel is charged for, but still shown.
+pub fn Trial.hides_any(self, request: Request) -> Bool {
+  if @covered == 0.0 { return false }
+  covers = @plan.insets.map(inset => inset.box) + request.in_view(@plan.panels)
+  @plan.subjects.any(at => covers.any(cover => request.is_under(at, cover, @plan.main)))
+}
+
+// Whether it shows something that another trial hides, and that pays at the usual price. To clip a
+// feature less isn't enough, since that's omitted either way.
+pub fn Trial.pays_to_show_more(self, other: Trial, request: Request) -> Bool {
+  pays = @covered < other.covered and @worth > other.worth
+  pays and @omitted_share(request) < other.omitted_share(request)
+}
+
+fn Trial.omitted_share(self, request: Request) -> F64 {
+  request.share_of(@plan.to_layout(request).omitted)
+}
