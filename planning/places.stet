@@ -88,14 +88,18 @@ fn Lane.inset_spans(self, steps: Int) -> List<Span> {
 
   starts.sort_by(start => start)
   starts.dedup()
-  starts.filter_map(start => {
-    // Rounding mustn't take a box past the edge that it's flush with.
-    end = min(start + @length, @high)
+  starts.filter_map(start => @inset_span_from(start))
+}
 
-    // Far along a very long frame, floats are so coarse that a box would come out another size.
-    keeps_length = (end - start - @length).abs() <= @length * 1e-9
-    if @low <= start <= @low + @slack() and keeps_length { some((start, end)) } else { none }
-  })
+fn Lane.inset_span_from(self, start: F64) -> Span? {
+  claim if result is some(span) { @low <= span.0 and span.1 <= @high }
+
+  // Rounding mustn't take a box past the edge that it's flush with.
+  end = min(start + @length, @high)
+
+  // Far along a very long frame, floats are so coarse that a box would come out another size.
+  keeps_length = (end - start - @length).abs() <= @length * 1e-9
+  if @low <= start <= @low + @slack() and keeps_length { some((start, end)) } else { none }
 }
 
 // A caller may have sized a panel to fit exactly. So it ends right at the far wall or at an

@@ -188,7 +188,7 @@ fn Planner.try_framing(self, edit best: Choice, proposed: Framing) {
     for limits in site.ladders {
       invariant are_sound(rivals, @request)
 
-      scene = Scene(footprint, @wishes(site.framing, scale, limits[0]), limits)
+      scene = Scene(copy footprint, @wishes(site.framing, scale, limits[0]), limits)
       promise = @promise(scene.wishes, scale, limits[0]) else continue
       for stance in stances {
         if promise - covering_cost * stance.slide.covered <= bar { continue }

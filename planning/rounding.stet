@@ -102,13 +102,16 @@ data Step { framing: Framing, scale: F64 }
 
 // The highest step, up to a scale of `most`. The margin outranks keeping the same groups. Those
 // that cost least go back first, since the rest may then earn it.
-fn Step.new(request: Request, wanted: Framing, most: F64) -> Step {
-  groups = wanted.departed.sorted_by(group => -put_back_scale(request, wanted.bounds, group.bounds))
-  framing = settle(request, wanted.bounds, groups, bounds => round_scale(request, bounds, most))
+fn Step.new(request: Request, take wanted: Framing, most: F64) -> Step {
+  kept = wanted.bounds
+  wanted.departed.sort_by(group => -put_back_scale(request, kept, group.bounds))
+  framing = settle(request, kept, wanted.departed, bounds => round_scale(request, bounds, most))
   Step { scale: round_scale(request, framing.bounds, most), framing }
 }
 
-fn Step.next(self, request: Request) -> Step { Step(request, @framing, most: @scale * just_under) }
+fn Step.next(take self, request: Request) -> Step {
+  Step(request, @framing, most: @scale * just_under)
+}
 
 fn round_scale(request: Request, bounds: Rect, most: F64) -> F64 {
   round_fitting_scale(bounds, request.room(), request.main_box, most)
