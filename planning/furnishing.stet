@@ -97,6 +97,8 @@ pub fn Scene.furnish(self, alignment: Alignment, panels: [Rect]) -> Trial? {
 
   for done, wish in @wishes {
     invariant plan.earns_margins(request)
+
+    // Each outlying inset holds its features, and each required wish so far has its inset.
     invariant every inset in plan.insets {
       inset.wish.reason is :crowded
         or request.draws(inset.wish.members[..], inset.box, inset.transform)

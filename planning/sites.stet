@@ -14,7 +14,7 @@ pub type Site {
   // The main view's features, and the ground that they take up.
   pub readonly subjects: Frozen<List<Int>>,
   pub readonly ground: Ground,
-  // Each gets a scene of its own.
+  // The sizes to try for the insets. Each list gets a scene of its own.
   pub readonly ladders: List<List<F64>>,
 }
   claim @framing.is_measured(@request, @subjects[..])

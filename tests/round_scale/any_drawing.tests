@@ -35,7 +35,7 @@ fn Case.keeps_margins_at(self, scale: F64) -> Bool {
   )
 }
 
-test "a round scale keeps the rules, enlarges the map by 0.1% at most, and gives nothing a new inset" (
+test "rounding keeps the rules, enlarges the map by 0.1% at most, and gives nothing a new inset" (
   seed: u32,
   has_panels: Bool,
 ) {
