@@ -44,7 +44,7 @@ pub fn arrange(
   // It never refuses a request that is within the limits, and never accepts another.
   claim succeeds == request.is_valid_request(features, frame, max_insets, options, panels)
 
-  // These are the rules of NOTES.md. They hold whatever the planner proposes.
+  // These are the rules that README.md calls proved. They hold whatever the planner proposes.
   claim if succeeds { promises.shows_required(result, features) }
   claim if succeeds { promises.keeps_insets_apart(result) }
   claim if succeeds { promises.covers_no_required(result, features) }

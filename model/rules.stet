@@ -1,6 +1,9 @@
-// The rules of NOTES.md, as a check on a finished layout. It works from the caller's own shapes,
-// and uses none of the planner's bounds or grids. What the layout says about itself, such as a
-// view's subjects or an inset's reason, is checked against what its views really show.
+// Checks a finished layout against the rules in promises.stet. The other rules of NOTES.md, on
+// scatters and on growing insets, are only tested.
+//
+// The check works from the caller's own shapes, and uses none of the planner's bounds or grids.
+// What the layout says about itself, such as a view's subjects or an inset's reason, is checked
+// against what its views really show.
 
 import ../geometry/plane { Rect, Transform, fitting_scale }
 import ../geometry/round_scales { is_round }
