@@ -1,6 +1,6 @@
 // Lists the places to try for an inset, a floating panel or the main view. Along each axis, all
 // three are tried at even steps across the room, and on either side of each obstacle. They differ
-// in what they do about rounding, and any change to that moves some layouts.
+// in what they do about rounding, and a change to that may move layouts.
 
 import ../geometry/plane { Alignment, Rect }
 import ../model/panels { hair }
